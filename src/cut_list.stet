@@ -1,0 +1,68 @@
+// The flat list: one track of events, which grows at its end and rejoins needless cuts.
+import ./recording { Footage }
+import ./span { Span }
+
+// What an event plays, from its first frame on, at normal speed.
+pub type Source = black | footage(Footage)
+
+// Whether `later` is what this source shows after it has played for `frames`.
+pub fn Source.leads_to(self, later: Source, frames: Int) -> Bool {
+  match self {
+    :black => later is :black
+    :footage(first) => {
+      later is :footage(next)
+        and next.frame == first.frame + frames
+        and next.recording == first.recording
+    }
+  }
+}
+
+// Whether the source can play for this long without running off the end of its recording.
+pub spec fn Source.lasts(self, frames: Int) -> Bool {
+  match self {
+    :black => true
+    :footage(first) => first.frame + frames <= first.recording.frames.end
+  }
+}
+
+// `record` is the event's place in the episode, whose first frame is 0.
+pub data Event { record: Span, source: Source }
+
+// Whether the cut between two neighbors changes nothing.
+fn Event.runs_into(self, next: Event) -> Bool { @source.leads_to(next.source, @record.length()) }
+
+pub type CutList { pub readonly events: List<Event>, pub readonly length: Int }
+  // The events cover the frames from 0 to `length`, with no gap and no overlap.
+  claim if @events.size == 0 {
+    @length == 0
+  } else {
+    @events[0].record.start == 0 and @events[@events.size - 1].record.end == @length
+  }
+  claim every i in 1..@events.size { @events[i - 1].record.end == @events[i].record.start }
+  claim every event in @events { 0 <= event.record.start < event.record.end <= @length }
+
+  // No event reaches beyond its recording.
+  claim every event in @events { event.source.lasts(event.record.end - event.record.start) }
+
+  // No cut is needless.
+  claim every i in 1..@events.size { not @events[i - 1].runs_into(@events[i]) }
+
+pub fn CutList.new() -> CutList {
+  claim result.length == 0
+
+  CutList { events: [], length: 0 }
+}
+
+// Adds one frame, as part of the last event if that runs into it.
+pub fn CutList.add_frame(edit self, source: Source) {
+  claim @length == old @length + 1
+
+  next = Event { record: Span { start: @length, end: @length + 1 }, source }
+  if @events.last() is some(last) and last.runs_into(next) {
+    @events[@events.size - 1].record.end = next.record.end
+  } else {
+    @events.push(next)
+  }
+
+  @length += 1
+}
