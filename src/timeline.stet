@@ -1,0 +1,55 @@
+// An episode as it was edited: stacks of tracks, which hold clips and further stacks.
+import ./recording { Recording }
+import ./timecode { Rate }
+
+// Over a year at 24 frames a second. The bound keeps the arithmetic on frames from overflowing.
+pub const max_frames = 1_000_000_000
+
+pub type Length = Int where 0 <= it <= max_frames
+pub type Position = Int where -max_frames <= it <= max_frames
+
+// `start` is the timecode of the first frame, in frames from midnight.
+pub data Timeline { name: Text, rate: Rate, start: Position, root: Item }
+
+// What an item is called. `place` names the tracks and nests around it, and `id` tells it from
+// other items with the same names.
+pub data Label { id: Int, place: Text, name: Text }
+
+// An item lasts for `length` frames, and shows its content from the frame `start` on.
+pub data Item { label: Frozen<Label>, length: Length, start: Position, content: Content }
+
+pub type Content =
+  | nothing  // a gap, or anything that's disabled
+  | black
+  | recording(Frozen<Recording>)
+  | unusable(Flaw)  // only a problem where it's seen
+  | track(Track)
+  | stack(Stack)
+
+// Why an item's frames can't be traced to a recording.
+pub table Flaw     | message: Str {
+  offline          | "its media is offline"
+  unknown_extent   | "its media has no available_range, so there's no telling which frames exist"
+  before_recording | "it needs frames from before the start of its recording"
+  after_recording  | "it needs frames from after the end of its recording"
+}
+
+// Items that play one after another.
+pub type Track { pub readonly slots: List<Slot>, pub readonly length: Length }
+
+pub data Slot { start: Length, item: Item }
+
+pub fn Track.new() -> Track { Track { slots: [], length: 0 } }
+
+// Returns false if the track would be too long.
+pub fn Track.add(edit self, take item: Item) -> Bool {
+  end = Length.of(@length + item.length) else return false
+  @slots.push(Slot { start: @length, item })
+  @length = end
+  true
+}
+
+// Items that play at the same time. The first is at the bottom.
+pub data Stack { layers: List<Item> }
+
+pub fn Stack.length(self) -> Length { @layers.map(layer => layer.length).max() else 0 }
