@@ -1,0 +1,53 @@
+// Keeps one Recording for each media file, and gives each its own reel name.
+import ./recording { Recording }
+import ./span { Span }
+import ./timecode { Rate }
+
+// `reels` has the names that are taken, in capitals, each with the last suffix tried after it.
+pub type Catalog { by_location: Map<Text, Frozen<Recording>>, reels: Map<Text, Int> }
+
+pub fn Catalog.new() -> Catalog { Catalog { by_location: Map(), reels: Map() } }
+
+// Returns none if the same file was added before with another rate or other frames.
+pub fn Catalog.add(edit self, location: Str, rate: Rate, frames: Span) -> Frozen<Recording>? {
+  if @by_location.get(location) is some(known) {
+    return if known.rate == rate and known.frames == frames { known } else { none }
+  }
+
+  added = Frozen.of(Recording { reel: @take_reel(plain_name(location)), location, rate, frames })
+  @by_location[location] = added
+  added
+}
+
+fn Catalog.take_reel(edit self, wanted: Str) -> Text {
+  var reel = copy wanted
+  while is_reserved(reel) or @reels.has(reel.upper_ascii()) {
+    edit suffix = @reels.get_or_insert(wanted.upper_ascii(), 1)
+    suffix += 1
+    reel = "{wanted}_{suffix}"
+  }
+
+  @reels[reel.upper_ascii()] = 1
+  reel
+}
+
+// Whether an EDL's reader would take the name for something other than a recording.
+fn is_reserved(reel: Str) -> Bool { reel.upper_ascii() is "BL" | "BLK" | "BLACK" | "AX" | "BARS" }
+
+// The last part of a path or a URL.
+pub fn file_name(location: Str) -> Text {
+  name = location.split_in(ascii_set("/\\")).last() else ""
+  name.percent_decode() else name
+}
+
+// The file's name without its extension, in characters that are safe in an EDL's reel column.
+fn plain_name(location: Str) -> Text {
+  name = file_name(location)
+  (stem, _) = name.cut_last('.')
+  var plain = ""
+  for char in stem.chars {
+    plain.push_char(if char is 'a'..='z' | 'A'..='Z' | '0'..='9' { char } else { '_' })
+  }
+
+  if plain.is_empty() { "REEL" } else { plain }
+}
