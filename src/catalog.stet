@@ -49,5 +49,6 @@ fn plain_name(location: Str) -> Text {
     plain.push_char(if char is 'a'..='z' | 'A'..='Z' | '0'..='9' { char } else { '_' })
   }
 
-  if plain.is_empty() { "REEL" } else { plain }
+  trimmed = plain.trim_chars("_")
+  if trimmed.is_empty() { "REEL" } else { trimmed }
 }

@@ -8,7 +8,7 @@ fn reels(locations: [Str]) -> List<Text> {
 
 test "a reel is named after its file" {
   expect reels(["file:///day%201/A001%20C002.mov", `D:\cards\B.1.mxf`, "é", "cards/", "100%.mov"])
-    == ["A001_C002", "B_1", "_", "REEL", "100_"]
+    == ["A001_C002", "B_1", "REEL", "REEL_2", "100"]
 }
 
 test "files with the same name get different reels" {

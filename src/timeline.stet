@@ -15,6 +15,10 @@ pub data Timeline { name: Text, rate: Rate, start: Position, root: Item }
 // other items with the same names.
 pub data Label { id: Int, place: Text, name: Text }
 
+pub fn Label.path(self) -> Text {
+  [@place[..], @name[..]].filter(part => not part.is_empty()).join(" > ")
+}
+
 // An item lasts for `length` frames, and shows its content from the frame `start` on.
 pub data Item { label: Frozen<Label>, length: Length, start: Position, content: Content }
 
@@ -25,6 +29,15 @@ pub type Content =
   | unusable(Flaw)  // only a problem where it's seen
   | track(Track)
   | stack(Stack)
+
+// Only a track or a stack has a length in the episode's frames.
+pub fn Content.length(self) -> Length? {
+  match self {
+    :track(track) => track.length
+    :stack(stack) => stack.length()
+    else => none
+  }
+}
 
 // Why an item's frames can't be traced to a recording.
 pub table Flaw     | message: Str {

@@ -1,0 +1,190 @@
+// Reads a timeline from an OpenTimelineIO file.
+import json { Node }
+import ./catalog { Catalog }
+import ./otio_time
+import ./timecode { Counter, Rate }
+import ./timeline { Content, Item, Label, Length, Stack, Timeline, Track, max_frames }
+
+// The most that the JSON library allows.
+const max_json_depth = 10_000
+
+pub fn read(source: [u8]) -> Timeline {
+  // OpenTimelineIO writes NaN and Infinity, which turn up in other programs' metadata.
+  strict = json.make_strict(source, :null)
+  document = json.parse_with(strict, json.Options { max_depth: max_json_depth })
+  top = document.root()
+  if schema(top) != "Timeline" { fail top.at("OTIO_SCHEMA").error("must be a Timeline") }
+
+  start_time = top.at("global_start_time")
+  tracks = top.at("tracks")
+  rate = if start_time.has_value() {
+    otio_time.frame_rate(start_time)
+  } else {
+    first_rate(tracks) else fail start_time.error("is needed, since no clip gives the frame rate")
+  }
+
+  var reader = Reader { rate, catalog: Catalog() }
+  root = reader.item(tracks, "", "")
+  if root.length >= Counter(rate, true).frames_in_day() {
+    fail tracks.error("must last less than 24 hours, or timecodes would repeat")
+  }
+
+  start = if start_time.has_value() { otio_time.position(start_time, rate) } else { 0 }
+  Timeline { name: name_of(top), rate, start, root }
+}
+
+// The kind of object, without its version.
+fn schema(node: Node) -> Text { node.at("OTIO_SCHEMA").text().cut('.').0 }
+
+fn name_of(node: Node) -> Text { node.at("name").opt_text() else "" }
+
+fn is_enabled(node: Node) -> Bool { node.at("enabled").opt_bool() else true }
+
+fn is_sound(node: Node) -> Bool { node.at("kind").as_text() == "Audio" }
+
+// The items of a list that may be left out.
+fn items_of(list: Node) -> json.Items {
+  if list.has_value() { list.items() } else { json.no_items }
+}
+
+fn media_of(clip: Node) -> Node {
+  choices = clip.at("media_references")
+  if not choices.has_value() { return clip.at("media_reference") }
+  choices.at(clip.at("active_media_reference_key").as_text() else "DEFAULT_MEDIA")
+}
+
+// The part of its content that an item uses. It's missing if a track or a stack uses all of it.
+fn used_range(node: Node) -> Node {
+  trim = node.at("source_range")
+  if trim.has_value() { trim } else { media_of(node).at("available_range") }
+}
+
+// The rate of the first piece of picture that has one.
+fn first_rate(node: Node) -> Rate? {
+  if is_sound(node) { return none }
+  range = used_range(node)
+  if range.has_value() { return otio_time.frame_rate(range.at("duration")) }
+  for child in items_of(node.at("children")) {
+    if first_rate(child) is some(rate) { return rate }
+  }
+
+  none
+}
+
+// Sound is edited between frames, so this may have a fraction.
+fn sound_frames(node: Node, rate: Rate) -> F64 {
+  range = used_range(node)
+  if range.has_value() { return otio_time.frames(range.at("duration"), rate) }
+
+  var total = 0.0
+  for child in items_of(node.at("children")) {
+    frames = sound_frames(child, rate)
+    total = if schema(node) == "Stack" { max(total, frames) } else { total + frames }
+  }
+
+  total
+}
+
+// `rate` is the episode's.
+type Reader { rate: Rate, catalog: Catalog, label_count: Int = 0 }
+
+fn Reader.label(edit self, place: Str, name: Str) -> Frozen<Label> {
+  @label_count += 1
+  Frozen.of(Label { id: @label_count, place, name })
+}
+
+fn Reader.item(edit self, node: Node, place: Str, name: Str) -> Item {
+  label = @label(place, name)
+
+  // Sound shows nothing, but it counts toward the episode's length.
+  if is_sound(node) {
+    length = sound_frames(node, @rate).round().to_int(0, max_frames)
+      else fail node.error("has a length that's out of range")
+    return Item { label, length, start: 0, content: :nothing }
+  }
+
+  if items_of(node.at("effects")).count() > 0 {
+    fail node.error("has effects, which aren't read yet")
+  }
+
+  content: Content = match schema(node) {
+    "Stack" => :stack(@stack(node, label.path()))
+    "Track" | "Sequence" => :track(@track(node, label.path()))
+    "Clip" => if is_enabled(node) { @media(media_of(node)) } else { :nothing }
+    "Gap" | "Filler" => :nothing
+    else => fail node.at("OTIO_SCHEMA").error("must be a Clip, a Gap, a Track or a Stack")
+  }
+
+  range = used_range(node)
+  length = if range.has_value() {
+    otio_time.length(range.at("duration"), @rate)
+  } else {
+    content.length() else fail node.at("source_range").error("is needed")
+  }
+
+  if not is_enabled(node) { return Item { label, length, start: 0, content: :nothing } }
+  start = if range.has_value() and content is :recording(_) | :track(_) | :stack(_) {
+    otio_time.position(range.at("start_time"), @rate)
+  } else {
+    0
+  }
+
+  Item { label, length, start, content }
+}
+
+fn Reader.stack(edit self, node: Node, place: Str) -> Stack {
+  var layers = List<Item>()
+  for child in items_of(node.at("children")) {
+    name = name_of(child)
+    layers.push(@item(child, place, if name.is_empty() { "V{layers.size + 1}" } else { name }))
+  }
+
+  Stack { layers }
+}
+
+fn Reader.track(edit self, node: Node, place: Str) -> Track {
+  var track = Track()
+  for child in items_of(node.at("children")) {
+    if not track.add(@item(child, place, name_of(child))) { fail node.error("is too long") }
+  }
+
+  track
+}
+
+fn Reader.media(edit self, media: Node) -> Content {
+  if not media.has_value() { return :unusable(:offline) }
+  location = match schema(media) {
+    "ExternalReference" => media.at("target_url").opt_text() else ""
+    "ImageSequenceReference" => sequence_location(media)
+    "MissingReference" => ""
+    else => fail media.at("OTIO_SCHEMA").error("isn't a known kind of media reference")
+  }
+
+  if location.is_empty() { return :unusable(:offline) }
+
+  range = media.at("available_range")
+  if not range.has_value() { return :unusable(:unknown_extent) }
+  rate = otio_time.frame_rate(range.at("duration"))
+  if rate != @rate {
+    fail range.error("has another rate than the episode, which isn't read yet")
+  }
+
+  frames = otio_time.span(range, rate)
+  if frames.length() >= Counter(rate, true).frames_in_day() {
+    fail range.error("must last less than 24 hours, or timecodes would repeat")
+  }
+
+  recording = @catalog.add(location, rate, frames)
+    else fail range.error("differs from an earlier clip's range for the same file")
+  :recording(recording)
+}
+
+// The path of a sequence of images, with a # for each digit of their numbers.
+fn sequence_location(media: Node) -> Text {
+  folder = media.at("target_url_base").text()
+  separator = if folder.is_empty() or folder.ends_with("/") { "" } else { "/" }
+  digits = max(media.at("frame_zero_padding").opt_int(0, 255) else 0, 1)
+  prefix = media.at("name_prefix").opt_text() else ""
+  suffix = media.at("name_suffix").opt_text() else ""
+  "{folder}{separator}{prefix}{"#".repeat(digits)}{suffix}"
+}

@@ -1,0 +1,93 @@
+import ./otio_samples {
+  clip, disabled, episode, gap, having, media, object, range, stack, time, track, trimmed,
+  untrimmed_clip,
+}
+import ./picture
+
+// Describes what each frame shows.
+fn frames(file: Str) -> Text {
+  root = read(file).root
+  var shown = List<Text>()
+  for frame in 0..root.length {
+    shown.push(match picture.of_item(root, frame) {
+      :empty => "-"
+      :layer(_, :footage(footage)) => "{footage.recording.reel}{footage.frame}"
+      :layer(_, :unusable(flaw)) => flaw.name
+      else => "other"
+    })
+  }
+
+  shown.join(" ")
+}
+
+fn refusal(file: Str) -> Text {
+  _ = read(file) catch e { return "{e}" }
+  "accepted"
+}
+
+test "tracks, gaps and trimmed nests are read" {
+  nest = trimmed(stack([track([clip("B", 150, 9)])]), 3, 2)
+  file = episode([track([clip("A", 100, 4)]), track([gap(1), nest])])
+  expect frames(file) == "A100 B153 B154 A103"
+  expect read(file) is Timeline { name: "Pilot", start: 86_400, .. }
+}
+
+test "what's disabled keeps its place and shows nothing" {
+  upper = track([disabled(clip("B", 100, 1)), clip("C", 100, 1)])
+  expect frames(episode([clip("A", 100, 2), upper, disabled(track([clip("D", 100, 3)]))]))
+    == "A100 C100 -"
+}
+
+test "sound shows nothing, but counts toward the length" {
+  samples = having(object("Clip.2", []), "\"source_range\":{range(0, 2990, 48_000.0)}")
+  sound = having(track([samples, samples]), `"kind":"Audio"`)
+  expect frames(episode([track([clip("A", 100, 2)]), sound])) == "A100 A101 -"
+}
+
+test "a clip uses its active media, and all of it if it isn't trimmed" {
+  references = "\"media_references\":\{\"DEFAULT_MEDIA\":{media("Proxy")},\"raw\":{media("A")}}"
+  shown = frames(episode([object("Clip.2", [references, `"active_media_reference_key":"raw"`])]))
+  expect shown.starts_with("A100 ") and shown.ends_with(" A199")
+}
+
+test "a sequence of images is a recording" {
+  names = `"target_url_base":"/a","name_prefix":"B.","name_suffix":".exr","frame_zero_padding":4`
+  images = object("ImageSequenceReference.1", [names, "\"available_range\":{range(7, 1)}"])
+  expect sequence_location(json.parse(images).root()) == "/a/B.####.exr"
+  expect frames(episode([untrimmed_clip("B", images)])) == "B7"
+}
+
+test "media that can't be traced is unusable" {
+  references = [
+    "null",
+    object("MissingReference.1", []),
+    object("ExternalReference.1", [`"target_url":"a"`]),
+  ]
+  clips = references.map(reference => trimmed(untrimmed_clip("A", reference), 0, 1))
+  expect frames(episode([track(clips)])) == "offline offline unknown_extent"
+}
+
+test "with no start time, the first clip gives the rate" {
+  file =
+    object("Timeline.1", ["\"tracks\":{stack([track([untrimmed_clip("A", media("A", 23.98))])])}"])
+  expect read(file) is Timeline { start: 0, rate: Rate { base: 24, is_ntsc: true }, .. }
+}
+
+test "a time may be written at another rate" {
+  seconds = having(untrimmed_clip("A", media("A")), "\"source_range\":{range(40, 1, 8.0)}")
+  expect frames(episode([seconds])) == "A120 A121 A122"
+}
+
+test "a mistake is refused with its place" {
+  expect refusal(track([])) == `"OTIO_SCHEMA": must be a Timeline`
+  expect refusal(episode([gap(-1)]))
+    == `"tracks.children[0].source_range.duration": can't be negative`
+  expect refusal(episode([gap(7)]).replace(time(7.0), time(7.5))).contains("isn't a whole number")
+  expect refusal(episode([gap(2_000_000_000)])).contains("out of range")
+  expect refusal(episode([track([gap(max_frames), gap(1)])])).contains("too long")
+  expect refusal(episode([gap(24 * 86_400)])).contains("less than 24 hours")
+  expect refusal(episode([object("Gap.1", [])])).contains("is needed")
+
+  longer = clip("A", 100, 1).replace(range(100, 100), range(100, 101))
+  expect refusal(episode([clip("A", 100, 1), longer])).contains("differs from an earlier")
+}

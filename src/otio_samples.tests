@@ -1,0 +1,50 @@
+// Writes OpenTimelineIO files for tests. Times are at 24 frames a second unless a rate is given.
+
+pub fn time(value: F64, rate: F64 = 24.0) -> Text {
+  `{"OTIO_SCHEMA":"RationalTime.1","value":` + "{value},\"rate\":{rate}}"
+}
+
+pub fn range(start: Int, length: Int, rate: F64 = 24.0) -> Text {
+  "\{\"start_time\":{time(F64(start), rate)},\"duration\":{time(F64(length), rate)}}"
+}
+
+pub fn object(schema: Str, members: [Text]) -> Text {
+  "\{\"OTIO_SCHEMA\":\"{schema}\"{members.map(member => ",{member}").join("")}}"
+}
+
+pub fn list(name: Str, items: [Text]) -> Text { "\"{name}\":[{items.join(",")}]" }
+
+// Adds a member to an object.
+pub fn having(written: Str, member: Str) -> Text { "{written[..written.size - 1]},{member}}" }
+
+pub fn trimmed(written: Str, start: Int, length: Int) -> Text {
+  having(written, "\"source_range\":{range(start, length)}")
+}
+
+pub fn disabled(written: Str) -> Text { having(written, `"enabled":false`) }
+
+// A file that has the frames from 100 to 199.
+pub fn media(reel: Str, rate: F64 = 24.0) -> Text {
+  members = ["\"target_url\":\"/media/{reel}.mov\"", "\"available_range\":{range(100, 100, rate)}"]
+  object("ExternalReference.1", members)
+}
+
+pub fn untrimmed_clip(name: Str, reference: Str) -> Text {
+  object("Clip.1", ["\"name\":\"{name}\"", "\"media_reference\":{reference}"])
+}
+
+pub fn clip(reel: Str, start: Int, length: Int) -> Text {
+  trimmed(untrimmed_clip(reel, media(reel)), start, length)
+}
+
+pub fn gap(length: Int) -> Text { trimmed(object("Gap.1", []), 0, length) }
+
+pub fn track(children: [Text]) -> Text { object("Track.1", [list("children", children)]) }
+
+pub fn stack(children: [Text]) -> Text { object("Stack.1", [list("children", children)]) }
+
+// An episode that starts at 01:00:00:00.
+pub fn episode(tracks: [Text]) -> Text {
+  start = "\"global_start_time\":{time(86_400.0)}"
+  object("Timeline.1", [`"name":"Pilot"`, start, "\"tracks\":{stack(tracks)}"])
+}

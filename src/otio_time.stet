@@ -1,0 +1,42 @@
+// Reads OpenTimelineIO's times. Each is a float with a rate of its own, which needn't be the rate
+// of the frames that it's about.
+import json { Node }
+import ./span { Span }
+import ./timecode { Rate }
+import ./timeline { Length, Position, max_frames }
+
+// How far a time may be from a whole frame, through rounding, and still count as that frame.
+const tolerance = 0.001
+
+// Returns the time in frames at `rate`, which may have a fraction.
+pub fn frames(time: Node, rate: Rate) -> F64 {
+  written_rate = time.at("rate").float()
+  if not (written_rate > 0.0) { fail time.at("rate").error("must be above 0") }
+
+  exact_rate = Rate.of(written_rate)?.per_second() else written_rate
+  time.at("value").float() * (rate.per_second() / exact_rate)
+}
+
+pub fn position(time: Node, rate: Rate) -> Position {
+  exact = frames(time, rate)
+  whole = exact.round().to_int(-max_frames, max_frames) else fail time.error("is out of range")
+  if (exact - F64(whole)).abs() > tolerance {
+    fail time.error("isn't a whole number of frames at {rate.per_second()} a second")
+  }
+
+  whole
+}
+
+pub fn length(time: Node, rate: Rate) -> Length {
+  Length.of(position(time, rate)) else fail time.error("can't be negative")
+}
+
+pub fn span(range: Node, rate: Rate) -> Span {
+  start = position(range.at("start_time"), rate)
+  Span { start, end: start + length(range.at("duration"), rate) }
+}
+
+// Returns a time's own rate, as the rate of an episode or a recording.
+pub fn frame_rate(time: Node) -> Rate {
+  Rate.of(time.at("rate").float()) else fail time.at("rate").error("isn't a rate that has timecode")
+}
