@@ -1,0 +1,15 @@
+// The timecodes that the lists use, for the episode and for its recordings.
+import ./recording { Recording }
+import ./timecode { Counter, Rate }
+
+// `rate` and `start` are the episode's.
+pub data Clocks { rate: Rate, start: Int, prefers_drop_frame: Bool }
+
+// Counts the frames of the episode.
+pub fn Clocks.counter(self) -> Counter { Counter(@rate, @prefers_drop_frame) }
+
+pub fn Clocks.record(self, frame: Int) -> Text { @counter().timecode(@start + frame) }
+
+pub fn Clocks.source(self, recording: Recording, frame: Int) -> Text {
+  Counter(recording.rate, @prefers_drop_frame).timecode(frame)
+}
