@@ -5,13 +5,15 @@ import cli
 import file_trees
 import io
 import system
+import ./timeline { Length }
 import ./turnover { Choices, Refusal, Turnover }
 
 // Flattens an OpenTimelineIO file into one track, and saves the lists in a new or empty folder.
 data Options {
   timeline: cli.File,
   folder: cli.File,
-  drop_frame: Bool,  // write drop-frame timecode, at 29.97 or 59.94
+  handles: Length = 12,  // spare frames to fetch at each end of a range
+  drop_frame: Bool,      // write drop-frame timecode, at 29.97 or 59.94
 }
 
 Options is cli.Cli { timeline as "TIMELINE", folder as "FOLDER" }
@@ -30,6 +32,7 @@ fn save(folder: Path, lists: Turnover) {
 
   file_trees.save_tree_with(folder, options, tree => {
     tree.add_file("cuts.edl", fill: add => add(lists.cuts))
+    tree.add_file("pulls.csv", fill: add => add(lists.pulls))
   })
 }
 
@@ -39,7 +42,7 @@ fn main() -> u8 {
     return io.report(exit_unreadable, "cutlist: {e}")
   }
 
-  choices = Choices { is_drop_frame: options.drop_frame }
+  choices = Choices { handles: options.handles, is_drop_frame: options.drop_frame }
   lists = turnover.prepare(source, choices) catch Refusal { reasons } {
     for reason in reasons { io.print_error("cutlist: {reason}") }
     return exit_refused

@@ -14,7 +14,8 @@ fn two_tracks() -> Text {
 
 test "an episode is flattened into an EDL" with scenarios {
   with_timeline(two_tracks(), () => {
-    expect run_command("in.otio out") == CommandResult { stdout: "35 frames at 24 fps, 4 events\n" }
+    expect run_command("in.otio out")
+      == CommandResult { stdout: "35 frames at 24 fps, 4 events, 2 ranges to fetch\n" }
     expect read_file("out/cuts.edl") == """
       TITLE: Pilot
       FCM: NON-DROP FRAME
@@ -31,6 +32,20 @@ test "an episode is flattened into an EDL" with scenarios {
       004  BL       V     C        00:00:00:00 00:00:00:05 01:00:01:06 01:00:01:11
 
       """
+  })
+}
+
+test "the pull list has what's seen, with the spare frames that exist" with scenarios {
+  lower = track([clip("A", 102, 10), clip("Hidden", 100, 5)])
+  with_timeline(episode([lower, track([gap(10), clip("B", 150, 5)])]), () => {
+    expect run_command("in.otio out --handles 4").exit_code == 0
+    expect read_file("out/pulls.csv") == """
+      reel,file,fps,source_in,source_out,offset,frames,spare_head,spare_tail
+      A,/media/A.mov,24,00:00:04:04,00:00:04:20,0,16,2,4
+      B,/media/B.mov,24,00:00:06:02,00:00:06:15,46,13,4,4
+
+      """
+    expect run_command("in.otio other --handles=-1").exit_code == 2
   })
 }
 

@@ -4,10 +4,13 @@ import ./clocks { Clocks }
 import ./edl
 import ./flatten { Problem, Unflattenable }
 import ./otio
+import ./pulls
+import ./sheets
+import ./timeline { Length }
 
-pub data Choices { is_drop_frame: Bool = false }
+pub data Choices { handles: Length, is_drop_frame: Bool = false }
 
-pub data Turnover { cuts: Text, summary: Text }
+pub data Turnover { cuts: Text, pulls: Text, summary: Text }
 
 // Each reason is one line for the user.
 pub data Refusal { reasons: List<Text> }
@@ -28,11 +31,17 @@ pub fn prepare(source: [u8], choices: Choices) -> Turnover {
     fail Refusal { reasons: problems.map(problem => describe(problem, clocks)) }
   }
 
+  planned = pulls.plan(pulls.needs_of(cuts), choices.handles)
   counts = [
     "{cuts.length.with_noun("frame", "frames")} at {episode.rate} fps",
     cuts.events.size.with_noun("event", "events"),
+    "{planned.sum(pull => pull.ranges.size).with_noun("range", "ranges")} to fetch",
   ]
-  Turnover { cuts: edl.write(episode.name, cuts, clocks), summary: counts.join(", ") }
+  Turnover {
+    cuts: edl.write(episode.name, cuts, clocks),
+    pulls: sheets.pull_list(planned, clocks),
+    summary: counts.join(", "),
+  }
 }
 
 fn describe(problem: Problem, clocks: Clocks) -> Text {
