@@ -31,8 +31,12 @@ fn Catalog.take_reel(edit self, wanted: Str) -> Text {
   reel
 }
 
-// Whether an EDL's reader would take the name for something other than a recording.
-fn is_reserved(reel: Str) -> Bool { reel.upper_ascii() is "BL" | "BLK" | "BLACK" | "AX" | "BARS" }
+// Whether the name would be taken for something other than a recording, such as an effect.
+fn is_reserved(reel: Str) -> Bool {
+  name = reel.upper_ascii()
+  name is "BL" | "BLK" | "BLACK" | "AX" | "BARS"
+    or (name.strip_prefix("FX") is some(number) and number.parse_digits(10) is not none)
+}
 
 // The last part of a path or a URL.
 pub fn file_name(location: Str) -> Text {

@@ -22,3 +22,5 @@ test "a file can't have two extents" {
   expect catalog.add("a.mov", rate, Span { start: 0, end: 11 }) is none
   expect catalog.add("a.mov", Rate { base: 25 }, frames) is none
 }
+
+expect reels(["fx001.mov", "FX6_001.mov"]) == ["fx001_2", "FX6_001"]

@@ -2,13 +2,14 @@
 import ./recording { Footage }
 import ./span { Span }
 
-// What an event plays, from its first frame on, at normal speed.
-pub type Source = black | footage(Footage)
+// What an event plays, from its first frame on, at normal speed. `rebuild` stands in for an effect
+// that was set aside, and has that effect's index.
+pub type Source = black | footage(Footage) | rebuild(Int)
 
 // Whether `later` is what this source shows after it has played for `frames`.
 pub fn Source.leads_to(self, later: Source, frames: Int) -> Bool {
   match self {
-    :black => later is :black
+    :black | :rebuild(_) => later == self
     :footage(first) => {
       later is :footage(next)
         and next.frame == first.frame + frames
@@ -20,7 +21,7 @@ pub fn Source.leads_to(self, later: Source, frames: Int) -> Bool {
 // Whether the source can play for this long without running off the end of its recording.
 pub spec fn Source.lasts(self, frames: Int) -> Bool {
   match self {
-    :black => true
+    :black | :rebuild(_) => true
     :footage(first) => first.frame + frames <= first.recording.frames.end
   }
 }

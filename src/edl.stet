@@ -3,6 +3,7 @@ import printf
 import ./catalog
 import ./clocks { Clocks }
 import ./cut_list { CutList, Source }
+import ./rebuilds
 import ./span { Span }
 
 pub fn write(title: Str, cuts: CutList, clocks: Clocks) -> Text {
@@ -19,8 +20,8 @@ pub fn write(title: Str, cuts: CutList, clocks: Clocks) -> Text {
 
 fn edit_line(number: Int, source: Source, kind: Str, record: Span, clocks: Clocks) -> Text {
   times = [
-    source_timecode(source, 0, clocks),
-    source_timecode(source, record.length(), clocks),
+    source_timecode(source, record.start, 0, clocks),
+    source_timecode(source, record.start, record.length(), clocks),
     clocks.record(record.start),
     clocks.record(record.end),
   ]
@@ -31,20 +32,24 @@ fn reel(source: Source) -> Text {
   match source {
     :black => "BL"
     :footage(footage) => footage.recording.reel
+    :rebuild(index) => rebuilds.reel(index)
   }
 }
 
-// The source's timecode after it has played for `frames`.
-fn source_timecode(source: Source, frames: Int, clocks: Clocks) -> Text {
+// The source's timecode after it has played for `frames`, from the episode's frame `start`. A
+// rebuilt effect has the episode's own timecode.
+fn source_timecode(source: Source, start: Int, frames: Int, clocks: Clocks) -> Text {
   match source {
     :black => clocks.counter().timecode(frames)
     :footage(footage) => clocks.source(footage.recording, footage.frame + frames)
+    :rebuild(_) => clocks.record(start + frames)
   }
 }
 
 fn comments(side: Str, source: Source) -> Text {
   match source {
     :black => ""
+    :rebuild(index) => "* EFFECT TO REBUILD: {rebuilds.reel(index)}\n"
     :footage(footage) => {
       "* {side} CLIP NAME: {one_line(catalog.file_name(footage.recording.location))}\n"
     }

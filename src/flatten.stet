@@ -1,7 +1,11 @@
 // Turns a timeline into the flat list, a frame at a time.
-import ./cut_list { CutList }
-import ./picture
+import ./cut_list { CutList, Source }
+import ./picture { Part, Picture }
+import ./rebuilds { Rebuild, Rebuilds }
 import ./timeline { Flaw, Item, Label }
+
+// Each rebuild has one event in `cuts` that stands in for it.
+pub data Flattened { cuts: CutList, rebuilds: List<Rebuild> }
 
 // An item that can't be traced to a recording, and the first frame where that shows.
 pub data Problem { label: Frozen<Label>, flaw: Flaw, frame: Int }
@@ -9,21 +13,40 @@ pub data Problem { label: Frozen<Label>, flaw: Flaw, frame: Int }
 pub data Unflattenable { problems: List<Problem> }
 
 // Fails with every item that has a problem, so that they can all be mended at once.
-pub fn flatten(episode: Item) -> CutList {
-  claim if succeeds { result.length == episode.length }
+pub fn flatten(episode: Item) -> Flattened {
+  claim if succeeds { result.cuts.length == episode.length }
 
-  var cuts = CutList(), problems = Map<Int, Problem>()
+  var cuts = CutList(), set_aside = Rebuilds(), problems = Map<Int, Problem>()
   for frame in 0..episode.length {
-    match picture.of_item(episode, frame) {
-      :empty | :layer(_, :black) => cuts.add_frame(:black)
-      :layer(_, :footage(footage)) => cuts.add_frame(:footage(footage))
-      :layer(label, :unusable(flaw)) => {
-        _ = problems.get_or_insert(label.id, Problem { label, flaw, frame })
-        cuts.add_frame(:black)
-      }
+    seen = picture.of_item(episode, frame)
+    if plain_source(seen) is some(source) {
+      cuts.add_frame(source)
+    } else {
+      parts = seen.parts()
+      note_problems(edit problems, parts, frame)
+      cuts.add_frame(:rebuild(set_aside.add_frame(frame, parts)))
     }
   }
 
   if not problems.is_empty() { fail Unflattenable { problems: problems.values() } }
-  cuts
+  Flattened { cuts, rebuilds: set_aside.all }
+}
+
+// Returns none if one track can't show the picture as it is.
+fn plain_source(seen: Picture) -> Source? {
+  match seen {
+    :empty => :black
+    :layer(label, :black) if label.effects.is_empty() => :black
+    :layer(label, :footage(footage)) if label.effects.is_empty() => :footage(footage)
+    else => none
+  }
+}
+
+// Keeps the first problem of each item, by its id.
+fn note_problems(edit problems: Map<Int, Problem>, parts: [Part], frame: Int) {
+  for part in parts {
+    if part.detail is :image(:unusable(flaw)) and not problems.has(part.label.id) {
+      problems[part.label.id] = Problem { label: part.label, flaw, frame }
+    }
+  }
 }

@@ -1,16 +1,19 @@
 import ./cut_list { Source }
-import ./samples { clip, gap, item, label, stack, track }
+import ./samples { clip, gap, item, label, stack, track, with_effect }
 
 fn describe(source: Source) -> Text {
   match source {
     :black => "black"
     :footage(footage) => "{footage.recording.reel}{footage.frame}"
+    :rebuild(index) => rebuilds.reel(index)
   }
 }
 
 // Describes each event by its first frame and its length.
 fn events(episode: Item) -> Text {
-  flatten(episode).events.map(event => "{describe(event.source)}+{event.record.length()}").join(" ")
+  flatten(episode).cuts.events
+    .map(event => "{describe(event.source)}+{event.record.length()}")
+    .join(" ")
 }
 
 test "the top clip is seen, and the one under it shows through gaps" {
@@ -47,4 +50,42 @@ test "every visible item with a problem is reported once" {
 test "a problem that's hidden doesn't matter" {
   lower = track([item("Offline", 0, 5, :unusable(:offline)), clip("B", 500, 5)])
   expect events(stack([lower, clip("A", 100, 10)])) == "A100+10"
+}
+
+// Describes each rebuild by its elements and their frames in the episode.
+fn elements(episode: Item) -> List<Text> {
+  flatten(episode).rebuilds.map(rebuild => {
+    rebuild.elements
+      .map(element => "{element.label.name}{element.record.start}-{element.record.end}")
+      .join(" ")
+  })
+}
+
+test "a see-through clip is set aside with what's under it, down to the first opaque clip" {
+  keyed = track([gap(5), with_effect(clip("K", 100, 10), "Key", true)])
+  episode = stack([clip("Hidden", 100, 20), track([clip("A", 100, 10), clip("B", 100, 10)]), keyed])
+  expect events(episode) == "A100+5 FX001+10 B105+5"
+  expect elements(episode) == ["K5-15 A5-10 B10-15"]
+}
+
+test "an opaque effect is set aside alone, and neighbors are separate effects" {
+  blurred = ["B", "C"].map(reel => with_effect(clip(reel, 100, 5), "Blur", false))
+  episode = stack([clip("A", 100, 12), track(blurred)])
+  expect events(episode) == "FX001+5 FX002+5 A110+2"
+  expect elements(episode) == ["B0-5", "C5-10"]
+}
+
+test "an effect on a nest covers its clips, but not its gaps" {
+  nest = with_effect(stack([track([clip("B", 100, 2), clip("C", 100, 2), gap(3)])]), "Resize", true)
+  episode = stack([clip("A", 100, 7), nest])
+  expect events(episode) == "FX001+4 A104+3"
+  expect elements(episode) == ["stack0-4 B0-2 A0-4 C2-4"]
+}
+
+test "a hidden effect isn't set aside, and a problem under a see-through clip is found" {
+  keyed = with_effect(clip("K", 100, 5), "Key", true)
+  expect events(stack([keyed, clip("A", 100, 5)])) == "A100+5"
+  expect flatten(stack([clip("A", 198, 5), keyed])) fails Unflattenable {
+    problems: [Problem { label: label("A"), flaw: :after_recording, frame: 2 }],
+  }
 }

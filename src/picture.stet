@@ -3,12 +3,50 @@ import ./recording { Footage, Recording }
 import ./timeline { Flaw, Item, Label, Stack, Track }
 
 // What's visible at one frame. Whatever is hidden isn't in it.
-pub type Picture = empty | layer(Frozen<Label>, Image)
+pub type Picture =
+  | empty
+  | layer(Frozen<Label>, Image)      // a clip, with any effects of its own
+  | treated(Frozen<Label>, Picture)  // a track or a nest that has effects
+  | over(Picture, Picture)           // the first lets the second show through
 
-pub type Image = black | footage(Footage) | unusable(Flaw)
+pub type Image = black | footage(Footage) | generated | unusable(Flaw)
 
 // Whether it hides all that's under it.
-pub fn Picture.is_opaque(self) -> Bool { self is not :empty }
+pub fn Picture.is_opaque(self) -> Bool {
+  match self {
+    :empty => false
+    :layer(label, _) => not label.is_see_through
+    :treated(label, inner) => not label.is_see_through and inner.is_opaque()
+    :over(top, under) => under.is_opaque() or top.is_opaque()
+  }
+}
+
+// An item that contributes to a picture.
+pub data Part { label: Frozen<Label>, detail: Detail }
+
+pub type Detail = image(Image) | group
+
+// Lists them from the top down.
+pub fn Picture.parts(self) -> List<Part> {
+  var parts = List<Part>()
+  @add_parts(edit parts)
+  parts
+}
+
+fn Picture.add_parts(self, edit parts: List<Part>) {
+  match self {
+    :empty => {}
+    :layer(label, image) => parts.push(Part { label, detail: :image(image) })
+    :treated(label, inner) => {
+      parts.push(Part { label, detail: :group })
+      inner.add_parts(edit parts)
+    }
+    :over(top, under) => {
+      top.add_parts(edit parts)
+      under.add_parts(edit parts)
+    }
+  }
+}
 
 // Returns what the item shows `offset` frames after its start.
 pub fn of_item(item: Item, offset: Int) -> Picture {
@@ -16,16 +54,21 @@ pub fn of_item(item: Item, offset: Int) -> Picture {
   match item.content {
     :nothing => :empty
     :black => :layer(item.label, :black)
+    :generated => :layer(item.label, :generated)
     :recording(recording) => :layer(item.label, image_of(recording, frame))
     :unusable(flaw) => :layer(item.label, :unusable(flaw))
-    :track(track) => of_track(track, frame)
-    :stack(stack) => of_stack(stack, frame)
+    :track(track) => with_effects(item.label, of_track(track, frame))
+    :stack(stack) => with_effects(item.label, of_stack(stack, frame))
   }
 }
 
 fn image_of(recording: Frozen<Recording>, frame: Int) -> Image {
   if Footage.of(recording, frame) is some(footage) { return :footage(footage) }
   :unusable(if frame < recording.frames.start { :before_recording } else { :after_recording })
+}
+
+fn with_effects(label: Frozen<Label>, take inner: Picture) -> Picture {
+  if label.effects.is_empty() or inner is :empty { inner } else { :treated(label, inner) }
 }
 
 fn of_track(track: Track, frame: Int) -> Picture {
@@ -37,11 +80,18 @@ fn of_track(track: Track, frame: Int) -> Picture {
 
 // Looks down from the top, and no further than the first opaque layer.
 fn of_stack(stack: Stack, frame: Int) -> Picture {
+  var seen = Picture.empty
   for layer in reverse stack.layers {
     if not (0 <= frame < layer.length) { continue }
-    picture = of_item(layer, frame)
-    if picture.is_opaque() { return picture }
+    next = of_item(layer, frame)
+    hides_the_rest = next.is_opaque()
+    seen = laid_over(seen, next)
+    if hides_the_rest { break }
   }
 
-  :empty
+  seen
+}
+
+fn laid_over(take top: Picture, take under: Picture) -> Picture {
+  if top is :empty { under } else if under is :empty { top } else { :over(top, under) }
 }

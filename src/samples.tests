@@ -38,3 +38,10 @@ pub fn stack(layers: [Item]) -> Item {
   built = Stack { layers }
   item("stack", 0, built.length(), :stack(built))
 }
+
+pub fn with_effect(plain: Item, effect: Str, is_see_through: Bool) -> Item {
+  Item {
+    ..plain,
+    label: Frozen.of(Label { ..plain.label.value, effects: [effect], is_see_through }),
+  }
+}

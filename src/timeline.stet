@@ -11,9 +11,14 @@ pub type Position = Int where -max_frames <= it <= max_frames
 // `start` is the timecode of the first frame, in frames from midnight.
 pub data Timeline { name: Text, rate: Rate, start: Position, root: Item }
 
-// What an item is called. `place` names the tracks and nests around it, and `id` tells it from
-// other items with the same names.
-pub data Label { id: Int, place: Text, name: Text }
+// What an item is called, and what's done to it. Every picture that shows the item shares this.
+pub data Label {
+  id: Int,      // tells it from other items with the same names
+  place: Text,  // the tracks and nests around it
+  name: Text,
+  effects: List<Text> = [],
+  is_see_through: Bool = false,  // whether its effects may let lower tracks show
+}
 
 pub fn Label.path(self) -> Text {
   [@place[..], @name[..]].filter(part => not part.is_empty()).join(" > ")
@@ -25,6 +30,7 @@ pub data Item { label: Frozen<Label>, length: Length, start: Position, content: 
 pub type Content =
   | nothing  // a gap, or anything that's disabled
   | black
+  | generated  // a title, for instance, which no camera recorded
   | recording(Frozen<Recording>)
   | unusable(Flaw)  // only a problem where it's seen
   | track(Track)

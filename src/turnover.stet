@@ -27,10 +27,11 @@ pub fn prepare(source: [u8], choices: Choices) -> Turnover {
     prefers_drop_frame: choices.is_drop_frame,
   }
 
-  cuts = flatten.flatten(episode.root) catch Unflattenable { problems } {
+  flat = flatten.flatten(episode.root) catch Unflattenable { problems } {
     fail Refusal { reasons: problems.map(problem => describe(problem, clocks)) }
   }
 
+  cuts = flat.cuts
   planned = pulls.plan(pulls.needs_of(cuts), choices.handles)
   counts = [
     "{cuts.length.with_noun("frame", "frames")} at {episode.rate} fps",
