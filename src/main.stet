@@ -5,6 +5,7 @@ import cli
 import file_trees
 import io
 import system
+import ./otio_effects { Hints }
 import ./timeline { Length }
 import ./turnover { Choices, Refusal, Turnover }
 
@@ -14,9 +15,18 @@ data Options {
   folder: cli.File,
   handles: Length = 12,  // spare frames to fetch at each end of a range
   drop_frame: Bool,      // write drop-frame timecode, at 29.97 or 59.94
+  opaque: List<Text>,    // an effect or a generator that hides the tracks under it
+  ignore: List<Text>,    // an effect or a generator to leave out
+  alpha: List<Text>,     // a clip whose media lets the tracks under it show
 }
 
-Options is cli.Cli { timeline as "TIMELINE", folder as "FOLDER" }
+Options is cli.Cli {
+  timeline as "TIMELINE",
+  folder as "FOLDER",
+  opaque as "--opaque NAME",
+  ignore as "--ignore NAME",
+  alpha as "--alpha NAME"
+}
 
 const exit_refused = 1
 const exit_unreadable = 2
@@ -33,6 +43,7 @@ fn save(folder: Path, lists: Turnover) {
   file_trees.save_tree_with(folder, options, tree => {
     tree.add_file("cuts.edl", fill: add => add(lists.cuts))
     tree.add_file("pulls.csv", fill: add => add(lists.pulls))
+    tree.add_file("effects.csv", fill: add => add(lists.effects))
   })
 }
 
@@ -42,7 +53,8 @@ fn main() -> u8 {
     return io.report(exit_unreadable, "cutlist: {e}")
   }
 
-  choices = Choices { handles: options.handles, is_drop_frame: options.drop_frame }
+  hints = Hints { opaque: options.opaque, ignored: options.ignore, with_alpha: options.alpha }
+  choices = Choices { handles: options.handles, is_drop_frame: options.drop_frame, hints }
   lists = turnover.prepare(source, choices) catch Refusal { reasons } {
     for reason in reasons { io.print_error("cutlist: {reason}") }
     return exit_refused

@@ -1,8 +1,9 @@
 // These tests run the real main on a simulated machine.
+import csv
 import server/scenarios {
   CommandResult, check_all_or_nothing, check_concurrent, read_file, run_command, write_file,
 }
-import ./otio_samples { clip, episode, gap, track }
+import ./otio_samples { clip, disabled, effect, episode, gap, generator, track, with_effects }
 
 fn with_timeline(timeline: Str, scene: fn()) {
   scenarios.run(main, autostart: false, files: [("in.otio", timeline)], scene)
@@ -12,10 +13,18 @@ fn two_tracks() -> Text {
   episode([track([clip("A", 120, 30)]), track([gap(10), clip("B", 150, 5), gap(20)])])
 }
 
+// Describes each range in out/pulls.csv by its reel, offset and length.
+fn fetched() -> Text {
+  rows = csv.rows(read_file("out/pulls.csv") else "", ',')
+  rows[1..].map(row => "{row[0]}{row[5]}+{row[6]}").join(" ")
+}
+
 test "an episode is flattened into an EDL" with scenarios {
   with_timeline(two_tracks(), () => {
-    expect run_command("in.otio out")
-      == CommandResult { stdout: "35 frames at 24 fps, 4 events, 2 ranges to fetch\n" }
+    expect run_command("in.otio out") == CommandResult {
+      stdout: "35 frames at 24 fps, 4 events, 0 effects to rebuild, 2 ranges to fetch\n",
+    }
+
     expect read_file("out/cuts.edl") == """
       TITLE: Pilot
       FCM: NON-DROP FRAME
@@ -46,6 +55,53 @@ test "the pull list has what's seen, with the spare frames that exist" with scen
 
       """
     expect run_command("in.otio other --handles=-1").exit_code == 2
+  })
+}
+
+test "an effect has a stand-in in the EDL, and its layers are listed and fetched" with scenarios {
+  inset = with_effects(clip("B", 150, 5), [effect("Resize"), effect("=Blur")])
+  file = episode([
+    track([clip("A", 120, 20)]),
+    track([gap(10), inset]),
+    track([gap(12), generator("=Text", 1)]),
+  ])
+  with_timeline(file, () => {
+    expect run_command("in.otio out --handles 0").exit_code == 0
+    expect (read_file("out/cuts.edl") else "").contains("""
+      002  FX001    V     C        01:00:00:10 01:00:00:15 01:00:00:10 01:00:00:15
+      * EFFECT TO REBUILD: FX001
+      """)
+
+    // A row that has anything like a formula in it is quoted.
+    expect read_file("out/effects.csv") == """
+      effect,record_in,record_out,track,item,work,reel,first_frame,last_frame
+      "FX001","01:00:00:10","01:00:00:15","V2","B","Resize; =Blur","B","00:00:06:06","00:00:06:10"
+      FX001,01:00:00:10,01:00:00:15,V1,A,,A,00:00:05:10,00:00:05:14
+      "FX001","01:00:00:12","01:00:00:13","V3","'=Text","'=Text","","",""
+
+      """
+    expect fetched() == "A20+20 B50+5"
+  })
+}
+
+test "what's on top, and what the user says of it, decide what's fetched" with scenarios {
+  blurred = with_effects(clip("B", 100, 5), [effect("Blur")])
+  (top, options, effects, ranges) = each(
+    (blurred, "", 1, "A0+5 B0+5"),
+    (blurred, "--opaque Blur", 1, "B0+5"),
+    (blurred, "--ignore Blur", 0, "B0+5"),
+    (with_effects(clip("B", 100, 5), [disabled(effect("Blur"))]), "", 0, "B0+5"),
+    (clip("B", 100, 5), "--alpha B", 1, "A0+5 B0+5"),
+    (generator("Text", 5), "", 1, "A0+5"),
+    (generator("Text", 5), "--opaque Text", 1, ""),
+    (generator("Text", 5), "--ignore Text", 0, "A0+5"),
+    (generator("Black", 5), "", 0, ""),
+    (with_effects(gap(5), [effect("Blur")]), "--opaque Blur", 1, "A0+5"),
+  )
+  with_timeline(episode([clip("A", 100, 5), top]), () => {
+    expect run_command("in.otio out --handles 0 {options}".trim()).stdout
+      .contains(", {effects} effect")
+    expect fetched() == ranges
   })
 }
 

@@ -1,6 +1,8 @@
 // Reads a timeline from an OpenTimelineIO file.
 import json { Node }
 import ./catalog { Catalog }
+import ./otio_effects { Hints, Treatment }
+import ./otio_node { is_enabled, items_of, name_of, schema }
 import ./otio_time
 import ./timecode { Counter, Rate }
 import ./timeline { Content, Item, Label, Length, Stack, Timeline, Track, max_frames }
@@ -8,7 +10,7 @@ import ./timeline { Content, Item, Label, Length, Stack, Timeline, Track, max_fr
 // The most that the JSON library allows.
 const max_json_depth = 10_000
 
-pub fn read(source: [u8]) -> Timeline {
+pub fn read(source: [u8], hints: Hints = Hints {}) -> Timeline {
   // OpenTimelineIO writes NaN and Infinity, which turn up in other programs' metadata.
   strict = json.make_strict(source, :null)
   document = json.parse_with(strict, json.Options { max_depth: max_json_depth })
@@ -23,7 +25,7 @@ pub fn read(source: [u8]) -> Timeline {
     first_rate(tracks) else fail start_time.error("is needed, since no clip gives the frame rate")
   }
 
-  var reader = Reader { rate, catalog: Catalog() }
+  var reader = Reader { rate, hints, catalog: Catalog() }
   root = reader.item(tracks, "", "")
   if root.length >= Counter(rate, true).frames_in_day() {
     fail tracks.error("must last less than 24 hours, or timecodes would repeat")
@@ -33,19 +35,7 @@ pub fn read(source: [u8]) -> Timeline {
   Timeline { name: name_of(top), rate, start, root }
 }
 
-// The kind of object, without its version.
-fn schema(node: Node) -> Text { node.at("OTIO_SCHEMA").text().cut('.').0 }
-
-fn name_of(node: Node) -> Text { node.at("name").opt_text() else "" }
-
-fn is_enabled(node: Node) -> Bool { node.at("enabled").opt_bool() else true }
-
 fn is_sound(node: Node) -> Bool { node.at("kind").as_text() == "Audio" }
-
-// The items of a list that may be left out.
-fn items_of(list: Node) -> json.Items {
-  if list.has_value() { list.items() } else { json.no_items }
-}
 
 fn media_of(clip: Node) -> Node {
   choices = clip.at("media_references")
@@ -86,50 +76,61 @@ fn sound_frames(node: Node, rate: Rate) -> F64 {
 }
 
 // `rate` is the episode's.
-type Reader { rate: Rate, catalog: Catalog, label_count: Int = 0 }
+type Reader { rate: Rate, hints: Hints, catalog: Catalog, label_count: Int = 0 }
 
-fn Reader.label(edit self, place: Str, name: Str) -> Frozen<Label> {
+fn Reader.label(edit self, place: Str, name: Str, treatment: Treatment) -> Frozen<Label> {
   @label_count += 1
-  Frozen.of(Label { id: @label_count, place, name })
+  Treatment { effects, is_see_through } = treatment
+  Frozen.of(Label { id: @label_count, place, name, effects, is_see_through })
 }
 
 fn Reader.item(edit self, node: Node, place: Str, name: Str) -> Item {
-  label = @label(place, name)
-
   // Sound shows nothing, but it counts toward the episode's length.
   if is_sound(node) {
     length = sound_frames(node, @rate).round().to_int(0, max_frames)
       else fail node.error("has a length that's out of range")
-    return Item { label, length, start: 0, content: :nothing }
-  }
-
-  if items_of(node.at("effects")).count() > 0 {
-    fail node.error("has effects, which aren't read yet")
-  }
-
-  content: Content = match schema(node) {
-    "Stack" => :stack(@stack(node, label.path()))
-    "Track" | "Sequence" => :track(@track(node, label.path()))
-    "Clip" => if is_enabled(node) { @media(media_of(node)) } else { :nothing }
-    "Gap" | "Filler" => :nothing
-    else => fail node.at("OTIO_SCHEMA").error("must be a Clip, a Gap, a Track or a Stack")
+    return @blank(length)
   }
 
   range = used_range(node)
+  if not is_enabled(node) and range.has_value() {
+    return @blank(otio_time.length(range.at("duration"), @rate))
+  }
+
+  var treatment = otio_effects.read(node, @hints)
+  content: Content = match schema(node) {
+    "Stack" => :stack(@stack(node, timeline.path(place, name)))
+    "Track" | "Sequence" => :track(@track(node, timeline.path(place, name)))
+    "Clip" => @clip(node, edit treatment)
+    "Gap" | "Filler" => gap_content(edit treatment)
+    else => fail node.at("OTIO_SCHEMA").error("must be a Clip, a Gap, a Track or a Stack")
+  }
+
   length = if range.has_value() {
     otio_time.length(range.at("duration"), @rate)
   } else {
     content.length() else fail node.at("source_range").error("is needed")
   }
 
-  if not is_enabled(node) { return Item { label, length, start: 0, content: :nothing } }
+  if not is_enabled(node) { return @blank(length) }
   start = if range.has_value() and content is :recording(_) | :track(_) | :stack(_) {
     otio_time.position(range.at("start_time"), @rate)
   } else {
     0
   }
 
-  Item { label, length, start, content }
+  Item { label: @label(place, name, treatment), length, start, content }
+}
+
+fn Reader.blank(edit self, length: Length) -> Item {
+  Item { label: @label("", "", Treatment {}), length, start: 0, content: :nothing }
+}
+
+// An effect on a gap adjusts the tracks under it, so it never hides them.
+fn gap_content(edit treatment: Treatment) -> Content {
+  if treatment.effects.is_empty() { return :nothing }
+  treatment.is_see_through = true
+  :generated
 }
 
 fn Reader.stack(edit self, node: Node, place: Str) -> Stack {
@@ -151,8 +152,21 @@ fn Reader.track(edit self, node: Node, place: Str) -> Track {
   track
 }
 
-fn Reader.media(edit self, media: Node) -> Content {
+// A generator or an alpha channel is one more thing to rebuild, so it joins the clip's effects.
+fn Reader.clip(edit self, node: Node, edit treatment: Treatment) -> Content {
+  if @hints.with_alpha.has(name_of(node)) { treatment.add("alpha", Hints {}) }
+  media = media_of(node)
   if not media.has_value() { return :unusable(:offline) }
+  if schema(media) != "GeneratorReference" { return @recording(media) }
+
+  kind = otio_effects.kind_of(media, "generator_kind")
+  if @hints.ignored.has(kind) { return :nothing }
+  if kind.equals_no_case_ascii("black") { return :black }
+  treatment.add(kind, @hints)
+  :generated
+}
+
+fn Reader.recording(edit self, media: Node) -> Content {
   location = match schema(media) {
     "ExternalReference" => media.at("target_url").opt_text() else ""
     "ImageSequenceReference" => sequence_location(media)

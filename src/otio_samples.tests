@@ -48,3 +48,14 @@ pub fn episode(tracks: [Text]) -> Text {
   start = "\"global_start_time\":{time(86_400.0)}"
   object("Timeline.1", [`"name":"Pilot"`, start, "\"tracks\":{stack(tracks)}"])
 }
+
+pub fn effect(name: Str) -> Text { object("Effect.1", ["\"effect_name\":\"{name}\""]) }
+
+pub fn with_effects(written: Str, effects: [Text]) -> Text {
+  having(written, list("effects", effects))
+}
+
+pub fn generator(kind: Str, length: Int) -> Text {
+  reference = object("GeneratorReference.1", ["\"generator_kind\":\"{kind}\""])
+  trimmed(untrimmed_clip(kind, reference), 0, length)
+}

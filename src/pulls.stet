@@ -1,5 +1,5 @@
 // Works out which frames to fetch from each recording.
-import ./cut_list { CutList }
+import ./flatten { Flattened }
 import ./recording { Recording }
 import ./span { Span }
 import ./timeline { Length }
@@ -12,12 +12,23 @@ pub data Range { used: Span, fetch: Span }
 
 pub data Pull { recording: Frozen<Recording>, ranges: List<Range> }
 
-pub fn needs_of(cuts: CutList) -> List<Need> {
+pub fn needs_of(flat: Flattened) -> List<Need> {
   var needs = List<Need>()
-  for event in cuts.events {
+  for event in flat.cuts.events {
     if event.source is :footage(first) {
       frames = Span { start: first.frame, end: first.frame + event.record.length() }
       needs.push(Need { recording: first.recording, frames })
+    }
+  }
+
+  for rebuild in flat.rebuilds {
+    for element in rebuild.elements {
+      if element.footage() is some((first, last)) {
+        needs.push(Need {
+          recording: first.recording,
+          frames: Span { start: first.frame, end: last.frame + 1 },
+        })
+      }
     }
   }
 

@@ -1,10 +1,20 @@
 // The stretches of an episode that one track can't show, and what each is made of.
 import ./picture { Detail, Part }
+import ./recording { Footage }
 import ./span { Span }
 import ./timeline { Label }
 
 // One item's unbroken appearance, with what it shows at its first frame and at its last.
 pub data Element { label: Frozen<Label>, record: Span, first: Detail, last: Detail }
+
+// The first and last frames that it shows, if it's a recording.
+pub fn Element.footage(self) -> (Footage, Footage)? {
+  if @first is :image(:footage(first)) and @last is :image(:footage(last)) {
+    (first, last)
+  } else {
+    none
+  }
+}
 
 // The elements are in the order that they appear in, and from the top down if they appear together.
 pub data Rebuild { record: Span, elements: List<Element> }

@@ -2,6 +2,7 @@
 import csv
 import ./clocks { Clocks }
 import ./pulls { Pull }
+import ./rebuilds { Element, Rebuild }
 
 pub fn pull_list(planned: [Pull], clocks: Clocks) -> Text {
   var sheet = csv.Writer.for_programs(',', line_ending: :lf)
@@ -27,4 +28,35 @@ pub fn pull_list(planned: [Pull], clocks: Clocks) -> Text {
   }
 
   sheet.take_text()
+}
+
+// A row for each element of each effect. People open this one, so no name may run as a formula.
+pub fn effect_list(set_aside: [Rebuild], clocks: Clocks) -> Text {
+  var sheet = csv.Writer.for_people(',', line_ending: :lf)
+  sheet.write_row([
+    "effect", "record_in", "record_out", "track", "item", "work", "reel", "first_frame",
+    "last_frame",
+  ])
+  for index, rebuild in set_aside {
+    for element in rebuild.elements {
+      cells: List<Text> = [
+        rebuilds.reel(index),
+        clocks.record(element.record.start),
+        clocks.record(element.record.end),
+        element.label.place,
+        element.label.name,
+        element.label.effects.join("; "),
+      ]
+      sheet.write_row(cells + source_cells(element, clocks))
+    }
+  }
+
+  sheet.take_text()
+}
+
+fn source_cells(element: Element, clocks: Clocks) -> List<Text> {
+  if element.first is :image(:black) { return ["BL", "", ""] }
+  (first, last) = element.footage() else return ["", "", ""]
+  recording = first.recording
+  [recording.reel, clocks.source(recording, first.frame), clocks.source(recording, last.frame)]
 }

@@ -20,8 +20,10 @@ pub data Label {
   is_see_through: Bool = false,  // whether its effects may let lower tracks show
 }
 
-pub fn Label.path(self) -> Text {
-  [@place[..], @name[..]].filter(part => not part.is_empty()).join(" > ")
+pub fn Label.path(self) -> Text { path(@place, @name) }
+
+pub fn path(place: Str, name: Str) -> Text {
+  [place, name].filter(part => not part.is_empty()).join(" > ")
 }
 
 // An item lasts for `length` frames, and shows its content from the frame `start` on.

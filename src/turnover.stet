@@ -4,19 +4,20 @@ import ./clocks { Clocks }
 import ./edl
 import ./flatten { Problem, Unflattenable }
 import ./otio
+import ./otio_effects { Hints }
 import ./pulls
 import ./sheets
 import ./timeline { Length }
 
-pub data Choices { handles: Length, is_drop_frame: Bool = false }
+pub data Choices { handles: Length, is_drop_frame: Bool = false, hints: Hints = Hints {} }
 
-pub data Turnover { cuts: Text, pulls: Text, summary: Text }
+pub data Turnover { cuts: Text, pulls: Text, effects: Text, summary: Text }
 
 // Each reason is one line for the user.
 pub data Refusal { reasons: List<Text> }
 
 pub fn prepare(source: [u8], choices: Choices) -> Turnover {
-  episode = otio.read(source) catch e { fail Refusal { reasons: ["{e}"] } }
+  episode = otio.read(source, choices.hints) catch e { fail Refusal { reasons: ["{e}"] } }
   if choices.is_drop_frame and not episode.rate.can_drop_frames() {
     fail Refusal { reasons: ["there's no drop-frame timecode at {episode.rate} frames a second"] }
   }
@@ -32,15 +33,17 @@ pub fn prepare(source: [u8], choices: Choices) -> Turnover {
   }
 
   cuts = flat.cuts
-  planned = pulls.plan(pulls.needs_of(cuts), choices.handles)
+  planned = pulls.plan(pulls.needs_of(flat), choices.handles)
   counts = [
     "{cuts.length.with_noun("frame", "frames")} at {episode.rate} fps",
     cuts.events.size.with_noun("event", "events"),
+    "{flat.rebuilds.size.with_noun("effect", "effects")} to rebuild",
     "{planned.sum(pull => pull.ranges.size).with_noun("range", "ranges")} to fetch",
   ]
   Turnover {
     cuts: edl.write(episode.name, cuts, clocks),
     pulls: sheets.pull_list(planned, clocks),
+    effects: sheets.effect_list(flat.rebuilds, clocks),
     summary: counts.join(", "),
   }
 }
