@@ -3,7 +3,9 @@ import csv
 import server/scenarios {
   CommandResult, check_all_or_nothing, check_concurrent, read_file, run_command, write_file,
 }
-import ./otio_samples { clip, disabled, effect, episode, gap, generator, track, with_effects }
+import ./otio_samples {
+  clip, disabled, effect, episode, gap, generator, track, transition, with_effects,
+}
 
 fn with_timeline(timeline: Str, scene: fn()) {
   scenarios.run(main, autostart: false, files: [("in.otio", timeline)], scene)
@@ -102,6 +104,21 @@ test "what's on top, and what the user says of it, decide what's fetched" with s
     expect run_command("in.otio out --handles 0 {options}".trim()).stdout
       .contains(", {effects} effect")
     expect fetched() == ranges
+  })
+}
+
+test "a wipe is set aside with both of its sides, and hides what's under it" with scenarios {
+  wiped = track([clip("A", 110, 5), transition(2, 3, "Wipe"), clip("B", 110, 5)])
+  with_timeline(episode([clip("Hidden", 100, 10), wiped]), () => {
+    expect run_command("in.otio out --handles 0").exit_code == 0
+    expect read_file("out/effects.csv") == """
+      effect,record_in,record_out,track,item,work,reel,first_frame,last_frame
+      FX001,01:00:00:03,01:00:00:08,V2,,Wipe: frames 1 to 5 of 5,,,
+      FX001,01:00:00:03,01:00:00:08,V2,A,,A,00:00:04:17,00:00:04:21
+      FX001,01:00:00:03,01:00:00:08,V2,B,,B,00:00:04:12,00:00:04:16
+
+      """
+    expect fetched() == "A10+8 B8+7"
   })
 }
 

@@ -5,7 +5,7 @@ import ./otio_effects { Hints, Treatment }
 import ./otio_node { is_enabled, items_of, name_of, schema }
 import ./otio_time
 import ./timecode { Counter, Rate }
-import ./timeline { Content, Item, Label, Length, Stack, Timeline, Track, max_frames }
+import ./timeline { Content, Item, Label, Length, Misfit, Stack, Timeline, Track, max_frames }
 
 // The most that the JSON library allows.
 const max_json_depth = 10_000
@@ -146,10 +146,30 @@ fn Reader.stack(edit self, node: Node, place: Str) -> Stack {
 fn Reader.track(edit self, node: Node, place: Str) -> Track {
   var track = Track()
   for child in items_of(node.at("children")) {
-    if not track.add(@item(child, place, name_of(child))) { fail node.error("is too long") }
+    @add_child(edit track, child, place) catch Misfit(misfit) {
+      fail child.error("{misfit.message}")
+    }
+  }
+
+  // A transition at the end plays out over a gap that the file leaves implicit.
+  if track.transitions.last() is some(last) and last.frames.end > track.length {
+    track.add(@blank(last.frames.end - track.length)) catch Misfit(misfit) {
+      fail node.error("{misfit.message}")
+    }
   }
 
   track
+}
+
+fn Reader.add_child(edit self, edit track: Track, child: Node, place: Str) {
+  if schema(child) != "Transition" { return track.add(@item(child, place, name_of(child))) }
+  if not is_enabled(child) { return }
+
+  kind = otio_effects.kind_of(child, "transition_type")
+  label = @label(place, name_of(child), Treatment { effects: [kind] })
+  before = otio_time.length(child.at("in_offset"), @rate)
+  after = otio_time.length(child.at("out_offset"), @rate)
+  track.add_transition(label, kind == "SMPTE_Dissolve", before, after)
 }
 
 // A generator or an alpha channel is one more thing to rebuild, so it joins the clip's effects.

@@ -1,6 +1,6 @@
 import ./otio_samples {
-  clip, disabled, episode, gap, having, media, object, range, stack, time, track, trimmed,
-  untrimmed_clip,
+  clip, disabled, episode, gap, having, media, object, range, stack, time, track, transition,
+  trimmed, untrimmed_clip,
 }
 import ./picture
 
@@ -90,4 +90,26 @@ test "a mistake is refused with its place" {
 
   longer = clip("A", 100, 1).replace(range(100, 100), range(100, 101))
   expect refusal(episode([clip("A", 100, 1), longer])).contains("differs from an earlier")
+}
+
+test "a transition takes up no time, and a disabled one is a cut" {
+  (a, b) = (clip("A", 110, 3), clip("B", 110, 3))
+  expect frames(episode([track([a, transition(1, 2), b])])) == "A110 A111 other other other B112"
+  expect frames(episode([track([a, each(disabled(transition(1, 2)), transition(0, 0)), b])]))
+    == "A110 A111 A112 B110 B111 B112"
+}
+
+test "a transition at the end of a track plays out" {
+  expect frames(episode([track([clip("A", 110, 2), transition(1, 1)])])) == "A110 other other"
+}
+
+test "a transition that doesn't fit is refused" {
+  a = clip("A", 110, 3)
+  (children, reason) = each(
+    ([a, transition(4, 0), a], "before it has room for"),
+    ([a, transition(0, 4), a], "is shorter than"),
+    ([transition(0, 2), a, transition(2, 0)], "before it has room for"),
+    ([a, transition(1, 0), transition(0, 1)], "on the same cut"),
+  )
+  expect refusal(episode([track(children)])).contains(reason)
 }

@@ -31,7 +31,8 @@ pub fn read(item: Node, hints: Hints) -> Treatment {
   treatment
 }
 
-// What an effect or a generator is called: its `kind` member, or else its name or its schema.
+// What an effect, a generator or a transition is: its `kind` member, or else its name or its
+// schema.
 pub fn kind_of(node: Node, kind: Str) -> Text {
   [node.at(kind).opt_text() else "", name_of(node)].first_where(name => not name.is_empty())
     else schema(node)

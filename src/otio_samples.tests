@@ -59,3 +59,8 @@ pub fn generator(kind: Str, length: Int) -> Text {
   reference = object("GeneratorReference.1", ["\"generator_kind\":\"{kind}\""])
   trimmed(untrimmed_clip(kind, reference), 0, length)
 }
+
+pub fn transition(before: Int, after: Int, kind: Str = "SMPTE_Dissolve") -> Text {
+  offsets = "\"in_offset\":{time(F64(before))},\"out_offset\":{time(F64(after))}"
+  object("Transition.1", ["\"transition_type\":\"{kind}\"", offsets])
+}

@@ -1,6 +1,6 @@
 // Works out what's visible at one frame of a timeline.
 import ./recording { Footage, Recording }
-import ./timeline { Flaw, Item, Label, Stack, Track }
+import ./timeline { Flaw, Item, Label, Stack, Track, Transition }
 
 // What's visible at one frame. Whatever is hidden isn't in it.
 pub type Picture =
@@ -8,8 +8,12 @@ pub type Picture =
   | layer(Frozen<Label>, Image)      // a clip, with any effects of its own
   | treated(Frozen<Label>, Picture)  // a track or a nest that has effects
   | over(Picture, Picture)           // the first lets the second show through
+  | mix(Blend, Picture, Picture)     // from the first to the second
 
 pub type Image = black | footage(Footage) | generated | unusable(Flaw)
+
+// One frame of a transition, whose steps count from 0.
+pub data Blend { label: Frozen<Label>, is_dissolve: Bool, step: Int, length: Int }
 
 // Whether it hides all that's under it.
 pub fn Picture.is_opaque(self) -> Bool {
@@ -18,13 +22,14 @@ pub fn Picture.is_opaque(self) -> Bool {
     :layer(label, _) => not label.is_see_through
     :treated(label, inner) => not label.is_see_through and inner.is_opaque()
     :over(top, under) => under.is_opaque() or top.is_opaque()
+    :mix(_, outgoing, incoming) => outgoing.is_opaque() and incoming.is_opaque()
   }
 }
 
 // An item that contributes to a picture.
 pub data Part { label: Frozen<Label>, detail: Detail }
 
-pub type Detail = image(Image) | group
+pub type Detail = image(Image) | group | blend(Blend)
 
 // Lists them from the top down.
 pub fn Picture.parts(self) -> List<Part> {
@@ -44,6 +49,11 @@ fn Picture.add_parts(self, edit parts: List<Part>) {
     :over(top, under) => {
       top.add_parts(edit parts)
       under.add_parts(edit parts)
+    }
+    :mix(blend, outgoing, incoming) => {
+      parts.push(Part { label: blend.label, detail: :blend(blend) })
+      outgoing.add_parts(edit parts)
+      incoming.add_parts(edit parts)
     }
   }
 }
@@ -72,9 +82,23 @@ fn with_effects(label: Frozen<Label>, take inner: Picture) -> Picture {
 }
 
 fn of_track(track: Track, frame: Int) -> Picture {
-  if not (0 <= frame < track.length) { return :empty }
+  slot = track.slot_at(frame) else return :empty
+  transition = track.transition_at(frame) else return of_item(slot.item, frame - slot.start)
 
-  slot = track.slots[track.slots.partition_point(each_slot => each_slot.start <= frame) - 1]
+  // Both items play on past their cut, into frames that their trims leave out.
+  outgoing = of_slot(track, transition.next - 1, frame)
+  incoming = of_slot(track, transition.next, frame)
+  if outgoing is :empty and incoming is :empty { return :empty }
+  Transition { label, is_dissolve, frames, .. } = transition
+  :mix(
+    Blend { label, is_dissolve, step: frame - frames.start, length: frames.length() },
+    outgoing,
+    incoming,
+  )
+}
+
+fn of_slot(track: Track, index: Int, frame: Int) -> Picture {
+  slot = track.slots.get(index) else return :empty
   of_item(slot.item, frame - slot.start)
 }
 

@@ -29,7 +29,7 @@ pub fn gap(length: Length) -> Item { item("gap", 0, length, :nothing) }
 
 pub fn track(items: [Item]) -> Item {
   var built = Track()
-  for next in items { expect built.add(next) }
+  for next in items { built.add(next) }
   item("track", 0, built.length, :track(built))
 }
 

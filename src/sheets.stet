@@ -45,13 +45,22 @@ pub fn effect_list(set_aside: [Rebuild], clocks: Clocks) -> Text {
         clocks.record(element.record.end),
         element.label.place,
         element.label.name,
-        element.label.effects.join("; "),
+        work(element),
       ]
       sheet.write_row(cells + source_cells(element, clocks))
     }
   }
 
   sheet.take_text()
+}
+
+fn work(element: Element) -> Text {
+  effects = element.label.effects.join("; ")
+  if element.first is :blend(first) and element.last is :blend(last) {
+    "{effects}: frames {first.step + 1} to {last.step + 1} of {first.length}"
+  } else {
+    effects
+  }
 }
 
 fn source_cells(element: Element, clocks: Clocks) -> List<Text> {

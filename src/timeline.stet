@@ -1,5 +1,6 @@
 // An episode as it was edited: stacks of tracks, which hold clips and further stacks.
 import ./recording { Recording }
+import ./span { Span }
 import ./timecode { Rate }
 
 // Over a year at 24 frames a second. The bound keeps the arithmetic on frames from overflowing.
@@ -55,19 +56,63 @@ pub table Flaw     | message: Str {
   after_recording  | "it needs frames from after the end of its recording"
 }
 
-// Items that play one after another.
-pub type Track { pub readonly slots: List<Slot>, pub readonly length: Length }
+// Items that play one after another, and the transitions between them, both in order.
+pub type Track {
+  pub readonly slots: List<Slot>,
+  pub readonly transitions: List<Transition>,
+  pub readonly length: Length,
+}
 
 pub data Slot { start: Length, item: Item }
 
-pub fn Track.new() -> Track { Track { slots: [], length: 0 } }
+// A transition lies across the cut before the slot `next`, and takes up no time of its own. At
+// either end of a track, it has an item on only one side.
+pub data Transition { label: Frozen<Label>, is_dissolve: Bool, frames: Span, next: Size }
 
-// Returns false if the track would be too long.
-pub fn Track.add(edit self, take item: Item) -> Bool {
-  end = Length.of(@length + item.length) else return false
+pub fn Track.new() -> Track { Track { slots: [], transitions: [], length: 0 } }
+
+// Why a track can't take another item or transition.
+pub table Misfit    | message: Literal {
+  too_long          | "makes its track too long"
+  too_short         | "is shorter than the transition before it needs"
+  no_room           | "is longer than the item before it has room for"
+  second_transition | "is on the same cut as another transition"
+}
+
+pub fn Track.add(edit self, take item: Item) {
+  end = Length.of(@length + item.length) else fail Misfit.too_long
+  if @transitions.last() is some(last) and last.frames.end > end { fail Misfit.too_short }
   @slots.push(Slot { start: @length, item })
   @length = end
-  true
+}
+
+// Adds a transition that starts `before` the end of the track so far, and lasts until `after` it.
+pub fn Track.add_transition(
+  edit self,
+  label: Frozen<Label>,
+  is_dissolve: Bool,
+  before: Length,
+  after: Length,
+) {
+  frames = Span { start: @length - before, end: @length + after }
+  if @slots.last() is some(slot) and frames.start < slot.start { fail Misfit.no_room }
+  if @transitions.last() is some(last) {
+    if last.next == @slots.size { fail Misfit.second_transition }
+    if frames.start < last.frames.end { fail Misfit.no_room }
+  }
+
+  @transitions.push(Transition { label, is_dissolve, frames, next: @slots.size })
+}
+
+// Returns none if the frame is outside the track.
+pub fn Track.slot_at(self, frame: Int) -> read Slot? {
+  if not (0 <= frame < @length) { return none }
+  @slots[@slots.partition_point(slot => slot.start <= frame) - 1]
+}
+
+pub fn Track.transition_at(self, frame: Int) -> read Transition? {
+  next = try @transitions.get(@transitions.partition_point(earlier => earlier.frames.end <= frame))
+  if next.frames.has(frame) { next } else { none }
 }
 
 // Items that play at the same time. The first is at the bottom.
