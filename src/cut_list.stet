@@ -27,10 +27,15 @@ pub spec fn Source.lasts(self, frames: Int) -> Bool {
 }
 
 // `record` is the event's place in the episode, whose first frame is 0.
-pub data Event { record: Span, source: Source }
+pub data Event { record: Span, source: Source, dissolve: Dissolve? = none }
+
+// For the first `length` frames of an event, `outgoing` plays too, and fades away.
+pub data Dissolve { outgoing: Source, length: Int }
 
 // Whether the cut between two neighbors changes nothing.
-fn Event.runs_into(self, next: Event) -> Bool { @source.leads_to(next.source, @record.length()) }
+fn Event.runs_into(self, next: Event) -> Bool {
+  next.dissolve is none and @source.leads_to(next.source, @record.length())
+}
 
 pub type CutList { pub readonly events: List<Event>, pub readonly length: Int }
   // The events cover the frames from 0 to `length`, with no gap and no overlap.
@@ -44,6 +49,14 @@ pub type CutList { pub readonly events: List<Event>, pub readonly length: Int }
 
   // No event reaches beyond its recording.
   claim every event in @events { event.source.lasts(event.record.end - event.record.start) }
+
+  // A dissolve is inside its event, and its outgoing side is inside its recording too.
+  claim every event in @events {
+    if event.dissolve is some(dissolve) {
+      0 < dissolve.length <= event.record.end - event.record.start
+        and dissolve.outgoing.lasts(dissolve.length)
+    }
+  }
 
   // No cut is needless.
   claim every i in 1..@events.size { not @events[i - 1].runs_into(@events[i]) }
@@ -66,4 +79,15 @@ pub fn CutList.add_frame(edit self, source: Source) {
   }
 
   @length += 1
+}
+
+// Adds the frames of a dissolve, as the start of a new event.
+pub fn CutList.add_dissolve(edit self, dissolve: Dissolve, incoming: Source) {
+  proved require dissolve.length > 0
+  proved require dissolve.outgoing.lasts(dissolve.length) and incoming.lasts(dissolve.length)
+  claim @length == old @length + dissolve.length
+
+  record = Span { start: @length, end: @length + dissolve.length }
+  @events.push(Event { record, source: incoming, dissolve })
+  @length = record.end
 }

@@ -2,20 +2,28 @@
 import printf
 import ./catalog
 import ./clocks { Clocks }
-import ./cut_list { CutList, Source }
+import ./cut_list { CutList, Event, Source }
 import ./rebuilds
 import ./span { Span }
 
 pub fn write(title: Str, cuts: CutList, clocks: Clocks) -> Text {
   mode = if clocks.counter().is_drop_frame() { "DROP FRAME" } else { "NON-DROP FRAME" }
   var text = "TITLE: {one_line(title)}\nFCM: {mode}\n"
-  for index, event in cuts.events {
-    text.add("\n")
-    text.add(edit_line(index + 1, event.source, "C", event.record, clocks))
-    text.add(comments("FROM", event.source))
-  }
-
+  for index, event in cuts.events { text.add("\n{event_lines(index + 1, event, clocks)}") }
   text
+}
+
+// A dissolve takes two lines. The first has no length, and says where the outgoing side plays from.
+fn event_lines(number: Int, event: Event, clocks: Clocks) -> Text {
+  dissolve = event.dissolve
+    else return edit_line(number, event.source, "C", event.record, clocks)
+      + comments("FROM", event.source)
+
+  moment = Span { start: event.record.start, end: event.record.start }
+  edit_line(number, dissolve.outgoing, "C", moment, clocks)
+    + edit_line(number, event.source, "D    {dissolve.length.zero_pad(3)}", event.record, clocks)
+    + comments("FROM", dissolve.outgoing)
+    + comments("TO", event.source)
 }
 
 fn edit_line(number: Int, source: Source, kind: Str, record: Span, clocks: Clocks) -> Text {

@@ -1,6 +1,6 @@
 // Turns a timeline into the flat list, a frame at a time.
-import ./cut_list { CutList, Source }
-import ./picture { Part, Picture }
+import ./cut_list { CutList, Dissolve, Source }
+import ./picture { Blend, Part, Picture }
 import ./rebuilds { Rebuild, Rebuilds }
 import ./timeline { Flaw, Item, Label }
 
@@ -17,10 +17,13 @@ pub fn flatten(episode: Item) -> Flattened {
   claim if succeeds { result.cuts.length == episode.length }
 
   var cuts = CutList(), set_aside = Rebuilds(), problems = Map<Int, Problem>()
-  for frame in 0..episode.length {
+  while cuts.length < episode.length {
+    frame = cuts.length
     seen = picture.of_item(episode, frame)
     if plain_source(seen) is some(source) {
       cuts.add_frame(source)
+    } else if simple_dissolve(episode, frame, seen) is some((dissolve, incoming)) {
+      cuts.add_dissolve(dissolve, incoming)
     } else {
       parts = seen.parts()
       note_problems(edit problems, parts, frame)
@@ -40,6 +43,34 @@ fn plain_source(seen: Picture) -> Source? {
     :layer(label, :footage(footage)) if label.effects.is_empty() => :footage(footage)
     else => none
   }
+}
+
+// One frame of a dissolve between two plain sources.
+data PlainMix { blend: Blend, outgoing: Source, incoming: Source }
+
+fn plain_mix(seen: Picture) -> PlainMix? {
+  :mix(blend, outgoing, incoming) = seen else return none
+  if not blend.is_dissolve { return none }
+  PlainMix { blend, outgoing: try plain_source(outgoing), incoming: try plain_source(incoming) }
+}
+
+// Returns the dissolve that begins with `seen`, at the frame `start`, and its incoming source.
+// An EDL can only say that all of a dissolve plays, between two sources that both run on unbroken.
+fn simple_dissolve(episode: Item, start: Int, seen: Picture) -> (Dissolve, Source)? {
+  first = try plain_mix(seen)
+  length = first.blend.length
+  if first.blend.step != 0 or length > episode.length - start { return none }
+
+  for step in 1..length {
+    later = try plain_mix(picture.of_item(episode, start + step))
+    runs_on = later.blend.label.id == first.blend.label.id
+      and later.blend.step == step
+      and first.outgoing.leads_to(later.outgoing, step)
+      and first.incoming.leads_to(later.incoming, step)
+    if not runs_on { return none }
+  }
+
+  (Dissolve { outgoing: first.outgoing, length }, first.incoming)
 }
 
 // Keeps the first problem of each item, by its id.

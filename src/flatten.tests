@@ -1,5 +1,5 @@
 import ./cut_list { Source }
-import ./samples { clip, gap, item, label, stack, track, with_effect }
+import ./samples { clip, dissolving, gap, item, label, stack, track, with_effect }
 
 fn describe(source: Source) -> Text {
   match source {
@@ -9,11 +9,15 @@ fn describe(source: Source) -> Text {
   }
 }
 
-// Describes each event by its first frame and its length.
+// Describes each event by its first frame and its length, after those of any dissolve into it.
 fn events(episode: Item) -> Text {
-  flatten(episode).cuts.events
-    .map(event => "{describe(event.source)}+{event.record.length()}")
-    .join(" ")
+  described = flatten(episode).cuts.events.map(event => {
+    main = "{describe(event.source)}+{event.record.length()}"
+    dissolve = event.dissolve else return main
+    "({describe(dissolve.outgoing)}+{dissolve.length}){main}"
+  })
+
+  described.join(" ")
 }
 
 test "the top clip is seen, and the one under it shows through gaps" {
@@ -87,5 +91,36 @@ test "a hidden effect isn't set aside, and a problem under a see-through clip is
   expect events(stack([keyed, clip("A", 100, 5)])) == "A100+5"
   expect flatten(stack([clip("A", 198, 5), keyed])) fails Unflattenable {
     problems: [Problem { label: label("A"), flaw: :after_recording, frame: 2 }],
+  }
+}
+
+test "a simple dissolve is kept, even in a nest or from black" {
+  expect events(stack([track([stack([dissolving(clip("A", 110, 5), clip("B", 110, 5))])])]))
+    == "A110+3 (A113+4)B108+7"
+  expect events(dissolving(gap(2), clip("B", 110, 5))) == "(black+4)B108+7"
+}
+
+test "a fade on an upper track is a dissolve with the track under it" {
+  under = clip("A", 100, 10)
+  expect events(stack([under, dissolving(gap(5), clip("B", 110, 5))])) == "A100+3 (A103+4)B108+7"
+  expect events(stack([under, dissolving(clip("B", 110, 5), gap(5))])) == "B110+3 (B113+4)A103+7"
+}
+
+test "a dissolve that's partly covered, trimmed or across a cut is set aside" {
+  both = dissolving(clip("A", 110, 5), clip("B", 110, 5))
+  expect events(stack([both, track([gap(6), clip("C", 100, 4)])])) == "A110+3 FX001+3 C100+4"
+  expect events(Item { ..both, start: 4, length: 6 }) == "FX001+3 B112+3"
+  expect events(Item { ..both, length: 6 }) == "A110+3 FX001+3"
+
+  cut = track([clip("A", 100, 5), clip("C", 100, 5)])
+  expect events(stack([cut, dissolving(gap(5), clip("B", 110, 5))])) == "A100+3 FX001+4 B112+3"
+}
+
+test "a dissolve can't use frames that weren't recorded" {
+  expect flatten(dissolving(clip("A", 194, 5), clip("B", 101, 5))) fails Unflattenable {
+    problems: [
+      Problem { label: label("B"), flaw: :before_recording, frame: 3 },
+      Problem { label: label("A"), flaw: :after_recording, frame: 6 },
+    ],
   }
 }

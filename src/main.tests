@@ -107,6 +107,26 @@ test "what's on top, and what the user says of it, decide what's fetched" with s
   })
 }
 
+test "a dissolve is declared in the EDL, and its overlap is fetched" with scenarios {
+  with_timeline(
+    episode([track([clip("A", 120, 10), transition(2, 4), clip("B", 146, 10)])]),
+    () => {
+      expect run_command("in.otio out --handles 1").exit_code == 0
+      expect (read_file("out/cuts.edl") else "").ends_with("""
+        001  A        V     C        00:00:05:00 00:00:05:08 01:00:00:00 01:00:00:08
+        * FROM CLIP NAME: A.mov
+
+        002  A        V     C        00:00:05:08 00:00:05:08 01:00:00:08 01:00:00:08
+        002  B        V     D    006 00:00:06:00 00:00:06:12 01:00:00:08 01:00:00:20
+        * FROM CLIP NAME: A.mov
+        * TO CLIP NAME: B.mov
+
+        """)
+      expect fetched() == "A19+16 B43+14"
+    },
+  )
+}
+
 test "a wipe is set aside with both of its sides, and hides what's under it" with scenarios {
   wiped = track([clip("A", 110, 5), transition(2, 3, "Wipe"), clip("B", 110, 5)])
   with_timeline(episode([clip("Hidden", 100, 10), wiped]), () => {

@@ -117,5 +117,15 @@ fn of_stack(stack: Stack, frame: Int) -> Picture {
 }
 
 fn laid_over(take top: Picture, take under: Picture) -> Picture {
-  if top is :empty { under } else if under is :empty { top } else { :over(top, under) }
+  if under is :empty { return top }
+  match take top {
+    :empty => under
+
+    // To fade an opaque clip in or out is to dissolve between it and what's under it.
+    :mix(blend, :empty, incoming) if blend.is_dissolve and incoming.is_opaque() =>
+      :mix(blend, under, incoming)
+    :mix(blend, outgoing, :empty) if blend.is_dissolve and outgoing.is_opaque() =>
+      :mix(blend, outgoing, under)
+    other => :over(other, under)
+  }
 }

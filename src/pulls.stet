@@ -1,4 +1,5 @@
 // Works out which frames to fetch from each recording.
+import ./cut_list { Source }
 import ./flatten { Flattened }
 import ./recording { Recording }
 import ./span { Span }
@@ -15,9 +16,9 @@ pub data Pull { recording: Frozen<Recording>, ranges: List<Range> }
 pub fn needs_of(flat: Flattened) -> List<Need> {
   var needs = List<Need>()
   for event in flat.cuts.events {
-    if event.source is :footage(first) {
-      frames = Span { start: first.frame, end: first.frame + event.record.length() }
-      needs.push(Need { recording: first.recording, frames })
+    add_source(edit needs, event.source, event.record.length())
+    if event.dissolve is some(dissolve) {
+      add_source(edit needs, dissolve.outgoing, dissolve.length)
     }
   }
 
@@ -33,6 +34,12 @@ pub fn needs_of(flat: Flattened) -> List<Need> {
   }
 
   needs
+}
+
+fn add_source(edit needs: List<Need>, source: Source, length: Int) {
+  :footage(first) = source else return
+  frames = Span { start: first.frame, end: first.frame + length }
+  needs.push(Need { recording: first.recording, frames })
 }
 
 // Returns a Pull for each recording that's needed, in the order of their reels.

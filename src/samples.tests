@@ -33,6 +33,15 @@ pub fn track(items: [Item]) -> Item {
   item("track", 0, built.length, :track(built))
 }
 
+// A track on which one item dissolves into another, over 2 frames on each side of their cut.
+pub fn dissolving(outgoing: Item, incoming: Item) -> Item {
+  var built = Track()
+  built.add(outgoing)
+  built.add_transition(label("dissolve"), true, 2, 2)
+  built.add(incoming)
+  item("track", 0, built.length, :track(built))
+}
+
 // The first layer is at the bottom.
 pub fn stack(layers: [Item]) -> Item {
   built = Stack { layers }
