@@ -4,7 +4,8 @@ import server/scenarios {
   CommandResult, check_all_or_nothing, check_concurrent, read_file, run_command, write_file,
 }
 import ./otio_samples {
-  clip, disabled, effect, episode, gap, generator, track, transition, with_effects,
+  at_speed, clip, disabled, effect, episode, gap, generator, media, object, track, transition,
+  untrimmed_clip, with_effects,
 }
 
 fn with_timeline(timeline: Str, scene: fn()) {
@@ -125,6 +126,26 @@ test "a dissolve is declared in the EDL, and its overlap is fetched" with scenar
       expect fetched() == "A19+16 B43+14"
     },
   )
+}
+
+test "speed changes are set aside, and the frames that they reach are fetched" with scenarios {
+  retimed = track([
+    at_speed(clip("A", 150, 5), -2.0),
+    at_speed(clip("B", 100, 5), 1.0),
+    with_effects(clip("C", 150, 5), [object("TimeEffect.1", [])]),
+    untrimmed_clip("D", media("D", 25.0)),
+  ])
+  with_timeline(episode([clip("Hidden", 100, 100), retimed]), () => {
+    expect run_command("in.otio out --handles 0").exit_code == 0
+    expect read_file("out/effects.csv") == """
+      effect,record_in,record_out,track,item,work,reel,first_frame,last_frame
+      "FX001","01:00:00:00","01:00:00:05","V2","A","speed -200%","A","00:00:06:06","00:00:05:22"
+      FX002,01:00:00:10,01:00:00:15,V2,C,"speed ramp, for which the whole recording is fetched",C,00:00:04:04,00:00:08:07
+      FX003,01:00:00:15,01:00:04:15,V2,D,convert from 25 fps,D,00:00:04:00,00:00:07:23
+
+      """
+    expect fetched() == "A42+9 B0+5 C0+100 D0+99"
+  })
 }
 
 test "a wipe is set aside with both of its sides, and hides what's under it" with scenarios {

@@ -4,6 +4,7 @@ import ./catalog { Catalog }
 import ./otio_effects { Hints, Treatment }
 import ./otio_node { is_enabled, items_of, name_of, schema }
 import ./otio_time
+import ./speed { Speed }
 import ./timecode { Counter, Rate }
 import ./timeline { Content, Item, Label, Length, Misfit, Stack, Timeline, Track, max_frames }
 
@@ -80,7 +81,7 @@ type Reader { rate: Rate, hints: Hints, catalog: Catalog, label_count: Int = 0 }
 
 fn Reader.label(edit self, place: Str, name: Str, treatment: Treatment) -> Frozen<Label> {
   @label_count += 1
-  Treatment { effects, is_see_through } = treatment
+  Treatment { effects, is_see_through, .. } = treatment
   Frozen.of(Label { id: @label_count, place, name, effects, is_see_through })
 }
 
@@ -113,13 +114,32 @@ fn Reader.item(edit self, node: Node, place: Str, name: Str) -> Item {
   }
 
   if not is_enabled(node) { return @blank(length) }
-  start = if range.has_value() and content is :recording(_) | :track(_) | :stack(_) {
-    otio_time.position(range.at("start_time"), @rate)
-  } else {
-    0
+  content_rate = match content {
+    :recording(recording) => recording.rate
+    :track(_) | :stack(_) => @rate
+    else => return Item { label: @label(place, name, treatment), length, start: 0, content }
   }
 
-  Item { label: @label(place, name, treatment), length, start, content }
+  if treatment.speed_effect() is some(effect) { treatment.effects.push(effect) }
+  if content_rate != @rate { treatment.effects.push("convert from {content_rate} fps") }
+  label = @label(place, name, treatment)
+  if treatment.is_ramped {
+    return Item { label, length, start: 0, content: ramped(content) }
+  }
+
+  (start, head) = if range.has_value() {
+    otio_time.position_within(range.at("start_time"), content_rate)
+  } else {
+    (0, 0.0)
+  }
+
+  speed = Speed.of(treatment.speed * (content_rate.per_second() / @rate.per_second()), head)
+    else fail node.error("has a speed of more than 1000 frames for each one shown")
+  Item { label, length, start, speed, content }
+}
+
+fn ramped(content: Content) -> Content {
+  if content is :recording(recording) { :ramped(recording) } else { :unusable(:ramped_nest) }
 }
 
 fn Reader.blank(edit self, length: Length) -> Item {
@@ -199,10 +219,6 @@ fn Reader.recording(edit self, media: Node) -> Content {
   range = media.at("available_range")
   if not range.has_value() { return :unusable(:unknown_extent) }
   rate = otio_time.frame_rate(range.at("duration"))
-  if rate != @rate {
-    fail range.error("has another rate than the episode, which isn't read yet")
-  }
-
   frames = otio_time.span(range, rate)
   if frames.length() >= Counter(rate, true).frames_in_day() {
     fail range.error("must last less than 24 hours, or timecodes would repeat")

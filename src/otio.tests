@@ -1,6 +1,6 @@
 import ./otio_samples {
-  clip, disabled, episode, gap, having, media, object, range, stack, time, track, transition,
-  trimmed, untrimmed_clip,
+  at_speed, clip, disabled, episode, gap, having, media, object, range, stack, time, track,
+  transition, trimmed, untrimmed_clip, with_effects,
 }
 import ./picture
 
@@ -11,7 +11,9 @@ fn frames(file: Str) -> Text {
   for frame in 0..root.length {
     shown.push(match picture.of_item(root, frame) {
       :empty => "-"
-      :layer(_, :footage(footage)) => "{footage.recording.reel}{footage.frame}"
+      :layer(_, :footage(footage)) | :treated(_, :layer(_, :footage(footage))) => {
+        "{footage.recording.reel}{footage.frame}"
+      }
       :layer(_, :unusable(flaw)) => flaw.name
       else => "other"
     })
@@ -112,4 +114,30 @@ test "a transition that doesn't fit is refused" {
     ([a, transition(1, 0), transition(0, 1)], "on the same cut"),
   )
   expect refusal(episode([track(children)])).contains(reason)
+}
+
+test "speed changes are followed, through nests too" {
+  expect frames(episode([at_speed(clip("A", 110, 3), -2.0)])) == "A110 A108 A106"
+  expect frames(episode([with_effects(clip("A", 110, 2), [object("FreezeFrame.1", [])])]))
+    == "A110 A110"
+
+  nest = track([at_speed(clip("A", 110, 3), 3.0), clip("B", 110, 3)])
+  expect frames(episode([at_speed(trimmed(nest, 1, 5), 0.5)])) == "A113 A113 A116 A116 B110"
+  expect refusal(episode([at_speed(nest, 1001.0)])).contains("more than 1000")
+}
+
+test "a slowed clip may start partway through a frame" {
+  file = episode([at_speed(clip("A", 110, 3), 0.5)]).replace(time(110.0), time(110.5))
+  expect frames(file) == "A110 A111 A111"
+}
+
+test "a recording at another rate plays in real time" {
+  fast = having(untrimmed_clip("A", media("A", 48.0)), "\"source_range\":{range(101, 6, 48.0)}")
+  expect frames(episode([fast])) == "A101 A103 A105"
+  expect frames(episode([at_speed(fast, 0.5)])) == "A101 A102 A103"
+}
+
+test "a nest with a speed ramp can't be followed" {
+  nest = with_effects(track([clip("A", 110, 1)]), [object("TimeEffect.1", [])])
+  expect frames(episode([nest])) == "ramped_nest"
 }

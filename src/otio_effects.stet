@@ -10,8 +10,13 @@ pub data Hints {
   with_alpha: List<Text> = [],  // clips whose media is partly transparent
 }
 
-// All that's done to one item.
-pub data Treatment { effects: List<Text> = [], is_see_through: Bool = false }
+// All that's done to one item. `speed` is the product of its steady speed changes.
+pub data Treatment {
+  effects: List<Text> = [],
+  is_see_through: Bool = false,
+  speed: F64 = 1.0,
+  is_ramped: Bool = false,
+}
 
 // Adds an effect or a generator, unless it's ignored.
 pub fn Treatment.add(edit self, name: Str, hints: Hints) {
@@ -20,12 +25,27 @@ pub fn Treatment.add(edit self, name: Str, hints: Hints) {
   if not hints.opaque.has(name) { @is_see_through = true }
 }
 
+// A speed change is an effect too, but it's always opaque and can't be ignored.
+pub fn Treatment.speed_effect(self) -> Text? {
+  if @is_ramped {
+    return "speed ramp, for which the whole recording is fetched"
+  }
+
+  if @speed == 0.0 { return "freeze frame" }
+  if (@speed - 1.0).abs() < 0.000000001 { return none }
+  "speed {(@speed * 1_000_000.0).round() / 10_000.0}%"
+}
+
 pub fn read(item: Node, hints: Hints) -> Treatment {
   var treatment = Treatment {}
   for effect in items_of(item.at("effects")) {
     if not is_enabled(effect) { continue }
-    if schema(effect) != "Effect" { fail effect.error("is a speed change, which isn't read yet") }
-    treatment.add(kind_of(effect, "effect_name"), hints)
+    match schema(effect) {
+      "LinearTimeWarp" => treatment.speed *= effect.at("time_scalar").float()
+      "FreezeFrame" => treatment.speed = 0.0
+      "TimeEffect" => treatment.is_ramped = true
+      else => treatment.add(kind_of(effect, "effect_name"), hints)
+    }
   }
 
   treatment

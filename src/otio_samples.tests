@@ -64,3 +64,7 @@ pub fn transition(before: Int, after: Int, kind: Str = "SMPTE_Dissolve") -> Text
   offsets = "\"in_offset\":{time(F64(before))},\"out_offset\":{time(F64(after))}"
   object("Transition.1", ["\"transition_type\":\"{kind}\"", offsets])
 }
+
+pub fn at_speed(written: Str, factor: F64) -> Text {
+  with_effects(written, [object("LinearTimeWarp.1", ["\"time_scalar\":{factor}"])])
+}

@@ -27,6 +27,14 @@ pub fn position(time: Node, rate: Rate) -> Position {
   whole
 }
 
+// Returns the frame that a time falls in, and how much of that frame has passed.
+pub fn position_within(time: Node, rate: Rate) -> (Position, F64) {
+  exact = frames(time, rate)
+  whole = (exact + tolerance).floor().to_int(-max_frames, max_frames)
+    else fail time.error("is out of range")
+  (whole, max(exact - F64(whole), 0.0))
+}
+
 pub fn length(time: Node, rate: Rate) -> Length {
   Length.of(position(time, rate)) else fail time.error("can't be negative")
 }

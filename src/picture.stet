@@ -10,7 +10,12 @@ pub type Picture =
   | over(Picture, Picture)           // the first lets the second show through
   | mix(Blend, Picture, Picture)     // from the first to the second
 
-pub type Image = black | footage(Footage) | generated | unusable(Flaw)
+pub type Image =
+  | black
+  | footage(Footage)
+  | somewhere(first: Footage, last: Footage)  // one of these frames, or one between them
+  | generated
+  | unusable(Flaw)
 
 // One frame of a transition, whose steps count from 0.
 pub data Blend { label: Frozen<Label>, is_dissolve: Bool, step: Int, length: Int }
@@ -60,12 +65,13 @@ fn Picture.add_parts(self, edit parts: List<Part>) {
 
 // Returns what the item shows `offset` frames after its start.
 pub fn of_item(item: Item, offset: Int) -> Picture {
-  frame = item.start + offset
+  frame = item.start + item.speed.advance(offset)
   match item.content {
     :nothing => :empty
     :black => :layer(item.label, :black)
     :generated => :layer(item.label, :generated)
     :recording(recording) => :layer(item.label, image_of(recording, frame))
+    :ramped(recording) => :layer(item.label, any_image_of(recording))
     :unusable(flaw) => :layer(item.label, :unusable(flaw))
     :track(track) => with_effects(item.label, of_track(track, frame))
     :stack(stack) => with_effects(item.label, of_stack(stack, frame))
@@ -75,6 +81,12 @@ pub fn of_item(item: Item, offset: Int) -> Picture {
 fn image_of(recording: Frozen<Recording>, frame: Int) -> Image {
   if Footage.of(recording, frame) is some(footage) { return :footage(footage) }
   :unusable(if frame < recording.frames.start { :before_recording } else { :after_recording })
+}
+
+fn any_image_of(recording: Frozen<Recording>) -> Image {
+  first = Footage.of(recording, recording.frames.start) else return :unusable(:after_recording)
+  last = Footage.of(recording, recording.frames.end - 1) else panic("it has a first frame")
+  :somewhere(first, last)
 }
 
 fn with_effects(label: Frozen<Label>, take inner: Picture) -> Picture {

@@ -25,10 +25,9 @@ pub fn needs_of(flat: Flattened) -> List<Need> {
   for rebuild in flat.rebuilds {
     for element in rebuild.elements {
       if element.footage() is some((first, last)) {
-        needs.push(Need {
-          recording: first.recording,
-          frames: Span { start: first.frame, end: last.frame + 1 },
-        })
+        // An element never changes direction, so all of its frames are between these two.
+        frames = Span { start: min(first.frame, last.frame), end: max(first.frame, last.frame) + 1 }
+        needs.push(Need { recording: first.recording, frames })
       }
     }
   }

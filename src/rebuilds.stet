@@ -7,8 +7,10 @@ import ./timeline { Label }
 // One item's unbroken appearance, with what it shows at its first frame and at its last.
 pub data Element { label: Frozen<Label>, record: Span, first: Detail, last: Detail }
 
-// The first and last frames that it shows, if it's a recording.
+// The first and last frames that it shows, if it's a recording. Played backward, the first is the
+// later one.
 pub fn Element.footage(self) -> (Footage, Footage)? {
+  if @first is :image(:somewhere(first, last)) { return (first, last) }
   if @first is :image(:footage(first)) and @last is :image(:footage(last)) {
     (first, last)
   } else {

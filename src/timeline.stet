@@ -1,6 +1,7 @@
 // An episode as it was edited: stacks of tracks, which hold clips and further stacks.
 import ./recording { Recording }
 import ./span { Span }
+import ./speed { Speed }
 import ./timecode { Rate }
 
 // Over a year at 24 frames a second. The bound keeps the arithmetic on frames from overflowing.
@@ -27,15 +28,23 @@ pub fn path(place: Str, name: Str) -> Text {
   [place, name].filter(part => not part.is_empty()).join(" > ")
 }
 
-// An item lasts for `length` frames, and shows its content from the frame `start` on.
-pub data Item { label: Frozen<Label>, length: Length, start: Position, content: Content }
+// An item lasts for `length` frames, and shows its content from the frame `start` on. Unless its
+// speed is normal, its label has an effect that says so.
+pub data Item {
+  label: Frozen<Label>,
+  length: Length,
+  start: Position,
+  speed: Speed = Speed {},
+  content: Content,
+}
 
 pub type Content =
   | nothing  // a gap, or anything that's disabled
   | black
   | generated  // a title, for instance, which no camera recorded
   | recording(Frozen<Recording>)
-  | unusable(Flaw)  // only a problem where it's seen
+  | ramped(Frozen<Recording>)  // at a speed that varies in a way that the file doesn't give
+  | unusable(Flaw)             // only a problem where it's seen
   | track(Track)
   | stack(Stack)
 
@@ -52,6 +61,7 @@ pub fn Content.length(self) -> Length? {
 pub table Flaw     | message: Str {
   offline          | "its media is offline"
   unknown_extent   | "its media has no available_range, so there's no telling which frames exist"
+  ramped_nest      | "it has a speed ramp, so there's no telling which of its clips are seen"
   before_recording | "it needs frames from before the start of its recording"
   after_recording  | "it needs frames from after the end of its recording"
 }
