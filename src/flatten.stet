@@ -1,5 +1,5 @@
 // Turns a timeline into the flat list, a frame at a time.
-import ./cut_list { CutList, Dissolve, Source }
+import ./cut_list { CutList, Dissolve, Event, Source }
 import ./picture { Blend, Part, Picture }
 import ./rebuilds { Rebuild, Rebuilds }
 import ./timeline { Flaw, Item, Label }
@@ -12,12 +12,62 @@ pub data Problem { label: Frozen<Label>, flaw: Flaw, frame: Int }
 
 pub data Unflattenable { problems: List<Problem> }
 
+// Whether a source that has played for `elapsed` frames shows just this picture. A rebuild may
+// stand in for anything but a gap or a clip with no effects.
+spec fn source_shows(source: Source, elapsed: Int, seen: Picture) -> Bool {
+  match seen {
+    :empty => source is :black
+    :layer(label, :black) if label.effects.size == 0 => source is :black
+    :layer(label, :footage(visible)) if label.effects.size == 0 => {
+      source is :footage(first)
+        and visible.recording == first.recording
+        and visible.frame == first.frame + elapsed
+    }
+    else => source is :rebuild(_)
+  }
+}
+
+spec fn dissolve_shows(dissolve: Dissolve, incoming: Source, elapsed: Int, seen: Picture) -> Bool {
+  seen is :mix(blend, fading, arriving)
+    and blend.is_dissolve
+    and blend.step == elapsed
+    and blend.length == dissolve.length
+    and dissolve.outgoing is not :rebuild(_)
+    and incoming is not :rebuild(_)
+    and source_shows(dissolve.outgoing, elapsed, fading)
+    and source_shows(incoming, elapsed, arriving)
+}
+
+spec fn event_shows(event: Event, frame: Int, seen: Picture) -> Bool {
+  elapsed = frame - event.record.start
+  if event.dissolve is some(dissolve) and elapsed < dissolve.length {
+    dissolve_shows(dissolve, event.source, elapsed, seen)
+  } else {
+    source_shows(event.source, elapsed, seen)
+  }
+}
+
 // Fails with every item that has a problem, so that they can all be mended at once.
 pub fn flatten(episode: Item) -> Flattened {
+  // The list is as long as the episode, and shows what's visible at every frame.
   claim if succeeds { result.cuts.length == episode.length }
+  claim if succeeds {
+    every event in result.cuts.events {
+      every frame in event.record.start..event.record.end {
+        event_shows(event, frame, picture.of_item(episode, frame))
+      }
+    }
+  }
 
   var cuts = CutList(), set_aside = Rebuilds(), problems = Map<Int, Problem>()
   while cuts.length < episode.length {
+    invariant cuts.length <= episode.length
+    invariant every event in cuts.events {
+      every earlier in event.record.start..event.record.end {
+        event_shows(event, earlier, picture.of_item(episode, earlier))
+      }
+    }
+
     frame = cuts.length
     seen = picture.of_item(episode, frame)
     if plain_source(seen) is some(source) {
@@ -57,14 +107,35 @@ fn plain_mix(seen: Picture) -> PlainMix? {
 // Returns the dissolve that begins with `seen`, at the frame `start`, and its incoming source.
 // An EDL can only say that all of a dissolve plays, between two sources that both run on unbroken.
 fn simple_dissolve(episode: Item, start: Int, seen: Picture) -> (Dissolve, Source)? {
+  proved require seen == picture.of_item(episode, start)
+  claim if result is some((dissolve, incoming)) {
+    0 < dissolve.length <= episode.length - start
+      and dissolve.outgoing.lasts(dissolve.length)
+      and incoming.lasts(dissolve.length)
+      and every frame in start..start + dissolve.length {
+        dissolve_shows(dissolve, incoming, frame - start, picture.of_item(episode, frame))
+      }
+  }
+
   first = try plain_mix(seen)
   length = first.blend.length
   if first.blend.step != 0 or length > episode.length - start { return none }
 
   for step in 1..length {
+    invariant first.outgoing.lasts(step) and first.incoming.lasts(step)
+    invariant every frame in start..start + step {
+      dissolve_shows(
+        Dissolve { outgoing: first.outgoing, length },
+        first.incoming,
+        frame - start,
+        picture.of_item(episode, frame),
+      )
+    }
+
     later = try plain_mix(picture.of_item(episode, start + step))
     runs_on = later.blend.label.id == first.blend.label.id
       and later.blend.step == step
+      and later.blend.length == length
       and first.outgoing.leads_to(later.outgoing, step)
       and first.incoming.leads_to(later.incoming, step)
     if not runs_on { return none }

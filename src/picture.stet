@@ -19,6 +19,7 @@ pub type Image =
 
 // One frame of a transition, whose steps count from 0.
 pub data Blend { label: Frozen<Label>, is_dissolve: Bool, step: Int, length: Int }
+  where 0 <= step < length
 
 // Whether it hides all that's under it.
 pub fn Picture.is_opaque(self) -> Bool {
