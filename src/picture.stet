@@ -21,8 +21,31 @@ pub type Image =
 pub data Blend { label: Frozen<Label>, is_dissolve: Bool, step: Int, length: Int }
   where 0 <= step < length
 
+// Whether no part of the frame is left for a lower track to show through.
+spec fn Picture.fills_frame(self) -> Bool {
+  match self {
+    :empty => false
+    :layer(label, _) => not label.is_see_through
+    :treated(label, inner) => inner.fills_frame() and not label.is_see_through
+    :over(top, under) => top.fills_frame() or under.fills_frame()
+    :mix(_, outgoing, incoming) => outgoing.fills_frame() and incoming.fills_frame()
+  }
+}
+
+// Whether anything in it, at any depth, lies under something that fills the frame.
+spec fn Picture.has_hidden_layer(self) -> Bool {
+  match self {
+    :empty | :layer(_, _) => false
+    :treated(_, inner) => inner.has_hidden_layer()
+    :over(top, under) => top.fills_frame() or top.has_hidden_layer() or under.has_hidden_layer()
+    :mix(_, outgoing, incoming) => outgoing.has_hidden_layer() or incoming.has_hidden_layer()
+  }
+}
+
 // Whether it hides all that's under it.
 pub fn Picture.is_opaque(self) -> Bool {
+  claim result == @fills_frame()
+
   match self {
     :empty => false
     :layer(label, _) => not label.is_see_through
@@ -66,6 +89,8 @@ fn Picture.add_parts(self, edit parts: List<Part>) {
 
 // Returns what the item shows `offset` frames after its start.
 pub fn of_item(item: Item, offset: Int) -> Picture {
+  claim not result.has_hidden_layer()
+
   frame = item.start + item.speed.advance(offset)
   match item.content {
     :nothing => :empty
@@ -95,6 +120,8 @@ fn with_effects(label: Frozen<Label>, take inner: Picture) -> Picture {
 }
 
 fn of_track(track: Track, frame: Int) -> Picture {
+  claim not result.has_hidden_layer()
+
   slot = track.slot_at(frame) else return :empty
   transition = track.transition_at(frame) else return of_item(slot.item, frame - slot.start)
 
@@ -111,14 +138,20 @@ fn of_track(track: Track, frame: Int) -> Picture {
 }
 
 fn of_slot(track: Track, index: Int, frame: Int) -> Picture {
+  claim not result.has_hidden_layer()
+
   slot = track.slots.get(index) else return :empty
   of_item(slot.item, frame - slot.start)
 }
 
 // Looks down from the top, and no further than the first opaque layer.
 fn of_stack(stack: Stack, frame: Int) -> Picture {
+  claim not result.has_hidden_layer()
+
   var seen = Picture.empty
   for layer in reverse stack.layers {
+    invariant not seen.fills_frame() and not seen.has_hidden_layer()
+
     if not (0 <= frame < layer.length) { continue }
     next = of_item(layer, frame)
     hides_the_rest = next.is_opaque()
@@ -130,6 +163,11 @@ fn of_stack(stack: Stack, frame: Int) -> Picture {
 }
 
 fn laid_over(take top: Picture, take under: Picture) -> Picture {
+  proved require not top.fills_frame()
+  proved require not top.has_hidden_layer() and not under.has_hidden_layer()
+  claim not result.has_hidden_layer()
+  claim result.fills_frame() == (old under).fills_frame()
+
   if under is :empty { return top }
   match take top {
     :empty => under
