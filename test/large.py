@@ -1,0 +1,79 @@
+#!/usr/bin/env python3
+"""Runs the built program on a day-long episode, and on very deep and very tall ones."""
+import csv
+import json
+import os
+import subprocess
+import sys
+
+RATE = 24
+sys.setrecursionlimit(50_000)
+
+
+def time(frames):
+    return {"value": frames, "rate": RATE}
+
+
+def span(start, length):
+    return {"start_time": time(start), "duration": time(length)}
+
+
+def clip(reel, start, length, effects=()):
+    return {
+        "OTIO_SCHEMA": "Clip.1",
+        "source_range": span(start, length),
+        "effects": [{"OTIO_SCHEMA": "Effect.1", "effect_name": name} for name in effects],
+        "media_reference": {
+            "OTIO_SCHEMA": "ExternalReference.1",
+            "target_url": f"/media/{reel}.mov",
+            "available_range": span(0, 100_000),
+        },
+    }
+
+
+def gap(length):
+    return {"OTIO_SCHEMA": "Gap.1", "source_range": span(0, length)}
+
+
+def group(schema, children):
+    return {"OTIO_SCHEMA": schema, "children": children}
+
+
+def flatten(name, tracks):
+    timeline = {"OTIO_SCHEMA": "Timeline.1", "tracks": group("Stack.1", tracks)}
+    with open(f"{name}.otio", "w") as file:
+        file.write(json.dumps(timeline))
+    command = [os.environ["PROGRAM"], f"{name}.otio", name]
+    return subprocess.run(command, check=True, stdout=subprocess.PIPE, text=True).stdout
+
+
+def reels(name):
+    with open(f"{name}/pulls.csv") as file:
+        return {row["reel"] for row in csv.DictReader(file)}
+
+
+# 23 hours and 58 minutes of shots. Each has a hidden take, a dissolve into it and a keyed insert.
+shots = 20_700
+dissolve = {
+    "OTIO_SCHEMA": "Transition.1",
+    "transition_type": "SMPTE_Dissolve",
+    "in_offset": time(5),
+    "out_offset": time(5),
+}
+hidden = [clip(f"H{shot}", 0, 100) for shot in range(shots)]
+story = [item for shot in range(shots) for item in (dissolve, clip(f"A{shot}", 50, 100))][1:]
+keyed = [item for shot in range(shots) for item in (gap(40), clip("K", 0, 20, ["Key"]), gap(40))]
+summary = flatten("day", [group("Track.1", items) for items in (hidden, story, keyed)])
+assert summary == (
+    "2,070,000 frames at 24 fps, 62,100 events, 20,700 effects to rebuild, 20,701 ranges to fetch\n"
+), summary
+assert reels("day") == {"K"} | {f"A{shot}" for shot in range(shots)}
+
+nest = clip("A", 0, 1000)
+for _ in range(1000):
+    nest = group("Stack.1", [group("Track.1", [nest])])
+summary = flatten("deep", [nest])
+assert summary.startswith("1,000 frames at 24 fps, 1 event,"), summary
+
+summary = flatten("tall", [clip(f"K{layer}", 0, 1000, ["Key"]) for layer in range(1000)])
+assert summary.endswith("1 effect to rebuild, 1,000 ranges to fetch\n"), summary
