@@ -56,7 +56,10 @@ fn main() -> u8 {
   hints = Hints { opaque: options.opaque, ignored: options.ignore, with_alpha: options.alpha }
   choices = Choices { handles: options.handles, is_drop_frame: options.drop_frame, hints }
   lists = turnover.prepare(source, choices) catch Refusal { reasons } {
-    for reason in reasons { io.print_error("cutlist: {reason}") }
+    for reason in reasons {
+      io.print_error("cutlist: {options.timeline.text()}: {reason}")
+    }
+
     return exit_refused
   }
 

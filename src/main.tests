@@ -167,7 +167,7 @@ test "drop-frame timecode is written where the rate has it" with scenarios {
   with_timeline(two_tracks(), () => {
     expect run_command("in.otio out --drop-frame") == CommandResult {
       exit_code: 1,
-      stderr: "cutlist: there's no drop-frame timecode at 24 frames a second\n",
+      stderr: "cutlist: in.otio: there's no drop-frame timecode at 24 frames a second\n",
     }
 
     write_file("in.otio", two_tracks().replace(`"rate":24`, `"rate":29.97`))
@@ -190,8 +190,8 @@ test "clips that reach beyond their recordings are listed, and nothing is saved"
     expect run_command("in.otio out") == CommandResult {
       exit_code: 1,
       stderr: """
-        cutlist: 01:00:00:00: V1 > A: it needs frames from before the start of its recording
-        cutlist: 01:00:00:07: V1 > B: it needs frames from after the end of its recording
+        cutlist: in.otio: 01:00:00:00: V1 > A: it needs frames from before the start of its recording
+        cutlist: in.otio: 01:00:00:07: V1 > B: it needs frames from after the end of its recording
 
         """,
     }
