@@ -3,7 +3,10 @@
 ## Open questions
 - **Which formats?** SPEC.md names none. The program reads OpenTimelineIO (`.otio`), and writes a CMX 3600 EDL and two CSV files.
 - **Can the finishing system read speed changes?** SPEC.md says that it reads only cuts and dissolves, so a speed change is set aside as an effect, and the EDL has no M2 lines.
-- **May spare frames be hidden ones?** They lie next to visible frames, so where a clip is partly covered they may run under the cover. A clip that's never seen gets none.
+- **May spare frames be hidden ones?** They lie next to visible frames, so where a clip is partly covered they may run under the cover. A clip that's never seen gets none, and `--handles 0` fetches none.
+- **Which effects are opaque?** The file doesn't say. A clip with no effects is opaque, and so is a speed change. Any other effect is see-through until `--opaque` names it, since missing footage costs more than extra.
+- **Where does a reversed clip start?** Exporters may differ. Here its `start_time` is the first frame shown, and it plays back from there.
+- **Does the finishing system take long fields?** Reel names aren't cut to 8 characters, and event numbers and dissolve lengths go past 999.
 
 ## Rules that must always hold
 1. The flat list has exactly the episode's frames, with no gaps, and no overlaps except declared dissolves.
@@ -13,3 +16,22 @@
 5. Every frame that the flat list or an effect needs is fetched, with its spare frames wherever the recording has them.
 6. The flat list has no needless cut: footage that runs on unbroken is one event.
 7. A run writes all of its lists or none, and never replaces a file.
+
+## Other rules
+- The episode lasts as long as its longest track, even one that's sound or is disabled. Where nothing is visible, it's black.
+- Its rate and first timecode come from `global_start_time`. Without one, it starts at 00:00:00:00, at the rate of its first clip or gap.
+- Rates are whole or NTSC, up to 1000. The length of a piece of picture has to be a whole number of the episode's frames.
+- Timecode starts again at midnight, so an episode or a recording of 24 hours or more is refused.
+- A recording is known by its URL, as it's spelled. Two clips that give one URL different rates or available ranges are refused.
+- A reel is named after its file, with `_` for all but letters and digits, and `_2` and so on if the name is taken or reserved.
+- A hidden clip may be offline or reach beyond its recording, but it has to be well formed.
+- A dissolve is simple if all of it is seen, and each side is black or one unbroken run of footage with no effects. A fade on an upper track is a dissolve with what's under it.
+- Any transition between two opaque clips is opaque. One that's longer than the clips beside it, or overlaps another, is refused.
+- A transition that runs past its track's end makes the track longer. What comes before a track's start is never seen.
+- An effect's stand-in has the episode's timecode as its source timecode. A new effect starts wherever two frames have no item in common.
+- An effect on a gap adjusts the tracks under it, and never hides them. A generator of the kind "black" is plain black.
+- A speed change doesn't alter an item's length. It picks whole frames of a clip or a nest, and may pass over at most 1000 for each one shown.
+- The frames that fast motion skips are fetched with those around them.
+- A recording at another rate than the episode's plays in real time, and is set aside like a speed change.
+- The file doesn't give a speed ramp's curve (a `TimeEffect`), so a visible clip with one has its whole recording fetched, and a visible nest with one is refused.
+- Ranges of one recording are fetched as one if they meet or overlap once they have their spare frames.

@@ -18,14 +18,18 @@ expect_text() {
   grep -qF -- "$2" "$1" || { echo "expected '$2' in $1, but got: $(cat "$1")"; exit 1; }
 }
 
-cat > empty.otio <<'END'
-{"OTIO_SCHEMA": "Timeline.1", "name": "Empty", "global_start_time": {"value": 0, "rate": 25},
- "tracks": {"OTIO_SCHEMA": "Stack.1"}}
-END
-expect_exit 0 "$PROGRAM" empty.otio lists
-expect_text lists/cuts.edl 'TITLE: Empty'
+# The example in README.md.
+example=$(dirname "$0")/../example/pilot.otio
+expect_exit 0 "$PROGRAM" "$example" lists --handles 8
+expect_text out '312 frames at 24 fps, 6 events, 2 effects to rebuild, 5 ranges to fetch'
+expect_text lists/cuts.edl '002  A002C004 V     D    024 11:00:09:12 11:00:12:00 01:00:03:12 01:00:06:00'
+expect_text lists/pulls.csv 'A001C001.mxf,24,10:00:00:00,10:00:05:00,0,120,4,8'
+expect_text lists/effects.csv 'FX002,01:00:11:00,01:00:13:00,V1,Running,speed 50%'
 
-expect_exit 3 "$PROGRAM" empty.otio lists
+# One of these is under the flashback, and the other is disabled.
+if grep -E 'A002C005|B001C001' lists/*; then exit 1; fi
+
+expect_exit 3 "$PROGRAM" "$example" lists
 expect_text err "weren't saved"
 
 expect_exit 2 "$PROGRAM" missing lists
