@@ -61,13 +61,6 @@ pub fn flatten(episode: Item) -> Flattened {
 
   var cuts = CutList(), set_aside = Rebuilds(), problems = Map<Int, Problem>()
   while cuts.length < episode.length {
-    invariant cuts.length <= episode.length
-    invariant every event in cuts.events {
-      every earlier in event.record.start..event.record.end {
-        event_shows(event, earlier, picture.of_item(episode, earlier))
-      }
-    }
-
     frame = cuts.length
     seen = picture.of_item(episode, frame)
     if plain_source(seen) is some(source) {

@@ -150,6 +150,7 @@ fn of_stack(stack: Stack, frame: Int) -> Picture {
 
   var seen = Picture.empty
   for layer in reverse stack.layers {
+    // The loop only goes on while there's somewhere left to see through.
     invariant not seen.fills_frame() and not seen.has_hidden_layer()
 
     if not (0 <= frame < layer.length) { continue }

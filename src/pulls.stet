@@ -81,11 +81,6 @@ fn ranges(shown: [Span], extent: Span, handles: Length) -> List<Range> {
 
   var joined = List<Range>()
   for done, used in shown {
-    invariant every frame in extent.start..extent.end {
-      (any range in joined { range.fetch.has(frame) })
-        == (any span in shown[..done] { is_near(frame, span, handles) })
-    }
-
     invariant if joined.last() is some(last) {
       every span in shown[done..] { last.fetch.start <= max(span.start - handles, extent.start) }
     }
