@@ -52,6 +52,7 @@ written as text.
 - Reading OpenTimelineIO, timecode, reel names and the text of the files. The test files were
   written for this project: no editing system's export or finishing system has been tried.
 - That all three lists are saved or none, through kills, power cuts and disk failures.
-- Size: a 24-hour episode of 62,000 clips takes under a second and about 170 MB.
+- Size: an episode of almost 24 hours and 62,000 clips. Measured by hand, it took under a second
+  and about 170 MB.
 
 NOTES.md has the open questions, and the smaller rules.

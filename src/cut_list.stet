@@ -37,6 +37,16 @@ fn Event.runs_into(self, next: Event) -> Bool {
   next.dissolve is none and @source.leads_to(next.source, @record.length())
 }
 
+// What a viewer would say, apart from how the code decides it.
+spec fn is_needless_cut(before: Event, after: Event) -> Bool {
+  if after.dissolve is not none { return false }
+  if before.source is :black and after.source is :black { return true }
+  before.source is :footage(earlier)
+    and after.source is :footage(later)
+    and earlier.recording == later.recording
+    and later.frame - earlier.frame == after.record.start - before.record.start
+}
+
 pub type CutList { pub readonly events: List<Event>, pub readonly length: Int }
   // The events cover the frames from 0 to `length`, with no gap and no overlap.
   claim if @events.size == 0 {
@@ -59,7 +69,7 @@ pub type CutList { pub readonly events: List<Event>, pub readonly length: Int }
   }
 
   // No cut is needless.
-  claim every i in 1..@events.size { not @events[i - 1].runs_into(@events[i]) }
+  claim every i in 1..@events.size { not is_needless_cut(@events[i - 1], @events[i]) }
 
 pub fn CutList.new() -> CutList {
   claim result.length == 0
