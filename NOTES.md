@@ -3,7 +3,7 @@
 ## Open questions
 - **Which formats?** SPEC.md names none. The program reads OpenTimelineIO (`.otio`), and writes a CMX 3600 EDL and two CSV files.
 - **Can the finishing system read speed changes?** SPEC.md says that it reads only cuts and dissolves, so a speed change is set aside as an effect, and the EDL has no M2 lines.
-- **May spare frames be hidden ones?** They lie next to visible frames, so where a clip is partly covered they may run under the cover. A clip that's never seen gets none, and `--handles 0` fetches none.
+- **May spare frames be hidden ones?** They lie next to visible frames, so where a clip is partly covered they may run under the cover. A clip that's never seen gets none, and `--handles 0` fetches none. The exception is a partly covered clip with a speed ramp, since there's no telling which of its frames are the hidden ones.
 - **Which effects are opaque?** The file doesn't say. A clip with no effects is opaque, and so is a speed change. Any other effect is see-through until `--opaque` names it, since missing footage costs more than extra.
 - **Where does a reversed clip start?** Exporters may differ. Here its `start_time` is the first frame shown, and it plays back from there.
 - **Does the finishing system take long fields?** Reel names aren't cut to 8 characters, and event numbers and dissolve lengths go past 999.
@@ -31,7 +31,7 @@
 - An effect's stand-in has the episode's timecode as its source timecode. A new effect starts wherever two frames have no item in common.
 - An effect on a gap adjusts the tracks under it, and never hides them. A generator of the kind "black" is plain black.
 - A speed change doesn't alter an item's length. It picks whole frames of a clip or a nest, and may pass over at most 1000 for each one shown.
-- The frames that fast motion skips are fetched with those around them.
+- The frames that fast motion skips between two frames of a clip are fetched with them, unless an opaque layer hides the clip anywhere between the two. Then none of those are fetched, and the clip starts a new row in effects.csv.
 - A recording at another rate than the episode's plays in real time, and is set aside like a speed change.
 - The file doesn't give a speed ramp's curve (a `TimeEffect`), so a visible clip with one has its whole recording fetched, and a visible nest with one is refused.
 - Ranges of one recording are fetched as one if they meet or overlap once they have their spare frames.

@@ -70,7 +70,7 @@ pub fn flatten(episode: Item) -> Flattened {
     } else {
       parts = seen.parts()
       note_problems(edit problems, parts, frame)
-      cuts.add_frame(:rebuild(set_aside.add_frame(frame, parts)))
+      cuts.add_frame(:rebuild(set_aside.add_frame(episode, frame, parts)))
     }
   }
 

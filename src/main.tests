@@ -4,8 +4,8 @@ import server/scenarios {
   CommandResult, check_all_or_nothing, check_concurrent, read_file, run_command, write_file,
 }
 import ./otio_samples {
-  at_speed, clip, disabled, effect, episode, gap, generator, media, object, track, transition,
-  untrimmed_clip, with_effects,
+  at_speed, clip, disabled, effect, episode, gap, generator, media, object, stack, track,
+  transition, trimmed, untrimmed_clip, with_effects,
 }
 
 fn with_timeline(timeline: Str, scene: fn()) {
@@ -145,6 +145,27 @@ test "speed changes are set aside, and the frames that they reach are fetched" w
 
       """
     expect fetched() == "A42+9 B0+5 C0+100 D0+99"
+  })
+}
+
+test "the frames that a fast nest skips are fetched, unless they're hidden" with scenarios {
+  cover = clip("B", 100, 9)
+  (upper, ranges) = each(
+    (track([gap(1), cover]), "A0+1 A10+1"),
+    (track([gap(9), clip("B", 100, 1)]), "A0+1 A10+1"),
+    (track([gap(11), cover]), "A0+11"),
+    (track([gap(1), disabled(cover)]), "A0+11"),
+    (track([gap(1), with_effects(cover, [effect("Key")])]), "A0+11"),
+  )
+  nest = stack([track([clip("A", 100, 20)]), upper])
+  fast = each(
+    at_speed(trimmed(nest, 0, 2), 10.0),
+    at_speed(trimmed(nest, 10, 2), -10.0),
+    at_speed(trimmed(track([at_speed(trimmed(nest, 0, 4), 5.0)]), 0, 2), 2.0),
+  )
+  with_timeline(episode([track([fast])]), () => {
+    expect run_command("in.otio out --handles 0").exit_code == 0
+    expect fetched() == ranges
   })
 }
 

@@ -91,7 +91,7 @@ fn Picture.add_parts(self, edit parts: List<Part>) {
 pub fn of_item(item: Item, offset: Int) -> Picture {
   claim not result.has_hidden_layer()
 
-  frame = item.start + item.speed.advance(offset)
+  frame = item.frame_at(offset)
   match item.content {
     :nothing => :empty
     :black => :layer(item.label, :black)
@@ -122,8 +122,8 @@ fn with_effects(label: Frozen<Label>, take inner: Picture) -> Picture {
 fn of_track(track: Track, frame: Int) -> Picture {
   claim not result.has_hidden_layer()
 
-  slot = track.slot_at(frame) else return :empty
-  transition = track.transition_at(frame) else return of_item(slot.item, frame - slot.start)
+  index = track.index_at(frame) else return :empty
+  transition = track.transition_at(frame) else return of_slot(track, index, frame)
 
   // Both items play on past their cut, into frames that their trims leave out.
   outgoing = of_slot(track, transition.next - 1, frame)

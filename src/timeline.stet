@@ -38,6 +38,9 @@ pub data Item {
   content: Content,
 }
 
+// The frame of its content that the item shows `offset` frames after its start.
+pub fn Item.frame_at(self, offset: Int) -> Int { @start + @speed.advance(offset) }
+
 pub type Content =
   | nothing  // a gap, or anything that's disabled
   | black
@@ -115,14 +118,21 @@ pub fn Track.add_transition(
 }
 
 // Returns none if the frame is outside the track.
-pub fn Track.slot_at(self, frame: Int) -> read Slot? {
+pub fn Track.index_at(self, frame: Int) -> Int? {
   if not (0 <= frame < @length) { return none }
-  @slots[@slots.partition_point(slot => slot.start <= frame) - 1]
+  @slots.partition_point(slot => slot.start <= frame) - 1
 }
 
 pub fn Track.transition_at(self, frame: Int) -> read Transition? {
   next = try @transitions.get(@transitions.partition_point(earlier => earlier.frames.end <= frame))
   if next.frames.has(frame) { next } else { none }
+}
+
+// The indexes of the slots that play at a frame. In a transition, those on both sides do.
+pub fn Track.playing_at(self, frame: Int) -> Span {
+  index = @index_at(frame) else return Span { start: 0, end: 0 }
+  transition = @transition_at(frame) else return Span { start: index, end: index + 1 }
+  Span { start: max(transition.next - 1, 0), end: min(transition.next + 1, @slots.size) }
 }
 
 // Items that play at the same time. The first is at the bottom.
