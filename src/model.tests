@@ -6,6 +6,7 @@ import ./otio_samples
 pub type Finish = untouched | blurred | keyed  // A blur is opaque, and a key isn't.
 
 pub data Edit {
+  name: Text,  // which no other item of the episode has
   kind: Kind,
   start: Int,
   length: Int,
@@ -19,10 +20,10 @@ pub type Kind = gap | clip(Text) | track(List<Cut>) | stack(List<Edit>)
 // An item of a track, and the transition into it, which has no frames if it's a plain cut.
 pub data Cut { item: Edit, before: Int = 0, after: Int = 0, is_wipe: Bool = false }
 
-fn random_track(edit rng: random.Rng, depth: Int) -> Edit {
+fn random_track(edit rng: random.Rng, name: Str, depth: Int) -> Edit {
   var cuts = List<Cut>(), length = 0, room = 0
-  for _ in 0..1 + rng.below(4) {
-    var cut = Cut { item: random_item(edit rng, depth, length) }
+  for index in 0..1 + rng.below(4) {
+    var cut = Cut { item: random_item(edit rng, "{name}.{index}", depth, length) }
     if not cuts.is_empty() and rng.below(3) == 0 {
       cut.before = rng.below(min(room, 3) + 1)
       cut.after = rng.below(min(cut.item.length, 3) + 1)
@@ -34,26 +35,38 @@ fn random_track(edit rng: random.Rng, depth: Int) -> Edit {
     cuts.push(cut)
   }
 
-  Edit { kind: :track(cuts), start: 0, length, is_enabled: rng.below(12) > 0 }
+  Edit { name, kind: :track(cuts), start: 0, length, is_enabled: rng.below(12) > 0 }
 }
 
-pub fn random_stack(edit rng: random.Rng, depth: Int) -> Edit {
+pub fn random_stack(edit rng: random.Rng, name: Str, depth: Int) -> Edit {
   var tracks = List<Edit>()
-  for _ in 0..1 + rng.below(3) { tracks.push(random_track(edit rng, depth)) }
-  Edit { kind: :stack(tracks), start: 0, length: tracks.map(track => track.length).max() else 0 }
+  for index in 0..1 + rng.below(3) { tracks.push(random_track(edit rng, "{name}.{index}", depth)) }
+  length = tracks.map(track => track.length).max() else 0
+  Edit { name, kind: :stack(tracks), start: 0, length }
+}
+
+// One fast nest, which passes over short clips on top of a long one, in either direction. Other
+// random episodes hardly ever hide a clip between two frames that show it.
+pub fn random_time_lapse(edit rng: random.Rng, depth: Int) -> Edit {
+  base = Edit { name: "base", kind: :clip("D"), start: 100, length: 40, halves: 1 + rng.below(4) }
+  upper = Edit { ..random_stack(edit rng, "V", depth), start: -rng.below(8), length: 40 }
+  halves = (3 + rng.below(18)) * [1, -1][rng.below(2)]
+  start = if halves < 0 { 30 + rng.below(10) } else { rng.below(5) }
+  nest = Edit { name: "nest", kind: :stack([base, upper]), start, length: 8, halves }
+  Edit { name: "", kind: :stack([nest]), start: 0, length: nest.length }
 }
 
 // Many clips start at 130 plus their position, so that their footage runs on from a neighbor's.
-fn random_item(edit rng: random.Rng, depth: Int, position: Int) -> Edit {
+fn random_item(edit rng: random.Rng, name: Str, depth: Int, position: Int) -> Edit {
   length = rng.below(9)
   choice = rng.below(10)
-  if choice < 3 { return Edit { kind: :gap, start: 0, length } }
+  if choice < 3 { return Edit { name, kind: :gap, start: 0, length } }
 
   var item = if choice < 5 and depth > 0 {
-    Edit { ..random_stack(edit rng, depth - 1), start: rng.below(8) - 1, length }
+    Edit { ..random_stack(edit rng, name, depth - 1), start: rng.below(8) - 1, length }
   } else {
     start = if rng.below(2) == 0 { 130 + position } else { 100 + rng.below(98) }
-    Edit { kind: :clip(["A", "B", "C"][rng.below(3)]), start, length }
+    Edit { name, kind: :clip(["A", "B", "C"][rng.below(3)]), start, length }
   }
 
   item.is_enabled = rng.below(10) > 0
@@ -89,17 +102,8 @@ fn Cut.otio(self) -> List<Text> {
   [otio_samples.transition(@before, @after, kind), @item.otio()]
 }
 
-// Whether fast motion anywhere in it may skip frames.
-pub fn Edit.skips_frames(self) -> Bool {
-  @halves.abs() > 2 or match @kind {
-    :gap | :clip(_) => false
-    :stack(tracks) => tracks.any(track => track.skips_frames())
-    :track(cuts) => cuts.any(cut => cut.item.skips_frames())
-  }
-}
-
 // A frame of a recording, and the share of the screen's light that comes from it.
-pub data Seen { reel: Text, frame: Int, share: F64 = 1.0 }
+pub data Seen { clip: Text = "", reel: Text, frame: Int, share: F64 = 1.0 }
 
 // `cover` is how much it blocks of what's under it. Neither it nor a share means much if the frame
 // `needs_work`.
@@ -122,18 +126,17 @@ fn added(first: Canvas, first_share: F64, second: Canvas, second_share: F64) -> 
   }
 }
 
+fn Edit.content_frame(self, elapsed: Int) -> Int {
+  moved = elapsed * @halves
+  @start + if @halves < 0 { moved.ceil_div(2) } else { moved.floor_div(2) }
+}
+
 pub fn Edit.paint(self, elapsed: Int) -> Canvas {
   if not @is_enabled { return Canvas {} }
-  moved = if @halves < 0 {
-    (elapsed * @halves).ceil_div(2)
-  } else {
-    (elapsed * @halves).floor_div(2)
-  }
-
-  frame = @start + moved
+  frame = @content_frame(elapsed)
   var canvas = match @kind {
     :gap => Canvas {}
-    :clip(reel) => Canvas { seen: [Seen { reel, frame }], cover: 1.0, is_opaque: true }
+    :clip(reel) => Canvas { seen: [Seen { clip: @name, reel, frame }], cover: 1.0, is_opaque: true }
     :stack(tracks) => paint_stack(tracks, frame)
     :track(cuts) => paint_track(cuts, frame)
   }
@@ -182,4 +185,36 @@ fn paint_track(cuts: [Cut], frame: Int) -> Canvas {
   }
 
   canvas
+}
+
+// Every frame that a clip shows or skips between two moments, if it's on the canvas of each track
+// and nest around it at every one of their frames in between.
+pub fn Edit.sweep(self, from: Int, to: Int) -> List<Seen> {
+  if not @is_enabled { return [] }
+  first = min(@content_frame(from), @content_frame(to))
+  last = max(@content_frame(from), @content_frame(to))
+  var swept = List<Seen>()
+  match @kind {
+    :gap => {}
+    :clip(reel) => for frame in first..=last { swept.push(Seen { clip: @name, reel, frame }) }
+    :stack(tracks) => {
+      for track in tracks { swept.append(track.sweep(first, last)) }
+      for frame in first..=last { keep_seen(edit swept, paint_stack(tracks, frame)) }
+    }
+    :track(cuts) => {
+      var start = 0
+      for cut in cuts {
+        swept.append(cut.item.sweep(first - start, last - start))
+        start += cut.item.length
+      }
+
+      for frame in first..=last { keep_seen(edit swept, paint_track(cuts, frame)) }
+    }
+  }
+
+  swept
+}
+
+fn keep_seen(edit swept: List<Seen>, canvas: Canvas) {
+  swept.retain(one => canvas.seen.any(seen => seen.clip == one.clip))
 }

@@ -82,7 +82,7 @@ fn check_frames(lists: Turnover, painted: [Canvas]) {
   }
 }
 
-fn check_pulls(sheet: Str, seen: [Seen], handles: Int, skips_frames: Bool) {
+fn check_pulls(sheet: Str, seen: [Seen], handles: Int) {
   var wanted = Set<(Text, Int)>(), fetched = Set<(Text, Int)>()
   for one in seen {
     for frame in max(one.frame - handles, 100)..min(one.frame + handles + 1, 200) {
@@ -99,8 +99,7 @@ fn check_pulls(sheet: Str, seen: [Seen], handles: Int, skips_frames: Bool) {
     for frame in first..end { expect fetched.add((row[0], frame)) }
   }
 
-  // The frames that fast motion skips are fetched with those around them.
-  expect if skips_frames { fetched.has_all(wanted) } else { fetched == wanted }
+  expect fetched == wanted
 }
 
 // Returns none if the episode is rightly refused.
@@ -117,7 +116,9 @@ fn check_episode(root: Edit, handles: Length) -> Turnover? {
 
   lists = prepare(file, choices)
   check_frames(lists, painted)
-  check_pulls(lists.pulls, seen, handles, root.skips_frames())
+  var needed = seen
+  for frame in 1..root.length { needed.append(root.sweep(frame - 1, frame)) }
+  check_pulls(lists.pulls, needed, handles)
   lists
 }
 
@@ -126,7 +127,7 @@ test "the lists agree with the model" {
   var refused = 0, with_dissolves = 0, with_effects = 0
   for seed in 0..2000 {
     var rng = random.new(u64(seed))
-    lists = check_episode(model.random_stack(edit rng, seed % 3), rng.below(4)) else {
+    lists = check_episode(model.random_stack(edit rng, "V", seed % 3), rng.below(4)) else {
       refused += 1
       continue
     }
@@ -137,4 +138,19 @@ test "the lists agree with the model" {
 
   // The random episodes have to reach each kind of outcome.
   expect 20 < refused < 400 and with_dissolves > 200 and with_effects > 200
+}
+
+test "fast nests agree with the model" {
+  set_time_limit(120s)
+  var interrupted = 0
+  for seed in 0..1000 {
+    var rng = random.new(u64(seed))
+    root = model.random_time_lapse(edit rng, seed % 2)
+    _ = check_episode(root, rng.below(2)) else continue
+    is_seen = [0, 1].all(frame => root.paint(frame).seen.any(one => one.clip == "base"))
+    if is_seen and not root.sweep(0, 1).any(one => one.clip == "base") { interrupted += 1 }
+  }
+
+  // Enough of them have to hide the long clip between two frames that show it.
+  expect interrupted > 30
 }
