@@ -3,7 +3,11 @@
 import random
 import ./otio_samples
 
-pub type Finish = untouched | blurred | keyed  // A blur is opaque, and a key isn't.
+// A blur is opaque, a key isn't, and a grade is ignored.
+pub type Finish = untouched | blurred | keyed | graded
+
+// A card is opaque, a title isn't, and a burn-in is ignored.
+pub type Generator = black | card | title | burn_in
 
 pub data Edit {
   name: Text,  // which no other item of the episode has
@@ -11,20 +15,39 @@ pub data Edit {
   start: Int,
   length: Int,
   halves: Int = 2,  // the speed, in halves of normal speed
+  is_ramped: Bool = false,
   finish: Finish = :untouched,
+  has_alpha: Bool = false,
   is_enabled: Bool = true,
 }
 
-pub type Kind = gap | clip(Text) | track(List<Cut>) | stack(List<Edit>)
+pub type Kind =
+  | gap
+  | clip(Text)
+  | offline
+  | generator(Generator)
+  | track(List<Cut>)
+  | stack(List<Edit>)
 
-// An item of a track, and the transition into it, which has no frames if it's a plain cut.
-pub data Cut { item: Edit, before: Int = 0, after: Int = 0, is_wipe: Bool = false }
+// An item of a track, and the transition into it, which has no frames if it's a plain cut. The gap
+// that a track's last transition leads into `is_implied`, and isn't in the file.
+pub data Cut {
+  item: Edit,
+  before: Int = 0,
+  after: Int = 0,
+  is_wipe: Bool = false,
+  is_implied: Bool = false,
+}
+
+fn random_finish(edit rng: random.Rng, one_in: Int) -> Finish {
+  if rng.below(one_in) == 0 { Finish.all[1 + rng.below(3)] } else { :untouched }
+}
 
 fn random_track(edit rng: random.Rng, name: Str, depth: Int) -> Edit {
-  var cuts = List<Cut>(), length = 0, room = 0
+  var cuts = List<Cut>(), length = 0, room = 3
   for index in 0..1 + rng.below(4) {
     var cut = Cut { item: random_item(edit rng, "{name}.{index}", depth, length) }
-    if not cuts.is_empty() and rng.below(3) == 0 {
+    if rng.below(if index == 0 { 8 } else { 3 }) == 0 {
       cut.before = rng.below(min(room, 3) + 1)
       cut.after = rng.below(min(cut.item.length, 3) + 1)
       cut.is_wipe = rng.below(6) == 0
@@ -35,7 +58,20 @@ fn random_track(edit rng: random.Rng, name: Str, depth: Int) -> Edit {
     cuts.push(cut)
   }
 
-  Edit { name, kind: :track(cuts), start: 0, length, is_enabled: rng.below(12) > 0 }
+  if rng.below(8) == 0 {
+    item = Edit { name: "{name}.end", kind: :gap, start: 0, length: rng.below(3) }
+    cuts.push(Cut {
+      item,
+      before: rng.below(min(room, 3) + 1),
+      after: item.length,
+      is_implied: true,
+    })
+
+    length += item.length
+  }
+
+  finish = random_finish(edit rng, 20)
+  Edit { name, kind: :track(cuts), start: 0, length, finish, is_enabled: rng.below(12) > 0 }
 }
 
 pub fn random_stack(edit rng: random.Rng, name: Str, depth: Int) -> Edit {
@@ -60,70 +96,121 @@ pub fn random_time_lapse(edit rng: random.Rng, depth: Int) -> Edit {
 fn random_item(edit rng: random.Rng, name: Str, depth: Int, position: Int) -> Edit {
   length = rng.below(9)
   choice = rng.below(10)
-  if choice < 3 { return Edit { name, kind: :gap, start: 0, length } }
+  if choice < 3 {
+    return Edit { name, kind: :gap, start: 0, length, finish: random_finish(edit rng, 12) }
+  }
 
   var item = if choice < 5 and depth > 0 {
     Edit { ..random_stack(edit rng, name, depth - 1), start: rng.below(8) - 1, length }
   } else {
     start = if rng.below(2) == 0 { 130 + position } else { 100 + rng.below(98) }
-    Edit { name, kind: :clip(["A", "B", "C"][rng.below(3)]), start, length }
+    Edit { name, kind: random_media(edit rng), start, length, has_alpha: rng.below(20) == 0 }
   }
 
   item.is_enabled = rng.below(10) > 0
   if rng.below(8) == 0 { item.halves = rng.below(9) - 4 }
-  if rng.below(8) == 0 {
-    item.finish = if rng.below(2) == 0 { :blurred } else { :keyed }
-  }
-
+  item.is_ramped = rng.below(60) == 0
+  item.finish = random_finish(edit rng, 6)
   item
 }
 
+fn random_media(edit rng: random.Rng) -> Kind {
+  if rng.below(100) == 0 { return :offline }
+  if rng.below(8) == 0 { return :generator(Generator.all[rng.below(4)]) }
+  :clip(["A", "B", "C"][rng.below(3)])
+}
+
+// The names of the clips to give to `--alpha`.
+pub fn Edit.with_alpha(self) -> List<Text> {
+  match @kind {
+    :stack(tracks) => tracks.flat_map(track => track.with_alpha())
+    :track(cuts) => cuts.flat_map(cut => cut.item.with_alpha())
+    else => if @has_alpha { [@name] } else { [] }
+  }
+}
+
+fn named(written: Str, name: Str) -> Text { otio_samples.having(written, "\"name\":\"{name}\"") }
+
 pub fn Edit.otio(self) -> Text {
   body = match @kind {
-    :gap => otio_samples.object("Gap.1", [])
-    :clip(reel) => otio_samples.untrimmed_clip(reel, otio_samples.media(reel))
-    :stack(tracks) => otio_samples.stack(tracks.map(track => track.otio()))
-    :track(cuts) => otio_samples.track(cuts.flat_map(cut => cut.otio()))
+    :gap => named(otio_samples.object("Gap.1", []), @name)
+    :clip(reel) => otio_samples.untrimmed_clip(@name, otio_samples.media(reel))
+    :offline => otio_samples.untrimmed_clip(@name, otio_samples.object("MissingReference.1", []))
+    :generator(kind) => otio_samples.untrimmed_clip(@name, otio_samples.generated(kind.name))
+    :stack(tracks) => named(otio_samples.stack(tracks.map(track => track.otio())), @name)
+    :track(cuts) => named(otio_samples.track(cuts.flat_map(cut => cut.otio())), @name)
   }
 
   var effects = List<Text>()
   if @finish != :untouched { effects.push(otio_samples.effect(@finish.name)) }
+  if @is_ramped { effects.push(otio_samples.object("TimeEffect.1", [])) }
   if @halves != 2 {
     effects.push(otio_samples.object("LinearTimeWarp.1", ["\"time_scalar\":{F64(@halves) / 2.0}"]))
   }
 
-  written = otio_samples.with_effects(otio_samples.trimmed(body, @start, @length), effects)
+  // Half of the tracks leave their length to be worked out.
+  is_whole = @kind is :track(_) and @length % 2 == 0
+  timed = if is_whole { body } else { otio_samples.trimmed(body, @start, @length) }
+  written = otio_samples.with_effects(timed, effects)
   if @is_enabled { written } else { otio_samples.disabled(written) }
 }
 
-fn Cut.otio(self) -> List<Text> {
-  if @before + @after == 0 { return [@item.otio()] }
-  kind = if @is_wipe { "Wipe" } else { "SMPTE_Dissolve" }
-  [otio_samples.transition(@before, @after, kind), @item.otio()]
+fn Cut.name(self) -> Text { "into {@item.name}" }
+
+fn Cut.kind(self) -> Str {
+  if @is_wipe { "Wipe" } else { "SMPTE_Dissolve" }
 }
 
+fn Cut.otio(self) -> List<Text> {
+  var written = List<Text>()
+  if @before + @after > 0 {
+    written.push(named(otio_samples.transition(@before, @after, @kind()), @name()))
+  }
+
+  if not @is_implied { written.push(@item.otio()) }
+  written
+}
+
+// Where a layer is in the last transition that it went through.
+pub type Side = neither | outgoing | incoming
+
 // A frame of a recording, and the share of the screen's light that comes from it.
-pub data Seen { clip: Text = "", reel: Text, frame: Int, share: F64 = 1.0 }
+pub data Seen { clip: Text = "", reel: Text, frame: Int, share: F64 = 1.0, side: Side = :neither }
+
+// Something that's on the screen, and the work that it needs.
+pub data Layer { name: Text, work: Text, role: Role }
+
+pub type Role =
+  | footage  // which is in the canvas's `seen`
+  | ramped(reel: Text)
+  | untraceable
+  | black
+  | transition(step: Int, length: Int)
+  | other
 
 // `cover` is how much it blocks of what's under it. Neither it nor a share means much if the frame
 // `needs_work`.
 pub data Canvas {
+  layers: List<Layer> = [],
   seen: List<Seen> = [],
   cover: F64 = 0.0,
   is_opaque: Bool = false,
   needs_work: Bool = false,
-  has_transition: Bool = false,
 }
 
 // Adds two canvases, each dimmed to its share.
 fn added(first: Canvas, first_share: F64, second: Canvas, second_share: F64) -> Canvas {
   Canvas {
+    layers: first.layers + second.layers,
     seen: first.seen.map(seen => Seen { ..seen, share: seen.share * first_share })
       + second.seen.map(seen => Seen { ..seen, share: seen.share * second_share }),
     cover: first.cover * first_share + second.cover * second_share,
     needs_work: first.needs_work or second.needs_work,
-    has_transition: first.has_transition or second.has_transition,
   }
+}
+
+fn Canvas.on_side(self, side: Side) -> Canvas {
+  Canvas { ..self, seen: @seen.map(seen => Seen { ..seen, side }) }
 }
 
 fn Edit.content_frame(self, elapsed: Int) -> Int {
@@ -131,19 +218,55 @@ fn Edit.content_frame(self, elapsed: Int) -> Int {
   @start + if @halves < 0 { moved.ceil_div(2) } else { moved.floor_div(2) }
 }
 
+fn Edit.work(self) -> Text {
+  var work = List<Text>()
+  if @finish is :blurred | :keyed { work.push(@finish.name) }
+  if @has_alpha { work.push("alpha") }
+  if @kind is :generator(kind) and kind != :black { work.push(kind.name) }
+  if @kind is :clip(_) | :track(_) | :stack(_) {
+    if @is_ramped {
+      work.push("speed ramp, for which the whole recording is fetched")
+    } else if @halves != 2 {
+      work.push(if @halves == 0 { "freeze frame" } else { "speed {@halves * 50}%" })
+    }
+  }
+
+  work.join("; ")
+}
+
+// A canvas that this item fills by itself.
+fn Edit.alone(self, role: Role) -> Canvas {
+  Canvas { layers: [Layer { name: @name, work: @work(), role }], cover: 1.0, is_opaque: true }
+}
+
+// A track or a nest is only a layer of its own if it needs work and has something on its canvas.
+fn Edit.around(self, take inner: Canvas) -> Canvas {
+  if @is_ramped { return @alone(:untraceable) }
+  if inner.layers.is_empty() or @work().is_empty() { return inner }
+  Canvas { ..inner, layers: @alone(:other).layers + inner.layers }
+}
+
 pub fn Edit.paint(self, elapsed: Int) -> Canvas {
   if not @is_enabled { return Canvas {} }
   frame = @content_frame(elapsed)
   var canvas = match @kind {
-    :gap => Canvas {}
-    :clip(reel) => Canvas { seen: [Seen { clip: @name, reel, frame }], cover: 1.0, is_opaque: true }
-    :stack(tracks) => paint_stack(tracks, frame)
-    :track(cuts) => paint_track(cuts, frame)
+    :gap => if @work().is_empty() { Canvas {} } else { @alone(:other) }
+    :clip(reel) if @is_ramped => @alone(:ramped(reel))
+    :clip(reel) => Canvas { ..@alone(:footage), seen: [Seen { clip: @name, reel, frame }] }
+    :offline => @alone(:untraceable)
+    :generator(:black) => @alone(:black)
+    :generator(:burn_in) => Canvas {}
+    :generator(:card | :title) => @alone(:other)
+    :stack(tracks) => @around(paint_stack(tracks, frame))
+    :track(cuts) => @around(paint_track(cuts, frame))
   }
 
-  if canvas.seen.is_empty() { return canvas }
-  if @halves != 2 or @finish != :untouched { canvas.needs_work = true }
-  if @finish == :keyed { canvas.is_opaque = false }
+  if canvas.layers.is_empty() { return canvas }
+  if not @work().is_empty() { canvas.needs_work = true }
+  if @finish == :keyed or @has_alpha or @kind is :gap | :generator(:title) {
+    canvas.is_opaque = false
+  }
+
   canvas
 }
 
@@ -164,20 +287,16 @@ fn paint_stack(tracks: [Edit], frame: Int) -> Canvas {
 
 fn paint_track(cuts: [Cut], frame: Int) -> Canvas {
   var canvas = Canvas {}, start = 0
+  if frame < 0 { return canvas }
   for index, cut in cuts {
     if start - cut.before <= frame < start + cut.after {
-      previous = cuts[index - 1].item
-      outgoing = previous.paint(frame - start + previous.length)
-      incoming = cut.item.paint(frame - start)
-      progress = F64(frame - start + cut.before) / F64(cut.before + cut.after)
-      mixed = added(outgoing, 1.0 - progress, incoming, progress)
-      if mixed.seen.is_empty() { return Canvas {} }
-      return Canvas {
-        ..mixed,
-        is_opaque: outgoing.is_opaque and incoming.is_opaque,
-        needs_work: mixed.needs_work or cut.is_wipe,
-        has_transition: true,
+      outgoing = if cuts.get(index - 1) is some(previous) {
+        previous.item.paint(frame - start + previous.item.length)
+      } else {
+        Canvas {}
       }
+
+      return paint_transition(cut, frame - start, outgoing, cut.item.paint(frame - start))
     }
 
     if start <= frame < start + cut.item.length { canvas = cut.item.paint(frame - start) }
@@ -187,15 +306,30 @@ fn paint_track(cuts: [Cut], frame: Int) -> Canvas {
   canvas
 }
 
+// `offset` counts frames from the cut.
+fn paint_transition(cut: Cut, offset: Int, outgoing: Canvas, incoming: Canvas) -> Canvas {
+  (step, length) = (offset + cut.before, cut.before + cut.after)
+  progress = F64(step) / F64(length)
+  mixed = added(outgoing.on_side(:outgoing), 1.0 - progress, incoming.on_side(:incoming), progress)
+  if mixed.layers.is_empty() { return Canvas {} }
+  layer = Layer { name: cut.name(), work: cut.kind(), role: :transition(step, length) }
+  Canvas {
+    ..mixed,
+    layers: [layer] + mixed.layers,
+    is_opaque: outgoing.is_opaque and incoming.is_opaque,
+    needs_work: mixed.needs_work or cut.is_wipe,
+  }
+}
+
 // Every frame that a clip shows or skips between two moments, if it's on the canvas of each track
 // and nest around it at every one of their frames in between.
 pub fn Edit.sweep(self, from: Int, to: Int) -> List<Seen> {
-  if not @is_enabled { return [] }
+  if not @is_enabled or @is_ramped { return [] }
   first = min(@content_frame(from), @content_frame(to))
   last = max(@content_frame(from), @content_frame(to))
   var swept = List<Seen>()
   match @kind {
-    :gap => {}
+    :gap | :offline | :generator(_) => {}
     :clip(reel) => for frame in first..=last { swept.push(Seen { clip: @name, reel, frame }) }
     :stack(tracks) => {
       for track in tracks { swept.append(track.sweep(first, last)) }

@@ -55,9 +55,12 @@ pub fn with_effects(written: Str, effects: [Text]) -> Text {
   having(written, list("effects", effects))
 }
 
+pub fn generated(kind: Str) -> Text {
+  object("GeneratorReference.1", ["\"generator_kind\":\"{kind}\""])
+}
+
 pub fn generator(kind: Str, length: Int) -> Text {
-  reference = object("GeneratorReference.1", ["\"generator_kind\":\"{kind}\""])
-  trimmed(untrimmed_clip(kind, reference), 0, length)
+  trimmed(untrimmed_clip(kind, generated(kind)), 0, length)
 }
 
 pub fn transition(before: Int, after: Int, kind: Str = "SMPTE_Dissolve") -> Text {

@@ -1,7 +1,7 @@
 // Reads the three lists back, and compares them with the model's picture of every frame.
 import csv
 import random
-import ./model { Canvas, Edit, Seen }
+import ./model { Canvas, Edit, Layer, Seen }
 import ./otio_samples
 
 const record_start = 86_400
@@ -70,15 +70,36 @@ fn check_frames(lists: Turnover, painted: [Canvas]) {
       continue
     }
 
-    expect canvas.needs_work or canvas.has_transition
+    expect canvas.needs_work or canvas.layers.any(layer => layer.role is :transition(_, _))
     expect listed.all(row => row[0] == effect)
-    layers = listed.filter(row => row[6] != "")
-    expect layers.map(row => row[6]).sorted() == canvas.seen.map(seen => seen.reel).sorted()
-    for row in layers {
-      shown = canvas.seen.filter(seen => seen.reel == row[6]).map(seen => seen.frame)
-      if frame_of(row[1]) == record_start + index { expect shown.has(frame_of(row[7])) }
-      if frame_of(row[2]) == record_start + index + 1 { expect shown.has(frame_of(row[8])) }
+    expect listed.map(row => row[4]).sorted() == canvas.layers.map(layer => layer.name).sorted()
+    for row in listed { check_row(row, canvas, record_start + index) }
+  }
+}
+
+// Checks a row of effects.csv against the canvas at one of its frames.
+fn check_row(row: [Text], canvas: Canvas, frame: Int) {
+  layer = canvas.layers.first_where(one => one.name == row[4]) else panic("the names match")
+  is_first = frame_of(row[1]) == frame
+  is_last = frame_of(row[2]) == frame + 1
+  if layer.role is not :transition(_, _) { expect row[5] == layer.work }
+  match layer.role {
+    :footage => {
+      seen = canvas.seen.first_where(one => one.clip == layer.name) else panic("it's footage")
+      expect row[6] == seen.reel
+      if is_first { expect frame_of(row[7]) == seen.frame }
+      if is_last { expect frame_of(row[8]) == seen.frame }
     }
+    :ramped(reel) => expect (row[6], frame_of(row[7]), frame_of(row[8])) == (reel, 100, 199)
+    :transition(step, length) => {
+      if is_first {
+        expect row[5].starts_with("{layer.work}: frames {step + 1} to ")
+      }
+
+      if is_last { expect row[5].ends_with(" to {step + 1} of {length}") }
+    }
+    :black => expect row[6] == "BL"
+    :untraceable | :other => expect row[6] == ""
   }
 }
 
@@ -102,29 +123,64 @@ fn check_pulls(sheet: Str, seen: [Seen], handles: Int) {
   expect fetched == wanted
 }
 
+// The names of the layers that can't be traced to recorded frames.
+fn flawed(canvas: Canvas) -> List<Text> {
+  canvas.layers.filter(layer => layer.role == :untraceable).map(layer => layer.name)
+    + canvas.seen.filter(one => one.frame < 100 or one.frame >= 200).map(one => one.clip)
+}
+
+// Each flawed item has to be named once, at the first frame where it's seen.
+fn check_refusal(reasons: [Text], painted: [Canvas]) {
+  var wanted = Map<Text, Int>()
+  for index, canvas in painted {
+    for name in flawed(canvas) { _ = wanted.get_or_insert(name, record_start + index) }
+  }
+
+  named = Map.of(reasons, reason => {
+    [timecode, path, _] = reason.split_text(": ").list() else panic("a reason has three parts")
+    (copy path.words().last() else "", frame_of(timecode))
+  })
+
+  expect named == wanted and reasons.size == wanted.size
+}
+
+fn needed_frames(root: Edit, painted: [Canvas]) -> List<Seen> {
+  var needed = painted.flat_map(canvas => canvas.seen)
+  for frame in 1..root.length { needed.append(root.sweep(frame - 1, frame)) }
+  for layer in painted.flat_map(canvas => canvas.layers) {
+    :ramped(reel) = layer.role else continue
+    for frame in 100..200 { needed.push(Seen { reel, frame }) }
+  }
+
+  needed
+}
+
 // Returns none if the episode is rightly refused.
 fn check_episode(root: Edit, handles: Length) -> Turnover? {
   :stack(tracks) = root.kind else panic("an episode is a stack")
   file = otio_samples.episode(tracks.map(track => track.otio()))
   painted = List.filled_by(root.length, frame => root.paint(frame))
-  seen = painted.flat_map(canvas => canvas.seen)
-  choices = Choices { handles, hints: Hints { opaque: ["blurred"] } }
-  if seen.any(one => one.frame < 100 or one.frame >= 200) {
-    expect prepare(file, choices) fails Refusal { .. }
+  hints = Hints {
+    opaque: ["blurred", "card"],
+    ignored: ["graded", "burn_in"],
+    with_alpha: root.with_alpha(),
+  }
+
+  lists = prepare(file, Choices { handles, hints }) catch Refusal { reasons } {
+    expect not reasons.is_empty()
+    check_refusal(reasons, painted)
     return none
   }
 
-  lists = prepare(file, choices)
+  expect painted.all(canvas => flawed(canvas).is_empty())
   check_frames(lists, painted)
-  var needed = seen
-  for frame in 1..root.length { needed.append(root.sweep(frame - 1, frame)) }
-  check_pulls(lists.pulls, needed, handles)
+  check_pulls(lists.pulls, needed_frames(root, painted), handles)
   lists
 }
 
 test "the lists agree with the model" {
   set_time_limit(120s)
-  var refused = 0, with_dissolves = 0, with_effects = 0
+  var refused = 0, with_dissolves = 0, with_effects = 0, works = Set<Text>()
   for seed in 0..2000 {
     var rng = random.new(u64(seed))
     lists = check_episode(model.random_stack(edit rng, "V", seed % 3), rng.below(4)) else {
@@ -134,10 +190,12 @@ test "the lists agree with the model" {
 
     if lists.cuts.contains(" D  ") { with_dissolves += 1 }
     if lists.cuts.contains("FX") { with_effects += 1 }
+    for row in csv.rows(lists.effects, ',') { _ = works.add(row[5].words().first() else "") }
   }
 
   // The random episodes have to reach each kind of outcome.
   expect 20 < refused < 400 and with_dissolves > 200 and with_effects > 200
+  expect ["alpha", "card", "title", "freeze", "speed", "Wipe:"].all(work => works.has(work))
 }
 
 test "fast nests agree with the model" {
