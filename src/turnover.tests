@@ -63,6 +63,10 @@ fn check_frames(lists: Turnover, painted: [Canvas]) {
   rows = csv.rows(lists.effects, ',')
   expect frames.size == painted.size
   for index, canvas in painted {
+    if simple_dissolve_at(painted, index) is some(length) {
+      expect frames[index..index + length].all(frame => frame.effect is none)
+    }
+
     listed = rows[1..].filter(row => frame_of(row[1]) <= record_start + index < frame_of(row[2]))
     effect = frames[index].effect else {
       expect not canvas.needs_work and listed.is_empty()
@@ -75,6 +79,27 @@ fn check_frames(lists: Turnover, painted: [Canvas]) {
     expect listed.map(row => row[4]).sorted() == canvas.layers.map(layer => layer.name).sorted()
     for row in listed { check_row(row, canvas, record_start + index) }
   }
+}
+
+// Returns the length of the dissolve that starts at this frame, if it's seen whole and alone, and
+// the same footage runs on through each of its sides.
+fn simple_dissolve_at(painted: [Canvas], start: Int) -> Int? {
+  first = try painted[start].layers.first_where(layer => layer.role is :transition(0, _))
+  :transition(_, length) = first.role else panic("it's a transition")
+  for step in 0..length {
+    canvas = try painted.get(start + step)
+    transitions = canvas.layers.filter(layer => layer.role is :transition(_, _))
+    is_simple = not canvas.needs_work
+      and transitions == [Layer { ..first, role: :transition(step, length) }]
+      and rewound(canvas, step) == rewound(painted[start], 0)
+    if not is_simple { return none }
+  }
+
+  length
+}
+
+fn rewound(canvas: Canvas, frames: Int) -> List<Text> {
+  canvas.seen.map(one => "{one.side} {one.reel}{one.frame - frames}").sorted()
 }
 
 // Checks a row of effects.csv against the canvas at one of its frames.
