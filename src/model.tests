@@ -9,6 +9,31 @@ pub type Finish = untouched | blurred | keyed | graded
 // A card is opaque, a title isn't, and a burn-in is ignored.
 pub type Generator = black | card | title | burn_in
 
+pub data FrameRate { base: Int = 24, is_ntsc: Bool = false }
+
+// How long `base` frames take.
+fn FrameRate.milliseconds(self) -> Int {
+  if @is_ntsc { 1001 } else { 1000 }
+}
+
+pub fn FrameRate.per_second(self) -> F64 { F64(@base * 1000) / F64(@milliseconds()) }
+
+pub fn FrameRate.name(self) -> Text {
+  if @is_ntsc { @per_second().to_fixed(3) } else { "{@base}" }
+}
+
+pub fn random_rate(edit rng: random.Rng) -> FrameRate {
+  base = [24, 25, 30, 48, 60][rng.below(5)]
+  FrameRate { base, is_ntsc: base != 25 and rng.below(2) == 0 }
+}
+
+// The reel D was shot at the `other` rate, and the rest at the episode's.
+pub data Rates { episode: FrameRate = FrameRate {}, other: FrameRate = FrameRate {} }
+
+pub fn Rates.of_reel(self, reel: Str) -> FrameRate {
+  if reel == "D" { @other } else { @episode }
+}
+
 pub data Edit {
   name: Text,  // which no other item of the episode has
   kind: Kind,
@@ -19,6 +44,7 @@ pub data Edit {
   finish: Finish = :untouched,
   has_alpha: Bool = false,
   is_enabled: Bool = true,
+  rates: Rates = Rates {},
 }
 
 pub type Kind =
@@ -84,7 +110,8 @@ pub fn random_stack(edit rng: random.Rng, name: Str, depth: Int) -> Edit {
 // One fast nest, which passes over short clips on top of a long one, in either direction. Other
 // random episodes hardly ever hide a clip between two frames that show it.
 pub fn random_time_lapse(edit rng: random.Rng, depth: Int) -> Edit {
-  base = Edit { name: "base", kind: :clip("D"), start: 100, length: 40, halves: 1 + rng.below(4) }
+  kind = Kind.clip(["D", "E"][rng.below(2)])
+  base = Edit { name: "base", kind, start: 100, length: 40, halves: 1 + rng.below(4) }
   upper = Edit { ..random_stack(edit rng, "V", depth), start: -rng.below(8), length: 40 }
   halves = (3 + rng.below(18)) * [1, -1][rng.below(2)]
   start = if halves < 0 { 30 + rng.below(10) } else { rng.below(5) }
@@ -117,7 +144,23 @@ fn random_item(edit rng: random.Rng, name: Str, depth: Int, position: Int) -> Ed
 fn random_media(edit rng: random.Rng) -> Kind {
   if rng.below(100) == 0 { return :offline }
   if rng.below(8) == 0 { return :generator(Generator.all[rng.below(4)]) }
+  if rng.below(10) == 0 { return :clip("D") }
   :clip(["A", "B", "C"][rng.below(3)])
+}
+
+// Gives these rates to the item and to all that's in it.
+pub fn Edit.at_rates(self, rates: Rates) -> Edit {
+  kind: Kind = match @kind {
+    :stack(tracks) => :stack(tracks.map(track => track.at_rates(rates)))
+    :track(cuts) => :track(cuts.map(cut => Cut { ..cut, item: cut.item.at_rates(rates) }))
+    else => @kind
+  }
+
+  Edit { ..self, kind, rates }
+}
+
+fn Edit.content_rate(self) -> FrameRate {
+  if @kind is :clip(reel) { @rates.of_reel(reel) } else { @rates.episode }
 }
 
 // The names of the clips to give to `--alpha`.
@@ -132,9 +175,10 @@ pub fn Edit.with_alpha(self) -> List<Text> {
 fn named(written: Str, name: Str) -> Text { otio_samples.having(written, "\"name\":\"{name}\"") }
 
 pub fn Edit.otio(self) -> Text {
+  content_rate = @content_rate().per_second()
   body = match @kind {
     :gap => named(otio_samples.object("Gap.1", []), @name)
-    :clip(reel) => otio_samples.untrimmed_clip(@name, otio_samples.media(reel))
+    :clip(reel) => otio_samples.untrimmed_clip(@name, otio_samples.media(reel, content_rate))
     :offline => otio_samples.untrimmed_clip(@name, otio_samples.object("MissingReference.1", []))
     :generator(kind) => otio_samples.untrimmed_clip(@name, otio_samples.generated(kind.name))
     :stack(tracks) => named(otio_samples.stack(tracks.map(track => track.otio())), @name)
@@ -150,7 +194,11 @@ pub fn Edit.otio(self) -> Text {
 
   // Half of the tracks leave their length to be worked out.
   is_whole = @kind is :track(_) and @length % 2 == 0
-  timed = if is_whole { body } else { otio_samples.trimmed(body, @start, @length) }
+  trim = otio_samples.range_of(
+    otio_samples.time(F64(@start), content_rate),
+    otio_samples.time(F64(@length), @rates.episode.per_second()),
+  )
+  timed = if is_whole { body } else { otio_samples.having(body, "\"source_range\":{trim}") }
   written = otio_samples.with_effects(timed, effects)
   if @is_enabled { written } else { otio_samples.disabled(written) }
 }
@@ -164,7 +212,8 @@ fn Cut.kind(self) -> Str {
 fn Cut.otio(self) -> List<Text> {
   var written = List<Text>()
   if @before + @after > 0 {
-    written.push(named(otio_samples.transition(@before, @after, @kind()), @name()))
+    rate = @item.rates.episode.per_second()
+    written.push(named(otio_samples.transition(@before, @after, @kind(), rate), @name()))
   }
 
   if not @is_implied { written.push(@item.otio()) }
@@ -214,8 +263,10 @@ fn Canvas.on_side(self, side: Side) -> Canvas {
 }
 
 fn Edit.content_frame(self, elapsed: Int) -> Int {
-  moved = elapsed * @halves
-  @start + if @halves < 0 { moved.ceil_div(2) } else { moved.floor_div(2) }
+  (content, episode) = (@content_rate(), @rates.episode)
+  moved = elapsed * @halves * content.base * episode.milliseconds()
+  per = 2 * episode.base * content.milliseconds()
+  @start + if @halves < 0 { moved.ceil_div(per) } else { moved.floor_div(per) }
 }
 
 fn Edit.work(self) -> Text {
@@ -231,6 +282,7 @@ fn Edit.work(self) -> Text {
     }
   }
 
+  if @content_rate() != @rates.episode { work.push("convert from {@content_rate().name()} fps") }
   work.join("; ")
 }
 

@@ -4,8 +4,12 @@ pub fn time(value: F64, rate: F64 = 24.0) -> Text {
   `{"OTIO_SCHEMA":"RationalTime.1","value":` + "{value},\"rate\":{rate}}"
 }
 
+pub fn range_of(start: Str, duration: Str) -> Text {
+  "\{\"start_time\":{start},\"duration\":{duration}}"
+}
+
 pub fn range(start: Int, length: Int, rate: F64 = 24.0) -> Text {
-  "\{\"start_time\":{time(F64(start), rate)},\"duration\":{time(F64(length), rate)}}"
+  range_of(time(F64(start), rate), time(F64(length), rate))
 }
 
 pub fn object(schema: Str, members: [Text]) -> Text {
@@ -43,9 +47,9 @@ pub fn track(children: [Text]) -> Text { object("Track.1", [list("children", chi
 
 pub fn stack(children: [Text]) -> Text { object("Stack.1", [list("children", children)]) }
 
-// An episode that starts at 01:00:00:00.
-pub fn episode(tracks: [Text]) -> Text {
-  start = "\"global_start_time\":{time(86_400.0)}"
+// An episode that starts at 01:00:00:00, unless another frame is given.
+pub fn episode(tracks: [Text], first_frame: Int = 86_400, rate: F64 = 24.0) -> Text {
+  start = "\"global_start_time\":{time(F64(first_frame), rate)}"
   object("Timeline.1", [`"name":"Pilot"`, start, "\"tracks\":{stack(tracks)}"])
 }
 
@@ -63,8 +67,8 @@ pub fn generator(kind: Str, length: Int) -> Text {
   trimmed(untrimmed_clip(kind, generated(kind)), 0, length)
 }
 
-pub fn transition(before: Int, after: Int, kind: Str = "SMPTE_Dissolve") -> Text {
-  offsets = "\"in_offset\":{time(F64(before))},\"out_offset\":{time(F64(after))}"
+pub fn transition(before: Int, after: Int, kind: Str = "SMPTE_Dissolve", rate: F64 = 24.0) -> Text {
+  offsets = "\"in_offset\":{time(F64(before), rate)},\"out_offset\":{time(F64(after), rate)}"
   object("Transition.1", ["\"transition_type\":\"{kind}\"", offsets])
 }
 

@@ -1,17 +1,38 @@
 // Reads the three lists back, and compares them with the model's picture of every frame.
 import csv
 import random
-import ./model { Canvas, Edit, Layer, Seen }
+import ./model { Canvas, Edit, FrameRate, Layer, Rates, Seen }
 import ./otio_samples
 
-const record_start = 86_400
+// All that varies from run to run, apart from the edit. `start` is the episode's first timecode.
+data Setup { rates: Rates, start: Int, is_drop_frame: Bool, handles: Length }
+
+fn has_drop_frame(rate: FrameRate) -> Bool { rate.is_ntsc and rate.base % 30 == 0 }
+
+// Each episode starts just before the end of a minute, where drop-frame timecode may skip.
+fn random_setup(edit rng: random.Rng, handles: Length) -> Setup {
+  rates = Rates { episode: model.random_rate(edit rng), other: model.random_rate(edit rng) }
+  start = (1 + rng.below(10)) * 60 * rates.episode.base - rng.below(40)
+  is_drop_frame = has_drop_frame(rates.episode) and rng.below(2) == 0
+  Setup { rates, start, is_drop_frame, handles }
+}
 
 fn number(text: Str) -> Int { text.to_int() else panic("that isn't a number") }
 
-fn frame_of(timecode: Str) -> Int {
-  [hours, minutes, seconds, frames] = timecode.split(':').map(number) else panic("not a timecode")
-  ((hours * 60 + minutes) * 60 + seconds) * 24 + frames
+// The frame of a reel that a timecode names.
+fn Setup.source(self, reel: Str, timecode: Str) -> Int {
+  rate = @rates.of_reel(reel)
+  drops = @is_drop_frame and has_drop_frame(rate)
+  expect timecode.contains(";") == drops
+  [hours, minutes, seconds, frames] =
+    timecode.replace(";", ":").split(':').map(number) else panic("that isn't a timecode")
+  all_minutes = hours * 60 + minutes
+  dropped = if drops { (all_minutes - all_minutes / 10) * rate.base / 15 } else { 0 }
+  (all_minutes * 60 + seconds) * rate.base + frames - dropped
 }
+
+// The frame of the episode that a timecode names.
+fn Setup.record(self, timecode: Str) -> Int { @source("", timecode) - @start }
 
 // One frame of the EDL as a finishing system would play it.
 data Played { seen: List<Seen>, effect: Text? }
@@ -20,15 +41,17 @@ fn played(reel: Str, frame: Int, share: F64) -> List<Seen> {
   if reel == "BL" { [] } else { [Seen { reel, frame, share }] }
 }
 
-fn play(list: Str) -> List<Played> {
+fn play(setup: Setup, list: Str) -> List<Played> {
   var frames = List<Played>(), previous_reel = "", previous_out = 0
   for line in list.lines() {
     words = line.words().list()
     if words.size < 8 { continue }
     reel = words[1]
-    [source_in, source_out, record_in, record_out] =
-      words.last_items(4).map(frame_of) else panic("there are four")
-    expect record_in == record_start + frames.size
+    times = words.last_items(4)
+    (source_in, source_out) = (setup.source(reel, times[0]), setup.source(reel, times[1]))
+    (record_in, record_out) = (setup.record(times[2]), setup.record(times[3]))
+    expect record_in == frames.size
+    if reel.starts_with("FX") { expect times[0] == times[2] }
     expect source_out - source_in == record_out - record_in
 
     overlap = if words[3] == "D" { number(words[4]) } else { 0 }
@@ -58,8 +81,8 @@ fn spelled(seen: [Seen]) -> List<Text> {
   seen.map(one => "{one.reel}{one.frame} at {one.share.to_fixed(6)}").sorted()
 }
 
-fn check_frames(lists: Turnover, painted: [Canvas]) {
-  frames = play(lists.cuts)
+fn check_frames(setup: Setup, lists: Turnover, painted: [Canvas]) {
+  frames = play(setup, lists.cuts)
   rows = csv.rows(lists.effects, ',')
   expect frames.size == painted.size
   for index, canvas in painted {
@@ -67,7 +90,7 @@ fn check_frames(lists: Turnover, painted: [Canvas]) {
       expect frames[index..index + length].all(frame => frame.effect is none)
     }
 
-    listed = rows[1..].filter(row => frame_of(row[1]) <= record_start + index < frame_of(row[2]))
+    listed = rows[1..].filter(row => setup.record(row[1]) <= index < setup.record(row[2]))
     effect = frames[index].effect else {
       expect not canvas.needs_work and listed.is_empty()
       expect spelled(frames[index].seen) == spelled(canvas.seen)
@@ -77,7 +100,7 @@ fn check_frames(lists: Turnover, painted: [Canvas]) {
     expect canvas.needs_work or canvas.layers.any(layer => layer.role is :transition(_, _))
     expect listed.all(row => row[0] == effect)
     expect listed.map(row => row[4]).sorted() == canvas.layers.map(layer => layer.name).sorted()
-    for row in listed { check_row(row, canvas, record_start + index) }
+    for row in listed { check_row(setup, row, canvas, index) }
   }
 }
 
@@ -103,19 +126,22 @@ fn rewound(canvas: Canvas, frames: Int) -> List<Text> {
 }
 
 // Checks a row of effects.csv against the canvas at one of its frames.
-fn check_row(row: [Text], canvas: Canvas, frame: Int) {
+fn check_row(setup: Setup, row: [Text], canvas: Canvas, frame: Int) {
   layer = canvas.layers.first_where(one => one.name == row[4]) else panic("the names match")
-  is_first = frame_of(row[1]) == frame
-  is_last = frame_of(row[2]) == frame + 1
+  is_first = setup.record(row[1]) == frame
+  is_last = setup.record(row[2]) == frame + 1
   if layer.role is not :transition(_, _) { expect row[5] == layer.work }
   match layer.role {
     :footage => {
       seen = canvas.seen.first_where(one => one.clip == layer.name) else panic("it's footage")
       expect row[6] == seen.reel
-      if is_first { expect frame_of(row[7]) == seen.frame }
-      if is_last { expect frame_of(row[8]) == seen.frame }
+      if is_first { expect setup.source(row[6], row[7]) == seen.frame }
+      if is_last { expect setup.source(row[6], row[8]) == seen.frame }
     }
-    :ramped(reel) => expect (row[6], frame_of(row[7]), frame_of(row[8])) == (reel, 100, 199)
+    :ramped(reel) => {
+      expect row[6] == reel
+      expect setup.source(reel, row[7]) == 100 and setup.source(reel, row[8]) == 199
+    }
     :transition(step, length) => {
       if is_first {
         expect row[5].starts_with("{layer.work}: frames {step + 1} to ")
@@ -128,7 +154,8 @@ fn check_row(row: [Text], canvas: Canvas, frame: Int) {
   }
 }
 
-fn check_pulls(sheet: Str, seen: [Seen], handles: Int) {
+fn check_pulls(setup: Setup, sheet: Str, seen: [Seen]) {
+  handles = setup.handles
   var wanted = Set<(Text, Int)>(), fetched = Set<(Text, Int)>()
   for one in seen {
     for frame in max(one.frame - handles, 100)..min(one.frame + handles + 1, 200) {
@@ -138,11 +165,15 @@ fn check_pulls(sheet: Str, seen: [Seen], handles: Int) {
 
   rows = csv.rows(sheet, ',')
   for row in rows[1..] {
-    first = frame_of(row[3])
-    end = frame_of(row[4])
+    first = setup.source(row[0], row[3])
+    end = setup.source(row[0], row[4])
     expect number(row[5]) == first - 100 and number(row[6]) == end - first
     expect wanted.has((row[0], first)) and wanted.has((row[0], end - 1))
+    expect row[1] == "/media/{row[0]}.mov" and row[2] == setup.rates.of_reel(row[0]).name()
     for frame in first..end { expect fetched.add((row[0], frame)) }
+
+    used = seen.filter(one => one.reel == row[0] and first <= one.frame < end).map(one => one.frame)
+    expect used.min() == first + number(row[7]) and used.max() == end - 1 - number(row[8])
   }
 
   expect fetched == wanted
@@ -155,15 +186,15 @@ fn flawed(canvas: Canvas) -> List<Text> {
 }
 
 // Each flawed item has to be named once, at the first frame where it's seen.
-fn check_refusal(reasons: [Text], painted: [Canvas]) {
+fn check_refusal(setup: Setup, reasons: [Text], painted: [Canvas]) {
   var wanted = Map<Text, Int>()
   for index, canvas in painted {
-    for name in flawed(canvas) { _ = wanted.get_or_insert(name, record_start + index) }
+    for name in flawed(canvas) { _ = wanted.get_or_insert(name, index) }
   }
 
   named = Map.of(reasons, reason => {
     [timecode, path, _] = reason.split_text(": ").list() else panic("a reason has three parts")
-    (copy path.words().last() else "", frame_of(timecode))
+    (copy path.words().last() else "", setup.record(timecode))
   })
 
   expect named == wanted and reasons.size == wanted.size
@@ -181,9 +212,10 @@ fn needed_frames(root: Edit, painted: [Canvas]) -> List<Seen> {
 }
 
 // Returns none if the episode is rightly refused.
-fn check_episode(root: Edit, handles: Length) -> Turnover? {
+fn check_episode(setup: Setup, root: Edit) -> Turnover? {
   :stack(tracks) = root.kind else panic("an episode is a stack")
-  file = otio_samples.episode(tracks.map(track => track.otio()))
+  rate = setup.rates.episode.per_second()
+  file = otio_samples.episode(tracks.map(track => track.otio()), setup.start, rate)
   painted = List.filled_by(root.length, frame => root.paint(frame))
   hints = Hints {
     opaque: ["blurred", "card"],
@@ -191,15 +223,16 @@ fn check_episode(root: Edit, handles: Length) -> Turnover? {
     with_alpha: root.with_alpha(),
   }
 
-  lists = prepare(file, Choices { handles, hints }) catch Refusal { reasons } {
+  choices = Choices { handles: setup.handles, is_drop_frame: setup.is_drop_frame, hints }
+  lists = prepare(file, choices) catch Refusal { reasons } {
     expect not reasons.is_empty()
-    check_refusal(reasons, painted)
+    check_refusal(setup, reasons, painted)
     return none
   }
 
   expect painted.all(canvas => flawed(canvas).is_empty())
-  check_frames(lists, painted)
-  check_pulls(lists.pulls, needed_frames(root, painted), handles)
+  check_frames(setup, lists, painted)
+  check_pulls(setup, lists.pulls, needed_frames(root, painted))
   lists
 }
 
@@ -208,7 +241,9 @@ test "the lists agree with the model" {
   var refused = 0, with_dissolves = 0, with_effects = 0, works = Set<Text>()
   for seed in 0..2000 {
     var rng = random.new(u64(seed))
-    lists = check_episode(model.random_stack(edit rng, "V", seed % 3), rng.below(4)) else {
+    setup = random_setup(edit rng, seed % 4)
+    root = model.random_stack(edit rng, "V", seed % 3).at_rates(setup.rates)
+    lists = check_episode(setup, root) else {
       refused += 1
       continue
     }
@@ -220,7 +255,9 @@ test "the lists agree with the model" {
 
   // The random episodes have to reach each kind of outcome.
   expect 20 < refused < 400 and with_dissolves > 200 and with_effects > 200
-  expect ["alpha", "card", "title", "freeze", "speed", "Wipe:"].all(work => works.has(work))
+  expect ["alpha", "card", "convert", "title", "freeze", "speed", "Wipe:"].all(
+    work => works.has(work)
+  )
 }
 
 test "fast nests agree with the model" {
@@ -228,8 +265,9 @@ test "fast nests agree with the model" {
   var interrupted = 0
   for seed in 0..1000 {
     var rng = random.new(u64(seed))
-    root = model.random_time_lapse(edit rng, seed % 2)
-    _ = check_episode(root, rng.below(2)) else continue
+    setup = random_setup(edit rng, seed / 2 % 2)
+    root = model.random_time_lapse(edit rng, seed % 2).at_rates(setup.rates)
+    _ = check_episode(setup, root) else continue
     is_seen = [0, 1].all(frame => root.paint(frame).seen.any(one => one.clip == "base"))
     if is_seen and not root.sweep(0, 1).any(one => one.clip == "base") { interrupted += 1 }
   }
