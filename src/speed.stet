@@ -34,4 +34,8 @@ fn simplest_fraction(number: F64) -> (Int, Int) {
 }
 
 // How many whole frames the content has advanced after `elapsed` frames.
-pub fn Speed.advance(self, elapsed: Int) -> Int { (@phase + elapsed * @frames).floor_div(@per) }
+pub fn Speed.advance(self, elapsed: Int) -> Int {
+  claim result * @per <= @phase + elapsed * @frames < (result + 1) * @per
+
+  (@phase + elapsed * @frames).floor_div(@per)
+}

@@ -75,12 +75,48 @@ pub type Track {
   pub readonly transitions: List<Transition>,
   pub readonly length: Length,
 }
+  // The slots fill the track from 0 to its length, with no gap and no overlap.
+  claim @length == if @slots.size == 0 { 0 } else { @slots[@slots.size - 1].end() }
+  claim @slots.size == 0 or @slots[0].start == 0
+  claim every i in 1..@slots.size { @slots[i - 1].end() == @slots[i].start }
+  claim every j in 0..@slots.size {
+    every i in 0..j { @slots[i].end() <= @slots[j].start }
+  }
+
+  // No two transitions overlap, and each stays within the items beside it.
+  claim every j in 0..@transitions.size {
+    every i in 0..j {
+      @transitions[i].frames.end <= @transitions[j].frames.start
+        and @transitions[i].next < @transitions[j].next
+    }
+  }
+  claim every transition in @transitions { transition.fits(@slots, @length) }
 
 pub data Slot { start: Length, item: Item }
+
+pub spec fn Slot.end(self) -> Int { @start + @item.length }
 
 // A transition lies across the cut before the slot `next`, and takes up no time of its own. At
 // either end of a track, it has an item on only one side.
 pub data Transition { label: Frozen<Label>, is_dissolve: Bool, frames: Span, next: Size }
+
+spec fn Transition.fits(self, slots: [Slot], length: Int) -> Bool {
+  if @next > slots.size { return false }
+  cut = if @next < slots.size { slots[@next].start } else { length }
+  @frames.start <= cut <= @frames.end
+    and (@next == 0 or slots[@next - 1].start <= @frames.start)
+    and (@next == slots.size or @frames.end <= slots[@next].end())
+}
+
+// Whether a slot is seen on its track at this frame. In a transition, the items on both sides play
+// on past their cut.
+pub spec fn Track.plays(self, index: Int, frame: Int) -> Bool {
+  0 <= index < @slots.size
+    and 0 <= frame < @length
+    and (@slots[index].start <= frame < @slots[index].end() or any transition in @transitions {
+      transition.frames.has(frame) and transition.next - 1 <= index <= transition.next
+    })
+}
 
 pub fn Track.new() -> Track { Track { slots: [], transitions: [], length: 0 } }
 
@@ -93,6 +129,12 @@ pub table Misfit    | message: Literal {
 }
 
 pub fn Track.add(edit self, take item: Item) {
+  claim if succeeds {
+    @slots == old @slots + [Slot { start: old @length, item: old item }]
+  }
+
+  claim @transitions == old @transitions
+
   end = Length.of(@length + item.length) else fail Misfit.too_long
   if @transitions.last() is some(last) and last.frames.end > end { fail Misfit.too_short }
   @slots.push(Slot { start: @length, item })
@@ -119,17 +161,28 @@ pub fn Track.add_transition(
 
 // Returns none if the frame is outside the track.
 pub fn Track.index_at(self, frame: Int) -> Int? {
+  claim (result is not none) == (0 <= frame < @length)
+  claim if result is some(index) { 0 <= index < @slots.size }
+  claim every index, slot in @slots { (result == index) == (slot.start <= frame < slot.end()) }
+
   if not (0 <= frame < @length) { return none }
   @slots.partition_point(slot => slot.start <= frame) - 1
 }
 
 pub fn Track.transition_at(self, frame: Int) -> read Transition? {
+  claim if result is some(found) { @transitions.has(found) and found.frames.has(frame) }
+  claim every transition in @transitions {
+    if transition.frames.has(frame) { result == transition }
+  }
+
   next = try @transitions.get(@transitions.partition_point(earlier => earlier.frames.end <= frame))
   if next.frames.has(frame) { next } else { none }
 }
 
 // The indexes of the slots that play at a frame. In a transition, those on both sides do.
 pub fn Track.playing_at(self, frame: Int) -> Span {
+  claim every index: Int { result.has(index) == @plays(index, frame) }
+
   index = @index_at(frame) else return Span { start: 0, end: 0 }
   transition = @transition_at(frame) else return Span { start: index, end: index + 1 }
   Span { start: max(transition.next - 1, 0), end: min(transition.next + 1, @slots.size) }
