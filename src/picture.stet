@@ -1,6 +1,7 @@
 // Works out what's visible at one frame of a timeline.
 import ./recording { Footage, Recording }
 import ./timeline { Flaw, Item, Label, Stack, Track, Transition }
+import ./visibility
 
 // What's visible at one frame. Whatever is hidden isn't in it.
 pub type Picture =
@@ -42,6 +43,20 @@ spec fn Picture.has_hidden_layer(self) -> Bool {
   }
 }
 
+pub spec fn Picture.has(self, part: Part) -> Bool {
+  match self {
+    :empty => false
+    :layer(label, image) => part.label == label and part.detail == :image(image)
+    :treated(label, inner) => (part.label == label and part.detail is :group) or inner.has(part)
+    :over(top, under) => top.has(part) or under.has(part)
+    :mix(blend, outgoing, incoming) => {
+      (part.label == blend.label and part.detail == :blend(blend))
+        or outgoing.has(part)
+        or incoming.has(part)
+    }
+  }
+}
+
 // Whether it hides all that's under it.
 pub fn Picture.is_opaque(self) -> Bool {
   claim result == @fills_frame()
@@ -62,12 +77,16 @@ pub type Detail = image(Image) | group | blend(Blend)
 
 // Lists them from the top down.
 pub fn Picture.parts(self) -> List<Part> {
+  claim every part: Part { result.has(part) == @has(part) }
+
   var parts = List<Part>()
   @add_parts(edit parts)
   parts
 }
 
 fn Picture.add_parts(self, edit parts: List<Part>) {
+  claim every part: Part { parts.has(part) == ((old parts).has(part) or @has(part)) }
+
   match self {
     :empty => {}
     :layer(label, image) => parts.push(Part { label, detail: :image(image) })
@@ -89,6 +108,9 @@ fn Picture.add_parts(self, edit parts: List<Part>) {
 
 // Returns what the item shows `offset` frames after its start.
 pub fn of_item(item: Item, offset: Int) -> Picture {
+  claim every part: Part { result.has(part) == visibility.shows(item, offset, part) }
+  claim (result is :empty) == visibility.is_blank(item, offset)
+  claim result.fills_frame() == visibility.covers(item, offset)
   claim not result.has_hidden_layer()
 
   frame = item.frame_at(offset)
@@ -120,6 +142,12 @@ fn with_effects(label: Frozen<Label>, take inner: Picture) -> Picture {
 }
 
 fn of_track(track: Track, frame: Int) -> Picture {
+  claim every part: Part {
+    result.has(part) == visibility.track_shows(track, frame, part)
+  }
+
+  claim (result is :empty) == visibility.is_track_blank(track, frame)
+  claim result.fills_frame() == visibility.track_covers(track, frame)
   claim not result.has_hidden_layer()
 
   index = track.index_at(frame) else return :empty
@@ -138,6 +166,16 @@ fn of_track(track: Track, frame: Int) -> Picture {
 }
 
 fn of_slot(track: Track, index: Int, frame: Int) -> Picture {
+  claim if track.slots.get(index) is some(slot) {
+    (every part: Part {
+      result.has(part) == visibility.shows(slot.item, frame - slot.start, part)
+    })
+      and (result is :empty) == visibility.is_blank(slot.item, frame - slot.start)
+      and result.fills_frame() == visibility.covers(slot.item, frame - slot.start)
+  } else {
+    result is :empty
+  }
+
   claim not result.has_hidden_layer()
 
   slot = track.slots.get(index) else return :empty
@@ -146,12 +184,26 @@ fn of_slot(track: Track, index: Int, frame: Int) -> Picture {
 
 // Looks down from the top, and no further than the first opaque layer.
 fn of_stack(stack: Stack, frame: Int) -> Picture {
+  claim every part: Part {
+    result.has(part) == visibility.stack_shows(stack, 0, frame, part)
+  }
+
+  claim (result is :empty) == visibility.is_stack_blank(stack, frame)
+  claim result.fills_frame() == visibility.stack_covers(stack, 0, frame)
   claim not result.has_hidden_layer()
 
   var seen = Picture.empty
-  for layer in reverse stack.layers {
+  for index, layer in reverse stack.layers {
     // The loop only goes on while there's somewhere left to see through.
     invariant not seen.fills_frame() and not seen.has_hidden_layer()
+    invariant not visibility.stack_covers(stack, index, frame)
+    invariant every part: Part {
+      seen.has(part) == visibility.stack_shows(stack, index, frame, part)
+    }
+
+    invariant (seen is :empty) == every above in stack.layers[index..] {
+      if visibility.is_playing(above, frame) { visibility.is_blank(above, frame) }
+    }
 
     if not (0 <= frame < layer.length) { continue }
     next = of_item(layer, frame)
@@ -168,6 +220,10 @@ fn laid_over(take top: Picture, take under: Picture) -> Picture {
   proved require not top.has_hidden_layer() and not under.has_hidden_layer()
   claim not result.has_hidden_layer()
   claim result.fills_frame() == (old under).fills_frame()
+  claim (result is :empty) == (old top is :empty and old under is :empty)
+  claim every part: Part {
+    result.has(part) == ((old top).has(part) or (old under).has(part))
+  }
 
   if under is :empty { return top }
   match take top {

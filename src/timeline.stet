@@ -3,6 +3,7 @@ import ./recording { Recording }
 import ./span { Span }
 import ./speed { Speed }
 import ./timecode { Rate }
+import ./visibility
 
 // Over a year at 24 frames a second. The bound keeps the arithmetic on frames from overflowing.
 pub const max_frames = 1_000_000_000
@@ -20,7 +21,7 @@ pub data Label {
   name: Text,
   effects: List<Text> = [],
   is_see_through: Bool = false,  // whether its effects may let lower tracks show
-}
+} where effects.size > 0 or not is_see_through
 
 pub fn Label.path(self) -> Text { path(@place, @name) }
 
@@ -39,7 +40,11 @@ pub data Item {
 }
 
 // The frame of its content that the item shows `offset` frames after its start.
-pub fn Item.frame_at(self, offset: Int) -> Int { @start + @speed.advance(offset) }
+pub fn Item.frame_at(self, offset: Int) -> Int {
+  claim result == visibility.content_frame(self, offset)
+
+  @start + @speed.advance(offset)
+}
 
 pub type Content =
   | nothing  // a gap, or anything that's disabled

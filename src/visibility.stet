@@ -1,0 +1,132 @@
+// What a viewer sees of a timeline, for the claims of the other modules. It asks of one part at a
+// time whether it's on the screen, and shares no code with the search that builds a picture.
+import ./picture { Blend, Image, Part }
+import ./timeline { Content, Item, Stack, Track, Transition }
+
+// The frame of its content that an item has reached, `offset` frames after its start.
+pub spec fn content_frame(item: Item, offset: Int) -> Int {
+  opaque
+  item.start + (item.speed.phase + offset * item.speed.frames).floor_div(item.speed.per)
+}
+
+pub spec fn is_playing(layer: Item, frame: Int) -> Bool { 0 <= frame < layer.length }
+
+// Whether the item puts nothing at all on the screen.
+pub spec fn is_blank(item: Item, offset: Int) -> Bool {
+  match item.content {
+    :nothing => true
+    :track(track) => is_track_blank(track, content_frame(item, offset))
+    :stack(stack) => is_stack_blank(stack, content_frame(item, offset))
+    :black | :generated | :recording(_) | :ramped(_) | :unusable(_) => false
+  }
+}
+
+pub spec fn is_track_blank(track: Track, frame: Int) -> Bool {
+  every index, slot in track.slots {
+    if track.plays(index, frame) { is_blank(slot.item, frame - slot.start) }
+  }
+}
+
+pub spec fn is_stack_blank(stack: Stack, frame: Int) -> Bool {
+  every layer in stack.layers {
+    if is_playing(layer, frame) { is_blank(layer, frame) }
+  }
+}
+
+// Whether the item hides all that's under it.
+pub spec fn covers(item: Item, offset: Int) -> Bool {
+  not item.label.is_see_through and match item.content {
+    :nothing => false
+    :track(track) => track_covers(track, content_frame(item, offset))
+    :stack(stack) => stack_covers(stack, 0, content_frame(item, offset))
+    :black | :generated | :recording(_) | :ramped(_) | :unusable(_) => true
+  }
+}
+
+// A transition only covers if it has an item on each side, and both do.
+pub spec fn track_covers(track: Track, frame: Int) -> Bool {
+  0 <= frame < track.length
+    and (every index, slot in track.slots {
+      if track.plays(index, frame) { covers(slot.item, frame - slot.start) }
+    })
+    and every transition in track.transitions {
+      if transition.frames.has(frame) { 0 < transition.next < track.slots.size }
+    }
+}
+
+// Whether any layer covers, from the index `lowest` up.
+pub spec fn stack_covers(stack: Stack, lowest: Int, frame: Int) -> Bool {
+  any index, layer in stack.layers {
+    index >= lowest and is_playing(layer, frame) and covers(layer, frame)
+  }
+}
+
+// Whether the part is on the screen, `offset` frames after the item's start. A track or a nest is
+// only a part itself if it has effects, and something to apply them to.
+pub spec fn shows(item: Item, offset: Int, part: Part) -> Bool {
+  frame = content_frame(item, offset)
+  is_own_group = part.label == item.label
+    and part.detail is :group
+    and item.label.effects.size > 0
+    and not is_blank(item, offset)
+  match item.content {
+    :track(track) => is_own_group or track_shows(track, frame, part)
+    :stack(stack) => is_own_group or stack_shows(stack, 0, frame, part)
+    else => {
+      part.label == item.label
+        and part.detail is :image(image)
+        and is_image(item.content, frame, image)
+    }
+  }
+}
+
+pub spec fn is_image(content: Content, frame: Int, image: Image) -> Bool {
+  match content {
+    :black => image is :black
+    :generated => image is :generated
+    :unusable(flaw) => image == :unusable(flaw)
+    :recording(recording) if frame < recording.frames.start => image is :unusable(:before_recording)
+    :recording(recording) if frame >= recording.frames.end => image is :unusable(:after_recording)
+    :recording(recording) => {
+      image is :footage(footage) and footage.recording == recording and footage.frame == frame
+    }
+    :ramped(recording) if recording.frames.start == recording.frames.end => {
+      image is :unusable(:after_recording)
+    }
+    :ramped(recording) => {
+      image is :somewhere(first, last)
+        and first.recording == recording
+        and last.recording == recording
+        and first.frame == recording.frames.start
+        and last.frame == recording.frames.end - 1
+    }
+    :nothing | :track(_) | :stack(_) => false
+  }
+}
+
+pub spec fn track_shows(track: Track, frame: Int, part: Part) -> Bool {
+  (any index, slot in track.slots {
+    track.plays(index, frame) and shows(slot.item, frame - slot.start, part)
+  })
+    or (not is_track_blank(track, frame)
+      and part.detail is :blend(blend)
+      and part.label == blend.label
+      and any transition in track.transitions { is_step(transition, frame, blend) })
+}
+
+pub spec fn is_step(transition: Transition, frame: Int, blend: Blend) -> Bool {
+  blend.label == transition.label
+    and blend.is_dissolve == transition.is_dissolve
+    and blend.step == frame - transition.frames.start
+    and blend.length == transition.frames.end - transition.frames.start
+}
+
+// Whether the part is seen in a layer from the index `lowest` up, which no higher layer covers.
+pub spec fn stack_shows(stack: Stack, lowest: Int, frame: Int, part: Part) -> Bool {
+  any index, layer in stack.layers {
+    index >= lowest
+      and is_playing(layer, frame)
+      and shows(layer, frame, part)
+      and not stack_covers(stack, index + 1, frame)
+  }
+}
