@@ -1,7 +1,7 @@
 // Works out what's visible at one frame of a timeline.
 import ./recording { Footage, Recording }
 import ./timeline { Flaw, Item, Label, Stack, Track, Transition }
-import ./visibility
+import ./visibility { Side }
 
 // What's visible at one frame. Whatever is hidden isn't in it.
 pub type Picture =
@@ -33,13 +33,14 @@ spec fn Picture.fills_frame(self) -> Bool {
   }
 }
 
-// Whether anything in it, at any depth, lies under something that fills the frame.
-spec fn Picture.has_hidden_layer(self) -> Bool {
+// Whether anything in it, at any depth, is an empty layer, or lies under one that fills the frame.
+spec fn Picture.has_needless_layer(self) -> Bool {
   match self {
     :empty | :layer(_, _) => false
-    :treated(_, inner) => inner.has_hidden_layer()
-    :over(top, under) => top.fills_frame() or top.has_hidden_layer() or under.has_hidden_layer()
-    :mix(_, outgoing, incoming) => outgoing.has_hidden_layer() or incoming.has_hidden_layer()
+    :treated(_, inner) => inner is :empty or inner.has_needless_layer()
+    :over(:empty, _) | :over(_, :empty) => true
+    :over(top, under) => top.fills_frame() or top.has_needless_layer() or under.has_needless_layer()
+    :mix(_, outgoing, incoming) => outgoing.has_needless_layer() or incoming.has_needless_layer()
   }
 }
 
@@ -55,6 +56,30 @@ pub spec fn Picture.has(self, part: Part) -> Bool {
         or incoming.has(part)
     }
   }
+}
+
+spec fn Picture.has_on(self, side: Side, part: Part) -> Bool {
+  match self {
+    :empty | :layer(_, _) => false
+    :treated(_, inner) => inner.has_on(side, part)
+    :over(top, under) => top.has_on(side, part) or under.has_on(side, part)
+    :mix(_, outgoing, incoming) => {
+      (if side is :outgoing { outgoing.has(part) } else { incoming.has(part) })
+        or outgoing.has_on(side, part)
+        or incoming.has_on(side, part)
+    }
+  }
+}
+
+// Whether it's just what a viewer sees of the item, with each side of a transition in its place.
+pub spec fn Picture.is_view_of(self, item: Item, offset: Int) -> Bool {
+  (every part: Part { @has(part) == visibility.shows(item, offset, part) })
+    and (every side: Side, part: Part {
+      if visibility.shows_on(side, item, offset, part) { @has_on(side, part) }
+    })
+    and (self is :empty) == visibility.is_blank(item, offset)
+    and @fills_frame() == visibility.covers(item, offset)
+    and not @has_needless_layer()
 }
 
 // Whether it hides all that's under it.
@@ -108,10 +133,7 @@ fn Picture.add_parts(self, edit parts: List<Part>) {
 
 // Returns what the item shows `offset` frames after its start.
 pub fn of_item(item: Item, offset: Int) -> Picture {
-  claim every part: Part { result.has(part) == visibility.shows(item, offset, part) }
-  claim (result is :empty) == visibility.is_blank(item, offset)
-  claim result.fills_frame() == visibility.covers(item, offset)
-  claim not result.has_hidden_layer()
+  claim result.is_view_of(item, offset)
 
   frame = item.frame_at(offset)
   match item.content {
@@ -148,7 +170,11 @@ fn of_track(track: Track, frame: Int) -> Picture {
 
   claim (result is :empty) == visibility.is_track_blank(track, frame)
   claim result.fills_frame() == visibility.track_covers(track, frame)
-  claim not result.has_hidden_layer()
+  claim every side: Side, part: Part {
+    if visibility.track_shows_on(side, track, frame, part) { result.has_on(side, part) }
+  }
+
+  claim not result.has_needless_layer()
 
   index = track.index_at(frame) else return :empty
   transition = track.transition_at(frame) else return of_slot(track, index, frame)
@@ -167,16 +193,10 @@ fn of_track(track: Track, frame: Int) -> Picture {
 
 fn of_slot(track: Track, index: Int, frame: Int) -> Picture {
   claim if track.slots.get(index) is some(slot) {
-    (every part: Part {
-      result.has(part) == visibility.shows(slot.item, frame - slot.start, part)
-    })
-      and (result is :empty) == visibility.is_blank(slot.item, frame - slot.start)
-      and result.fills_frame() == visibility.covers(slot.item, frame - slot.start)
+    result.is_view_of(slot.item, frame - slot.start)
   } else {
     result is :empty
   }
-
-  claim not result.has_hidden_layer()
 
   slot = track.slots.get(index) else return :empty
   of_item(slot.item, frame - slot.start)
@@ -190,13 +210,21 @@ fn of_stack(stack: Stack, frame: Int) -> Picture {
 
   claim (result is :empty) == visibility.is_stack_blank(stack, frame)
   claim result.fills_frame() == visibility.stack_covers(stack, 0, frame)
-  claim not result.has_hidden_layer()
+  claim every side: Side, part: Part {
+    if visibility.stack_shows_on(side, stack, 0, frame, part) { result.has_on(side, part) }
+  }
+
+  claim not result.has_needless_layer()
 
   var seen = Picture.empty
   for index, layer in reverse stack.layers {
     // The loop only goes on while there's somewhere left to see through.
-    invariant not seen.fills_frame() and not seen.has_hidden_layer()
+    invariant not seen.fills_frame() and not seen.has_needless_layer()
     invariant not visibility.stack_covers(stack, index, frame)
+    invariant every side: Side, part: Part {
+      if visibility.stack_shows_on(side, stack, index, frame, part) { seen.has_on(side, part) }
+    }
+
     invariant every part: Part {
       seen.has(part) == visibility.stack_shows(stack, index, frame, part)
     }
@@ -217,9 +245,13 @@ fn of_stack(stack: Stack, frame: Int) -> Picture {
 
 fn laid_over(take top: Picture, take under: Picture) -> Picture {
   proved require not top.fills_frame()
-  proved require not top.has_hidden_layer() and not under.has_hidden_layer()
-  claim not result.has_hidden_layer()
+  proved require not top.has_needless_layer() and not under.has_needless_layer()
+  claim not result.has_needless_layer()
   claim result.fills_frame() == (old under).fills_frame()
+  claim every side: Side, part: Part {
+    if (old top).has_on(side, part) or (old under).has_on(side, part) { result.has_on(side, part) }
+  }
+
   claim (result is :empty) == (old top is :empty and old under is :empty)
   claim every part: Part {
     result.has(part) == ((old top).has(part) or (old under).has(part))

@@ -130,3 +130,36 @@ pub spec fn stack_shows(stack: Stack, lowest: Int, frame: Int, part: Part) -> Bo
       and not stack_covers(stack, index + 1, frame)
   }
 }
+
+pub spec type Side = outgoing | incoming
+
+// Whether the part is seen on this side of a transition, at any depth.
+pub spec fn shows_on(side: Side, item: Item, offset: Int, part: Part) -> Bool {
+  match item.content {
+    :track(track) => track_shows_on(side, track, content_frame(item, offset), part)
+    :stack(stack) => stack_shows_on(side, stack, 0, content_frame(item, offset), part)
+    else => false
+  }
+}
+
+pub spec fn track_shows_on(side: Side, track: Track, frame: Int, part: Part) -> Bool {
+  any index, slot in track.slots {
+    is_on_side = any transition in track.transitions {
+      transition.frames.start <= frame < transition.frames.end
+        and index == if side is :outgoing { transition.next - 1 } else { transition.next }
+    }
+
+    track.plays(index, frame)
+      and (shows_on(side, slot.item, frame - slot.start, part)
+        or (is_on_side and shows(slot.item, frame - slot.start, part)))
+  }
+}
+
+pub spec fn stack_shows_on(side: Side, stack: Stack, lowest: Int, frame: Int, part: Part) -> Bool {
+  any index, layer in stack.layers {
+    index >= lowest
+      and is_playing(layer, frame)
+      and shows_on(side, layer, frame, part)
+      and not stack_covers(stack, index + 1, frame)
+  }
+}
