@@ -163,3 +163,30 @@ pub spec fn stack_shows_on(side: Side, stack: Stack, lowest: Int, frame: Int, pa
       and not stack_covers(stack, index + 1, frame)
   }
 }
+
+// Whether the clip with this id plays uncovered between two of the item's offsets. That has to hold
+// at every frame of each track and nest around it, even those that fast motion passes over.
+pub spec fn stays_in_sight(item: Item, from: Int, to: Int, id: Int) -> Bool {
+  first = min(content_frame(item, from), content_frame(item, to))
+  last = max(content_frame(item, from), content_frame(item, to))
+  match item.content {
+    :track(track) => stays_in_track(track, first, last, id)
+    :stack(stack) => stays_in_stack(stack, first, last, id)
+    else => item.label.id == id
+  }
+}
+
+pub spec fn stays_in_track(track: Track, first: Int, last: Int, id: Int) -> Bool {
+  any index, slot in track.slots {
+    (every frame in first..=last { track.plays(index, frame) })
+      and stays_in_sight(slot.item, first - slot.start, last - slot.start, id)
+  }
+}
+
+pub spec fn stays_in_stack(stack: Stack, first: Int, last: Int, id: Int) -> Bool {
+  any index, layer in stack.layers {
+    (every frame in first..=last {
+      is_playing(layer, frame) and not stack_covers(stack, index + 1, frame)
+    }) and stays_in_sight(layer, first, last, id)
+  }
+}
