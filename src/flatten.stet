@@ -59,8 +59,14 @@ pub fn flatten(episode: Item) -> Flattened {
     }
   }
 
+  claim if succeeds {
+    every rebuild in result.rebuilds { rebuild.is_true_to(episode) }
+  }
+
   var cuts = CutList(), set_aside = Rebuilds(), problems = Map<Int, Problem>()
   while cuts.length < episode.length {
+    invariant every rebuild in set_aside.all { rebuild.is_true_to(episode) }
+
     frame = cuts.length
     seen = picture.of_item(episode, frame)
     if plain_source(seen) is some(source) {

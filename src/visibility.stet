@@ -1,6 +1,7 @@
 // What a viewer sees of a timeline, for the claims of the other modules. It asks of one part at a
 // time whether it's on the screen, and shares no code with the search that builds a picture.
-import ./picture { Blend, Image, Part }
+import ./picture { Blend, Detail, Image, Part }
+import ./recording { Recording }
 import ./timeline { Content, Item, Stack, Track, Transition }
 
 // The frame of its content that an item has reached, `offset` frames after its start.
@@ -189,4 +190,51 @@ pub spec fn stays_in_stack(stack: Stack, first: Int, last: Int, id: Int) -> Bool
       is_playing(layer, frame) and not stack_covers(stack, index + 1, frame)
     }) and stays_in_sight(layer, first, last, id)
   }
+}
+
+pub spec fn is_between(frame: Int, one_end: Int, other_end: Int) -> Bool {
+  one_end <= frame <= other_end or other_end <= frame <= one_end
+}
+
+// Whether showing this takes that frame of the recording. A speed ramp may take any in its range.
+pub spec fn draws_on(detail: Detail, recording: Frozen<Recording>, source: Int) -> Bool {
+  match detail {
+    :image(:footage(footage)) => footage.recording == recording and footage.frame == source
+    :image(:somewhere(first, last)) => {
+      first.recording == recording and is_between(source, first.frame, last.frame)
+    }
+    else => false
+  }
+}
+
+// Whether a frame of a recording is on the screen anywhere in the episode.
+pub spec fn is_seen(episode: Item, recording: Frozen<Recording>, source: Int) -> Bool {
+  any frame in 0..episode.length {
+    any part: Part {
+      shows(episode, frame, part) and draws_on(part.detail, recording, source)
+    }
+  }
+}
+
+// Whether a clip passes over a frame of a recording, from one frame of the episode to the next,
+// and stays in sight as it does.
+pub spec fn is_skipped(episode: Item, recording: Frozen<Recording>, source: Int) -> Bool {
+  any frame in 1..episode.length {
+    any before: Part, after: Part {
+      shows(episode, frame - 1, before)
+        and shows(episode, frame, after)
+        and before.label == after.label
+        and before.detail is :image(:footage(from))
+        and after.detail is :image(:footage(to))
+        and from.recording == recording
+        and to.recording == recording
+        and is_between(source, from.frame, to.frame)
+        and stays_in_sight(episode, frame - 1, frame, after.label.id)
+    }
+  }
+}
+
+// Whether there's a reason to fetch a frame of a recording, other than as a spare one.
+pub spec fn is_in_sight(episode: Item, recording: Frozen<Recording>, source: Int) -> Bool {
+  is_seen(episode, recording, source) or is_skipped(episode, recording, source)
 }
