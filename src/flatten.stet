@@ -13,7 +13,7 @@ pub data Problem { label: Frozen<Label>, flaw: Flaw, frame: Int }
 pub data Unflattenable { problems: List<Problem> }
 
 // Whether a source that has played for `elapsed` frames shows just this picture. A rebuild may
-// stand in for anything but a gap or a clip with no effects.
+// stand in for anything but a gap or a clip with no effects, and `stands_in` says which one.
 spec fn source_shows(source: Source, elapsed: Int, seen: Picture) -> Bool {
   match seen {
     :empty => source is :black
@@ -47,6 +47,18 @@ spec fn event_shows(event: Event, frame: Int, seen: Picture) -> Bool {
   }
 }
 
+// Whether each stand-in names a rebuild of just its frames, and each rebuild has a stand-in.
+spec fn stands_in(events: [Event], set_aside: [Rebuild]) -> Bool {
+  (every event in events {
+    if event.source is :rebuild(index) {
+      0 <= index < set_aside.size and set_aside[index].record == event.record
+    }
+  })
+    and every index in 0..set_aside.size {
+      any event in events { event.source == :rebuild(index) }
+    }
+}
+
 // Fails with every item that has a problem, so that they can all be mended at once.
 pub fn flatten(episode: Item) -> Flattened {
   // The list is as long as the episode, and shows what's visible at every frame.
@@ -59,12 +71,15 @@ pub fn flatten(episode: Item) -> Flattened {
     }
   }
 
+  // Where it has a stand-in, the rebuild that's named lists just what's visible.
+  claim if succeeds { stands_in(result.cuts.events, result.rebuilds) }
   claim if succeeds {
     every rebuild in result.rebuilds { rebuild.is_true_to(episode) }
   }
 
   var cuts = CutList(), set_aside = Rebuilds(), problems = Map<Int, Problem>()
   while cuts.length < episode.length {
+    invariant stands_in(cuts.events, set_aside.all)
     invariant every rebuild in set_aside.all { rebuild.is_true_to(episode) }
 
     frame = cuts.length
