@@ -3,6 +3,7 @@ import ./cut_list { CutList, Dissolve, Event, Source }
 import ./picture { Blend, Part, Picture }
 import ./rebuilds { Rebuild, Rebuilds }
 import ./timeline { Flaw, Item, Label }
+import ./visibility { shows }
 
 // Each rebuild has one event in `cuts` that stands in for it.
 pub data Flattened { cuts: CutList, rebuilds: List<Rebuild> }
@@ -59,8 +60,28 @@ spec fn stands_in(events: [Event], set_aside: [Rebuild]) -> Bool {
     }
 }
 
+spec fn Problem.is_real(self, episode: Item) -> Bool {
+  0 <= @frame < episode.length
+    and shows(episode, @frame, Part { label: @label, detail: :image(:unusable(@flaw)) })
+}
+
+// Whether the part is unusable, and is seen somewhere in these frames.
+spec fn is_seen_flaw(part: Part, episode: Item, start: Int, end: Int) -> Bool {
+  part.detail is :image(:unusable(_)) and any frame in start..end { shows(episode, frame, part) }
+}
+
 // Fails with every item that has a problem, so that they can all be mended at once.
 pub fn flatten(episode: Item) -> Flattened {
+  // It's refused if anything unusable is visible, and not otherwise. All of that is named.
+  claim fails == any part: Part { is_seen_flaw(part, episode, 0, episode.length) }
+  claim if fails Unflattenable { problems } {
+    (every problem in problems { problem.is_real(episode) }) and every part: Part {
+      if is_seen_flaw(part, episode, 0, episode.length) {
+        any problem in problems { problem.label.id == part.label.id }
+      }
+    }
+  }
+
   // The list is as long as the episode, and shows what's visible at every frame.
   claim if succeeds { result.cuts.length == episode.length }
   claim if succeeds {
@@ -79,6 +100,17 @@ pub fn flatten(episode: Item) -> Flattened {
 
   var cuts = CutList(), set_aside = Rebuilds(), problems = Map<Int, Problem>()
   while cuts.length < episode.length {
+    invariant every id, problem in problems { problem.label.id == id and problem.is_real(episode) }
+    invariant every part: Part {
+      if is_seen_flaw(part, episode, 0, cuts.length) { problems.has(part.label.id) }
+    }
+
+    invariant every event in cuts.events {
+      every frame in event.record.start..event.record.end {
+        event_shows(event, frame, picture.of_item(episode, frame))
+      }
+    }
+
     invariant stands_in(cuts.events, set_aside.all)
     invariant every rebuild in set_aside.all { rebuild.is_true_to(episode) }
 
@@ -131,6 +163,12 @@ fn simple_dissolve(episode: Item, start: Int, seen: Picture) -> (Dissolve, Sourc
       }
   }
 
+  claim if result is some((dissolve, _)) {
+    every part: Part {
+      not is_seen_flaw(part, episode, start, start + dissolve.length)
+    }
+  }
+
   first = try plain_mix(seen)
   length = first.blend.length
   if first.blend.step != 0 or length > episode.length - start { return none }
@@ -160,6 +198,18 @@ fn simple_dissolve(episode: Item, start: Int, seen: Picture) -> (Dissolve, Sourc
 
 // Keeps the first problem of each item, by its id.
 fn note_problems(edit problems: Map<Int, Problem>, parts: [Part], frame: Int) {
+  claim every id, _ in old problems { problems.has(id) }
+  claim every part in parts {
+    if part.detail is :image(:unusable(_)) { problems.has(part.label.id) }
+  }
+
+  claim every id, problem in problems {
+    (old problems).get(id) == problem
+      or (problem.label.id == id
+        and problem.frame == frame
+        and parts.has(Part { label: problem.label, detail: :image(:unusable(problem.flaw)) }))
+  }
+
   for part in parts {
     if part.detail is :image(:unusable(flaw)) and not problems.has(part.label.id) {
       problems[part.label.id] = Problem { label: part.label, flaw, frame }
