@@ -41,20 +41,78 @@ fn add_source(edit needs: List<Need>, source: Source, length: Int) {
   needs.push(Need { recording: first.recording, frames })
 }
 
+spec fn Pull.has(self, frame: Int) -> Bool {
+  any range in @ranges { range.fetch.start <= frame < range.fetch.end }
+}
+
+pub spec fn fetches(planned: [Pull], recording: Frozen<Recording>, frame: Int) -> Bool {
+  any pull in planned { pull.recording == recording and pull.has(frame) }
+}
+
+// Whether the frame was recorded, and is needed or is a spare frame.
+pub spec fn is_wanted(
+  needs: [Need],
+  handles: Int,
+  recording: Frozen<Recording>,
+  frame: Int,
+) -> Bool {
+  recording.frames.start <= frame < recording.frames.end and any need in needs {
+    need.recording == recording and is_near(frame, need.frames, handles)
+  }
+}
+
 // Returns a Pull for each recording that's needed, in the order of their reels.
 pub fn plan(needs: [Need], handles: Length) -> List<Pull> {
   claim every pull in result {
     every range in pull.ranges { pull.recording.frames.contains(range.fetch) }
   }
 
+  claim every recording: Frozen<Recording>, frame: Int {
+    fetches(result, recording, frame) == is_wanted(needs, handles, recording, frame)
+  }
+
+  // No frame is fetched twice.
+  claim every j in 0..result.size {
+    every i in 0..j { result[i].recording != result[j].recording }
+  }
+
+  claim every pull in result {
+    every i in 1..pull.ranges.size { pull.ranges[i - 1].fetch.end < pull.ranges[i].fetch.start }
+  }
+
   var pulls = List<Pull>()
-  for _, group in needs.group_by(need => copy need.recording.reel) {
-    recording = group[0].recording
-    shown = group.map(need => need.frames).sorted_by(span => span.start)
-    pulls.push(Pull { recording, ranges: ranges(shown, recording.frames, handles) })
+  groups = needs.group_by(need => need.recording)
+  for recording, group in groups {
+    invariant every pull in pulls { not _rest.has(pull.recording) }
+    invariant every need in needs {
+      _rest.has(need.recording) or any pull in pulls { pull.recording == need.recording }
+    }
+
+    invariant every pull in pulls {
+      every frame: Int {
+        pull.has(frame) == is_wanted(needs, handles, pull.recording, frame)
+      }
+    }
+
+    prove every need: Need {
+      group.has(need) == (needs.has(need) and need.recording == recording)
+    }
+
+    pulls.push(pull_of(recording, group, handles))
   }
 
   pulls.sorted_by(pull => pull.recording.reel[..])
+}
+
+fn pull_of(recording: Frozen<Recording>, needs: [Need], handles: Length) -> Pull {
+  proved require every need in needs { need.recording == recording }
+  claim result.recording == recording
+  claim every frame: Int {
+    result.has(frame) == is_wanted(needs, handles, recording, frame)
+  }
+
+  shown = needs.map(need => need.frames).sorted_by(span => span.start)
+  Pull { recording, ranges: ranges(shown, recording.frames, handles) }
 }
 
 spec fn is_near(frame: Int, span: Span, handles: Int) -> Bool {
@@ -74,6 +132,14 @@ fn ranges(shown: [Span], extent: Span, handles: Length) -> List<Range> {
   claim every frame in extent.start..extent.end {
     (any range in result { range.fetch.has(frame) })
       == (any span in shown { is_near(frame, span, handles) })
+  }
+
+  // The spare frames are counted from frames that are shown.
+  claim every range in result {
+    range.fetch.start == max(range.used.start - handles, extent.start)
+      and range.fetch.end == min(range.used.end + handles, extent.end)
+      and (any span in shown { span.start == range.used.start })
+      and any span in shown { span.end == range.used.end }
   }
 
   // No frame is fetched twice.

@@ -26,4 +26,10 @@ test "ranges are joined only if they meet, whatever order they come in" {
   expect plan(needs, 5)[0].ranges[0].used == span(120, 150)
 }
 
+test "recordings are told apart even if they have the same reel" {
+  other = Frozen.of(Recording { ..samples.recording("A").value, location: "/other/A.mov" })
+  needs = [need("A", 120, 130), Need { recording: other, frames: span(125, 135) }]
+  expect plan(needs, 0).map(pull => pull.recording.location) == ["/media/A.mov", "/other/A.mov"]
+}
+
 expect fetched([], 8) == ""
