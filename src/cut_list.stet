@@ -1,5 +1,5 @@
 // The flat list: one track of events, which grows at its end and rejoins needless cuts.
-import ./recording { Footage }
+import ./recording { Footage, Recording }
 import ./span { Span }
 
 // What an event plays, from its first frame on, at normal speed. `rebuild` stands in for an effect
@@ -26,11 +26,23 @@ pub spec fn Source.lasts(self, frames: Int) -> Bool {
   }
 }
 
+// Whether the source plays that frame of the recording, if it runs for `length` frames.
+pub spec fn Source.plays(self, length: Int, recording: Frozen<Recording>, frame: Int) -> Bool {
+  self is :footage(first)
+    and first.recording == recording
+    and first.frame <= frame < first.frame + length
+}
+
 // `record` is the event's place in the episode, whose first frame is 0.
 pub data Event { record: Span, source: Source, dissolve: Dissolve? = none }
 
 // For the first `length` frames of an event, `outgoing` plays too, and fades away.
 pub data Dissolve { outgoing: Source, length: Int }
+
+pub spec fn Event.plays(self, recording: Frozen<Recording>, frame: Int) -> Bool {
+  @source.plays(@record.end - @record.start, recording, frame)
+    or (@dissolve is some(dissolve) and dissolve.outgoing.plays(dissolve.length, recording, frame))
+}
 
 // Whether the cut between two neighbors changes nothing.
 fn Event.runs_into(self, next: Event) -> Bool {

@@ -2,11 +2,18 @@
 import ./cut_list { CutList, Dissolve, Event, Source }
 import ./picture { Blend, Part, Picture }
 import ./rebuilds { Rebuild, Rebuilds }
+import ./recording { Recording }
 import ./timeline { Flaw, Item, Label }
 import ./visibility { shows }
 
 // Each rebuild has one event in `cuts` that stands in for it.
 pub data Flattened { cuts: CutList, rebuilds: List<Rebuild> }
+
+// Whether the flat list or a rebuild takes that frame of the recording.
+pub spec fn Flattened.takes(self, recording: Frozen<Recording>, frame: Int) -> Bool {
+  (any event in @cuts.events { event.plays(recording, frame) })
+    or any rebuild in @rebuilds { rebuild.spans(recording, frame) }
+}
 
 // An item that can't be traced to a recording, and the first frame where that shows.
 pub data Problem { label: Frozen<Label>, flaw: Flaw, frame: Int }

@@ -1,38 +1,75 @@
 // Works out which frames to fetch from each recording.
 import ./cut_list { Source }
 import ./flatten { Flattened }
+import ./rebuilds { Rebuild }
 import ./recording { Recording }
 import ./span { Span }
 import ./timeline { Length }
 
 // Frames that the episode shows.
-pub data Need { recording: Frozen<Recording>, frames: Span }
+pub data Need { recording: Frozen<Recording>, frames: Span } where frames.start < frames.end
 
 // `used` runs from the first frame that's shown to the last, and `fetch` adds the spare frames.
 pub data Range { used: Span, fetch: Span }
 
 pub data Pull { recording: Frozen<Recording>, ranges: List<Range> }
 
+pub spec fn is_needed(needs: [Need], recording: Frozen<Recording>, frame: Int) -> Bool {
+  any need in needs {
+    need.recording == recording and need.frames.start <= frame < need.frames.end
+  }
+}
+
 pub fn needs_of(flat: Flattened) -> List<Need> {
+  claim every recording: Frozen<Recording>, frame: Int {
+    is_needed(result, recording, frame) == flat.takes(recording, frame)
+  }
+
   var needs = List<Need>()
-  for event in flat.cuts.events {
+  for done, event in flat.cuts.events {
+    invariant every recording: Frozen<Recording>, frame: Int {
+      is_needed(needs, recording, frame)
+        == any earlier in flat.cuts.events[..done] { earlier.plays(recording, frame) }
+    }
+
     add_source(edit needs, event.source, event.record.length())
     if event.dissolve is some(dissolve) {
       add_source(edit needs, dissolve.outgoing, dissolve.length)
     }
   }
 
-  for rebuild in flat.rebuilds {
-    for element in rebuild.elements {
-      if element.footage() is some((first, last)) {
-        // An element never changes direction, so all of its frames are between these two.
-        frames = Span { start: min(first.frame, last.frame), end: max(first.frame, last.frame) + 1 }
-        needs.push(Need { recording: first.recording, frames })
-      }
+  for done, rebuild in flat.rebuilds {
+    invariant every recording: Frozen<Recording>, frame: Int {
+      is_needed(needs, recording, frame)
+        == ((any event in flat.cuts.events { event.plays(recording, frame) })
+          or any earlier in flat.rebuilds[..done] { earlier.spans(recording, frame) })
     }
+
+    add_rebuild(edit needs, rebuild)
   }
 
   needs
+}
+
+fn add_rebuild(edit needs: List<Need>, rebuild: Rebuild) {
+  claim every recording: Frozen<Recording>, frame: Int {
+    is_needed(needs, recording, frame)
+      == (is_needed(old needs, recording, frame) or rebuild.spans(recording, frame))
+  }
+
+  for done, element in rebuild.elements {
+    invariant every recording: Frozen<Recording>, frame: Int {
+      is_needed(needs, recording, frame)
+        == (is_needed(old needs, recording, frame)
+          or any earlier in rebuild.elements[..done] { earlier.spans(recording, frame) })
+    }
+
+    (first, last) = element.footage() else continue
+
+    // Played backward, the first frame is the later one.
+    frames = Span { start: min(first.frame, last.frame), end: max(first.frame, last.frame) + 1 }
+    needs.push(Need { recording: first.recording, frames })
+  }
 }
 
 fn add_source(edit needs: List<Need>, source: Source, length: Int) {

@@ -110,6 +110,10 @@ pub spec fn Rebuild.lists(self, frame: Int, part: Part) -> Bool {
   any element in @elements { element.accounts_for(frame, part) }
 }
 
+pub spec fn Rebuild.spans(self, recording: Frozen<Recording>, source: Int) -> Bool {
+  any element in @elements { element.spans(recording, source) }
+}
+
 spec fn Rebuild.has_true_elements(self, episode: Item) -> Bool {
   every element in @elements {
     @record.start <= element.record.start
