@@ -68,6 +68,9 @@ pub type CutList { pub readonly events: List<Event>, pub readonly length: Int }
   }
   claim every i in 1..@events.size { @events[i - 1].record.end == @events[i].record.start }
   claim every event in @events { 0 <= event.record.start < event.record.end <= @length }
+  claim every frame in 0..@length {
+    any event in @events { event.record.start <= frame < event.record.end }
+  }
 
   // No event reaches beyond its recording.
   claim every event in @events { event.source.lasts(event.record.end - event.record.start) }

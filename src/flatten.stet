@@ -1,10 +1,12 @@
 // Turns a timeline into the flat list, a frame at a time.
+part flatten_lemmas
+
 import ./cut_list { CutList, Dissolve, Event, Source }
 import ./picture { Blend, Part, Picture }
 import ./rebuilds { Rebuild, Rebuilds }
 import ./recording { Recording }
 import ./timeline { Flaw, Item, Label }
-import ./visibility { shows }
+import ./visibility { draws_on, is_in_sight, is_seen, shows }
 
 // Each rebuild has one event in `cuts` that stands in for it.
 pub data Flattened { cuts: CutList, rebuilds: List<Rebuild> }
@@ -13,6 +15,13 @@ pub data Flattened { cuts: CutList, rebuilds: List<Rebuild> }
 pub spec fn Flattened.takes(self, recording: Frozen<Recording>, frame: Int) -> Bool {
   (any event in @cuts.events { event.plays(recording, frame) })
     or any rebuild in @rebuilds { rebuild.spans(recording, frame) }
+}
+
+pub spec fn Flattened.takes_what_is_seen(self, episode: Item) -> Bool {
+  every recording: Frozen<Recording>, frame: Int {
+    (if is_seen(episode, recording, frame) { @takes(recording, frame) })
+      and if @takes(recording, frame) { is_in_sight(episode, recording, frame) }
+  }
 }
 
 // An item that can't be traced to a recording, and the first frame where that shows.
@@ -55,6 +64,25 @@ spec fn event_shows(event: Event, frame: Int, seen: Picture) -> Bool {
   }
 }
 
+// Whether the event shows what a viewer of the episode sees at this frame.
+spec fn is_right_at(event: Event, episode: Item, frame: Int) -> Bool {
+  any seen: Picture {
+    seen.is_view_of(episode, frame) and event_shows(event, frame, seen)
+  }
+}
+
+spec fn is_dissolve_right_at(
+  dissolve: Dissolve,
+  incoming: Source,
+  elapsed: Int,
+  episode: Item,
+  frame: Int,
+) -> Bool {
+  any seen: Picture {
+    seen.is_view_of(episode, frame) and dissolve_shows(dissolve, incoming, elapsed, seen)
+  }
+}
+
 // Whether each stand-in names a rebuild of just its frames, and each rebuild has a stand-in.
 spec fn stands_in(events: [Event], set_aside: [Rebuild]) -> Bool {
   (every event in events {
@@ -93,9 +121,7 @@ pub fn flatten(episode: Item) -> Flattened {
   claim if succeeds { result.cuts.length == episode.length }
   claim if succeeds {
     every event in result.cuts.events {
-      every frame in event.record.start..event.record.end {
-        event_shows(event, frame, picture.of_item(episode, frame))
-      }
+      every frame in event.record.start..event.record.end { is_right_at(event, episode, frame) }
     }
   }
 
@@ -105,6 +131,9 @@ pub fn flatten(episode: Item) -> Flattened {
     every rebuild in result.rebuilds { rebuild.is_true_to(episode) }
   }
 
+  // All the footage that's seen is taken, and none that's hidden.
+  claim if succeeds { result.takes_what_is_seen(episode) }
+
   var cuts = CutList(), set_aside = Rebuilds(), problems = Map<Int, Problem>()
   while cuts.length < episode.length {
     invariant every id, problem in problems { problem.label.id == id and problem.is_real(episode) }
@@ -113,9 +142,7 @@ pub fn flatten(episode: Item) -> Flattened {
     }
 
     invariant every event in cuts.events {
-      every frame in event.record.start..event.record.end {
-        event_shows(event, frame, picture.of_item(episode, frame))
-      }
+      every frame in event.record.start..event.record.end { is_right_at(event, episode, frame) }
     }
 
     invariant stands_in(cuts.events, set_aside.all)
@@ -135,7 +162,9 @@ pub fn flatten(episode: Item) -> Flattened {
   }
 
   if not problems.is_empty() { fail Unflattenable { problems: problems.values() } }
-  Flattened { cuts, rebuilds: set_aside.all }
+  flat = Flattened { cuts, rebuilds: set_aside.all }
+  proof takes_just_what_is_seen(flat, episode)
+  flat
 }
 
 // Returns none if one track can't show the picture as it is.
@@ -160,13 +189,13 @@ fn plain_mix(seen: Picture) -> PlainMix? {
 // Returns the dissolve that begins with `seen`, at the frame `start`, and its incoming source.
 // An EDL can only say that all of a dissolve plays, between two sources that both run on unbroken.
 fn simple_dissolve(episode: Item, start: Int, seen: Picture) -> (Dissolve, Source)? {
-  proved require seen == picture.of_item(episode, start)
+  proved require seen.is_view_of(episode, start)
   claim if result is some((dissolve, incoming)) {
     0 < dissolve.length <= episode.length - start
       and dissolve.outgoing.lasts(dissolve.length)
       and incoming.lasts(dissolve.length)
       and every frame in start..start + dissolve.length {
-        dissolve_shows(dissolve, incoming, frame - start, picture.of_item(episode, frame))
+        is_dissolve_right_at(dissolve, incoming, frame - start, episode, frame)
       }
   }
 
@@ -183,11 +212,12 @@ fn simple_dissolve(episode: Item, start: Int, seen: Picture) -> (Dissolve, Sourc
   for step in 1..length {
     invariant first.outgoing.lasts(step) and first.incoming.lasts(step)
     invariant every frame in start..start + step {
-      dissolve_shows(
+      is_dissolve_right_at(
         Dissolve { outgoing: first.outgoing, length },
         first.incoming,
         frame - start,
-        picture.of_item(episode, frame),
+        episode,
+        frame,
       )
     }
 
