@@ -2,12 +2,14 @@
 import printf
 import ./clocks { Clocks }
 import ./edl
-import ./flatten { Problem, Unflattenable }
+import ./flatten { Flattened, Problem, Unflattenable }
 import ./otio
 import ./otio_effects { Hints }
-import ./pulls
+import ./pulls { Pull, fetches }
+import ./recording { Recording }
 import ./sheets
-import ./timeline { Length }
+import ./timeline { Item, Length }
+import ./visibility { is_in_sight, is_seen }
 
 pub data Choices { handles: Length, is_drop_frame: Bool = false, hints: Hints = Hints {} }
 
@@ -28,12 +30,11 @@ pub fn prepare(source: [u8], choices: Choices) -> Turnover {
     prefers_drop_frame: choices.is_drop_frame,
   }
 
-  flat = flatten.flatten(episode.root) catch Unflattenable { problems } {
+  (flat, planned) = work_out(episode.root, choices.handles) catch Unflattenable { problems } {
     fail Refusal { reasons: problems.map(problem => describe(problem, clocks)) }
   }
 
   cuts = flat.cuts
-  planned = pulls.plan(pulls.needs_of(flat), choices.handles)
   counts = [
     "{cuts.length.with_noun("frame", "frames")} at {episode.rate} fps",
     cuts.events.size.with_noun("event", "events"),
@@ -46,6 +47,53 @@ pub fn prepare(source: [u8], choices: Choices) -> Turnover {
     effects: sheets.effect_list(flat.rebuilds, clocks),
     summary: counts.join(", "),
   }
+}
+
+// Returns all that the three lists say, before any of it is text.
+fn work_out(episode: Item, handles: Length) -> (Flattened, List<Pull>) {
+  // Every frame that's seen, or that an event or an effect takes, is fetched, with its spare frames
+  // wherever the recording has them.
+  claim if succeeds {
+    every recording: Frozen<Recording>, needed: Int, frame: Int {
+      if (is_seen(episode, recording, needed) or result.0.takes(recording, needed))
+          and needed - handles <= frame <= needed + handles
+          and recording.frames.has(frame) {
+        fetches(result.1, recording, frame)
+      }
+    }
+  }
+
+  // Nothing is fetched but recorded frames that are in sight, and their spare frames.
+  claim if succeeds {
+    every recording: Frozen<Recording>, frame: Int {
+      if fetches(result.1, recording, frame) {
+        recording.frames.has(frame) and any needed in frame - handles..=frame + handles {
+          is_in_sight(episode, recording, needed)
+        }
+      }
+    }
+  }
+
+  flat = flatten.flatten(episode)
+  needs = pulls.needs_of(flat)
+  planned = pulls.plan(needs, handles)
+  prove every need in needs {
+    every frame: Int {
+      if need.frames.start - handles <= frame < need.frames.end + handles {
+        any needed in frame - handles..=frame + handles {
+          is_in_sight(episode, need.recording, needed)
+        }
+      }
+    }
+  } by {
+    prove pulls.is_needed(
+      needs,
+      need.recording,
+      min(max(frame, need.frames.start), need.frames.end - 1),
+    )
+  }
+
+  (flat, planned)
 }
 
 fn describe(problem: Problem, clocks: Clocks) -> Text {
