@@ -5,11 +5,33 @@ import ./timecode { Rate }
 
 // `reels` has the names that are taken, in capitals, each with the last suffix tried after it.
 pub type Catalog { by_location: Map<Text, Frozen<Recording>>, reels: Map<Text, Int> }
+  claim every location, recording in @by_location {
+    recording.location == location and @reels.has(recording.reel.upper_ascii())
+  }
+
+  // No two recordings have the same reel, even to a system that ignores case.
+  claim every _, one in @by_location {
+    every _, other in @by_location {
+      one == other or one.reel.upper_ascii() != other.reel.upper_ascii()
+    }
+  }
+
+pub spec fn Catalog.has(self, recording: Frozen<Recording>) -> Bool {
+  @by_location.get(recording.location) == recording
+}
 
 pub fn Catalog.new() -> Catalog { Catalog { by_location: Map(), reels: Map() } }
 
 // Returns none if the same file was added before with another rate or other frames.
 pub fn Catalog.add(edit self, location: Str, rate: Rate, frames: Span) -> Frozen<Recording>? {
+  claim if result is some(added) {
+    @has(added) and added.location == location and added.rate == rate and added.frames == frames
+  }
+
+  claim every known: Frozen<Recording> {
+    if (old self).has(known) { @has(known) }
+  }
+
   if @by_location.get(location) is some(known) {
     return if known.rate == rate and known.frames == frames { known } else { none }
   }
@@ -20,8 +42,13 @@ pub fn Catalog.add(edit self, location: Str, rate: Rate, frames: Span) -> Frozen
 }
 
 fn Catalog.take_reel(edit self, wanted: Str) -> Text {
+  claim not (old @reels).has(result.upper_ascii()) and @reels.has(result.upper_ascii())
+  claim not is_reserved(result)
+
   var reel = copy wanted
   while is_reserved(reel) or @reels.has(reel.upper_ascii()) {
+    invariant every taken, _ in old @reels { @reels.has(taken) }
+
     edit suffix = @reels.get_or_insert(wanted.upper_ascii(), 1)
     suffix += 1
     reel = "{wanted}_{suffix}"

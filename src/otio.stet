@@ -4,6 +4,7 @@ import ./catalog { Catalog }
 import ./otio_effects { Hints, Treatment }
 import ./otio_node { is_enabled, items_of, name_of, schema }
 import ./otio_time
+import ./recording { Recording }
 import ./speed { Speed }
 import ./timecode { Counter, Rate }
 import ./timeline { Content, Item, Label, Length, Misfit, Stack, Timeline, Track, max_frames }
@@ -12,6 +13,15 @@ import ./timeline { Content, Item, Label, Length, Misfit, Stack, Timeline, Track
 const max_json_depth = 10_000
 
 pub fn read(source: [u8], hints: Hints = Hints {}) -> Timeline {
+  // The lists name a recording by its reel, so no two may have the same one.
+  claim if succeeds {
+    every one: Frozen<Recording>, other: Frozen<Recording> {
+      if result.root.content.refers_to(one) and result.root.content.refers_to(other) {
+        one == other or one.reel.upper_ascii() != other.reel.upper_ascii()
+      }
+    }
+  }
+
   // OpenTimelineIO writes NaN and Infinity, which turn up in other programs' metadata.
   strict = json.make_strict(source, :null)
   document = json.parse_with(strict, json.Options { max_depth: max_json_depth })
@@ -86,6 +96,14 @@ fn Reader.label(edit self, place: Str, name: Str, treatment: Treatment) -> Froze
 }
 
 fn Reader.item(edit self, node: Node, place: Str, name: Str) -> Item {
+  claim if succeeds {
+    every recording: Frozen<Recording> {
+      if (old @catalog).has(recording) or result.content.refers_to(recording) {
+        @catalog.has(recording)
+      }
+    }
+  }
+
   // Sound shows nothing, but it counts toward the episode's length.
   if is_sound(node) {
     length = sound_frames(node, @rate).round().to_int(0, max_frames)
@@ -154,6 +172,12 @@ fn gap_content(edit treatment: Treatment) -> Content {
 }
 
 fn Reader.stack(edit self, node: Node, place: Str) -> Stack {
+  claim if succeeds {
+    every recording: Frozen<Recording> {
+      if (old @catalog).has(recording) or result.refers_to(recording) { @catalog.has(recording) }
+    }
+  }
+
   var layers = List<Item>()
   for child in items_of(node.at("children")) {
     name = name_of(child)
@@ -164,6 +188,12 @@ fn Reader.stack(edit self, node: Node, place: Str) -> Stack {
 }
 
 fn Reader.track(edit self, node: Node, place: Str) -> Track {
+  claim if succeeds {
+    every recording: Frozen<Recording> {
+      if (old @catalog).has(recording) or result.refers_to(recording) { @catalog.has(recording) }
+    }
+  }
+
   var track = Track()
   for child in items_of(node.at("children")) {
     @add_child(edit track, child, place) catch Misfit(misfit) {

@@ -65,6 +65,24 @@ pub fn Content.length(self) -> Length? {
   }
 }
 
+// Whether any clip in it, at any depth, is of that recording.
+pub spec fn Content.refers_to(self, recording: Frozen<Recording>) -> Bool {
+  match self {
+    :recording(own) | :ramped(own) => own == recording
+    :track(track) => track.refers_to(recording)
+    :stack(stack) => stack.refers_to(recording)
+    :nothing | :black | :generated | :unusable(_) => false
+  }
+}
+
+pub spec fn Track.refers_to(self, recording: Frozen<Recording>) -> Bool {
+  any slot in @slots { slot.item.content.refers_to(recording) }
+}
+
+pub spec fn Stack.refers_to(self, recording: Frozen<Recording>) -> Bool {
+  any layer in @layers { layer.content.refers_to(recording) }
+}
+
 // Why an item's frames can't be traced to a recording.
 pub table Flaw     | message: Str {
   offline          | "its media is offline"
