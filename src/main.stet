@@ -34,6 +34,10 @@ const exit_unsaved = 3
 
 // The folder appears whole or not at all, so lists from different runs are never mixed.
 fn save(folder: Path, lists: Turnover) {
+  claim never uses files except [file_trees.save_tree_with, file_trees.TreeWriter.add_file]
+  claim file_trees.save_tree_with.calls.size <= 1
+  claim before file_trees.save_tree_with(_, how, _) { not how.replace_target }
+
   options = system.TreeOptions {
     max_total_bytes: Size.largest(),
     mode: 0o666,
@@ -48,6 +52,11 @@ fn save(folder: Path, lists: Turnover) {
 }
 
 fn main() -> u8 {
+  // Nothing is written but the lists of a timeline that wasn't refused, in one save.
+  claim never uses files except [io.read, save]
+  claim before save(_, saved) { turnover.prepare returned saved }
+  claim save.calls.size <= 1
+
   options = cli.read<Options>("cutlist") catch e { return cli.report(e) }
   source = io.read(options.timeline.path()) catch e {
     return io.report(exit_unreadable, "cutlist: {e}")
