@@ -1,5 +1,5 @@
 #!/usr/bin/env python3
-"""Runs the built program on a day-long episode, and on very deep and very tall ones."""
+"""Runs the built program on a day-long episode, and on very deep, tall and fast ones."""
 import csv
 import json
 import os
@@ -39,11 +39,16 @@ def group(schema, children):
     return {"OTIO_SCHEMA": schema, "children": children}
 
 
-def flatten(name, tracks):
+def sped_up(item, factor, length):
+    warp = {"OTIO_SCHEMA": "LinearTimeWarp.1", "time_scalar": factor}
+    return {**item, "source_range": span(0, length), "effects": [warp]}
+
+
+def flatten(name, tracks, *options):
     timeline = {"OTIO_SCHEMA": "Timeline.1", "tracks": group("Stack.1", tracks)}
     with open(f"{name}.otio", "w") as file:
         file.write(json.dumps(timeline))
-    command = [os.environ["PROGRAM"], f"{name}.otio", name]
+    command = [os.environ["PROGRAM"], f"{name}.otio", name, *options]
     return subprocess.run(command, check=True, stdout=subprocess.PIPE, text=True).stdout
 
 
@@ -77,3 +82,12 @@ assert summary.startswith("1,000 frames at 24 fps, 1 event,"), summary
 
 summary = flatten("tall", [clip(f"K{layer}", 0, 1000, ["Key"]) for layer in range(1000)])
 assert summary.endswith("1 effect to rebuild, 1,000 ranges to fetch\n"), summary
+
+# 23 hours at ten times the speed. Every 100 frames, it passes over a clip that hides the one below.
+below = [clip(f"A{take}", 0, 100_000) for take in range(20)]
+above = [item for _ in range(20_000) for item in (gap(95), clip("B", 0, 3), gap(2))]
+nest = group("Stack.1", [group("Track.1", below), group("Track.1", above)])
+flatten("fast", [sped_up(nest, 10, 200_000)], "--handles", "0")
+with open("fast/pulls.csv") as file:
+    ranges = [(int(row["offset"]) % 100, row["frames"]) for row in csv.DictReader(file)]
+assert ranges == [(0, "91")] * 20_000, ranges[:5]
