@@ -87,10 +87,8 @@ proof fn plays_only_what_is_seen(event: Event, episode: Item) {
     if event.source is :footage(first)
         and event.source.plays(event.record.end - event.record.start, recording, source) {
       prove has_seen_footage(event, episode, event.record.start + source - first.frame)
-      prove plays_at(event, event.record.start + source - first.frame, recording, source)
     } else if event.dissolve is some(dissolve) and dissolve.outgoing is :footage(first) {
       prove has_seen_footage(event, episode, event.record.start + source - first.frame)
-      prove plays_at(event, event.record.start + source - first.frame, recording, source)
     }
   }
 }

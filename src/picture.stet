@@ -229,10 +229,6 @@ fn of_stack(stack: Stack, frame: Int) -> Picture {
       seen.has(part) == visibility.stack_shows(stack, index, frame, part)
     }
 
-    invariant (seen is :empty) == every above in stack.layers[index..] {
-      if visibility.is_playing(above, frame) { visibility.is_blank(above, frame) }
-    }
-
     if not (0 <= frame < layer.length) { continue }
     next = of_item(layer, frame)
     hides_the_rest = next.is_opaque()

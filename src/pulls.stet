@@ -120,7 +120,6 @@ pub fn plan(needs: [Need], handles: Length) -> List<Pull> {
   var pulls = List<Pull>()
   groups = needs.group_by(need => need.recording)
   for recording, group in groups {
-    invariant every pull in pulls { not _rest.has(pull.recording) }
     invariant every need in needs {
       _rest.has(need.recording) or any pull in pulls { pull.recording == need.recording }
     }
@@ -129,10 +128,6 @@ pub fn plan(needs: [Need], handles: Length) -> List<Pull> {
       every frame: Int {
         pull.has(frame) == is_wanted(needs, handles, pull.recording, frame)
       }
-    }
-
-    prove every need: Need {
-      group.has(need) == (needs.has(need) and need.recording == recording)
     }
 
     pulls.push(pull_of(recording, group, handles))

@@ -173,7 +173,6 @@ fn Rebuild.add_frame(edit self, episode: Item, parts: [Part], edit showing: Map<
   before = replace(edit showing, Map())
   @record.end += 1
   for done, part in parts {
-    invariant @record.start == old @record.start and @record.end == frame + 1
     invariant @has_true_elements(episode)
     invariant every added in parts[..done] { @lists(frame, added) }
     invariant every earlier: Int, listed: Part {
