@@ -34,25 +34,49 @@ clip is offline, has no `available_range` or needs frames that weren't recorded.
 named, and nothing is saved.
 
 ## What's proved
-These hold for every timeline that isn't refused, from after it's read until before the lists are
-written as text.
+These hold for every timeline, from after it's read until before the lists are written as text.
+What's "seen" is defined in src/visibility.stet, apart from the code that finds it. That follows
+trims, nests, transitions and steady speeds down to a source frame, and leaves out whatever is under
+an opaque layer.
+- Flattening refuses a timeline just when something that's seen is offline, is beyond its recording
+  or can't be traced. It names all such items, and no others.
 - The flat list has exactly the episode's frames, with no gap, and no overlap but its dissolves.
-- At each frame, it has the footage, black or step of a dissolve that was found to be visible, or
-  else a stand-in for an effect. A plain clip or a gap never gets a stand-in.
-- What's found to be visible never has a layer under an opaque one, at any depth.
+- At each frame, it has the source frame or the black that's seen, or the right step of a dissolve
+  with its sides the right way round, or else a stand-in. A plain clip or a gap never gets one.
+- A stand-in names an effect that covers just its frames. At each of them, the effect lists every
+  item that's seen and no other, and each row starts and ends on the source frame that's seen there.
 - No event, side of a dissolve or range to fetch reaches beyond its recording.
 - No cut is left where footage or black runs on unbroken.
-- Given the ranges that a recording shows, just those and their spare frames are fetched, and none
-  twice. Collecting those ranges is only tested.
+- Every frame that's seen, or that an event or an effect takes, is fetched once, with its spare
+  frames wherever the recording has them.
+- Nothing else is fetched but the frames that fast motion skips while their clip stays uncovered,
+  and their spare frames. Spare frames may be hidden ones, and a visible clip with a speed ramp
+  counts as showing its whole recording.
+- No two recordings of an episode have the same reel, in any mix of upper and lower case.
+
+It's also proved that a run saves at most once, only for a timeline that wasn't refused, and never
+asks for a folder to be replaced. The save itself is the standard library's.
 
 ## What's only tested
-- Finding the right frame through trims, nests, transitions and speed changes, which dissolves are
-  kept, what each effect lists, and that hidden footage stays out of pulls.csv. All three files are
-  read back and compared with a separate model, on 2,000 random episodes.
-- Reading OpenTimelineIO, timecode, reel names and the text of the files. The test files were
-  written for this project: no editing system's export or finishing system has been tried.
+- Reading OpenTimelineIO: each item's place, trim and speed, whether it's opaque, what the options
+  do, and telling items with the same name apart. The proofs take all of that as it was read. The
+  test files were written for this project: no editing system's export or finishing system has been
+  tried.
+- That every simple dissolve is kept, and that the frames which uncovered fast motion skips are all
+  fetched.
+- Timecode, how reels are spelled, the order of an effect's rows, and the text of the files and of
+  a refusal.
 - That all three lists are saved or none, through kills, power cuts and disk failures.
-- Size: an episode of almost 24 hours and 62,000 clips. Measured by hand, it took under a second
-  and about 170 MB.
+- Size: an episode of almost 24 hours and 62,000 clips, and 23 hours of footage in one fast nest.
+  Measured by hand, each took under a second and at most about 170 MB.
+
+All three files, or the reasons for a refusal, are read back and compared with a separate model, on
+3,000 random episodes. Those have nests, transitions, speed changes and ramps, generators, offline
+clips, effects on gaps, mixed rates and every option. What's fetched has to match to the frame.
+
+## What's checked as it runs
+Overflow and indexes are checked where they aren't proved, and so are a few facts about values, such
+as that a see-through item has an effect. If a check failed while the lists were being worked out,
+the run would stop and save nothing. The proofs are about runs that finish.
 
 NOTES.md has the open questions, and the smaller rules.
