@@ -46,6 +46,17 @@ test "sound shows nothing, but counts toward the length" {
   expect frames(episode([track([clip("A", 100, 2)]), sound])) == "A100 A101 -"
 }
 
+test "a fade at the end of a nest's sound makes the nest longer" {
+  sound = having(track([clip("S", 100, 2), transition(1, 1)]), `"kind":"Audio"`)
+  nest = stack([track([clip("A", 100, 2)]), sound])
+  expect frames(episode([track([nest, clip("B", 100, 1)])])) == "A100 A101 - B100"
+}
+
+test "sound with a missing or negative length is refused" {
+  (wrong, reason) = each((object("Clip.2", []), "is needed"), (gap(-1), "can't be negative"))
+  expect refusal(episode([having(track([gap(5), wrong]), `"kind":"Audio"`)])).contains(reason)
+}
+
 test "a clip uses its active media, and all of it if it isn't trimmed" {
   references = "\"media_references\":\{\"DEFAULT_MEDIA\":{media("Proxy")},\"raw\":{media("A")}}"
   shown = frames(episode([object("Clip.2", [references, `"active_media_reference_key":"raw"`])]))
