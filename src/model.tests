@@ -9,6 +9,12 @@ pub type Finish = untouched | blurred | keyed | graded
 // A card is opaque, a title isn't, and a burn-in is ignored.
 pub type Generator = black | card | title | burn_in
 
+// What a track carries, and its `kind` in the file.
+pub table Medium | kind: Str {
+  video          | "Video"
+  sound          | "Audio"
+}
+
 pub data FrameRate { base: Int = 24, is_ntsc: Bool = false }
 
 // How long `base` frames take.
@@ -44,6 +50,7 @@ pub data Edit {
   finish: Finish = :untouched,
   has_alpha: Bool = false,
   is_enabled: Bool = true,
+  medium: Medium = :video,
   rates: Rates = Rates {},
 }
 
@@ -103,6 +110,11 @@ fn random_track(edit rng: random.Rng, name: Str, depth: Int) -> Edit {
 pub fn random_stack(edit rng: random.Rng, name: Str, depth: Int) -> Edit {
   var tracks = List<Edit>()
   for index in 0..1 + rng.below(3) { tracks.push(random_track(edit rng, "{name}.{index}", depth)) }
+  if rng.below(3) == 0 {
+    extra = Edit { ..random_track(edit rng, "{name}.extra", depth), medium: :sound }
+    tracks.insert(rng.below(tracks.size + 1), extra)
+  }
+
   length = tracks.map(track => track.length).max() else 0
   Edit { name, kind: :stack(tracks), start: 0, length }
 }
@@ -182,7 +194,9 @@ pub fn Edit.otio(self) -> Text {
     :offline => otio_samples.untrimmed_clip(@name, otio_samples.object("MissingReference.1", []))
     :generator(kind) => otio_samples.untrimmed_clip(@name, otio_samples.generated(kind.name))
     :stack(tracks) => named(otio_samples.stack(tracks.map(track => track.otio())), @name)
-    :track(cuts) => named(otio_samples.track(cuts.flat_map(cut => cut.otio())), @name)
+    :track(cuts) => {
+      named(otio_samples.track_of(@medium.kind, cuts.flat_map(cut => cut.otio())), @name)
+    }
   }
 
   var effects = List<Text>()
@@ -299,7 +313,7 @@ fn Edit.around(self, take inner: Canvas) -> Canvas {
 }
 
 pub fn Edit.paint(self, elapsed: Int) -> Canvas {
-  if not @is_enabled { return Canvas {} }
+  if not @is_enabled or @medium != :video { return Canvas {} }
   frame = @content_frame(elapsed)
   var canvas = match @kind {
     :gap => if @work().is_empty() { Canvas {} } else { @alone(:other) }
@@ -376,7 +390,7 @@ fn paint_transition(cut: Cut, offset: Int, outgoing: Canvas, incoming: Canvas) -
 // Every frame that a clip shows or skips between two moments, if it's on the canvas of each track
 // and nest around it at every one of their frames in between.
 pub fn Edit.sweep(self, from: Int, to: Int) -> List<Seen> {
-  if not @is_enabled or @is_ramped { return [] }
+  if not @is_enabled or @medium != :video or @is_ramped { return [] }
   first = min(@content_frame(from), @content_frame(to))
   last = max(@content_frame(from), @content_frame(to))
   var swept = List<Seen>()

@@ -1,6 +1,6 @@
 import ./otio_samples {
   at_speed, clip, disabled, episode, gap, having, media, object, range, stack, time, track,
-  transition, trimmed, untrimmed_clip, with_effects,
+  track_of, transition, trimmed, untrimmed_clip, with_effects,
 }
 import ./picture
 
@@ -42,19 +42,19 @@ test "what's disabled keeps its place and shows nothing" {
 
 test "sound shows nothing, but counts toward the length" {
   samples = having(object("Clip.2", []), "\"source_range\":{range(0, 2990, 48_000.0)}")
-  sound = having(track([samples, samples]), `"kind":"Audio"`)
+  sound = track_of("Audio", [samples, samples])
   expect frames(episode([track([clip("A", 100, 2)]), sound])) == "A100 A101 -"
 }
 
 test "a fade at the end of a nest's sound makes the nest longer" {
-  sound = having(track([clip("S", 100, 2), transition(1, 1)]), `"kind":"Audio"`)
+  sound = track_of("Audio", [clip("S", 100, 2), transition(1, 1)])
   nest = stack([track([clip("A", 100, 2)]), sound])
   expect frames(episode([track([nest, clip("B", 100, 1)])])) == "A100 A101 - B100"
 }
 
 test "sound with a missing or negative length is refused" {
   (wrong, reason) = each((object("Clip.2", []), "is needed"), (gap(-1), "can't be negative"))
-  expect refusal(episode([having(track([gap(5), wrong]), `"kind":"Audio"`)])).contains(reason)
+  expect refusal(episode([track_of("Audio", [gap(5), wrong])])).contains(reason)
 }
 
 test "a clip uses its active media, and all of it if it isn't trimmed" {

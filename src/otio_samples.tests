@@ -45,6 +45,10 @@ pub fn gap(length: Int) -> Text { trimmed(object("Gap.1", []), 0, length) }
 
 pub fn track(children: [Text]) -> Text { object("Track.1", [list("children", children)]) }
 
+pub fn track_of(kind: Str, children: [Text]) -> Text {
+  having(track(children), "\"kind\":\"{kind}\"")
+}
+
 pub fn stack(children: [Text]) -> Text { object("Stack.1", [list("children", children)]) }
 
 // An episode that starts at 01:00:00:00, unless another frame is given.
