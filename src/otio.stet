@@ -75,15 +75,23 @@ fn first_rate(node: Node) -> Rate? {
 // Sound is edited between frames, so this may have a fraction.
 fn sound_frames(node: Node, rate: Rate) -> F64 {
   range = used_range(node)
-  if range.has_value() { return otio_time.frames(range.at("duration"), rate) }
-
-  var total = 0.0
-  for child in items_of(node.at("children")) {
-    frames = sound_frames(child, rate)
-    total = if schema(node) == "Stack" { max(total, frames) } else { total + frames }
+  if range.has_value() { return otio_time.exact_length(range.at("duration"), rate) }
+  if schema(node) is not "Stack" | "Track" | "Sequence" {
+    fail node.at("source_range").error("is needed")
   }
 
-  total
+  var next_start = 0.0, end = 0.0
+  for child in items_of(node.at("children")) {
+    if schema(child) != "Transition" {
+      child_end = next_start + sound_frames(child, rate)
+      end = max(end, child_end)
+      if schema(node) != "Stack" { next_start = child_end }
+    } else if is_enabled(child) {
+      end = max(end, next_start + otio_time.exact_length(child.at("out_offset"), rate))
+    }
+  }
+
+  end
 }
 
 // `rate` is the episode's.

@@ -9,7 +9,7 @@ import ./timeline { Length, Position, max_frames }
 const tolerance = 0.001
 
 // Returns the time in frames at `rate`, which may have a fraction.
-pub fn frames(time: Node, rate: Rate) -> F64 {
+fn frames(time: Node, rate: Rate) -> F64 {
   written_rate = time.at("rate").float()
   if not (written_rate > 0.0) { fail time.at("rate").error("must be above 0") }
 
@@ -37,6 +37,13 @@ pub fn position_within(time: Node, rate: Rate) -> (Position, F64) {
 
 pub fn length(time: Node, rate: Rate) -> Length {
   Length.of(position(time, rate)) else fail time.error("can't be negative")
+}
+
+// Returns a length that may have a fraction of a frame.
+pub fn exact_length(time: Node, rate: Rate) -> F64 {
+  exact = frames(time, rate)
+  if exact < 0.0 { fail time.error("can't be negative") }
+  exact
 }
 
 pub fn span(range: Node, rate: Rate) -> Span {
