@@ -46,6 +46,11 @@ test "sound shows nothing, but counts toward the length" {
   expect frames(episode([track([clip("A", 100, 2)]), sound])) == "A100 A101 -"
 }
 
+test "a track of subtitles doesn't hide the picture" {
+  cue = each(clip("Subtitles", 100, 3), trimmed(untrimmed_clip("Hello", "null"), 0, 3))
+  expect frames(episode([track([clip("A", 100, 2)]), track_of("Subtitle", [cue])])) == "A100 A101 -"
+}
+
 test "a fade at the end of a nest's sound makes the nest longer" {
   sound = track_of("Audio", [clip("S", 100, 2), transition(1, 1)])
   nest = stack([track([clip("A", 100, 2)]), sound])
