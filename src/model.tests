@@ -13,6 +13,8 @@ pub type Generator = black | card | title | burn_in
 pub table Medium | kind: Str {
   video          | "Video"
   sound          | "Audio"
+  subtitles      | "Subtitle"
+  metadata       | "AAF_DataEssenceTrack"
 }
 
 pub data FrameRate { base: Int = 24, is_ntsc: Bool = false }
@@ -111,7 +113,8 @@ pub fn random_stack(edit rng: random.Rng, name: Str, depth: Int) -> Edit {
   var tracks = List<Edit>()
   for index in 0..1 + rng.below(3) { tracks.push(random_track(edit rng, "{name}.{index}", depth)) }
   if rng.below(3) == 0 {
-    extra = Edit { ..random_track(edit rng, "{name}.extra", depth), medium: :sound }
+    medium = Medium.all[rng.below(Medium.all.size)]
+    extra = Edit { ..random_track(edit rng, "{name}.extra", depth), medium }
     tracks.insert(rng.below(tracks.size + 1), extra)
   }
 
