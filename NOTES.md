@@ -18,7 +18,8 @@
 7. A run writes all of its lists or none, and never replaces a file.
 
 ## Other rules
-- The episode lasts as long as its longest track, even one that's sound or is disabled. Where nothing is visible, it's black.
+- A track is picture if its `kind` is "Video", in any case, or is blank. Any other, such as sound or subtitles, shows nothing.
+- The episode lasts as long as its longest track, even one that isn't picture or is disabled. Where nothing is visible, it's black.
 - Its rate and first timecode come from `global_start_time`. Without one, it starts at 00:00:00:00, at the rate of its first clip or gap.
 - Rates are whole or NTSC, up to 1000. The length of a piece of picture has to be a whole number of the episode's frames.
 - Timecode starts again at midnight, so an episode or a recording of 24 hours or more is refused.

@@ -46,7 +46,11 @@ pub fn read(source: [u8], hints: Hints = Hints {}) -> Timeline {
   Timeline { name: name_of(top), rate, start, root }
 }
 
-fn is_sound(node: Node) -> Bool { node.at("kind").as_text() == "Audio" }
+// A track's kind is free text, so it may carry sound, subtitles or any other data.
+fn is_picture(node: Node) -> Bool {
+  kind = node.at("kind").as_text() else ""
+  kind.is_empty() or kind.equals_no_case_ascii("Video")
+}
 
 fn media_of(clip: Node) -> Node {
   choices = clip.at("media_references")
@@ -62,7 +66,7 @@ fn used_range(node: Node) -> Node {
 
 // The rate of the first piece of picture that has one.
 fn first_rate(node: Node) -> Rate? {
-  if is_sound(node) { return none }
+  if not is_picture(node) { return none }
   range = used_range(node)
   if range.has_value() { return otio_time.frame_rate(range.at("duration")) }
   for child in items_of(node.at("children")) {
@@ -72,8 +76,8 @@ fn first_rate(node: Node) -> Rate? {
   none
 }
 
-// Sound is edited between frames, so this may have a fraction.
-fn sound_frames(node: Node, rate: Rate) -> F64 {
+// The length of what isn't picture. It may have a fraction, since sound is cut between frames.
+fn unseen_length(node: Node, rate: Rate) -> F64 {
   range = used_range(node)
   if range.has_value() { return otio_time.exact_length(range.at("duration"), rate) }
   if schema(node) is not "Stack" | "Track" | "Sequence" {
@@ -83,7 +87,7 @@ fn sound_frames(node: Node, rate: Rate) -> F64 {
   var next_start = 0.0, end = 0.0
   for child in items_of(node.at("children")) {
     if schema(child) != "Transition" {
-      child_end = next_start + sound_frames(child, rate)
+      child_end = next_start + unseen_length(child, rate)
       end = max(end, child_end)
       if schema(node) != "Stack" { next_start = child_end }
     } else if is_enabled(child) {
@@ -112,9 +116,9 @@ fn Reader.item(edit self, node: Node, place: Str, name: Str) -> Item {
     }
   }
 
-  // Sound shows nothing, but it counts toward the episode's length.
-  if is_sound(node) {
-    length = sound_frames(node, @rate).round().to_int(0, max_frames)
+  // A track of sound or data shows nothing, but it counts toward the episode's length.
+  if not is_picture(node) {
+    length = unseen_length(node, @rate).round().to_int(0, max_frames)
       else fail node.error("has a length that's out of range")
     return @blank(length)
   }

@@ -51,6 +51,10 @@ test "a track of subtitles doesn't hide the picture" {
   expect frames(episode([track([clip("A", 100, 2)]), track_of("Subtitle", [cue])])) == "A100 A101 -"
 }
 
+test "a track is picture if its kind is video or is blank" {
+  expect frames(episode([track_of(each("Video", "video", ""), [clip("A", 100, 1)])])) == "A100"
+}
+
 test "a fade at the end of a nest's sound makes the nest longer" {
   sound = track_of("Audio", [clip("S", 100, 2), transition(1, 1)])
   nest = stack([track([clip("A", 100, 2)]), sound])
