@@ -146,6 +146,14 @@ test "speed changes are followed, through nests too" {
   expect refusal(episode([at_speed(nest, 1001.0)])).contains("more than 1000")
 }
 
+test "a reversed nest or clip with no trim plays back from its end" {
+  nest = stack([track([clip("A", 110, 2), clip("B", 110, 1)])])
+  expect frames(episode([at_speed(nest, -1.0)])) == "B110 A111 A110"
+
+  shown = frames(episode([at_speed(untrimmed_clip("A", media("A")), -1.0)]))
+  expect shown.starts_with("A199 A198 ") and shown.ends_with(" A100")
+}
+
 test "a slowed clip may start partway through a frame" {
   file = episode([at_speed(clip("A", 110, 3), 0.5)]).replace(time(110.0), time(110.5))
   expect frames(file) == "A110 A111 A111"
