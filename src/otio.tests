@@ -1,8 +1,10 @@
+import random
+import ./model
 import ./otio_samples {
   at_speed, clip, disabled, episode, gap, having, media, object, range, stack, time, track,
   track_of, transition, trimmed, untrimmed_clip, with_effects,
 }
-import ./picture
+import ./picture { Detail }
 
 // Describes what each frame shows.
 fn frames(file: Str) -> Text {
@@ -152,6 +154,31 @@ test "a reversed nest or clip with no trim plays back from its end" {
 
   shown = frames(episode([at_speed(untrimmed_clip("A", media("A")), -1.0)]))
   expect shown.starts_with("A199 A198 ") and shown.ends_with(" A100")
+}
+
+// What each frame shows, apart from the tracks and nests that have effects.
+fn contents(file: Str) -> List<List<Detail>> {
+  root = read(file).root
+  List.filled_by(root.length, frame => {
+    picture.of_item(root, frame).parts().map(part => part.detail).filter(detail => detail != :group)
+  })
+}
+
+test "an item with no trim plays all of its content, from one end to the other" {
+  for seed in 0..200 {
+    var rng = random.new(u64(seed))
+    nest = model.random_stack(edit rng, "V", seed % 2).otio()
+    item = [untrimmed_clip("A", media("A")), track([nest]), stack([nest])][seed % 3]
+    forward = contents(episode([item]))
+    for halves in [-4, -3, -2, -1, 1, 2, 3, 4] {
+      in_order = if halves < 0 { forward.reversed() } else { forward }
+      shown = contents(episode([at_speed(item, F64(halves) / 2.0)]))
+      expect shown.size == in_order.size
+      for frame, seen in shown {
+        if in_order.get(frame * halves.abs() / 2) is some(wanted) { expect seen == wanted }
+      }
+    }
+  }
 }
 
 test "a slowed clip may start partway through a frame" {
