@@ -5,7 +5,7 @@
 - **Can the finishing system read speed changes?** SPEC.md says that it reads only cuts and dissolves, so a speed change is set aside as an effect, and the EDL has no M2 lines.
 - **May spare frames be hidden ones?** They lie next to visible frames, so where a clip is partly covered they may run under the cover. A clip that's never seen gets none, and `--handles 0` fetches none. The exception is a partly covered clip with a speed ramp, since there's no telling which of its frames are the hidden ones.
 - **Which effects are opaque?** The file doesn't say. A clip with no effects is opaque, and so is a speed change. Any other effect is see-through until `--opaque` names it, since missing footage costs more than extra.
-- **Where does a reversed clip start?** Exporters may differ. Here its `start_time` is the first frame shown, and it plays back from there.
+- **Where does a reversed clip start?** Exporters may differ. Here its `start_time` is the first frame shown, and it plays back from there. With no `source_range`, it plays back from its last frame.
 - **Does the finishing system take long fields?** Reel names aren't cut to 8 characters, and event numbers and dissolve lengths go past 999.
 
 ## Rules that must always hold

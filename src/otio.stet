@@ -7,7 +7,9 @@ import ./otio_time
 import ./recording { Recording }
 import ./speed { Speed }
 import ./timecode { Counter, Rate }
-import ./timeline { Content, Item, Label, Length, Misfit, Stack, Timeline, Track, max_frames }
+import ./timeline {
+  Content, Item, Label, Length, Misfit, Position, Stack, Timeline, Track, max_frames,
+}
 
 // The most that the JSON library allows.
 const max_json_depth = 10_000
@@ -157,15 +159,23 @@ fn Reader.item(edit self, node: Node, place: Str, name: Str) -> Item {
     return Item { label, length, start: 0, content: ramped(content) }
   }
 
-  (start, head) = if range.has_value() {
-    otio_time.position_within(range.at("start_time"), content_rate)
+  trim = node.at("source_range")
+  (start, head) = if trim.has_value() {
+    otio_time.position_within(trim.at("start_time"), content_rate)
   } else {
-    (0, 0.0)
+    first = untrimmed_start(content, length, treatment.speed)
+    (Position.of(first) else fail node.error("starts at a frame that's out of range"), 0.0)
   }
 
   speed = Speed.of(treatment.speed * (content_rate.per_second() / @rate.per_second()), head)
     else fail node.error("has a speed of more than 1000 frames for each one shown")
   Item { label, length, start, speed, content }
+}
+
+// An item with no trim plays all of its content, so backward it starts at the last frame.
+fn untrimmed_start(content: Content, length: Length, speed: F64) -> Int {
+  :recording(recording) = content else return if speed < 0.0 { length - 1 } else { 0 }
+  if speed < 0.0 { recording.frames.end - 1 } else { recording.frames.start }
 }
 
 fn ramped(content: Content) -> Content {
