@@ -4,8 +4,8 @@ import server/scenarios {
   CommandResult, check_all_or_nothing, check_concurrent, read_file, run_command, write_file,
 }
 import ./otio_samples {
-  at_speed, clip, disabled, effect, episode, gap, generator, media, object, stack, track,
-  transition, trimmed, untrimmed_clip, with_effects,
+  at_speed, clip, disabled, effect, episode, gap, generator, images, media, object, range, stack,
+  track, transition, trimmed, untrimmed_clip, with_effects,
 }
 
 fn with_timeline(timeline: Str, scene: fn()) {
@@ -181,6 +181,23 @@ test "a wipe is set aside with both of its sides, and hides what's under it" wit
 
       """
     expect fetched() == "A10+8 B8+7"
+  })
+}
+
+test "two runs of images with one name are two recordings" with scenarios {
+  first = trimmed(untrimmed_clip("A", images(1001, range(0, 100))), 0, 10)
+  second = trimmed(untrimmed_clip("B", images(5001, range(0, each(100, 200)))), 10, 10)
+  with_timeline(episode([track([first, second])]), () => {
+    expect run_command("in.otio out --handles 0").stdout.contains(" 2 events")
+    expect fetched() == "R10+10 R1_210+10"
+  })
+}
+
+test "images are counted at their own rate" with scenarios {
+  fast = trimmed(untrimmed_clip("A", images(1001, range(0, 100), rate: 48.0)), 10, 5)
+  with_timeline(episode([fast]), () => {
+    expect run_command("in.otio out --handles 0").exit_code == 0
+    expect fetched() == "R120+9"
   })
 }
 

@@ -33,6 +33,15 @@ pub fn media(reel: Str, rate: F64 = 24.0) -> Text {
   object("ExternalReference.1", members)
 }
 
+// The images /scans/R1.####.dpx, with one for every `step` frames, numbered from `first`.
+pub fn images(first: Int, available: Str, step: Int = 1, rate: F64 = 24.0) -> Text {
+  object("ImageSequenceReference.1", [
+    `"target_url_base":"/scans","name_prefix":"R1.","name_suffix":".dpx","frame_zero_padding":4`,
+    "\"start_frame\":{first},\"frame_step\":{step},\"rate\":{rate}",
+    "\"available_range\":{available}",
+  ])
+}
+
 pub fn untrimmed_clip(name: Str, reference: Str) -> Text {
   object("Clip.1", ["\"name\":\"{name}\"", "\"media_reference\":{reference}"])
 }
