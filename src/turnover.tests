@@ -275,3 +275,44 @@ test "fast nests agree with the model" {
   // Enough of them have to hide the long clip between two frames that show it.
   expect interrupted > 30
 }
+
+// 20 frames of images, which are numbered from `first`, and have one for every `step` frames.
+data Scan { first: Int, step: Int, rate: Int }
+
+// A clip of its frames from `start`, for 4 of the episode's. All of its times are written at 24.
+fn Scan.clip(self, start: Int) -> Text {
+  media = otio_samples.images(@first, otio_samples.range(100, 20), @step, F64(@rate))
+  otio_samples.trimmed(otio_samples.untrimmed_clip("scan", media), 100 + start, 4)
+}
+
+// The numbers of the images that the clip shows or skips.
+fn Scan.needed(self, start: Int) -> List<Int> {
+  pace = @rate / 24
+  List.filled_by(3 * pace + 1, frame => @first + (start * pace + frame) / @step * @step)
+}
+
+// The numbers of the images that someone would fetch, with only pulls.csv to go by.
+fn fetched_images(sheet: Str) -> Set<Int> {
+  var numbers = Set<Int>()
+  rows = csv.rows(sheet, ',')
+  for row in rows[1..] {
+    expect row[1].starts_with("/scans/R1.[") and row[1].ends_with("].dpx")
+    fields = row[1].split_in(ascii_set("[-x]")).list()
+    (first, last, step) = (number(fields[1]), number(fields[2]), fields[3].to_int() else 1)
+    for frame in number(row[5])..number(row[5]) + number(row[6]) {
+      expect first + frame <= last
+      _ = numbers.add(first + frame / step * step)
+    }
+  }
+
+  numbers
+}
+
+test "pulls.csv names just the images that are needed, whatever else has their name" {
+  one = Scan { first: 1001, step: each(1, 2), rate: each(24, 48) }
+  other = each(one, Scan { first: each(1, 1021, 86_400), step: each(1, 3), rate: each(24, 48) })
+  start = each(0, 4, 16)
+  file = otio_samples.episode([otio_samples.track([one.clip(0), other.clip(start)])])
+  lists = prepare(file, Choices { handles: 0 })
+  expect fetched_images(lists.pulls) == Set.of(one.needed(0) + other.needed(start))
+}
