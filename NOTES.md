@@ -24,7 +24,8 @@
 - Rates are whole or NTSC, up to 1000. The length of a piece of picture has to be a whole number of the episode's frames.
 - Timecode starts again at midnight, so an episode or a recording of 24 hours or more is refused.
 - A recording is known by its URL, as it's spelled. Two clips that give one URL different rates or available ranges are refused.
-- A reel is named after its file, with `_` for all but letters and digits, and `_2` and so on if the name is taken or reserved.
+- A sequence of images is known by its path and its numbers, and plays at its own `rate`. The lists write it as `R1.[1001-1100].dpx`, or with `[1001-1100x2]` if it has an image for every second frame. An `offset` counts frames from the first number.
+- A reel is named after its file, less any image numbers, with `_` for all but letters and digits, and `_2` and so on if the name is taken or reserved.
 - A hidden clip may be offline or reach beyond its recording, but it has to be well formed.
 - A dissolve is simple if all of it is seen, and each side is black or one unbroken run of footage with no effects. A fade on an upper track is a dissolve with what's under it.
 - Any transition between two opaque clips is opaque. One that's longer than the clips beside it, or overlaps another, is refused.

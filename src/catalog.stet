@@ -22,8 +22,15 @@ pub spec fn Catalog.has(self, recording: Frozen<Recording>) -> Bool {
 
 pub fn Catalog.new() -> Catalog { Catalog { by_location: Map(), reels: Map() } }
 
-// Returns none if the same file was added before with another rate or other frames.
-pub fn Catalog.add(edit self, location: Str, rate: Rate, frames: Span) -> Frozen<Recording>? {
+// Returns none if the same file was added before with another rate or other frames. Its reel is
+// named after its location, unless another path is given.
+pub fn Catalog.add(
+  edit self,
+  location: Str,
+  rate: Rate,
+  frames: Span,
+  named_after: Str? = none,
+) -> Frozen<Recording>? {
   claim if result is some(added) {
     @has(added) and added.location == location and added.rate == rate and added.frames == frames
   }
@@ -36,7 +43,8 @@ pub fn Catalog.add(edit self, location: Str, rate: Rate, frames: Span) -> Frozen
     return if known.rate == rate and known.frames == frames { known } else { none }
   }
 
-  added = Frozen.of(Recording { reel: @take_reel(plain_name(location)), location, rate, frames })
+  reel = @take_reel(plain_name(named_after else location))
+  added = Frozen.of(Recording { reel, location, rate, frames })
   @by_location[location] = added
   added
 }

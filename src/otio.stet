@@ -259,34 +259,56 @@ fn Reader.clip(edit self, node: Node, edit treatment: Treatment) -> Content {
 }
 
 fn Reader.recording(edit self, media: Node) -> Content {
-  location = match schema(media) {
+  is_sequence = schema(media) == "ImageSequenceReference"
+  name = match schema(media) {
     "ExternalReference" => media.at("target_url").opt_text() else ""
-    "ImageSequenceReference" => sequence_location(media)
+    "ImageSequenceReference" => image_path(media, "#".repeat(image_digits(media)))
     "MissingReference" => ""
     else => fail media.at("OTIO_SCHEMA").error("isn't a known kind of media reference")
   }
 
-  if location.is_empty() { return :unusable(:offline) }
+  if name.is_empty() { return :unusable(:offline) }
 
   range = media.at("available_range")
   if not range.has_value() { return :unusable(:unknown_extent) }
-  rate = otio_time.frame_rate(range.at("duration"))
+  has_own_rate = is_sequence and media.at("rate").has_value()
+  rate = otio_time.frame_rate(if has_own_rate { media } else { range.at("duration") })
   frames = otio_time.span(range, rate)
   if frames.length() >= Counter(rate, true).frames_in_day() {
     fail range.error("must last less than 24 hours, or timecodes would repeat")
   }
 
-  recording = @catalog.add(location, rate, frames)
+  // A folder may hold several runs of images with one name, so only their numbers tell them apart.
+  location = if is_sequence {
+    image_path(media, image_numbers(media, frames.length()))
+  } else {
+    name
+  }
+
+  recording = @catalog.add(location, rate, frames, named_after: name)
     else fail range.error("differs from an earlier clip's range for the same file")
   :recording(recording)
 }
 
-// The path of a sequence of images, with a # for each digit of their numbers.
-fn sequence_location(media: Node) -> Text {
+// The path of a sequence of images, with `numbers` where each has its number.
+fn image_path(media: Node, numbers: Str) -> Text {
   folder = media.at("target_url_base").text()
   separator = if folder.is_empty() or folder.ends_with("/") { "" } else { "/" }
-  digits = max(media.at("frame_zero_padding").opt_int(0, 255) else 0, 1)
   prefix = media.at("name_prefix").opt_text() else ""
   suffix = media.at("name_suffix").opt_text() else ""
-  "{folder}{separator}{prefix}{"#".repeat(digits)}{suffix}"
+  "{folder}{separator}{prefix}{numbers}{suffix}"
+}
+
+fn image_digits(media: Node) -> Int {
+  max(media.at("frame_zero_padding").opt_int(0, 255) else 0, 1)
+}
+
+// Such as [1001-1100], or [1001-1100x2] if there's only an image for every second frame.
+fn image_numbers(media: Node, frame_count: Int) -> Text {
+  first = media.at("start_frame").opt_int() else 1
+  last =
+    first.checked_add(frame_count - 1) else fail media.at("start_frame").error("is out of range")
+  step = media.at("frame_step").opt_int(min: 1) else 1
+  digits = image_digits(media)
+  "[{first.zero_pad(digits)}-{last.zero_pad(digits)}{if step == 1 { "" } else { "x{step}" }}]"
 }

@@ -77,8 +77,10 @@ test "a clip uses its active media, and all of it if it isn't trimmed" {
 test "a sequence of images is a recording" {
   names = `"target_url_base":"/a","name_prefix":"B.","name_suffix":".exr","frame_zero_padding":4`
   images = object("ImageSequenceReference.1", [names, "\"available_range\":{range(7, 1)}"])
-  expect sequence_location(json.parse(images).root()) == "/a/B.####.exr"
-  expect frames(episode([untrimmed_clip("B", images)])) == "B7"
+  file = episode([untrimmed_clip("B", images)])
+  expect picture.of_item(read(file).root, 0) is :layer(_, :footage(footage))
+    and footage.recording.location == "/a/B.[0001-0001].exr"
+  expect frames(file) == "B7"
 }
 
 test "media that can't be traced is unusable" {
