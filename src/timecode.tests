@@ -5,6 +5,10 @@ test "NTSC rates are recognized however they were rounded" {
   expect "{Rate { base: 24, is_ntsc: true }}" == "23.976"
 }
 
+test "959.04 is the NTSC rate of 960" {
+  expect Rate.of(959.04) == Rate { base: 960, is_ntsc: true }
+}
+
 test "a rate that timecode can't count is refused" {
   expect Rate.of(each(0.0, -24.0, 12.5, 24.02, 48000.0, F64.infinity())) is none
 }
