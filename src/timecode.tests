@@ -9,6 +9,16 @@ test "959.04 is the NTSC rate of 960" {
   expect Rate.of(959.04) == Rate { base: 960, is_ntsc: true }
 }
 
+test "every rate is recognized from its number, and from how the lists write it" {
+  for base in 1..=1000 {
+    for is_ntsc in [false, true] {
+      rate = Rate { base, is_ntsc }
+      expect Rate.of(rate.per_second()) == rate
+      expect Rate.of("{rate}".to_float() else panic("a rate is written as a number")) == rate
+    }
+  }
+}
+
 test "a rate that timecode can't count is refused" {
   expect Rate.of(each(0.0, -24.0, 12.5, 24.02, 48000.0, F64.infinity())) is none
 }
