@@ -9,8 +9,10 @@ pub data Rate { base: TimeBase, is_ntsc: Bool = false }
 // Returns none for a rate that timecode can't count. Editors round the NTSC rates in several ways,
 // so 23.98, 23.976 and 23.976023976 are all the same rate.
 pub fn Rate.of(per_second: F64) -> Rate? {
-  base = try TimeBase.of(try per_second.round().to_int())
-  if (per_second - F64(base)).abs() < 0.0001 { return Rate { base } }
+  is_whole = (per_second - per_second.round()).abs() < 0.0001
+  counted = if is_whole { per_second } else { per_second * 1.001 }
+  base = try TimeBase.of(try counted.round().to_int())
+  if is_whole { return Rate { base } }
 
   ntsc = Rate { base, is_ntsc: true }
   if (per_second - ntsc.per_second()).abs() < 0.005 { ntsc } else { none }
