@@ -8,13 +8,14 @@ recording.
     tmp/main example/pilot.otio tmp/pilot --handles 8
 
 That prints `312 frames at 24 fps, 6 events, 2 effects to rebuild, 5 ranges to fetch`. The timeline
-is an OpenTimelineIO file, and the folder has to be new or empty. It gets three lists:
+is an OpenTimelineIO file, and the folder has to be new or empty. A new folder takes an empty one's
+place, so that can't be `.` or a link, and may lose permissions. It gets three lists:
 
 | File | What's in it |
 |-|-|
 | cuts.edl | The flat list, as a CMX 3600 EDL. Each effect has a stand-in event, on a reel such as `FX001`. |
 | pulls.csv | The ranges to fetch, for the flat list and the effects. `offset` counts frames from the start of the file, and `spare_head` and `spare_tail` say how many spare frames there was room for. |
-| effects.csv | What to rebuild: layered pictures, speed changes, wipes, titles and dissolves that aren't simple. Each has a row for every clip, transition or treated nest that's seen in it. |
+| effects.csv | What to rebuild: layered pictures, speed changes, wipes, titles and dissolves that aren't simple. Each has a row for every clip, transition or treated nest that's seen in it, in the order that they first appear. |
 
 An "out" is the frame after the last one, but `last_frame` is the last one shown.
 
@@ -26,7 +27,8 @@ An "out" is the frame after the last one, but `last_frame` is the last one shown
 | `--alpha NAME` | Says that the clips with this name are partly transparent, as a logo is. |
 | `--drop-frame` | Writes drop-frame timecode, at 29.97 or 59.94. |
 
-The three with a NAME can be repeated, and take the names that effects.csv shows.
+The three with a NAME can be repeated, and take the names that effects.csv shows. They don't
+apply to speed changes or transitions.
 
 The exit code is 1 if the timeline is refused, 2 for a wrong command line or a file that can't be
 read, and 3 if the lists couldn't be saved. A timeline is refused if it's malformed, or if a visible
@@ -37,7 +39,8 @@ named, and nothing is saved.
 These hold for every timeline, from after it's read until before the lists are written as text.
 What's "seen" is defined in src/visibility.stet, apart from the code that finds it. That follows
 trims, nests, transitions and steady speeds down to a source frame, and leaves out whatever is under
-an opaque layer.
+an opaque layer. A nest shows nothing beyond its own ends. A visible clip with a speed ramp counts
+as showing its whole recording, so its trim isn't checked, and its hidden frames are fetched.
 - Flattening refuses a timeline just when something that's seen is offline, is beyond its recording
   or can't be traced. It names all such items, and no others.
 - The flat list has exactly the episode's frames, with no gap, and no overlap but its dissolves.
@@ -50,18 +53,19 @@ an opaque layer.
 - Every frame that's seen, or that an event or an effect takes, is fetched once, with its spare
   frames wherever the recording has them.
 - Nothing else is fetched but the frames that fast motion skips while their clip stays uncovered,
-  and their spare frames. Spare frames may be hidden ones, and a visible clip with a speed ramp
-  counts as showing its whole recording.
+  and their spare frames. Spare frames may be hidden ones.
 - No two recordings of an episode have the same reel, in any mix of upper and lower case.
 
 It's also proved that a run saves at most once, only for a timeline that wasn't refused, and never
-asks for a folder to be replaced. The save itself is the standard library's.
+asks to replace a folder that has anything in it. The save itself is the standard library's.
 
 ## What's only tested
-- Reading OpenTimelineIO: each item's place, trim and speed, whether it's opaque, what the options
-  do, and telling items with the same name apart. The proofs take all of that as it was read. The
-  test files were written for this project: no editing system's export or finishing system has been
-  tried.
+- Reading OpenTimelineIO: the episode's rate and length, which tracks are picture, each item's
+  recording, place, trim and speed, whether it's opaque, what the options do, and telling items with
+  the same name apart. The proofs take all of that as it was read. The test files were written for
+  this project: no editing system's export or finishing system has been tried.
+- Where one effect or row of effects.csv ends and the next begins. The proofs would allow one for
+  each frame.
 - That every simple dissolve is kept, and that the frames which uncovered fast motion skips are all
   fetched.
 - Timecode, how reels are spelled, the order of an effect's rows, and the text of the files and of
@@ -72,7 +76,8 @@ asks for a folder to be replaced. The save itself is the standard library's.
 
 All three files, or the reasons for a refusal, are read back and compared with a separate model, on
 3,000 random episodes. Those have nests, transitions, speed changes and ramps, generators, offline
-clips, effects on gaps, mixed rates and every option. What's fetched has to match to the frame.
+clips, effects on gaps, tracks of sound and data, mixed rates and every option. What's fetched has
+to match to the frame.
 
 ## What's checked as it runs
 Overflow and indexes are checked where they aren't proved, and so are a few facts about values, such
