@@ -1,19 +1,11 @@
 # Notes
 
 ## Open questions
-- **Which formats?** SPEC.md names none. The program reads OpenTimelineIO (`.otio`), and writes a CMX 3600 EDL and two CSV files.
-- **Can the finishing system read speed changes?** SPEC.md says that it reads only cuts and dissolves, so a speed change is set aside as an effect, and the EDL has no M2 lines.
-- **May spare frames be hidden ones?** They lie next to visible frames, so where a clip is partly covered they may run under the cover. A clip that's never seen gets none, and `--handles 0` fetches none. The exception is a partly covered clip with a speed ramp, since there's no telling which of its frames are the hidden ones.
-- **Which effects are opaque?** The file doesn't say. A clip with no effects is opaque, and so is a speed change. Any other effect is see-through until `--opaque` names it, since missing footage costs more than extra.
-- **Where does a reversed clip start?** Exporters may differ. Here its `start_time` is the first frame shown, and it plays back from there. With no `source_range`, it plays back from its last frame. If an exporter means the trim to be played from its end, the wrong frames are fetched with no warning, and a nest that's trimmed from 0 shows one frame and then nothing.
 - **Should a nest that runs out be refused?** A trim, a speed change or a transition may reach past either end of a nest. It shows nothing there, with no warning, where a clip would be refused.
 - **Is the active media the camera's recording?** A clip with several media references is followed to the active one. If the editor left a proxy active, the proxy is fetched. An option could name the reference to use.
 - **Do the cameras count timecode as the episode does?** The file doesn't say, so `--drop-frame` applies to both. A camera's non-drop 10:00:00:00 is then written as 10:00:36;00. A second option could set them apart.
-- **Should a clip at another rate be rounded to whole frames?** One of 37 frames at 25 in an episode at 24 refuses the episode, even if it's hidden. Rounding would accept it, but might move later cuts by a frame.
-- **Is a time's rate the frame rate?** The episode's and a movie's rates are taken from how their times are written. A start time that's written in seconds gives an episode at 1 frame a second. An option could give the rate.
-- **Does effects.csv have to be enough to rebuild from?** It doesn't give the order of layers that start at different times, a generator's trim or speed, or where a ramped clip starts. Whoever rebuilds an effect needs the timeline too.
+- **Is a time's rate the frame rate?** A start time that's written in seconds gives an episode at 1 frame a second. An option could give the rate.
 - **Should a name that matches nothing be refused?** It's accepted, so that the same options serve every episode. But a misspelled `--alpha`, or one that names a nest, leaves the footage under a logo unfetched.
-- **Does the finishing system take long fields?** Reel names aren't cut to 8 characters, and event numbers and dissolve lengths go past 999.
 
 ## Rules that must always hold
 1. The flat list has exactly the episode's frames, with no gaps, and no overlaps except declared dissolves.
@@ -28,7 +20,7 @@
 - A track is picture if its `kind` is "Video", in any case, or is blank. Any other, such as sound or subtitles, shows nothing.
 - The episode lasts as long as its longest track, even one that isn't picture or is disabled. Where nothing is visible, it's black.
 - Its rate and first timecode come from `global_start_time`. Without one, it starts at 00:00:00:00, at the rate of the first length that's given for picture: a trimmed track's or nest's, or else a clip's or a gap's.
-- Rates are whole or NTSC, up to 1000. The length of a piece of picture has to be a whole number of the episode's frames.
+- Rates are whole or NTSC, up to 1000.
 - Timecode starts again at midnight, so an episode or a recording of 24 hours or more is refused.
 - A recording is known by its URL, as it's spelled. Two clips that give one URL different rates or available ranges are refused.
 - A sequence of images is known by its path and its numbers, and plays at its own `rate`. The lists write it as `R1.[1001-1100].dpx`, or with `[1001-1100x2]` if it has an image for every second frame. An `offset` counts frames from the first number.
@@ -39,8 +31,11 @@
 - A transition that runs past its track's end makes the track longer. What comes before a track's start is never seen, and adds nothing to its length.
 - An effect's stand-in has the episode's timecode as its source timecode. A new effect starts wherever two frames have no item in common.
 - An effect on a gap adjusts the tracks under it, and never hides them. A generator of the kind "black" is plain black.
+- A clip with no effects is opaque, and so is a speed change.
+- A speed change is set aside as an effect, so the EDL has no M2 lines.
 - A speed change doesn't alter an item's length. It picks whole frames of a clip or a nest, and may pass over at most 1000 for each one shown.
 - The frames that fast motion skips between two frames of a clip are fetched with them, unless an opaque layer hides the clip anywhere between the two. Then none of those are fetched, and the clip starts a new row in effects.csv.
 - A recording at another rate than the episode's plays in real time, and is set aside like a speed change.
-- The file doesn't give a speed ramp's curve (a `TimeEffect`), so a visible clip with one has its whole recording fetched, whatever its trim says, and a visible nest with one is refused.
+- effects.csv doesn't give the order of layers that start at different times, a generator's trim or speed, or where a ramped clip starts. Whoever rebuilds an effect needs the timeline too.
+- Spare frames lie next to visible ones, so where a clip is partly covered they may run under the cover. A clip that's never seen gets none.
 - Ranges of one recording are fetched as one if they meet or overlap once they have their spare frames.

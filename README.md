@@ -35,6 +35,22 @@ read, and 3 if the lists couldn't be saved. A timeline is refused if it's malfor
 clip is offline, has no `available_range` or needs frames that weren't recorded. All such clips are
 named, and nothing is saved.
 
+## Limits
+- **A speed ramp's curve isn't in the file** (a `TimeEffect`). So a visible clip with one has its
+  whole recording fetched, whatever its trim says and however much of it is covered. A visible nest
+  with one is refused.
+- **A reversed item starts at its trim's `start_time`,** and plays back from there. With no trim, it
+  plays back from its last frame. If an exporter means the trim to be played from its end, the wrong
+  frames are fetched.
+- **A nest that runs out shows nothing there,** with no warning. A trim, a speed change or a
+  transition may reach past either of its ends.
+- **Lengths aren't rounded.** Each piece of picture has to last a whole number of the episode's
+  frames. A clip of 37 frames at 25 refuses an episode at 24, even if it's hidden.
+- **A movie's rate is the one that its `available_range`'s duration is written at.** If that's in
+  seconds, it's taken for a recording at 1 frame a second.
+- **Long fields aren't cut** to fit the EDL's columns. A reel's name may have more than 8
+  characters, and event numbers and dissolve lengths go past 999.
+
 ## What's proved
 These hold for every timeline, from after it's read until before the lists are written as text.
 What's "seen" is defined in src/visibility.stet, apart from the code that finds it. That follows
