@@ -4,8 +4,8 @@ import server/scenarios {
   CommandResult, check_all_or_nothing, check_concurrent, read_file, run_command, write_file,
 }
 import ./otio_samples {
-  at_speed, clip, disabled, effect, episode, gap, generator, images, media, object, range, stack,
-  track, transition, trimmed, untrimmed_clip, with_effects,
+  at_speed, clip, disabled, effect, episode, gap, generator, having, images, media, object, range,
+  stack, track, transition, trimmed, untrimmed_clip, with_effects,
 }
 
 fn with_timeline(timeline: Str, scene: fn()) {
@@ -235,6 +235,34 @@ test "clips that reach beyond their recordings are listed, and nothing is saved"
     }
 
     expect read_file("out/cuts.edl") is none
+  })
+}
+
+// A nest of 48 frames that plays back from its first one.
+fn reversed_flashback() -> Text {
+  nest = having(stack([track([clip("A", 110, 48)])]), `"name":"Flashback"`)
+  at_speed(trimmed(nest, 0, 48), -1.0)
+}
+
+test "a reversed nest that's seen before its first frame is refused" with scenarios {
+  with_timeline(episode([track([reversed_flashback()])]), () => {
+    expect run_command("in.otio out") == CommandResult {
+      exit_code: 1,
+      stderr: "cutlist: in.otio: 01:00:00:01: V1 > Flashback: "
+        + "it plays backward past its own first frame\n",
+    }
+
+    expect read_file("out/cuts.edl") is none
+  })
+}
+
+test "a nest may run out where it's hidden, or if it plays forward" with scenarios {
+  short = trimmed(stack([track([clip("C", 110, 24)])]), 0, 48)
+  file = episode([track([reversed_flashback(), short]), track([gap(1), clip("B", 110, 47)])])
+  with_timeline(file, () => {
+    expect run_command("in.otio out --handles 0").stdout
+      == "96 frames at 24 fps, 4 events, 1 effect to rebuild, 3 ranges to fetch\n"
+    expect fetched() == "A10+1 B10+47 C10+24"
   })
 }
 
