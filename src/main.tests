@@ -266,6 +266,15 @@ test "a nest may run out where it's hidden, or if it plays forward" with scenari
   })
 }
 
+test "a reversed nest hides nothing where fast motion passes over its overrun" with scenarios {
+  upper = track([gap(1), trimmed(track([reversed_flashback()]), 1, 9)])
+  fast = at_speed(trimmed(stack([clip("B", 100, 20), upper]), 0, 2), 10.0)
+  with_timeline(episode([fast]), () => {
+    expect run_command("in.otio out --handles 0").exit_code == 0
+    expect fetched() == "B0+11"
+  })
+}
+
 test "a missing file, a damaged one and a wrong command line" with scenarios {
   with_timeline("[1,", () => {
     expect run_command("x out")

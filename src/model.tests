@@ -130,7 +130,10 @@ pub fn random_time_lapse(edit rng: random.Rng, depth: Int) -> Edit {
   upper = Edit { ..random_stack(edit rng, "V", depth), start: -rng.below(8), length: 40 }
   halves = (3 + rng.below(18)) * [1, -1][rng.below(2)]
   start = if halves < 0 { 30 + rng.below(10) } else { rng.below(5) }
-  nest = Edit { name: "nest", kind: :stack([base, upper]), start, length: 8, halves }
+
+  // Most of the reversed ones stop at their first frame, so that they aren't refused.
+  length = if halves < 0 and rng.below(8) > 0 { min(2 * start / -halves + 1, 8) } else { 8 }
+  nest = Edit { name: "nest", kind: :stack([base, upper]), start, length, halves }
   Edit { name: "", kind: :stack([nest]), start: 0, length: nest.length }
 }
 
@@ -309,8 +312,9 @@ fn Edit.alone(self, role: Role) -> Canvas {
 }
 
 // A track or a nest is only a layer of its own if it needs work and has something on its canvas.
-fn Edit.around(self, take inner: Canvas) -> Canvas {
+fn Edit.around(self, frame: Int, take inner: Canvas) -> Canvas {
   if @is_ramped { return @alone(:untraceable) }
+  if @halves < 0 and frame < 0 { return Canvas { layers: @alone(:untraceable).layers } }
   if inner.layers.is_empty() or @work().is_empty() { return inner }
   Canvas { ..inner, layers: @alone(:other).layers + inner.layers }
 }
@@ -326,8 +330,8 @@ pub fn Edit.paint(self, elapsed: Int) -> Canvas {
     :generator(:black) => @alone(:black)
     :generator(:burn_in) => Canvas {}
     :generator(:card | :title) => @alone(:other)
-    :stack(tracks) => @around(paint_stack(tracks, frame))
-    :track(cuts) => @around(paint_track(cuts, frame))
+    :stack(tracks) => @around(frame, paint_stack(tracks, frame))
+    :track(cuts) => @around(frame, paint_track(cuts, frame))
   }
 
   if canvas.layers.is_empty() { return canvas }

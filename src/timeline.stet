@@ -88,6 +88,7 @@ pub table Flaw     | message: Str {
   offline          | "its media is offline"
   unknown_extent   | "its media has no available_range, so there's no telling which frames exist"
   ramped_nest      | "it has a speed ramp, so there's no telling which of its clips are seen"
+  before_nest      | "it plays backward past its own first frame"
   before_recording | "it needs frames from before the start of its recording"
   after_recording  | "it needs frames from after the end of its recording"
 }

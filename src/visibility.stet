@@ -12,9 +12,17 @@ pub spec fn content_frame(item: Item, offset: Int) -> Int {
 
 pub spec fn is_playing(layer: Item, frame: Int) -> Bool { 0 <= frame < layer.length }
 
+// Whether it's a track or a nest that itself plays backward, and is before its own first frame.
+// It's unusable there, but covers nothing, like any other nest that has run out.
+pub spec fn has_overrun(item: Item, offset: Int) -> Bool {
+  item.content is :track(_) | :stack(_)
+    and item.speed.frames < 0
+    and content_frame(item, offset) < 0
+}
+
 // Whether the item puts nothing at all on the screen.
 pub spec fn is_blank(item: Item, offset: Int) -> Bool {
-  match item.content {
+  not has_overrun(item, offset) and match item.content {
     :nothing => true
     :track(track) => is_track_blank(track, content_frame(item, offset))
     :stack(stack) => is_stack_blank(stack, content_frame(item, offset))
@@ -63,8 +71,12 @@ pub spec fn stack_covers(stack: Stack, lowest: Int, frame: Int) -> Bool {
 }
 
 // Whether the part is on the screen, `offset` frames after the item's start. A track or a nest is
-// only a part itself if it has effects, and something to apply them to.
+// only a part itself if it has overrun, or has effects and something to apply them to.
 pub spec fn shows(item: Item, offset: Int, part: Part) -> Bool {
+  if has_overrun(item, offset) {
+    return part.label == item.label and part.detail is :image(:unusable(:before_nest))
+  }
+
   frame = content_frame(item, offset)
   is_own_group = part.label == item.label
     and part.detail is :group
