@@ -1,7 +1,6 @@
 # Notes
 
 ## Open questions
-- **Should a nest that runs out be refused?** A trim, a speed change or a transition may reach past either end of a nest. It shows nothing there, with no warning, where a clip would be refused.
 - **Is the active media the camera's recording?** A clip with several media references is followed to the active one. If the editor left a proxy active, the proxy is fetched. An option could name the reference to use.
 - **Do the cameras count timecode as the episode does?** The file doesn't say, so `--drop-frame` applies to both. A camera's non-drop 10:00:00:00 is then written as 10:00:36;00. A second option could set them apart.
 - **Is a time's rate the frame rate?** A start time that's written in seconds gives an episode at 1 frame a second. An option could give the rate.
@@ -10,7 +9,7 @@
 ## Rules that must always hold
 1. The flat list has exactly the episode's frames, with no gaps, and no overlaps except declared dissolves.
 2. Every frame of the flat list shows what the editor saw there, or else belongs to an effect that's listed for rebuilding.
-3. Footage that's completely hidden by an opaque clip is never requested.
+3. Footage that's completely hidden by an opaque clip is never requested, and a hidden nest is never refused for running out.
 4. No entry and no spare margin reaches beyond the frames that its recording contains.
 5. Every frame that the flat list or an effect needs is fetched, with its spare frames wherever the recording has them.
 6. The flat list has no needless cut: footage that runs on unbroken is one event.
@@ -26,6 +25,7 @@
 - A sequence of images is known by its path and its numbers, and plays at its own `rate`. The lists write it as `R1.[1001-1100].dpx`, or with `[1001-1100x2]` if it has an image for every second frame. An `offset` counts frames from the first number.
 - A reel is named after its file, less any image numbers, with `_` for all but letters and digits, and `_2` and so on if the name is reserved, or is taken by an earlier clip, even a hidden one.
 - A hidden clip may be offline or reach beyond its recording, but it has to be well formed.
+- A track counts as a nest, and a nest plays backward if its own speed is negative, whatever those around it do. Before its first frame it hides nothing, so a refusal also names any flawed item under it.
 - A dissolve is simple if all of it is seen, and each side is black or one unbroken run of footage with no effects. A fade on an upper track is a dissolve with what's under it.
 - Any transition between two opaque clips is opaque. One that's longer than the clips beside it, or overlaps another, is refused.
 - A transition that runs past its track's end makes the track longer. What comes before a track's start is never seen, and adds nothing to its length.

@@ -31,9 +31,9 @@ The three with a NAME can be repeated, and take the names that effects.csv shows
 apply to speed changes or transitions.
 
 The exit code is 1 if the timeline is refused, 2 for a wrong command line or a file that can't be
-read, and 3 if the lists couldn't be saved. A timeline is refused if it's malformed, or if a visible
-clip is offline, has no `available_range` or needs frames that weren't recorded. All such clips are
-named, and nothing is saved.
+read, and 3 if the lists couldn't be saved. A timeline is refused if it's malformed, if a visible
+clip is offline, has no `available_range` or needs frames that weren't recorded, or if a reversed
+nest would be seen before its first frame. All such items are named, and nothing is saved.
 
 ## Limits
 - **A speed ramp's curve isn't in the file** (a `TimeEffect`). So a visible clip with one has its
@@ -43,7 +43,8 @@ named, and nothing is saved.
   plays back from its last frame. If an exporter means the trim to be played from its end, the wrong
   frames are fetched.
 - **A nest that runs out shows nothing there,** with no warning. A trim, a speed change or a
-  transition may reach past either of its ends.
+  transition may reach past either of its ends. It's only refused if it plays backward itself, and
+  would be seen before its own first frame.
 - **Lengths aren't rounded.** Each piece of picture has to last a whole number of the episode's
   frames. A clip of 37 frames at 25 refuses an episode at 24, even if it's hidden.
 - **A movie's rate is the one that its `available_range`'s duration is written at.** If that's in
@@ -57,8 +58,9 @@ What's "seen" is defined in src/visibility.stet, apart from the code that finds 
 trims, nests, transitions and steady speeds down to a source frame, and leaves out whatever is under
 an opaque layer. A nest shows nothing beyond its own ends. A visible clip with a speed ramp counts
 as showing its whole recording, so its trim isn't checked, and its hidden frames are fetched.
-- Flattening refuses a timeline just when something that's seen is offline, is beyond its recording
-  or can't be traced. It names all such items, and no others.
+- Flattening refuses a timeline just when something that's seen is offline, is beyond its recording,
+  is a reversed nest before its first frame, or can't be traced. It names all such items, and no
+  others.
 - The flat list has exactly the episode's frames, with no gap, and no overlap but its dissolves.
 - At each frame, it has the source frame or the black that's seen, or the right step of a dissolve
   with its sides the right way round, or else a stand-in. A plain clip or a gap never gets one.

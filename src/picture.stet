@@ -8,6 +8,7 @@ pub type Picture =
   | empty
   | layer(Frozen<Label>, Image)      // a clip, with any effects of its own
   | treated(Frozen<Label>, Picture)  // a track or a nest that has effects
+  | overrun(Frozen<Label>)           // one that has played backward past its first frame
   | over(Picture, Picture)           // the first lets the second show through
   | mix(Blend, Picture, Picture)     // from the first to the second
 
@@ -25,7 +26,7 @@ pub data Blend { label: Frozen<Label>, is_dissolve: Bool, step: Int, length: Int
 // Whether no part of the frame is left for a lower track to show through.
 spec fn Picture.fills_frame(self) -> Bool {
   match self {
-    :empty => false
+    :empty | :overrun(_) => false
     :layer(label, _) => not label.is_see_through
     :treated(label, inner) => inner.fills_frame() and not label.is_see_through
     :over(top, under) => top.fills_frame() or under.fills_frame()
@@ -36,7 +37,7 @@ spec fn Picture.fills_frame(self) -> Bool {
 // Whether anything in it, at any depth, is an empty layer, or lies under one that fills the frame.
 spec fn Picture.has_needless_layer(self) -> Bool {
   match self {
-    :empty | :layer(_, _) => false
+    :empty | :layer(_, _) | :overrun(_) => false
     :treated(_, inner) => inner is :empty or inner.has_needless_layer()
     :over(:empty, _) | :over(_, :empty) => true
     :over(top, under) => top.fills_frame() or top.has_needless_layer() or under.has_needless_layer()
@@ -49,6 +50,7 @@ pub spec fn Picture.has(self, part: Part) -> Bool {
     :empty => false
     :layer(label, image) => part.label == label and part.detail == :image(image)
     :treated(label, inner) => (part.label == label and part.detail is :group) or inner.has(part)
+    :overrun(label) => part.label == label and part.detail is :image(:unusable(:before_nest))
     :over(top, under) => top.has(part) or under.has(part)
     :mix(blend, outgoing, incoming) => {
       (part.label == blend.label and part.detail == :blend(blend))
@@ -60,7 +62,7 @@ pub spec fn Picture.has(self, part: Part) -> Bool {
 
 spec fn Picture.has_on(self, side: Side, part: Part) -> Bool {
   match self {
-    :empty | :layer(_, _) => false
+    :empty | :layer(_, _) | :overrun(_) => false
     :treated(_, inner) => inner.has_on(side, part)
     :over(top, under) => top.has_on(side, part) or under.has_on(side, part)
     :mix(_, outgoing, incoming) => {
@@ -87,7 +89,7 @@ pub fn Picture.is_opaque(self) -> Bool {
   claim result == @fills_frame()
 
   match self {
-    :empty => false
+    :empty | :overrun(_) => false
     :layer(label, _) => not label.is_see_through
     :treated(label, inner) => not label.is_see_through and inner.is_opaque()
     :over(top, under) => under.is_opaque() or top.is_opaque()
@@ -119,6 +121,7 @@ fn Picture.add_parts(self, edit parts: List<Part>) {
       parts.push(Part { label, detail: :group })
       inner.add_parts(edit parts)
     }
+    :overrun(label) => parts.push(Part { label, detail: :image(:unusable(:before_nest)) })
     :over(top, under) => {
       top.add_parts(edit parts)
       under.add_parts(edit parts)
@@ -143,6 +146,7 @@ pub fn of_item(item: Item, offset: Int) -> Picture {
     :recording(recording) => :layer(item.label, image_of(recording, frame))
     :ramped(recording) => :layer(item.label, any_image_of(recording))
     :unusable(flaw) => :layer(item.label, :unusable(flaw))
+    :track(_) | :stack(_) if item.speed.frames < 0 and frame < 0 => :overrun(item.label)
     :track(track) => with_effects(item.label, of_track(track, frame))
     :stack(stack) => with_effects(item.label, of_stack(stack, frame))
   }
