@@ -108,6 +108,23 @@ test "what's on top, and what the user says of it, decide what's fetched" with s
   })
 }
 
+test "--alpha has to name a clip, but --opaque and --ignore may name nothing" with scenarios {
+  with_timeline(episode([track([clip("A", 110, 48)]), track([clip("Logo", 110, 48)])]), () => {
+    expect run_command("in.otio out --alpha logo --alpha Logo --alpha V2 --alpha logo")
+      == CommandResult {
+        exit_code: 1,
+        stderr: """
+          cutlist: in.otio: --alpha logo: no clip of picture has that name
+          cutlist: in.otio: --alpha V2: no clip of picture has that name
+
+          """,
+      }
+
+    expect run_command("in.otio out --alpha Logo --opaque Unused --ignore Absent").stdout
+      == "48 frames at 24 fps, 1 event, 1 effect to rebuild, 2 ranges to fetch\n"
+  })
+}
+
 test "a dissolve is declared in the EDL, and its overlap is fetched" with scenarios {
   with_timeline(
     episode([track([clip("A", 120, 10), transition(2, 4), clip("B", 146, 10)])]),
