@@ -181,13 +181,23 @@ fn Edit.content_rate(self) -> FrameRate {
   if @kind is :clip(reel) { @rates.of_reel(reel) } else { @rates.episode }
 }
 
-// The names of the clips to give to `--alpha`.
-pub fn Edit.with_alpha(self) -> List<Text> {
+// The clips of picture, at any depth, even if they're hidden or disabled.
+pub fn Edit.clips(self) -> List<Edit> {
+  if @medium != :video { return [] }
   match @kind {
-    :stack(tracks) => tracks.flat_map(track => track.with_alpha())
-    :track(cuts) => cuts.flat_map(cut => cut.item.with_alpha())
-    else => if @has_alpha { [@name] } else { [] }
+    :stack(tracks) => tracks.flat_map(track => track.clips())
+    :track(cuts) => cuts.flat_map(cut => cut.item.clips())
+    :clip(_) | :offline | :generator(_) => [self]
+    :gap => []
   }
+}
+
+// The names of the item and of all that's in it.
+pub fn Edit.names(self) -> List<Text> {
+  var names: List<Text> = [@name]
+  if @kind is :stack(tracks) { names.append(tracks.flat_map(track => track.names())) }
+  if @kind is :track(cuts) { names.append(cuts.flat_map(cut => cut.item.names() + [cut.name()])) }
+  names
 }
 
 fn named(written: Str, name: Str) -> Text { otio_samples.having(written, "\"name\":\"{name}\"") }

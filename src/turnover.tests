@@ -220,7 +220,7 @@ fn check_episode(setup: Setup, root: Edit) -> Turnover? {
   hints = Hints {
     opaque: ["blurred", "card"],
     ignored: ["graded", "burn_in"],
-    with_alpha: root.with_alpha(),
+    with_alpha: root.clips().filter(clip => clip.has_alpha).map(clip => clip.name),
   }
 
   choices = Choices { handles: setup.handles, is_drop_frame: setup.is_drop_frame, hints }
@@ -274,6 +274,19 @@ test "fast nests agree with the model" {
 
   // Enough of them have to hide the long clip between two frames that show it.
   expect interrupted > 30
+}
+
+test "--alpha is refused for just the names that no clip of picture has" {
+  for seed in 0..300 {
+    var rng = random.new(u64(seed))
+    root = model.random_stack(edit rng, "V", seed % 3)
+    names = root.names().flat_map(name => [copy name, name.lower_ascii(), "{name} "])
+    clips = root.clips().map(clip => clip.name)
+    wrong = Set.of(names.filter(name => not clips.has(name))).keys()
+    reasons = wrong.map(name => "--alpha {name}: no clip of picture has that name")
+    choices = Choices { handles: 0, hints: Hints { with_alpha: names } }
+    expect prepare(otio_samples.episode([root.otio()]), choices) fails Refusal { reasons }
+  }
 }
 
 // 20 frames of images, which are numbered from `first`, and have one for every `step` frames.
