@@ -4,7 +4,6 @@
 - **Is the active media the camera's recording?** A clip with several media references is followed to the active one. If the editor left a proxy active, the proxy is fetched. An option could name the reference to use.
 - **Do the cameras count timecode as the episode does?** The file doesn't say, so `--drop-frame` applies to both. A camera's non-drop 10:00:00:00 is then written as 10:00:36;00. A second option could set them apart.
 - **Is a time's rate the frame rate?** A start time that's written in seconds gives an episode at 1 frame a second. An option could give the rate.
-- **Should a name that matches nothing be refused?** It's accepted, so that the same options serve every episode. But a misspelled `--alpha`, or one that names a nest, leaves the footage under a logo unfetched.
 
 ## Rules that must always hold
 1. The flat list has exactly the episode's frames, with no gaps, and no overlaps except declared dissolves.

@@ -28,7 +28,9 @@ An "out" is the frame after the last one, but `last_frame` is the last one shown
 | `--drop-frame` | Writes drop-frame timecode, at 29.97 or 59.94. |
 
 The three with a NAME can be repeated, and take the names that effects.csv shows. They don't
-apply to speed changes or transitions.
+apply to speed changes or transitions. `--opaque` and `--ignore` accept any name, but the timeline
+is refused unless each `--alpha` is exactly the name of a clip of picture. A hidden or disabled clip
+counts, even in a disabled track or nest, but a nest's own name doesn't.
 
 The exit code is 1 if the timeline is refused, 2 for a wrong command line or a file that can't be
 read, and 3 if the lists couldn't be saved. A timeline is refused if it's malformed, if a visible

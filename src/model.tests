@@ -196,7 +196,10 @@ pub fn Edit.clips(self) -> List<Edit> {
 pub fn Edit.names(self) -> List<Text> {
   var names: List<Text> = [@name]
   if @kind is :stack(tracks) { names.append(tracks.flat_map(track => track.names())) }
-  if @kind is :track(cuts) { names.append(cuts.flat_map(cut => cut.item.names() + [cut.name()])) }
+  if @kind is :track(cuts) {
+    names.append(cuts.flat_map(cut => cut.item.names() + [cut.name()]))
+  }
+
   names
 }
 

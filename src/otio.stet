@@ -2,7 +2,8 @@
 import json { Node }
 import ./catalog { Catalog }
 import ./otio_effects { Hints, Treatment }
-import ./otio_node { is_enabled, items_of, name_of, schema }
+import ./otio_names
+import ./otio_node { is_enabled, is_picture, items_of, name_of, schema }
 import ./otio_time
 import ./recording { Recording }
 import ./speed { Speed }
@@ -45,13 +46,8 @@ pub fn read(source: [u8], hints: Hints = Hints {}) -> Timeline {
   }
 
   start = if start_time.has_value() { otio_time.position(start_time, rate) } else { 0 }
+  otio_names.check(tracks, hints)
   Timeline { name: name_of(top), rate, start, root }
-}
-
-// A track's kind is free text, so it may carry sound, subtitles or any other data.
-fn is_picture(node: Node) -> Bool {
-  kind = node.at("kind").as_text() else ""
-  kind.is_empty() or kind.equals_no_case_ascii("Video")
 }
 
 fn media_of(clip: Node) -> Node {

@@ -25,7 +25,7 @@ fn frames(file: Str) -> Text {
 }
 
 fn refusal(file: Str) -> Text {
-  _ = read(file) catch e { return "{e}" }
+  _ = read(file) catch json.Error(e) { return "{e}" }
   "accepted"
 }
 
@@ -72,6 +72,12 @@ test "a clip uses its active media, and all of it if it isn't trimmed" {
   references = "\"media_references\":\{\"DEFAULT_MEDIA\":{media("Proxy")},\"raw\":{media("A")}}"
   shown = frames(episode([object("Clip.2", [references, `"active_media_reference_key":"raw"`])]))
   expect shown.starts_with("A100 ") and shown.ends_with(" A199")
+}
+
+test "a clip's name is found in a disabled nest, even beside what's malformed" {
+  children = ["7", object("Track.1", [`"children":7`]), object("Clip.1", [`"name":7`])]
+  nest = disabled(trimmed(stack(children + [clip("Logo", 100, 1)]), 0, 1))
+  expect read(episode([nest]), Hints { with_alpha: ["Logo"] }).root.length == 1
 }
 
 test "a sequence of images is a recording" {

@@ -1,10 +1,12 @@
 // The whole job, with no files involved: from a timeline's bytes to the lists that finishing gets.
+import json
 import printf
 import ./clocks { Clocks }
 import ./edl
 import ./flatten { Flattened, Problem, Unflattenable }
 import ./otio
 import ./otio_effects { Hints }
+import ./otio_names { UnknownNames }
 import ./pulls { Pull, fetches }
 import ./recording { Recording }
 import ./sheets
@@ -19,7 +21,13 @@ pub data Turnover { cuts: Text, pulls: Text, effects: Text, summary: Text }
 pub data Refusal { reasons: List<Text> }
 
 pub fn prepare(source: [u8], choices: Choices) -> Turnover {
-  episode = otio.read(source, choices.hints) catch e { fail Refusal { reasons: ["{e}"] } }
+  episode = otio.read(source, choices.hints) catch e {
+    fail match e {
+      UnknownNames { reasons } => Refusal { reasons: reasons.map(printf.replace_control_chars) }
+      json.Error(error) => Refusal { reasons: ["{error}"] }
+    }
+  }
+
   if choices.is_drop_frame and not episode.rate.can_drop_frames() {
     fail Refusal { reasons: ["there's no drop-frame timecode at {episode.rate} frames a second"] }
   }
