@@ -4,8 +4,8 @@ import server/scenarios {
   CommandResult, check_all_or_nothing, check_concurrent, read_file, run_command, write_file,
 }
 import ./otio_samples {
-  at_speed, clip, disabled, effect, episode, gap, generator, having, images, media, object, range,
-  stack, track, transition, trimmed, untrimmed_clip, with_effects,
+  at_speed, clip, disabled, effect, episode, gap, generator, having, images, media, movie, object,
+  proxied_clip, range, stack, track, transition, trimmed, untrimmed_clip, with_effects,
 }
 
 fn with_timeline(timeline: Str, scene: fn()) {
@@ -215,6 +215,41 @@ test "images are counted at their own rate" with scenarios {
   with_timeline(episode([fast]), () => {
     expect run_command("in.otio out --handles 0").exit_code == 0
     expect fetched() == "R120+9"
+  })
+}
+
+// Two shots that run on in the camera's recording, each with a proxy of its own, and then B.
+fn edited_with_proxies() -> Text {
+  original = movie("/cam/A.mxf", range(1000, 1000))
+  first = proxied_clip("Shot 1", movie("/proxies/A.mxf", range(1100, 48)), original)
+  second = proxied_clip("Shot 2", movie("/proxies/2.mxf", range(1148, 48)), original)
+  episode([track([first, trimmed(second, 1148, 24), clip("B", 110, 24)])])
+}
+
+test "--media follows each clip that has that reference to it" with scenarios {
+  with_timeline(edited_with_proxies(), () => {
+    expect run_command("in.otio out --media original").stdout
+      == "96 frames at 24 fps, 2 events, 0 effects to rebuild, 2 ranges to fetch\n"
+    expect (read_file("out/cuts.edl") else "").contains(
+      "001  A        V     C        00:00:45:20 00:00:48:20 01:00:00:00 01:00:03:00\n"
+    )
+    expect fetched() == "A88+96 B0+46"
+    for list in ["cuts.edl", "pulls.csv", "effects.csv"] {
+      expect read_file("out/{list}") is some(text) and not text.contains("proxies")
+    }
+  })
+}
+
+test "--media has to name a reference that a clip has" with scenarios {
+  with_timeline(edited_with_proxies(), () => {
+    expect run_command("in.otio out --media orignal --alpha shot") == CommandResult {
+      exit_code: 1,
+      stderr: """
+        cutlist: in.otio: --alpha shot: no clip of picture has that name
+        cutlist: in.otio: --media orignal: no clip of picture has a media reference with that key
+
+        """,
+    }
   })
 }
 

@@ -29,8 +29,11 @@ pub fn disabled(written: Str) -> Text { having(written, `"enabled":false`) }
 
 // A file that has the frames from 100 to 199.
 pub fn media(reel: Str, rate: F64 = 24.0) -> Text {
-  members = ["\"target_url\":\"/media/{reel}.mov\"", "\"available_range\":{range(100, 100, rate)}"]
-  object("ExternalReference.1", members)
+  movie("/media/{reel}.mov", range(100, 100, rate))
+}
+
+pub fn movie(url: Str, available: Str) -> Text {
+  object("ExternalReference.1", ["\"target_url\":\"{url}\"", "\"available_range\":{available}"])
 }
 
 // The images /scans/R1.####.dpx, with one for every `step` frames, numbered from `first`.
@@ -44,6 +47,15 @@ pub fn images(first: Int, available: Str, step: Int = 1, rate: F64 = 24.0) -> Te
 
 pub fn untrimmed_clip(name: Str, reference: Str) -> Text {
   object("Clip.1", ["\"name\":\"{name}\"", "\"media_reference\":{reference}"])
+}
+
+// A clip with no trim, whose media has the keys "proxy" and "original". The proxy is active.
+pub fn proxied_clip(name: Str, proxy: Str, original: Str) -> Text {
+  object("Clip.2", [
+    "\"name\":\"{name}\"",
+    "\"media_references\":\{\"proxy\":{proxy},\"original\":{original}}",
+    `"active_media_reference_key":"proxy"`,
+  ])
 }
 
 pub fn clip(reel: Str, start: Int, length: Int) -> Text {
