@@ -53,6 +53,7 @@ pub data Edit {
   has_alpha: Bool = false,
   is_enabled: Bool = true,
   medium: Medium = :video,
+  proxy: FrameRate? = none,  // the rate of a proxy that's active in place of a clip's own media
   rates: Rates = Rates {},
 }
 
@@ -149,7 +150,8 @@ fn random_item(edit rng: random.Rng, name: Str, depth: Int, position: Int) -> Ed
     Edit { ..random_stack(edit rng, name, depth - 1), start: rng.below(8) - 1, length }
   } else {
     start = if rng.below(2) == 0 { 130 + position } else { 100 + rng.below(98) }
-    Edit { name, kind: random_media(edit rng), start, length, has_alpha: rng.below(20) == 0 }
+    proxy: FrameRate? = if rng.below(4) == 0 { random_rate(edit rng) } else { none }
+    Edit { name, kind: random_media(edit rng), start, length, has_alpha: rng.below(20) == 0, proxy }
   }
 
   item.is_enabled = rng.below(10) > 0
@@ -205,13 +207,25 @@ pub fn Edit.names(self) -> List<Text> {
 
 fn named(written: Str, name: Str) -> Text { otio_samples.having(written, "\"name\":\"{name}\"") }
 
+// A proxy has the same file name as a recording, and a range that's sure to be too short.
+fn Edit.clip_of(self, media: Str) -> Text {
+  rate = @proxy else return otio_samples.untrimmed_clip(@name, media)
+  available = otio_samples.range(@start, 1, rate.per_second())
+  otio_samples.proxied_clip(@name, otio_samples.movie("/proxies/{@name}/A.mov", available), media)
+}
+
+// The trim's start, which a clip with a proxy gives as the same timecode at the proxy's rate.
+fn Edit.start_time(self) -> Text {
+  rate = @proxy else @content_rate()
+  otio_samples.time(F64(@start * rate.base) / F64(@content_rate().base), rate.per_second())
+}
+
 pub fn Edit.otio(self) -> Text {
-  content_rate = @content_rate().per_second()
   body = match @kind {
     :gap => named(otio_samples.object("Gap.1", []), @name)
-    :clip(reel) => otio_samples.untrimmed_clip(@name, otio_samples.media(reel, content_rate))
-    :offline => otio_samples.untrimmed_clip(@name, otio_samples.object("MissingReference.1", []))
-    :generator(kind) => otio_samples.untrimmed_clip(@name, otio_samples.generated(kind.name))
+    :clip(reel) => @clip_of(otio_samples.media(reel, @content_rate().per_second()))
+    :offline => @clip_of(otio_samples.object("MissingReference.1", []))
+    :generator(kind) => @clip_of(otio_samples.generated(kind.name))
     :stack(tracks) => named(otio_samples.stack(tracks.map(track => track.otio())), @name)
     :track(cuts) => {
       named(otio_samples.track_of(@medium.kind, cuts.flat_map(cut => cut.otio())), @name)
@@ -228,7 +242,7 @@ pub fn Edit.otio(self) -> Text {
   // Half of the tracks leave their length to be worked out.
   is_whole = @kind is :track(_) and @length % 2 == 0
   trim = otio_samples.range_of(
-    otio_samples.time(F64(@start), content_rate),
+    @start_time(),
     otio_samples.time(F64(@length), @rates.episode.per_second()),
   )
   timed = if is_whole { body } else { otio_samples.having(body, "\"source_range\":{trim}") }

@@ -1,14 +1,14 @@
 import random
 import ./model
 import ./otio_samples {
-  at_speed, clip, disabled, episode, gap, having, media, object, range, stack, time, track,
-  track_of, transition, trimmed, untrimmed_clip, with_effects,
+  at_speed, clip, disabled, episode, gap, having, media, movie, object, proxied_clip, range, stack,
+  time, track, track_of, transition, trimmed, untrimmed_clip, with_effects,
 }
 import ./picture { Detail }
 
 // Describes what each frame shows.
-fn frames(file: Str) -> Text {
-  root = read(file).root
+fn frames(file: Str, hints: Hints = Hints {}) -> Text {
+  root = read(file, hints).root
   var shown = List<Text>()
   for frame in 0..root.length {
     shown.push(match picture.of_item(root, frame) {
@@ -24,8 +24,8 @@ fn frames(file: Str) -> Text {
   shown.join(" ")
 }
 
-fn refusal(file: Str) -> Text {
-  _ = read(file) catch json.Error(e) { return "{e}" }
+fn refusal(file: Str, hints: Hints = Hints {}) -> Text {
+  _ = read(file, hints) catch json.Error(e) { return "{e}" }
   "accepted"
 }
 
@@ -72,6 +72,47 @@ test "a clip uses its active media, and all of it if it isn't trimmed" {
   references = "\"media_references\":\{\"DEFAULT_MEDIA\":{media("Proxy")},\"raw\":{media("A")}}"
   shown = frames(episode([object("Clip.2", [references, `"active_media_reference_key":"raw"`])]))
   expect shown.starts_with("A100 ") and shown.ends_with(" A199")
+}
+
+const originals = Hints { media: "original" }
+
+// The episode has no start time, so the proxy gives its rate.
+test "a clip with no trim keeps its proxy's place and timecodes, and the episode its rate" {
+  proxy = each(Rate { base: 24 }, Rate { base: 30, is_ntsc: true }, Rate { base: 48 })
+  original = each(proxy, Rate { base: each(24, 25, 60), is_ntsc: each(false, true) })
+  speed = each(1.0, -1.0, 0.5, -2.0)
+
+  // The proxy has the two seconds from 10:00:00:00, and the original has a minute more at each end.
+  start = 36_000 * original.base
+  whole = range(start - 60 * original.base, 122 * original.base, original.per_second())
+  part = range(36_000 * proxy.base, 2 * proxy.base, proxy.per_second())
+  shot = at_speed(proxied_clip("A", movie("P.mov", part), movie("A.mov", whole)), speed)
+  file = object("Timeline.1", ["\"tracks\":{track([shot, shot])}"])
+
+  followed = read(file, originals)
+  expect followed.rate == proxy and followed.root.length == 4 * proxy.base
+  shown = frames(file, originals).words().map(word => copy word)
+  first = "A{if speed < 0.0 { start + 2 * original.base - 1 } else { start }}"
+  expect shown[0] == first and shown[2 * proxy.base] == first
+}
+
+test "the rules for a recording apply to the one that's followed, and not to the proxy" {
+  proxy = each("null", object("Unknown.1", []), movie("/media/A.mov", range(0, 1, 12.5)))
+  (original, shown) = each(
+    (media("A"), "A199 after_recording"),
+    (media("A", 48.0), "after_recording after_recording"),
+    (object("MissingReference.1", []), "offline offline"),
+    (movie("A.mov", "null"), "unknown_extent unknown_extent"),
+  )
+  expect frames(episode([trimmed(proxied_clip("A", proxy, original), 199, 2)]), originals) == shown
+
+  longer = proxied_clip("A", media("P"), movie("/media/A.mov", range(100, 101)))
+  expect refusal(episode([clip("A", 100, 1), longer]), originals).contains("differs from")
+}
+
+test "a clip whose named reference is null is followed to its active one" {
+  clips = [media("A"), "null"].map(original => proxied_clip("A", media("P"), original))
+  expect frames(episode([track(clips.map(one => trimmed(one, 100, 1)))]), originals) == "A100 P100"
 }
 
 test "a clip's name is found in a disabled nest, even beside what's malformed" {

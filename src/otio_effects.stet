@@ -5,9 +5,10 @@ import ./otio_node { is_enabled, items_of, name_of, schema }
 
 // What the user knows about effects, generators and clips, by their names.
 pub data Hints {
-  opaque: List<Text> = [],      // effects and generators that fill the frame
-  ignored: List<Text> = [],     // effects and generators that finishing doesn't want
+  opaque: List<Text> = [],  // effects and generators that fill the frame
+  ignored: List<Text> = [],  // effects and generators that finishing doesn't want
   with_alpha: List<Text> = [],  // clips whose media is partly transparent
+  media: Text? = none,  // the key of the media reference to follow, in the clips that have it
 }
 
 // All that's done to one item. `speed` is the product of its steady speed changes.

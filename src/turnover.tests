@@ -221,6 +221,7 @@ fn check_episode(setup: Setup, root: Edit) -> Turnover? {
     opaque: ["blurred", "card"],
     ignored: ["graded", "burn_in"],
     with_alpha: root.clips().filter(clip => clip.has_alpha).map(clip => clip.name),
+    media: if root.clips().any(clip => clip.proxy is not none) { "original" } else { none },
   }
 
   choices = Choices { handles: setup.handles, is_drop_frame: setup.is_drop_frame, hints }
@@ -287,6 +288,24 @@ test "--alpha is refused for just the names that no clip of picture has" {
     choices = Choices { handles: 0, hints: Hints { with_alpha: names } }
     expect prepare(otio_samples.episode([root.otio()]), choices) fails Refusal { reasons }
   }
+}
+
+test "--media is refused just when no clip of picture has that reference" {
+  var refused = 0
+  for seed in 0..300 {
+    var rng = random.new(u64(seed))
+    root = model.random_stack(edit rng, "V", seed % 3)
+    hints = Hints { media: "original" }
+    var is_refused = false
+    _ = otio.read(otio_samples.episode([root.otio()]), hints) catch UnknownNames { .. } {
+      is_refused = true
+      refused += 1
+    }
+
+    expect is_refused == root.clips().all(clip => clip.proxy is none)
+  }
+
+  expect 30 < refused < 270
 }
 
 // 20 frames of images, which are numbered from `first`, and have one for every `step` frames.
