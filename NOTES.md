@@ -1,7 +1,6 @@
 # Notes
 
 ## Open questions
-- **Is the active media the camera's recording?** A clip with several media references is followed to the active one. If the editor left a proxy active, the proxy is fetched. An option could name the reference to use.
 - **Do the cameras count timecode as the episode does?** The file doesn't say, so `--drop-frame` applies to both. A camera's non-drop 10:00:00:00 is then written as 10:00:36;00. A second option could set them apart.
 - **Is a time's rate the frame rate?** A start time that's written in seconds gives an episode at 1 frame a second. An option could give the rate.
 
@@ -9,10 +8,11 @@
 1. The flat list has exactly the episode's frames, with no gaps, and no overlaps except declared dissolves.
 2. Every frame of the flat list shows what the editor saw there, or else belongs to an effect that's listed for rebuilding.
 3. Footage that's completely hidden by an opaque clip is never requested, and a hidden nest is never refused for running out.
-4. No entry and no spare margin reaches beyond the frames that its recording contains.
+4. No entry and no spare margin reaches beyond the frames of the recording that's followed.
 5. Every frame that the flat list or an effect needs is fetched, with its spare frames wherever the recording has them.
 6. The flat list has no needless cut: footage that runs on unbroken is one event.
 7. A run writes all of its lists or none, and never replaces a file.
+8. Which reference is followed never changes the episode's rate or length, or moves a clip.
 
 ## Other rules
 - A track is picture if its `kind` is "Video", in any case, or is blank. Any other, such as sound or subtitles, shows nothing.
@@ -21,6 +21,9 @@
 - Rates are whole or NTSC, up to 1000.
 - Timecode starts again at midnight, so an episode or a recording of 24 hours or more is refused.
 - A recording is known by its URL, as it's spelled. Two clips that give one URL different rates or available ranges are refused.
+- A reference that isn't followed only gives a clip its times. It needn't meet the rules for a recording, and takes no reel's name. A clip with no trim needs an `available_range` in its active reference, even with `--media`.
+- `--media` keeps a clip's timecode, and not its time in seconds, so 10:00:00:00 in a proxy at 24 is 10:00:00:00 in a recording at 23.976. But a start that's written in seconds, or not at the active reference's rate, is taken in real time.
+- A clip with a single `media_reference` has no key, not even DEFAULT_MEDIA, and a key whose value is null counts as missing.
 - A sequence of images is known by its path and its numbers, and plays at its own `rate`. The lists write it as `R1.[1001-1100].dpx`, or with `[1001-1100x2]` if it has an image for every second frame. An `offset` counts frames from the first number.
 - A reel is named after its file, less any image numbers, with `_` for all but letters and digits, and `_2` and so on if the name is reserved, or is taken by an earlier clip, even a hidden one.
 - A hidden clip may be offline or reach beyond its recording, but it has to be well formed.

@@ -25,12 +25,14 @@ An "out" is the frame after the last one, but `last_frame` is the last one shown
 | `--opaque NAME` | Says that an effect or a generator fills the frame. Otherwise each is taken to be see-through, and the footage under it is fetched. |
 | `--ignore NAME` | Leaves out an effect or a generator, such as a temporary grade or a burn-in. |
 | `--alpha NAME` | Says that the clips with this name are partly transparent, as a logo is. |
+| `--media NAME` | Follows each clip to its media reference with this key, such as the camera's original, if it has one. Otherwise a clip is followed to its active reference, which may be a proxy. The clip keeps its place, length and source timecodes, and the recording that's followed gives the reel, rate and available range. |
 | `--drop-frame` | Writes drop-frame timecode, at 29.97 or 59.94. |
 
-The three with a NAME can be repeated, and take the names that effects.csv shows. They don't
-apply to speed changes or transitions. `--opaque` and `--ignore` accept any name, but the timeline
-is refused unless each `--alpha` is exactly the name of a clip of picture. A hidden or disabled clip
-counts, even in a disabled track or nest, but a nest's own name doesn't.
+`--opaque`, `--ignore` and `--alpha` can be repeated, and take the names that effects.csv shows.
+They don't apply to speed changes or transitions. The first two accept any name. But the timeline is
+refused unless each `--alpha` is exactly the name of a clip of picture, and some clip of picture has
+the key that `--media` gives. A hidden or disabled clip counts, even in a disabled track or nest,
+but a nest's own name doesn't.
 
 The exit code is 1 if the timeline is refused, 2 for a wrong command line or a file that can't be
 read, and 3 if the lists couldn't be saved. A timeline is refused if it's malformed, if a visible
@@ -96,8 +98,8 @@ asks to replace a folder that has anything in it. The save itself is the standar
 
 All three files, or the reasons for a refusal, are read back and compared with a separate model, on
 3,000 random episodes. Those have nests, transitions, speed changes and ramps, generators, offline
-clips, effects on gaps, tracks of sound and data, mixed rates and every option. What's fetched has
-to match to the frame.
+clips, proxies, effects on gaps, tracks of sound and data, mixed rates and every option. What's
+fetched has to match to the frame.
 
 ## What's checked as it runs
 Overflow and indexes are checked where they aren't proved, and so are a few facts about values, such

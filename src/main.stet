@@ -18,6 +18,7 @@ data Options {
   opaque: List<Text>,    // an effect or a generator that hides the tracks under it
   ignore: List<Text>,    // an effect or a generator to leave out
   alpha: List<Text>,     // a clip whose media lets the tracks under it show
+  media: Text?,          // the media reference to follow, in each clip that has it
 }
 
 Options is cli.Cli {
@@ -25,7 +26,8 @@ Options is cli.Cli {
   folder as "FOLDER",
   opaque as "--opaque NAME",
   ignore as "--ignore NAME",
-  alpha as "--alpha NAME"
+  alpha as "--alpha NAME",
+  media as "--media NAME"
 }
 
 const exit_refused = 1
@@ -62,7 +64,13 @@ fn main() -> u8 {
     return io.report(exit_unreadable, "cutlist: {e}")
   }
 
-  hints = Hints { opaque: options.opaque, ignored: options.ignore, with_alpha: options.alpha }
+  hints = Hints {
+    opaque: options.opaque,
+    ignored: options.ignore,
+    with_alpha: options.alpha,
+    media: options.media,
+  }
+
   choices = Choices { handles: options.handles, is_drop_frame: options.drop_frame, hints }
   lists = turnover.prepare(source, choices) catch Refusal { reasons } {
     for reason in reasons {

@@ -3,7 +3,7 @@ import json { Node }
 import ./catalog { Catalog }
 import ./otio_effects { Hints, Treatment }
 import ./otio_names
-import ./otio_node { is_enabled, is_picture, items_of, name_of, schema }
+import ./otio_node { is_enabled, is_picture, items_of, name_of, named_media, schema }
 import ./otio_time
 import ./recording { Recording }
 import ./speed { Speed }
@@ -50,16 +50,17 @@ pub fn read(source: [u8], hints: Hints = Hints {}) -> Timeline {
   Timeline { name: name_of(top), rate, start, root }
 }
 
-fn media_of(clip: Node) -> Node {
+fn active_media(clip: Node) -> Node {
   choices = clip.at("media_references")
   if not choices.has_value() { return clip.at("media_reference") }
   choices.at(clip.at("active_media_reference_key").as_text() else "DEFAULT_MEDIA")
 }
 
 // The part of its content that an item uses. It's missing if a track or a stack uses all of it.
+// It never comes from a reference that isn't active, since that could move the clips after it.
 fn used_range(node: Node) -> Node {
   trim = node.at("source_range")
-  if trim.has_value() { trim } else { media_of(node).at("available_range") }
+  if trim.has_value() { trim } else { active_media(node).at("available_range") }
 }
 
 // The rate of the first piece of picture that has one.
@@ -155,12 +156,10 @@ fn Reader.item(edit self, node: Node, place: Str, name: Str) -> Item {
     return Item { label, length, start: 0, content: ramped(content) }
   }
 
-  trim = node.at("source_range")
-  (start, head) = if trim.has_value() {
-    otio_time.position_within(trim.at("start_time"), content_rate)
+  (start, head) = if content is :recording(_) {
+    clip_start(node, content_rate, treatment.speed)
   } else {
-    first = untrimmed_start(content, length, treatment.speed)
-    (Position.of(first) else fail node.error("starts at a frame that's out of range"), 0.0)
+    nest_start(node, @rate, length, treatment.speed)
   }
 
   speed = Speed.of(treatment.speed * (content_rate.per_second() / @rate.per_second()), head)
@@ -168,10 +167,35 @@ fn Reader.item(edit self, node: Node, place: Str, name: Str) -> Item {
   Item { label, length, start, speed, content }
 }
 
-// An item with no trim plays all of its content, so backward it starts at the last frame.
-fn untrimmed_start(content: Content, length: Length, speed: F64) -> Int {
-  :recording(recording) = content else return if speed < 0.0 { length - 1 } else { 0 }
-  if speed < 0.0 { recording.frames.end - 1 } else { recording.frames.start }
+// The first frame that's shown, and how much of it has passed. With no trim, all of the nest plays,
+// so backward it starts at the last frame.
+fn nest_start(nest: Node, rate: Rate, length: Length, speed: F64) -> (Position, F64) {
+  trim = nest.at("source_range")
+  if trim.has_value() {
+    return otio_time.position_within(trim.at("start_time"), rate)
+  }
+
+  (if speed < 0.0 { length - 1 } else { 0 }, 0.0)
+}
+
+// The same for a clip, in frames of the recording that it's followed to, which is at `rate`.
+fn clip_start(clip: Node, rate: Rate, speed: F64) -> (Position, F64) {
+  range = used_range(clip)
+  start_time = range.at("start_time")
+  counted = Rate { ..rate, is_ntsc: timecode_rate(clip, start_time)?.is_ntsc else rate.is_ntsc }
+  if speed < 0.0 and not clip.at("source_range").has_value() {
+    return (otio_time.last_frame(range, counted), 0.0)
+  }
+
+  otio_time.position_within(start_time, counted)
+}
+
+// A time that counts frames of the clip's active media is a timecode, which the clip keeps in any
+// recording. Taken in real time, 10:00:00:00 at 24 would be 36 seconds off at 23.976. Returns none
+// for any other time, such as one in seconds.
+fn timecode_rate(clip: Node, time: Node) -> Rate? {
+  rate = recording_rate(active_media(clip)) catch _ { return none }
+  if rate.base > 1 and Rate.of(time.at("rate").float()) == rate { rate } else { none }
 }
 
 fn ramped(content: Content) -> Content {
@@ -243,7 +267,7 @@ fn Reader.add_child(edit self, edit track: Track, child: Node, place: Str) {
 // A generator or an alpha channel is one more thing to rebuild, so it joins the clip's effects.
 fn Reader.clip(edit self, node: Node, edit treatment: Treatment) -> Content {
   if @hints.with_alpha.has(name_of(node)) { treatment.add("alpha", Hints {}) }
-  media = media_of(node)
+  media = named_media(node, @hints.media) else active_media(node)
   if not media.has_value() { return :unusable(:offline) }
   if schema(media) != "GeneratorReference" { return @recording(media) }
 
@@ -267,8 +291,7 @@ fn Reader.recording(edit self, media: Node) -> Content {
 
   range = media.at("available_range")
   if not range.has_value() { return :unusable(:unknown_extent) }
-  has_own_rate = is_sequence and media.at("rate").has_value()
-  rate = otio_time.frame_rate(if has_own_rate { media } else { range.at("duration") })
+  rate = recording_rate(media)
   frames = otio_time.span(range, rate)
   if frames.length() >= Counter(rate, true).frames_in_day() {
     fail range.error("must last less than 24 hours, or timecodes would repeat")
@@ -284,6 +307,13 @@ fn Reader.recording(edit self, media: Node) -> Content {
   recording = @catalog.add(location, rate, frames, named_after: name)
     else fail range.error("differs from an earlier clip's range for the same file")
   :recording(recording)
+}
+
+fn recording_rate(media: Node) -> Rate {
+  has_own_rate = schema(media) == "ImageSequenceReference" and media.at("rate").has_value()
+  otio_time.frame_rate(
+    if has_own_rate { media } else { media.at("available_range").at("duration") }
+  )
 }
 
 // The path of a sequence of images, with `numbers` where each has its number.

@@ -1,8 +1,8 @@
 import random
 import ./model
 import ./otio_samples {
-  at_speed, clip, disabled, episode, gap, having, media, movie, object, proxied_clip, range, stack,
-  time, track, track_of, transition, trimmed, untrimmed_clip, with_effects,
+  at_speed, clip, disabled, episode, gap, having, media, movie, object, proxied_clip, range,
+  range_of, stack, time, track, track_of, transition, trimmed, untrimmed_clip, with_effects,
 }
 import ./picture { Detail }
 
@@ -94,6 +94,18 @@ test "a clip with no trim keeps its proxy's place and timecodes, and the episode
   shown = frames(file, originals).words().map(word => copy word)
   first = "A{if speed < 0.0 { start + 2 * original.base - 1 } else { start }}"
   expect shown[0] == first and shown[2 * proxy.base] == first
+}
+
+test "a trim that doesn't count the proxy's frames is taken in real time" {
+  ntsc = 24_000.0 / 1001.0
+  original = movie("A.mov", range(860_000, 10_000, ntsc))
+  (proxy, start) = each(
+    (media("P"), time(864_000.0, ntsc)),
+    (media("P", 1.0), time(36_036.0, 1.0)),
+    ("null", time(864_864.0)),
+  )
+  trim = "\"source_range\":{range_of(start, time(1.0))}"
+  expect frames(episode([having(proxied_clip("A", proxy, original), trim)]), originals) == "A864000"
 }
 
 test "the rules for a recording apply to the one that's followed, and not to the proxy" {

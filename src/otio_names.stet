@@ -1,19 +1,23 @@
 // Checks the names that the user gave, where a miss would leave the right footage unfetched.
 import json { Node }
 import ./otio_effects { Hints }
-import ./otio_node { is_picture, schema }
+import ./otio_node { is_picture, named_media, schema }
 
 // Each reason is about one name that no clip of picture has.
 pub data UnknownNames { reasons: List<Text> }
 
 pub fn check(tracks: Node, hints: Hints) {
-  if hints.with_alpha.is_empty() { return }
+  if hints.with_alpha.is_empty() and hints.media is none { return }
   var clips = List<Node>()
   add_clips(edit clips, tracks)
 
   names = Set.of(clips.map(clip => copy clip.at("name").as_text() else ""))
   unknown = Set.of(hints.with_alpha.filter(name => not names.has(name)))
-  reasons = unknown.map(name => "--alpha {name}: no clip of picture has that name")
+  var reasons = unknown.map(name => "--alpha {name}: no clip of picture has that name")
+  if hints.media is some(key) and clips.all(clip => named_media(clip, key) is none) {
+    reasons.push("--media {key}: no clip of picture has a media reference with that key")
+  }
+
   if not reasons.is_empty() { fail UnknownNames { reasons } }
 }
 

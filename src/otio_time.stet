@@ -51,6 +51,15 @@ pub fn span(range: Node, rate: Rate) -> Span {
   Span { start, end: start + length(range.at("duration"), rate) }
 }
 
+// Returns the last frame that a range has any of.
+pub fn last_frame(range: Node, rate: Rate) -> Position {
+  end = frames(range.at("start_time"), rate) + frames(range.at("duration"), rate)
+
+  // Each of the two times may have been rounded up.
+  (end - 2.0 * tolerance).floor().to_int(-max_frames, max_frames)
+    else fail range.error("is out of range")
+}
+
 // Returns a time's own rate, as the rate of an episode or a recording.
 pub fn frame_rate(time: Node) -> Rate {
   Rate.of(time.at("rate").float()) else fail time.at("rate").error("isn't a rate that has timecode")
