@@ -268,6 +268,49 @@ test "drop-frame timecode is written where the rate has it" with scenarios {
   })
 }
 
+// At 29.97 from 01:00:00;00, A from a non-drop 10:00:00:00, B blurred from 11:00:00:00, and black.
+fn non_drop_cameras() -> Text {
+  a = trimmed(untrimmed_clip("A", movie("A.mxf", range(1_080_000, 300))), 1_080_000, 30)
+  b = trimmed(untrimmed_clip("B", movie("B.mxf", range(1_188_000, 300))), 1_188_000, 30)
+  episode([track([a, with_effects(b, [effect("Blur")]), gap(1800)])], 107_892)
+    .replace(`"rate":24`, `"rate":29.97`)
+}
+
+test "non-drop cameras keep their timecode in a drop-frame episode" with scenarios {
+  with_timeline(non_drop_cameras(), () => {
+    expect run_command("in.otio out --drop-frame --non-drop-cameras").exit_code == 0
+    expect read_file("out/cuts.edl") == """
+      TITLE: Pilot
+      FCM: DROP FRAME
+
+      FCM: NON-DROP FRAME
+      001  A        V     C        10:00:00:00 10:00:01:00 01:00:00;00 01:00:01;00
+      * FROM CLIP NAME: A.mxf
+
+      FCM: DROP FRAME
+      002  FX001    V     C        01:00:01;00 01:00:02;00 01:00:01;00 01:00:02;00
+      * EFFECT TO REBUILD: FX001
+
+      FCM: NON-DROP FRAME
+      003  BL       V     C        00:00:00:00 00:01:00:00 01:00:02;00 01:01:02;02
+
+      """
+    expect (read_file("out/pulls.csv") else "").contains("A,A.mxf,29.970,10:00:00:00,10:00:01:12,")
+    expect (read_file("out/effects.csv") else "").ends_with(
+      "FX001,01:00:01;00,01:00:02;00,V1,B,Blur,B,11:00:00:00,11:00:00:29\n"
+    )
+  })
+}
+
+test "without --drop-frame, --non-drop-cameras changes nothing" with scenarios {
+  with_timeline(non_drop_cameras(), () => {
+    expect run_command("in.otio out --non-drop-cameras") == run_command("in.otio plain")
+    for list in ["cuts.edl", "pulls.csv", "effects.csv"] {
+      expect read_file("out/{list}") is some(text) and read_file("plain/{list}") == text
+    }
+  })
+}
+
 test "a name can't add a line to the EDL" with scenarios {
   with_timeline(two_tracks().replace("Pilot", `a\nb`).replace("A.mov", "A%0A999.mov"), () => {
     expect run_command("in.otio out").exit_code == 0
