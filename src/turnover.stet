@@ -13,7 +13,12 @@ import ./sheets
 import ./timeline { Item, Length }
 import ./visibility { is_in_sight, is_seen }
 
-pub data Choices { handles: Length, is_drop_frame: Bool = false, hints: Hints = Hints {} }
+pub data Choices {
+  handles: Length,
+  is_drop_frame: Bool = false,
+  has_non_drop_cameras: Bool = false,
+  hints: Hints = Hints {},
+}
 
 pub data Turnover { cuts: Text, pulls: Text, effects: Text, summary: Text }
 

@@ -5,7 +5,13 @@ import ./model { Canvas, Edit, FrameRate, Layer, Rates, Seen }
 import ./otio_samples
 
 // All that varies from run to run, apart from the edit. `start` is the episode's first timecode.
-data Setup { rates: Rates, start: Int, is_drop_frame: Bool, handles: Length }
+data Setup {
+  rates: Rates,
+  start: Int,
+  is_drop_frame: Bool,
+  has_non_drop_cameras: Bool,
+  handles: Length,
+}
 
 fn has_drop_frame(rate: FrameRate) -> Bool { rate.is_ntsc and rate.base % 30 == 0 }
 
@@ -14,15 +20,16 @@ fn random_setup(edit rng: random.Rng, handles: Length) -> Setup {
   rates = Rates { episode: model.random_rate(edit rng), other: model.random_rate(edit rng) }
   start = (1 + rng.below(10)) * 60 * rates.episode.base - rng.below(40)
   is_drop_frame = has_drop_frame(rates.episode) and rng.below(2) == 0
-  Setup { rates, start, is_drop_frame, handles }
+  Setup { rates, start, is_drop_frame, has_non_drop_cameras: rng.below(2) == 0, handles }
 }
 
 fn number(text: Str) -> Int { text.to_int() else panic("that isn't a number") }
 
-// The frame of a reel that a timecode names.
+// The frame of a reel that a timecode names. The episode itself is the reel "".
 fn Setup.source(self, reel: Str, timecode: Str) -> Int {
   rate = @rates.of_reel(reel)
-  drops = @is_drop_frame and has_drop_frame(rate)
+  is_episode = reel == "" or reel.starts_with("FX")
+  drops = @is_drop_frame and has_drop_frame(rate) and (is_episode or not @has_non_drop_cameras)
   expect timecode.contains(";") == drops
   [hours, minutes, seconds, frames] =
     timecode.replace(";", ":").split(':').map(number) else panic("that isn't a timecode")
@@ -75,6 +82,27 @@ fn play(setup: Setup, list: Str) -> List<Played> {
   }
 
   frames
+}
+
+// The first FCM line is the episode's. Any other changes the count, for the edit line right after
+// it.
+fn check_modes(setup: Setup, list: Str) {
+  lines = list.lines()
+  var drops = setup.is_drop_frame
+  expect lines[1] == mode_line(drops)
+  for index in 2..lines.size {
+    words = lines[index].words().list()
+    if lines[index].starts_with("FCM") {
+      drops = not drops
+      expect lines[index] == mode_line(drops) and lines[index + 1].words().count() >= 8
+    } else if words.size >= 8 {
+      expect words.last_items(4)[0].contains(";") == drops
+    }
+  }
+}
+
+fn mode_line(drops: Bool) -> Str {
+  if drops { "FCM: DROP FRAME" } else { "FCM: NON-DROP FRAME" }
 }
 
 fn spelled(seen: [Seen]) -> List<Text> {
@@ -224,7 +252,13 @@ fn check_episode(setup: Setup, root: Edit) -> Turnover? {
     media: if root.clips().any(clip => clip.proxy is not none) { "original" } else { none },
   }
 
-  choices = Choices { handles: setup.handles, is_drop_frame: setup.is_drop_frame, hints }
+  choices = Choices {
+    handles: setup.handles,
+    is_drop_frame: setup.is_drop_frame,
+    has_non_drop_cameras: setup.has_non_drop_cameras,
+    hints,
+  }
+
   lists = prepare(file, choices) catch Refusal { reasons } {
     expect not reasons.is_empty()
     check_refusal(setup, reasons, painted)
@@ -233,6 +267,7 @@ fn check_episode(setup: Setup, root: Edit) -> Turnover? {
 
   expect painted.all(canvas => flawed(canvas).is_empty())
   check_frames(setup, lists, painted)
+  check_modes(setup, lists.cuts)
   check_pulls(setup, lists.pulls, needed_frames(root, painted))
   lists
 }
