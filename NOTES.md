@@ -1,7 +1,6 @@
 # Notes
 
 ## Open questions
-- **Do the cameras count timecode as the episode does?** The file doesn't say, so `--drop-frame` applies to both. A camera's non-drop 10:00:00:00 is then written as 10:00:36;00. A second option could set them apart.
 - **Is a time's rate the frame rate?** A start time that's written in seconds gives an episode at 1 frame a second. An option could give the rate.
 
 ## Rules that must always hold
@@ -12,7 +11,7 @@
 5. Every frame that the flat list or an effect needs is fetched, with its spare frames wherever the recording has them.
 6. The flat list has no needless cut: footage that runs on unbroken is one event.
 7. A run writes all of its lists or none, and never replaces a file.
-8. Which reference is followed never changes the episode's rate or length, or moves a clip.
+8. Which reference is followed, and how timecode is counted, never change the episode's rate or length, or move a clip.
 
 ## Other rules
 - A track is picture if its `kind` is "Video", in any case, or is blank. Any other, such as sound or subtitles, shows nothing.

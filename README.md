@@ -27,6 +27,7 @@ An "out" is the frame after the last one, but `last_frame` is the last one shown
 | `--alpha NAME` | Says that the clips with this name are partly transparent, as a logo is. |
 | `--media NAME` | Follows each clip to its media reference with this key, such as the camera's original, if it has one. Otherwise a clip is followed to its active reference, which may be a proxy. The clip keeps its place, length and source timecodes, and the recording that's followed gives the reel, rate and available range. |
 | `--drop-frame` | Writes drop-frame timecode, at 29.97 or 59.94. |
+| `--non-drop-cameras` | With `--drop-frame`, writes the source timecodes of recordings and black as non-drop, in all three lists. Record and stand-in timecodes stay the episode's. The EDL's first FCM line is the episode's, and another goes directly before each edit line whose source is counted otherwise than the last one says. |
 
 `--opaque`, `--ignore` and `--alpha` can be repeated, and take the names that effects.csv shows.
 They don't apply to speed changes or transitions. The first two accept any name. But the timeline is

@@ -5,12 +5,29 @@ import ./clocks { Clocks }
 import ./cut_list { CutList, Event, Source }
 import ./rebuilds
 import ./span { Span }
+import ./timecode { Counter }
 
 pub fn write(title: Str, cuts: CutList, clocks: Clocks) -> Text {
-  mode = if clocks.counter().is_drop_frame() { "DROP FRAME" } else { "NON-DROP FRAME" }
-  var text = "TITLE: {one_line(title)}\nFCM: {mode}\n"
-  for index, event in cuts.events { text.add("\n{event_lines(index + 1, event, clocks)}") }
+  var is_drop_frame = clocks.counter().is_drop_frame()
+  var text = "TITLE: {one_line(title)}\n{mode_line(is_drop_frame)}"
+  for index, event in cuts.events {
+    text.add("\n")
+
+    // Each side of a dissolve is black or footage at the episode's rate, so both are counted alike.
+    if counter(event.source, clocks).is_drop_frame() != is_drop_frame {
+      is_drop_frame = not is_drop_frame
+      text.add(mode_line(is_drop_frame))
+    }
+
+    text.add(event_lines(index + 1, event, clocks))
+  }
+
   text
+}
+
+// The first says how the episode is counted, and each says how the sources after it are.
+fn mode_line(is_drop_frame: Bool) -> Str {
+  if is_drop_frame { "FCM: DROP FRAME\n" } else { "FCM: NON-DROP FRAME\n" }
 }
 
 // A dissolve takes two lines. The first has no length, and says where the outgoing side plays from.
@@ -44,14 +61,24 @@ fn reel(source: Source) -> Text {
   }
 }
 
+fn counter(source: Source, clocks: Clocks) -> Counter {
+  match source {
+    :black => clocks.source_counter(clocks.rate)
+    :footage(footage) => clocks.source_counter(footage.recording.rate)
+    :rebuild(_) => clocks.counter()
+  }
+}
+
 // The source's timecode after it has played for `frames`, from the episode's frame `start`. A
 // rebuilt effect has the episode's own timecode.
 fn source_timecode(source: Source, start: Int, frames: Int, clocks: Clocks) -> Text {
-  match source {
-    :black => clocks.counter().timecode(frames)
-    :footage(footage) => clocks.source(footage.recording, footage.frame + frames)
-    :rebuild(_) => clocks.record(start + frames)
+  first = match source {
+    :black => 0
+    :footage(footage) => footage.frame
+    :rebuild(_) => clocks.start + start
   }
+
+  counter(source, clocks).timecode(first + frames)
 }
 
 fn comments(side: Str, source: Source) -> Text {

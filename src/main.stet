@@ -13,12 +13,13 @@ import ./turnover { Choices, Refusal, Turnover }
 data Options {
   timeline: cli.File,
   folder: cli.File,
-  handles: Length = 12,  // spare frames to fetch at each end of a range
-  drop_frame: Bool,      // write drop-frame timecode, at 29.97 or 59.94
-  opaque: List<Text>,    // an effect or a generator that hides the tracks under it
-  ignore: List<Text>,    // an effect or a generator to leave out
-  alpha: List<Text>,     // a clip whose media lets the tracks under it show
-  media: Text?,          // the media reference to follow, in each clip that has it
+  handles: Length = 12,    // spare frames to fetch at each end of a range
+  drop_frame: Bool,        // write drop-frame timecode, at 29.97 or 59.94
+  non_drop_cameras: Bool,  // with --drop-frame, still write source timecodes as non-drop
+  opaque: List<Text>,      // an effect or a generator that hides the tracks under it
+  ignore: List<Text>,      // an effect or a generator to leave out
+  alpha: List<Text>,       // a clip whose media lets the tracks under it show
+  media: Text?,            // the media reference to follow, in each clip that has it
 }
 
 Options is cli.Cli {
@@ -71,7 +72,13 @@ fn main() -> u8 {
     media: options.media,
   }
 
-  choices = Choices { handles: options.handles, is_drop_frame: options.drop_frame, hints }
+  choices = Choices {
+    handles: options.handles,
+    is_drop_frame: options.drop_frame,
+    has_non_drop_cameras: options.non_drop_cameras,
+    hints,
+  }
+
   lists = turnover.prepare(source, choices) catch Refusal { reasons } {
     for reason in reasons {
       io.print_error("cutlist: {options.timeline.text()}: {reason}")

@@ -297,7 +297,7 @@ test "non-drop cameras keep their timecode in a drop-frame episode" with scenari
       """
     expect (read_file("out/pulls.csv") else "").contains("A,A.mxf,29.970,10:00:00:00,10:00:01:12,")
     expect (read_file("out/effects.csv") else "").ends_with(
-      "FX001,01:00:01;00,01:00:02;00,V1,B,Blur,B,11:00:00:00,11:00:00:29\n"
+      `"FX001","01:00:01;00","01:00:02;00","V1","B","Blur","B","11:00:00:00","11:00:00:29"` + "\n"
     )
   })
 }

@@ -41,6 +41,7 @@ pub fn prepare(source: [u8], choices: Choices) -> Turnover {
     rate: episode.rate,
     start: episode.start,
     prefers_drop_frame: choices.is_drop_frame,
+    has_non_drop_cameras: choices.has_non_drop_cameras,
   }
 
   (flat, planned) = work_out(episode.root, choices.handles) catch Unflattenable { problems } {
