@@ -311,6 +311,14 @@ test "without --drop-frame, --non-drop-cameras changes nothing" with scenarios {
   })
 }
 
+test "a start time in seconds doesn't give the episode its rate" with scenarios {
+  with_timeline(episode([track([clip("A", 120, 48)])], 3600, 1.0), () => {
+    expect run_command("in.otio out").stdout
+      == "48 frames at 24 fps, 1 event, 0 effects to rebuild, 1 range to fetch\n"
+    expect (read_file("out/cuts.edl") else "").contains(" 01:00:00:00 01:00:02:00\n")
+  })
+}
+
 test "a name can't add a line to the EDL" with scenarios {
   with_timeline(two_tracks().replace("Pilot", `a\nb`).replace("A.mov", "A%0A999.mov"), () => {
     expect run_command("in.otio out").exit_code == 0
