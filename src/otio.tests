@@ -158,6 +158,28 @@ test "with no start time, the first clip gives the rate" {
   expect read(file) is Timeline { start: 0, rate: Rate { base: 24, is_ntsc: true }, .. }
 }
 
+fn starting_at(seconds: F64, tracks: [Text]) -> Text {
+  object("Timeline.1", ["\"global_start_time\":{time(seconds, 1.0)}", "\"tracks\":{stack(tracks)}"])
+}
+
+// At an NTSC rate, 1,001 steps reach every place in a frame that a step can, even its very end.
+test "a start time in seconds gives the frame that it falls in, and changes nothing else" {
+  rate = Rate { base: each(24, 25, 30, 60), is_ntsc: each(false, true) }
+  tracks = [untrimmed_clip("A", media("A", rate.per_second()))]
+  unstarted = read(object("Timeline.1", ["\"tracks\":{stack(tracks)}"]))
+  (first, step) = each((0, 1000), (-500, 1), (86_000_000, 40))
+  for index in 0..1001 {
+    milliseconds = first + index * step
+    start = (milliseconds * rate.base).floor_div(if rate.is_ntsc { 1001 } else { 1000 })
+    expect read(starting_at(F64(milliseconds) / 1000.0, tracks)) == Timeline { ..unstarted, start }
+  }
+}
+
+test "a start time in seconds may be rounded, but needs a clip to give the rate" {
+  expect read(starting_at(3600.083333, [gap(1)])).start == 86_402
+  expect refusal(starting_at(3600.0, [])).contains("no clip gives the frame rate")
+}
+
 test "a time may be written at another rate" {
   seconds = having(untrimmed_clip("A", media("A")), "\"source_range\":{range(40, 1, 8.0)}")
   expect frames(episode([seconds])) == "A120 A121 A122"
