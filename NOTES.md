@@ -1,7 +1,7 @@
 # Notes
 
 ## Open questions
-- **Is a time's rate the frame rate?** A start time that's written in seconds gives an episode at 1 frame a second. An option could give the rate.
+None.
 
 ## Rules that must always hold
 1. The flat list has exactly the episode's frames, with no gaps, and no overlaps except declared dissolves.
@@ -17,6 +17,7 @@
 - A track is picture if its `kind` is "Video", in any case, or is blank. Any other, such as sound or subtitles, shows nothing.
 - The episode lasts as long as its longest track, even one that isn't picture or is disabled. Where nothing is visible, it's black.
 - Its rate and first timecode come from `global_start_time`. Without one, it starts at 00:00:00:00, at the rate of the first length that's given for picture: a trimmed track's or nest's, or else a clip's or a gap's.
+- A `global_start_time` at rate 1 is in seconds. The rate is then found as if there were none, and the episode starts on the frame in which that moment falls. So at 23.976, 3600 seconds is 00:59:56:09.
 - Rates are whole or NTSC, up to 1000.
 - Timecode starts again at midnight, so an episode or a recording of 24 hours or more is refused.
 - A recording is known by its URL, as it's spelled. Two clips that give one URL different rates or available ranges are refused.

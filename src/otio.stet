@@ -33,10 +33,12 @@ pub fn read(source: [u8], hints: Hints = Hints {}) -> Timeline {
 
   start_time = top.at("global_start_time")
   tracks = top.at("tracks")
-  rate = if start_time.has_value() {
+  is_in_frames = start_time.has_value() and not otio_time.is_in_seconds(start_time)
+  rate = if is_in_frames {
     otio_time.frame_rate(start_time)
   } else {
-    first_rate(tracks) else fail start_time.error("is needed, since no clip gives the frame rate")
+    first_rate(tracks)
+      else fail start_time.error("is needed in frames, since no clip gives the frame rate")
   }
 
   var reader = Reader { rate, hints, catalog: Catalog() }
@@ -45,7 +47,14 @@ pub fn read(source: [u8], hints: Hints = Hints {}) -> Timeline {
     fail tracks.error("must last less than 24 hours, or timecodes would repeat")
   }
 
-  start = if start_time.has_value() { otio_time.position(start_time, rate) } else { 0 }
+  start = if is_in_frames {
+    otio_time.position(start_time, rate)
+  } else if start_time.has_value() {
+    otio_time.frame_of_moment(start_time, rate)
+  } else {
+    0
+  }
+
   otio_names.check(tracks, hints)
   Timeline { name: name_of(top), rate, start, root }
 }
@@ -194,8 +203,9 @@ fn clip_start(clip: Node, rate: Rate, speed: F64) -> (Position, F64) {
 // recording. Taken in real time, 10:00:00:00 at 24 would be 36 seconds off at 23.976. Returns none
 // for any other time, such as one in seconds.
 fn timecode_rate(clip: Node, time: Node) -> Rate? {
+  if otio_time.is_in_seconds(time) { return none }
   rate = recording_rate(active_media(clip)) catch _ { return none }
-  if rate.base > 1 and Rate.of(time.at("rate").float()) == rate { rate } else { none }
+  if Rate.of(time.at("rate").float()) == rate { rate } else { none }
 }
 
 fn ramped(content: Content) -> Content {

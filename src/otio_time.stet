@@ -35,6 +35,15 @@ pub fn position_within(time: Node, rate: Rate) -> (Position, F64) {
   (whole, max(exact - F64(whole), 0.0))
 }
 
+pub fn is_in_seconds(time: Node) -> Bool { Rate.of(time.at("rate").float()) == Rate { base: 1 } }
+
+// Returns the frame that a time in seconds falls in. It allows less for rounding than the others
+// do, since at an NTSC rate a whole second may really be just 1/1001 of a frame before the next.
+pub fn frame_of_moment(time: Node, rate: Rate) -> Position {
+  (frames(time, rate) + tolerance / 2.0).floor().to_int(-max_frames, max_frames)
+    else fail time.error("is out of range")
+}
+
 pub fn length(time: Node, rate: Rate) -> Length {
   Length.of(position(time, rate)) else fail time.error("can't be negative")
 }
