@@ -25,7 +25,7 @@ An "out" is the frame after the last one, but `last_frame` is the last one shown
 | `--opaque NAME` | Says that an effect or a generator fills the frame. Otherwise each is taken to be see-through, and the footage under it is fetched. |
 | `--ignore NAME` | Leaves out an effect or a generator, such as a temporary grade or a burn-in. |
 | `--alpha NAME` | Says that the clips with this name are partly transparent, as a logo is. |
-| `--media NAME` | Follows each clip to its media reference with this key, such as the camera's original, if it has one. Otherwise a clip is followed to its active reference, which may be a proxy. The clip keeps its place, length and source timecodes, and the recording that's followed gives the reel, rate and available range. |
+| `--media NAME` | Follows each clip to its media reference with this key, such as the camera's original, if it has one. Otherwise a clip is followed to its active reference, which may be a proxy. The clip keeps its place, length and source timecodes, and the recording that's followed gives the reel, rate and available range. If it's given twice, only the last counts. |
 | `--drop-frame` | Writes drop-frame timecode, at 29.97 or 59.94. |
 | `--non-drop-cameras` | With `--drop-frame`, writes the source timecodes of recordings and black as non-drop, in all three lists. Record and stand-in timecodes stay the episode's. The EDL's first FCM line is the episode's, and another goes directly before each edit line whose source is counted otherwise than the last one says. |
 
@@ -61,7 +61,7 @@ nest would be seen before its first frame. All such items are named, and nothing
 These hold for every timeline, from after it's read until before the lists are written as text.
 What's "seen" is defined in src/visibility.stet, apart from the code that finds it. That follows
 trims, nests, transitions and steady speeds down to a source frame, and leaves out whatever is under
-an opaque layer. A nest shows nothing beyond its own ends. A visible clip with a speed ramp counts
+an opaque layer. A nest has no footage beyond its own ends. A visible clip with a speed ramp counts
 as showing its whole recording, so its trim isn't checked, and its hidden frames are fetched.
 - Flattening refuses a timeline just when something that's seen is offline, is beyond its recording,
   is a reversed nest before its first frame, or can't be traced. It names all such items, and no
@@ -83,19 +83,20 @@ It's also proved that a run saves at most once, only for a timeline that wasn't 
 asks to replace a folder that has anything in it. The save itself is the standard library's.
 
 ## What's only tested
-- Reading OpenTimelineIO: the episode's rate and length, which tracks are picture, each item's
-  recording, place, trim and speed, whether it's opaque, what the options do, and telling items with
-  the same name apart. The proofs take all of that as it was read. The test files were written for
+- Reading OpenTimelineIO: the episode's rate, start and length, which tracks are picture, each
+  item's recording, place, trim and speed, whether it's opaque, what the options do, and telling
+  items with the same name apart. That includes which reference `--media` follows, and refusing a
+  name that no clip has. The proofs take all of that as it was read. The test files were written for
   this project: no editing system's export or finishing system has been tried.
 - Where one effect or row of effects.csv ends and the next begins. The proofs would allow one for
   each frame.
 - That every simple dissolve is kept, and that the frames which uncovered fast motion skips are all
   fetched.
-- Timecode, how reels are spelled, the order of an effect's rows, and the text of the files and of
-  a refusal.
+- Timecode and FCM lines, how reels are spelled, the order of an effect's rows, and the text of the
+  files and of a refusal.
 - That all three lists are saved or none, through kills, power cuts and disk failures.
-- Size: an episode of almost 24 hours and 62,000 clips, and 23 hours of footage in one fast nest.
-  Measured by hand, each took under a second and at most about 170 MB.
+- Size: episodes of almost 24 hours and 62,000 clips, with and without proxies, and 23 hours of
+  footage in one fast nest. Measured by hand, each took at most about a second and 170 MB.
 
 All three files, or the reasons for a refusal, are read back and compared with a separate model, on
 3,000 random episodes. Those have nests, transitions, speed changes and ramps, generators, offline

@@ -1,5 +1,5 @@
 #!/usr/bin/env python3
-"""Runs the built program on a day-long episode, and on very deep, tall and fast ones."""
+"""Runs the built program on day-long episodes, and on very deep, tall and fast ones."""
 import csv
 import json
 import os
@@ -91,3 +91,30 @@ flatten("fast", [sped_up(nest, 10, 200_000)], "--handles", "0")
 with open("fast/pulls.csv") as file:
     ranges = [(int(row["offset"]) % 100, row["frames"]) for row in csv.DictReader(file)]
 assert ranges == [(0, "91")] * 20_000, ranges[:5]
+
+
+def behind_proxy(shot):
+    """The shot with no trim, which takes its times from an active proxy."""
+    original = shot["media_reference"]
+    proxy = {**original, "target_url": "/proxy.mov", "available_range": shot["source_range"]}
+    return {
+        "OTIO_SCHEMA": "Clip.2",
+        "effects": shot["effects"],
+        "media_references": {"proxy": proxy, "original": original},
+        "active_media_reference_key": "proxy",
+    }
+
+
+# 23 hours and 33 minutes of drop-frame, from non-drop cameras. Every other shot is an effect.
+RATE = 29.97
+shots = 62_000
+takes = [clip(f"A{shot}", shot, 41, ["Key"] * (shot % 2)) for shot in range(shots)]
+options = ["--drop-frame", "--non-drop-cameras", "--media", "original"]
+summary = flatten("proxies", [group("Track.1", [behind_proxy(take) for take in takes])], *options)
+assert summary == (
+    "2,542,000 frames at 29.970 fps, 62,000 events, 31,000 effects to rebuild, "
+    "62,000 ranges to fetch\n"
+), summary
+assert reels("proxies") == {f"A{shot}" for shot in range(shots)}
+with open("proxies/cuts.edl") as file:
+    assert sum(line.startswith("FCM") for line in file) == shots + 1
