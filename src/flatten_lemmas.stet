@@ -69,6 +69,25 @@ proof fn takes_just_what_is_seen(flat: Flattened, episode: Item) {
   } by {
     plays_only_what_is_seen(event, episode)
   }
+
+  // Without this step, the claim takes a much longer search.
+  prove every event in flat.cuts.events {
+    every frame in event.record.start..event.record.end {
+      every part: Part, recording: Frozen<Recording>, source: Int {
+        if shows(episode, frame, part) and draws_on(part.detail, recording, source) {
+          flat.takes(recording, source)
+        }
+      }
+    }
+  } by {
+    if event.source is :rebuild(index) {
+      prove flat.rebuilds[index].lists(frame, part)
+      prove flat.rebuilds[index].spans(recording, source)
+    } else {
+      prove has_seen_footage(event, episode, frame)
+      prove event.plays(recording, source)
+    }
+  }
 }
 
 proof fn plays_only_what_is_seen(event: Event, episode: Item) {
