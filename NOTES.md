@@ -1,7 +1,8 @@
 # Notes
 
 ## Open questions
-None.
+- With `--layers`, is a dissolve to or from an effect on a gap kept? It has a row, but a gap isn't a clip, so for now it's a fade, and each side plays through on its own layer.
+- A row that starts with its kept dissolve out, as a plain shot before a blurred one does, is only that dissolve's outgoing line. As in cuts.edl, it gets no event of zero length, and isn't counted in the summary. Does finishing want one?
 
 ## Rules that must always hold
 1. The flat list has exactly the episode's frames, with no gaps, and no overlaps except declared dissolves.
@@ -12,6 +13,9 @@ None.
 6. The flat list has no needless cut: footage that runs on unbroken is one event.
 7. A run writes all of its lists or none, and never replaces a file.
 8. Which reference is followed, and how timecode is counted, never change the episode's rate or length, or move a clip.
+9. At each frame of a stand-in, every clip that's seen is in exactly one layer, above all that it's seen over, and the layers have nothing else. Footage with no M2 line is on the very frame that the editor saw.
+10. A layer's events never overlap, except in declared dissolves, and never name a frame that isn't fetched.
+11. `--layers` never changes cuts.edl or pulls.csv.
 
 ## Other rules
 - A track is picture if its `kind` is "Video", in any case, or is blank. Any other, such as sound or subtitles, shows nothing.
@@ -34,10 +38,16 @@ None.
 - An effect's stand-in has the episode's timecode as its source timecode. A new effect starts wherever two frames have no item in common.
 - An effect on a gap adjusts the tracks under it, and never hides them. A generator of the kind "black" is plain black.
 - A clip with no effects is opaque, and so is a speed change.
-- A speed change is set aside as an effect, so the EDL has no M2 lines.
+- A speed change is set aside as an effect, so cuts.edl has no M2 lines.
 - A speed change doesn't alter an item's length. It picks whole frames of a clip or a nest, and may pass over at most 1000 for each one shown.
 - The frames that fast motion skips between two frames of a clip are fetched with them, unless an opaque layer hides the clip anywhere between the two. Then none of those are fetched, and the clip starts a new row in effects.csv.
 - A recording at another rate than the episode's plays in real time, and is set aside like a speed change.
-- effects.csv doesn't give the order of layers that start at different times, a generator's trim or speed, or where a ramped clip starts. Whoever rebuilds an effect needs the timeline too.
+- effects.csv only gives the order of layers that start at different times with `--layers`. No list gives a generator's trim or speed, or where a ramped clip starts, so whoever rebuilds an effect needs the timeline too.
 - Spare frames lie next to visible ones, so where a clip is partly covered they may run under the cover. A clip that's never seen gets none.
 - Ranges of one recording are fetched as one if they meet or overlap once they have their spare frames.
+- A clip that fades out on an upper track stays above what it fades to, since only the two sides of a transition go by their order on a track.
+- Rows that are joined by a run of kept dissolves all share one layer.
+- Rows are given their layers before needless cuts are rejoined. A layer rejoins black with black, and footage from different tracks, and a transition isn't work on the clips beside it.
+- A track or a nest changes speed even if another one undoes that, so footage may have an M2 line at normal speed. A speed within a millionth of normal plays as normal, and isn't a change.
+- An M2 line's timecode is counted as its source is, and no FCM line goes before it. A speed that rounds to zero has no sign, and one of 1000 or more takes more digits.
+- A black generator is `BL` in a layer even if it has effects or a ramp.
