@@ -2,93 +2,116 @@
 import printf
 import ./catalog
 import ./clocks { Clocks }
-import ./cut_list { CutList, Event, Source }
+import ./cut_list { CutList, Source }
 import ./rebuilds
+import ./recording { Recording }
 import ./span { Span }
 import ./timecode { Counter }
 
 pub fn write(title: Str, cuts: CutList, clocks: Clocks) -> Text {
-  var is_drop_frame = clocks.counter().is_drop_frame()
-  var text = "TITLE: {one_line(title)}\n{mode_line(is_drop_frame)}"
-  for index, event in cuts.events {
-    text.add("\n")
-
-    // Each side of a dissolve is black or footage at the episode's rate, so both are counted alike.
-    if counter(event.source, clocks).is_drop_frame() != is_drop_frame {
-      is_drop_frame = not is_drop_frame
-      text.add(mode_line(is_drop_frame))
+  var list = Writer(title, clocks)
+  for event in cuts.events {
+    cue = source_cue(event.source, event.record, clocks)
+    if event.dissolve is some(dissolve) {
+      outgoing = source_cue(dissolve.outgoing, event.record.at_start(), clocks)
+      list.add_dissolve(event.record, outgoing, cue, dissolve.length)
+    } else {
+      list.add_cut(event.record, cue)
     }
 
-    text.add(event_lines(index + 1, event, clocks))
+    if event.source is :rebuild(index) {
+      list.add_comment("EFFECT TO REBUILD", rebuilds.reel(index))
+    }
   }
 
-  text
+  list.text
+}
+
+// What an edit line says of its source. `counter` turns its `frames` into timecodes.
+data Cue { reel: Text, counter: Counter, frames: Span, clip_name: Text? = none }
+
+fn source_cue(source: Source, record: Span, clocks: Clocks) -> Cue {
+  match source {
+    :black => black_cue(record, clocks)
+    :footage(first) => {
+      frames = Span { start: first.frame, end: first.frame + record.length() }
+      footage_cue(first.recording, frames, clocks)
+    }
+    :rebuild(index) => stand_in_cue(rebuilds.reel(index), record, clocks)
+  }
+}
+
+fn black_cue(record: Span, clocks: Clocks) -> Cue {
+  frames = Span { start: 0, end: record.length() }
+  Cue { reel: "BL", counter: clocks.source_counter(clocks.rate), frames }
+}
+
+fn footage_cue(recording: Recording, frames: Span, clocks: Clocks) -> Cue {
+  counter = clocks.source_counter(recording.rate)
+  Cue { reel: recording.reel, counter, frames, clip_name: catalog.file_name(recording.location) }
+}
+
+// What has yet to be made has the episode's own timecode.
+fn stand_in_cue(take reel: Text, record: Span, clocks: Clocks) -> Cue {
+  frames = Span { start: clocks.start + record.start, end: clocks.start + record.end }
+  Cue { reel, counter: clocks.counter(), frames }
+}
+
+// `number` is that of the last event, and `is_drop_frame` is what the last FCM line says.
+type Writer { text: Text, clocks: Clocks, number: Int, is_drop_frame: Bool }
+
+fn Writer.new(title: Str, clocks: Clocks) -> Writer {
+  is_drop_frame = clocks.counter().is_drop_frame()
+  text = "TITLE: {one_line(title)}\n{mode_line(is_drop_frame)}"
+  Writer { text, clocks, number: 0, is_drop_frame }
+}
+
+fn Writer.add_cut(edit self, record: Span, cue: Cue) {
+  @start_event()
+  @add_edit_line(cue, "C", record)
+  @add_clip_name("FROM", cue)
+}
+
+// A dissolve takes two lines. The first has no length, and says where the outgoing side plays from.
+fn Writer.add_dissolve(edit self, record: Span, outgoing: Cue, incoming: Cue, length: Int) {
+  @start_event()
+  @add_edit_line(outgoing, "C", record.at_start())
+  @add_edit_line(incoming, "D    {length.zero_pad(3)}", record)
+  @add_clip_name("FROM", outgoing)
+  @add_clip_name("TO", incoming)
+}
+
+fn Writer.start_event(edit self) {
+  @number += 1
+  @text.add("\n")
+}
+
+fn Writer.add_edit_line(edit self, cue: Cue, kind: Str, record: Span) {
+  if cue.counter.is_drop_frame() != @is_drop_frame {
+    @is_drop_frame = not @is_drop_frame
+    @text.add(mode_line(@is_drop_frame))
+  }
+
+  times = [
+    cue.counter.timecode(cue.frames.start),
+    cue.counter.timecode(cue.frames.end),
+    @clocks.record(record.start),
+    @clocks.record(record.end),
+  ].join(" ")
+  @text.add("{@number.zero_pad(3)}  {cue.reel.pad_end(8)} V     {kind.pad_end(8)} {times}\n")
+}
+
+fn Writer.add_clip_name(edit self, side: Str, cue: Cue) {
+  if cue.clip_name is some(name) { @add_comment("{side} CLIP NAME", name) }
+}
+
+fn Writer.add_comment(edit self, heading: Str, name: Str) {
+  @text.add("* {heading}: {one_line(name)}\n")
 }
 
 // The first says how the episode is counted, and each says how the sources after it are.
 fn mode_line(is_drop_frame: Bool) -> Str {
   if is_drop_frame { "FCM: DROP FRAME\n" } else { "FCM: NON-DROP FRAME\n" }
-}
-
-// A dissolve takes two lines. The first has no length, and says where the outgoing side plays from.
-fn event_lines(number: Int, event: Event, clocks: Clocks) -> Text {
-  dissolve = event.dissolve
-    else return edit_line(number, event.source, "C", event.record, clocks)
-      + comments("FROM", event.source)
-
-  moment = Span { start: event.record.start, end: event.record.start }
-  edit_line(number, dissolve.outgoing, "C", moment, clocks)
-    + edit_line(number, event.source, "D    {dissolve.length.zero_pad(3)}", event.record, clocks)
-    + comments("FROM", dissolve.outgoing)
-    + comments("TO", event.source)
-}
-
-fn edit_line(number: Int, source: Source, kind: Str, record: Span, clocks: Clocks) -> Text {
-  times = [
-    source_timecode(source, record.start, 0, clocks),
-    source_timecode(source, record.start, record.length(), clocks),
-    clocks.record(record.start),
-    clocks.record(record.end),
-  ]
-  "{number.zero_pad(3)}  {reel(source).pad_end(8)} V     {kind.pad_end(8)} {times.join(" ")}\n"
-}
-
-fn reel(source: Source) -> Text {
-  match source {
-    :black => "BL"
-    :footage(footage) => footage.recording.reel
-    :rebuild(index) => rebuilds.reel(index)
-  }
-}
-
-fn counter(source: Source, clocks: Clocks) -> Counter {
-  match source {
-    :black => clocks.source_counter(clocks.rate)
-    :footage(footage) => clocks.source_counter(footage.recording.rate)
-    :rebuild(_) => clocks.counter()
-  }
-}
-
-// The source's timecode after it has played for `frames`, from the episode's frame `start`. A
-// rebuilt effect has the episode's own timecode.
-fn source_timecode(source: Source, start: Int, frames: Int, clocks: Clocks) -> Text {
-  first = match source {
-    :black => 0
-    :footage(footage) => footage.frame
-    :rebuild(_) => clocks.start + start
-  }
-
-  counter(source, clocks).timecode(first + frames)
-}
-
-fn comments(side: Str, source: Source) -> Text {
-  match source {
-    :black => ""
-    :rebuild(index) => "* EFFECT TO REBUILD: {rebuilds.reel(index)}\n"
-    :footage(footage) => {
-      "* {side} CLIP NAME: {one_line(catalog.file_name(footage.recording.location))}\n"
-    }
-  }
 }
 
 // A name with a line break in it could otherwise add events to the list.
