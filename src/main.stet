@@ -20,6 +20,7 @@ data Options {
   ignore: List<Text>,      // an effect or a generator to leave out
   alpha: List<Text>,       // a clip whose media lets the tracks under it show
   media: Text?,            // the media reference to follow, in each clip that has it
+  layers: Bool,            // also list the shots inside the effects, with an EDL for each layer
 }
 
 Options is cli.Cli {
@@ -76,6 +77,7 @@ fn main() -> u8 {
     handles: options.handles,
     is_drop_frame: options.drop_frame,
     has_non_drop_cameras: options.non_drop_cameras,
+    wants_layers: options.layers,
     hints,
   }
 

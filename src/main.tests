@@ -319,6 +319,44 @@ test "a start time in seconds doesn't give the episode its rate" with scenarios 
   })
 }
 
+// Describes each row of out/effects.csv by its item and its layer.
+fn placed() -> Text {
+  rows = csv.rows(read_file("out/effects.csv") else "", ',')
+  expect rows[0][9..] == ["layer"]
+  rows[1..].map(row => "{row[4]}:{row[9]}").join(" ")
+}
+
+test "--layers gives each row the lowest layer that's above all that it's seen over"
+    with scenarios {
+  keyed = with_effects(clip("K", 100, 48), [effect("Key")])
+  (tracks, layers) = each(
+    (
+      [track([gap(24), clip("A", 100, 24)]), track([keyed]), track([generator("Title", 12)])],
+      "Title:3 K:2 A:1",
+    ),
+    (
+      [track([clip("A", 110, 5), transition(2, 2, "Wipe"), clip("B", 110, 5)]), gap(1), gap(1)],
+      ": A:1 B:2",
+    ),
+    (
+      [clip("A", 100, 5), with_effects(track([clip("B", 100, 5)]), [effect("Key")]), gap(1)],
+      "V2: B:2 A:1",
+    ),
+  )
+  with_timeline(episode(tracks), () => {
+    expect run_command("in.otio out --layers").exit_code == 0
+    expect placed() == layers
+  })
+}
+
+test "a clip that fades out stays above the one that it fades to" with scenarios {
+  fading = track([clip("B", 110, 5), transition(2, 2), gap(5)])
+  with_timeline(episode([clip("A", 100, 10), fading, generator("Title", 10)]), () => {
+    expect run_command("in.otio out --layers").exit_code == 0
+    expect placed() == "Title:3 B:2 : A:1"
+  })
+}
+
 test "a name can't add a line to the EDL" with scenarios {
   with_timeline(two_tracks().replace("Pilot", `a\nb`).replace("A.mov", "A%0A999.mov"), () => {
     expect run_command("in.otio out").exit_code == 0

@@ -1,6 +1,7 @@
 // Writes the lists that are CSV files. As in an EDL, each "out" is the frame after the last one.
 import csv
 import ./clocks { Clocks }
+import ./layers { Layers }
 import ./pulls { Pull }
 import ./rebuilds { Element, Rebuild }
 
@@ -31,15 +32,17 @@ pub fn pull_list(planned: [Pull], clocks: Clocks) -> Text {
 }
 
 // A row for each element of each effect. People open this one, so no name may run as a formula.
-pub fn effect_list(set_aside: [Rebuild], clocks: Clocks) -> Text {
+pub fn effect_list(set_aside: [Rebuild], laid_out: Layers?, clocks: Clocks) -> Text {
   var sheet = csv.Writer.for_people(',', line_ending: :lf)
-  sheet.write_row([
+  var headings: List<Text> = [
     "effect", "record_in", "record_out", "track", "item", "work", "reel", "first_frame",
     "last_frame",
-  ])
+  ]
+  if laid_out is not none { headings.push("layer") }
+  sheet.write_row(headings)
   for index, rebuild in set_aside {
-    for element in rebuild.elements {
-      cells: List<Text> = [
+    for row, element in rebuild.elements {
+      var cells: List<Text> = [
         rebuilds.reel(index),
         clocks.record(element.record.start),
         clocks.record(element.record.end),
@@ -47,7 +50,12 @@ pub fn effect_list(set_aside: [Rebuild], clocks: Clocks) -> Text {
         element.label.name,
         work(element),
       ]
-      sheet.write_row(cells + source_cells(element, clocks))
+      cells.append(source_cells(element, clocks))
+      if laid_out is some(found) {
+        cells.push(if found.numbers[index][row] is some(layer) { "{layer}" } else { "" })
+      }
+
+      sheet.write_row(cells)
     }
   }
 

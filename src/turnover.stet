@@ -4,6 +4,7 @@ import printf
 import ./clocks { Clocks }
 import ./edl
 import ./flatten { Flattened, Problem, Unflattenable }
+import ./layers { Layers }
 import ./otio
 import ./otio_effects { Hints }
 import ./otio_names { UnknownNames }
@@ -17,6 +18,7 @@ pub data Choices {
   handles: Length,
   is_drop_frame: Bool = false,
   has_non_drop_cameras: Bool = false,
+  wants_layers: Bool = false,
   hints: Hints = Hints {},
 }
 
@@ -48,6 +50,12 @@ pub fn prepare(source: [u8], choices: Choices) -> Turnover {
     fail Refusal { reasons: problems.map(problem => describe(problem, clocks)) }
   }
 
+  laid_out: Layers? = if choices.wants_layers {
+    layers.lay_out(episode.root, flat.rebuilds)
+  } else {
+    none
+  }
+
   cuts = flat.cuts
   counts = [
     "{cuts.length.with_noun("frame", "frames")} at {episode.rate} fps",
@@ -58,7 +66,7 @@ pub fn prepare(source: [u8], choices: Choices) -> Turnover {
   Turnover {
     cuts: edl.write(episode.name, cuts, clocks),
     pulls: sheets.pull_list(planned, clocks),
-    effects: sheets.effect_list(flat.rebuilds, clocks),
+    effects: sheets.effect_list(flat.rebuilds, laid_out, clocks),
     summary: counts.join(", "),
   }
 }

@@ -1,6 +1,7 @@
 // Reads the three lists back, and compares them with the model's picture of every frame.
 import csv
 import random
+import ./layer_model { Layout, Row }
 import ./model { Canvas, Edit, FrameRate, Layer, Rates, Seen }
 import ./otio_samples
 
@@ -239,7 +240,26 @@ fn needed_frames(root: Edit, painted: [Canvas]) -> List<Seen> {
   needed
 }
 
-// Returns none if the episode is rightly refused.
+// `plain` has the same episode's lists, without --layers.
+fn check_layers(setup: Setup, root: Edit, painted: [Canvas], plain: Turnover, lists: Turnover) {
+  expect lists.cuts == plain.cuts and lists.pulls == plain.pulls
+  sheet = csv.rows(lists.effects, ',')
+  expect sheet.map(cells => cells[..9].list()) == csv.rows(plain.effects, ',')
+
+  rows = sheet[1..].map(cells => {
+    Row {
+      effect: cells[0],
+      name: cells[4],
+      start: setup.record(cells[1]),
+      end: setup.record(cells[2]),
+    }
+  })
+
+  layout = Layout(root, painted, rows)
+  expect sheet[1..].map(cells => cells[9..].join(",")) == rows.map(row => layout.cell(row))
+}
+
+// Returns the lists with --layers, or none if the episode is rightly refused.
 fn check_episode(setup: Setup, root: Edit) -> Turnover? {
   :stack(tracks) = root.kind else panic("an episode is a stack")
   rate = setup.rates.episode.per_second()
@@ -269,7 +289,9 @@ fn check_episode(setup: Setup, root: Edit) -> Turnover? {
   check_frames(setup, lists, painted)
   check_modes(setup, lists.cuts)
   check_pulls(setup, lists.pulls, needed_frames(root, painted))
-  lists
+  layered = prepare(file, Choices { ..choices, wants_layers: true })
+  check_layers(setup, root, painted, lists, layered)
+  layered
 }
 
 test "the lists agree with the model" {
