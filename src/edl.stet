@@ -1,8 +1,9 @@
-// Writes the flat list as a CMX 3600 edit decision list.
+// Writes the flat list and the layers as CMX 3600 edit decision lists.
 import printf
 import ./catalog
 import ./clocks { Clocks }
 import ./cut_list { CutList, Source }
+import ./layer { Layer, Shot }
 import ./rebuilds
 import ./recording { Recording }
 import ./span { Span }
@@ -27,6 +28,16 @@ pub fn write(title: Str, cuts: CutList, clocks: Clocks) -> Text {
   list.text
 }
 
+pub fn write_layer(title: Str, layer: Layer, clocks: Clocks) -> Text {
+  var list = Writer(title, clocks)
+  for event in layer.events {
+    list.add_cut(event.record, shot_cue(event.shot, event.record, clocks))
+    list.add_comment("PART OF", rebuilds.reel(event.effect))
+  }
+
+  list.text
+}
+
 // What an edit line says of its source. `counter` turns its `frames` into timecodes.
 data Cue { reel: Text, counter: Counter, frames: Span, clip_name: Text? = none }
 
@@ -38,6 +49,14 @@ fn source_cue(source: Source, record: Span, clocks: Clocks) -> Cue {
       footage_cue(first.recording, frames, clocks)
     }
     :rebuild(index) => stand_in_cue(rebuilds.reel(index), record, clocks)
+  }
+}
+
+fn shot_cue(shot: Shot, record: Span, clocks: Clocks) -> Cue {
+  match shot {
+    :black => black_cue(record, clocks)
+    :auxiliary => stand_in_cue("AX", record, clocks)
+    :footage(shown) => footage_cue(shown.first.recording, shown.frames(), clocks)
   }
 }
 

@@ -56,3 +56,50 @@ fn Layout.raise_at(edit self, frame: Int) {
 pub fn Layout.cell(self, row: Row) -> Text {
   if @rows.find(row) is some(index) { "{@layers[index]}" } else { "" }
 }
+
+pub fn Layout.layer_count(self) -> Int { @layers.max() else 0 }
+
+// A row's frames from `start` to `end`, and the frame of its recording at each, if it's footage.
+data Piece { row: Row, facts: Facts, start: Int, end: Int, shown: List<Int> }
+
+fn Layout.piece(self, row: Row, start: Int, end: Int) -> Piece {
+  seen = @painted[start..end].flat_map(canvas => canvas.seen.filter(one => one.clip == row.name))
+  facts = @known.get(row.name) else panic("it's a clip or a gap")
+  Piece { row, facts, start, end, shown: seen.map(one => one.frame) }
+}
+
+fn Piece.reel(self) -> Str {
+  match @facts.item.kind {
+    :clip(reel) if not @facts.item.is_ramped => reel
+    :generator(:black) => "BL"
+    else => "AX"
+  }
+}
+
+// Its source in and out. An AX's are frames of the episode.
+fn Piece.source(self) -> (Int, Int) {
+  if @shown.min() is some(lowest) and @shown.max() is some(highest) { return (lowest, highest + 1) }
+  if @reel() == "BL" { (0, @end - @start) } else { (@start, @end) }
+}
+
+fn Piece.clip_name(self, side: Str) -> List<Text> {
+  if @shown.is_empty() { [] } else { ["* {side} CLIP NAME: {@reel()}.mov"] }
+}
+
+// The lines of a layer's events, with single spaces, and frame numbers in place of timecodes.
+pub fn Layout.lines(self, layer: Int) -> List<Text> {
+  pieces = @rows
+    .filter(row => @cell(row) == "{layer}")
+    .map(row => @piece(row, row.start, row.end))
+    .sorted_by(piece => piece.start)
+  var lines = List<Text>()
+  for index, piece in pieces {
+    number = (index + 1).zero_pad(3)
+    (source_in, source_out) = piece.source()
+    lines.push("{number} {piece.reel()} V C {source_in} {source_out} {piece.start} {piece.end}")
+    lines.append(piece.clip_name("FROM"))
+    lines.push("* PART OF: {piece.row.effect}")
+  }
+
+  lines
+}

@@ -1,29 +1,48 @@
 // Sorts the shots inside the effects into layers, each of which one track can show.
 import ./contexts { Context }
+import ./layer { Event, Layer, Shot, Take }
 import ./rebuilds { Element, Rebuild }
 import ./stacking
 import ./timeline { Item }
 
-// `numbers` has the layer of each element of each rebuild, if it has one. The lowest is 1.
-pub data Layers { numbers: List<List<Int?>> }
+// `all` is from the bottom up. `numbers` has the layer of each element of each rebuild, if it has
+// one, counting from 1.
+pub data Layers { all: List<Layer>, numbers: List<List<Int?>> }
 
 pub fn lay_out(episode: Item, set_aside: [Rebuild]) -> Layers {
   known = contexts.of_clips(episode)
-  var layers = Layers { numbers: [] }
-  for rebuild in set_aside { layers.add_effect(rebuild, known) }
+  var layers = Layers { all: [], numbers: [] }
+  for effect, rebuild in set_aside { layers.add_effect(effect, rebuild, known) }
   layers
 }
 
-fn Layers.add_effect(edit self, rebuild: Rebuild, known: Map<Int, Context>) {
+fn Layers.add_effect(edit self, effect: Int, rebuild: Rebuild, known: Map<Int, Context>) {
   rows = rows_of(rebuild, known)
   placed = stacking.layers_of(rows.map(row => row.element.record))
   var numbers = List<Int?>.filled(rebuild.elements.size, none)
-  for index, row in rows { numbers[row.index] = placed[index] }
+  for index in rows.sorted_indexes(
+    (one, other) => one.element.record.start < other.element.record.start
+  ) {
+    (row, number) = (rows[index], placed[index])
+    numbers[row.index] = number
+    @all.grow_to(number, Layer())
+    @all[number - 1].add(Event { record: row.element.record, shot: row.shot(), effect })
+  }
+
   @numbers.push(numbers)
 }
 
 // An element that needs a layer, and its index in its rebuild.
 data Row { index: Int, element: read Element, context: read Context }
+
+fn Row.shot(self) -> Shot {
+  match (@element.first, @element.last) {
+    (:image(:black), _) => :black
+    (:image(:generated | :somewhere(_, _)), _) => :auxiliary
+    (:image(:footage(first)), :image(:footage(last))) => :footage(Take { first, last })
+    else => panic("a row that can't be traced has been refused")
+  }
+}
 
 // Lists them from the bottom up, and a clip's own in the order that they're seen.
 fn rows_of(rebuild: Rebuild, known: Map<Int, Context>) -> List<Row> {

@@ -44,6 +44,7 @@ fn save(folder: Path, lists: Turnover) {
 
   options = system.TreeOptions {
     max_total_bytes: Size.largest(),
+    max_entries: Size.largest(),
     mode: 0o666,
     allow_empty_target: true,
   }
@@ -52,6 +53,9 @@ fn save(folder: Path, lists: Turnover) {
     tree.add_file("cuts.edl", fill: add => add(lists.cuts))
     tree.add_file("pulls.csv", fill: add => add(lists.pulls))
     tree.add_file("effects.csv", fill: add => add(lists.effects))
+    for index, list in lists.layers {
+      tree.add_file("layer{index + 1}.edl", fill: add => add(list))
+    }
   })
 }
 

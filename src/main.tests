@@ -357,6 +357,78 @@ test "a clip that fades out stays above the one that it fades to" with scenarios
   })
 }
 
+// A clip of a recording that has the frames from 1000 to 1999.
+fn shot(reel: Str, start: Int, length: Int) -> Text {
+  trimmed(untrimmed_clip(reel, movie("file:///cam/{reel}.mxf", range(1000, 1000))), start, length)
+}
+
+test "a layer holds its part of every effect, and nothing between them" with scenarios {
+  resized = with_effects(shot("A", 1100, 100), [effect("Resize")])
+  file = episode([
+    track([shot("H", 1100, 100)]),
+    track([resized]),
+    track([gap(30), shot("B", 1100, 40)]),
+  ])
+  with_timeline(file, () => {
+    expect run_command("in.otio out --layers --opaque Resize").stdout
+      == "100 frames at 24 fps, 3 events, 2 effects to rebuild, 3 ranges to fetch, 1 layer with 2 events\n"
+    expect read_file("out/layer1.edl") == """
+      TITLE: Pilot layer 1
+      FCM: NON-DROP FRAME
+
+      001  A        V     C        00:00:45:20 00:00:47:02 01:00:00:00 01:00:01:06
+      * FROM CLIP NAME: A.mxf
+      * PART OF: FX001
+
+      002  A        V     C        00:00:48:18 00:00:50:00 01:00:02:22 01:00:04:04
+      * FROM CLIP NAME: A.mxf
+      * PART OF: FX002
+
+      """
+    expect read_file("out/layer2.edl") is none
+  })
+}
+
+fn title_over_key() -> Text {
+  keyed = with_effects(shot("K", 1100, 48), [effect("Key")])
+  episode([track([gap(24), shot("A", 1100, 24)]), track([keyed]), track([generator("Title", 12)])])
+}
+
+test "a generator is on the reel AX, at the episode's timecode" with scenarios {
+  with_timeline(title_over_key(), () => {
+    expect run_command("in.otio out --layers").stdout
+      == "48 frames at 24 fps, 1 event, 1 effect to rebuild, 2 ranges to fetch, 3 layers with 3 events\n"
+    expect placed() == "Title:3 K:2 A:1"
+    expect read_file("out/layer3.edl") == """
+      TITLE: Pilot layer 3
+      FCM: NON-DROP FRAME
+
+      001  AX       V     C        01:00:00:00 01:00:00:12 01:00:00:00 01:00:00:12
+      * PART OF: FX001
+
+      """
+  })
+}
+
+test "there are no layers without an effect, or without --layers" with scenarios {
+  with_timeline(
+    episode([track([shot("A", 1100, 48), transition(6, 6), shot("B", 1100, 48)])]),
+    () => {
+      expect run_command("in.otio out --layers").stdout
+        == "96 frames at 24 fps, 2 events, 0 effects to rebuild, 2 ranges to fetch, 0 layers with 0 events\n"
+      expect placed() == "" and read_file("out/layer1.edl") is none
+
+      write_file("in.otio", title_over_key())
+      expect run_command("in.otio plain").stdout.ends_with(" to fetch\n")
+      expect read_file("plain/layer1.edl") is none
+    },
+  )
+}
+
+test "whatever fails, the layers are saved with the other lists or not at all" with scenarios {
+  with_timeline(title_over_key(), () => check_all_or_nothing("in.otio out --layers"))
+}
+
 test "a name can't add a line to the EDL" with scenarios {
   with_timeline(two_tracks().replace("Pilot", `a\nb`).replace("A.mov", "A%0A999.mov"), () => {
     expect run_command("in.otio out").exit_code == 0

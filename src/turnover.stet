@@ -22,7 +22,8 @@ pub data Choices {
   hints: Hints = Hints {},
 }
 
-pub data Turnover { cuts: Text, pulls: Text, effects: Text, summary: Text }
+// `layers` has an EDL for each, from the bottom up.
+pub data Turnover { cuts: Text, pulls: Text, effects: Text, layers: List<Text>, summary: Text }
 
 // Each reason is one line for the user.
 pub data Refusal { reasons: List<Text> }
@@ -57,16 +58,27 @@ pub fn prepare(source: [u8], choices: Choices) -> Turnover {
   }
 
   cuts = flat.cuts
-  counts = [
+  var counts: List<Text> = [
     "{cuts.length.with_noun("frame", "frames")} at {episode.rate} fps",
     cuts.events.size.with_noun("event", "events"),
     "{flat.rebuilds.size.with_noun("effect", "effects")} to rebuild",
     "{planned.sum(pull => pull.ranges.size).with_noun("range", "ranges")} to fetch",
   ]
+  var layer_lists = List<Text>()
+  if laid_out is some(found) {
+    for index, layer in found.all {
+      layer_lists.push(edl.write_layer("{episode.name} layer {index + 1}", layer, clocks))
+    }
+
+    events = found.all.sum(layer => layer.events.size).with_noun("event", "events")
+    counts.push("{found.all.size.with_noun("layer", "layers")} with {events}")
+  }
+
   Turnover {
     cuts: edl.write(episode.name, cuts, clocks),
     pulls: sheets.pull_list(planned, clocks),
     effects: sheets.effect_list(flat.rebuilds, laid_out, clocks),
+    layers: layer_lists,
     summary: counts.join(", "),
   }
 }

@@ -29,7 +29,7 @@ fn number(text: Str) -> Int { text.to_int() else panic("that isn't a number") }
 // The frame of a reel that a timecode names. The episode itself is the reel "".
 fn Setup.source(self, reel: Str, timecode: Str) -> Int {
   rate = @rates.of_reel(reel)
-  is_episode = reel == "" or reel.starts_with("FX")
+  is_episode = reel == "" or reel == "AX" or reel.starts_with("FX")
   drops = @is_drop_frame and has_drop_frame(rate) and (is_episode or not @has_non_drop_cameras)
   expect timecode.contains(";") == drops
   [hours, minutes, seconds, frames] =
@@ -257,6 +257,41 @@ fn check_layers(setup: Setup, root: Edit, painted: [Canvas], plain: Turnover, li
 
   layout = Layout(root, painted, rows)
   expect sheet[1..].map(cells => cells[9..].join(",")) == rows.map(row => layout.cell(row))
+  expect lists.layers.size == layout.layer_count()
+  var event_count = 0
+  for index, list in lists.layers {
+    expect list.starts_with("TITLE: Pilot layer {index + 1}\n")
+    check_modes(setup, list)
+    expect in_frames(setup, list) == layout.lines(index + 1)
+    event_count += list.count("\n\n")
+  }
+
+  layer_count = layout.layer_count().with_noun("layer", "layers")
+  expect lists.summary
+    == "{plain.summary}, {layer_count} with {event_count.with_noun("event", "events")}"
+}
+
+// The lines of a layer's events, as the model writes them.
+fn in_frames(setup: Setup, list: Str) -> List<Text> {
+  list.lines()[1..]
+    .filter(line => not line.is_empty() and not line.starts_with("FCM"))
+    .map(line => {
+      var words = line.words().map(word => copy word)
+      if words.size >= 8 {
+        for index in words.size - 4..words.size {
+          is_record = index >= words.size - 2 or words[1] == "AX"
+          frame = if is_record {
+            setup.record(words[index])
+          } else {
+            setup.source(words[1], words[index])
+          }
+
+          words[index] = "{frame}"
+        }
+      }
+
+      words.join(" ")
+    })
 }
 
 // Returns the lists with --layers, or none if the episode is rightly refused.

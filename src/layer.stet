@@ -1,0 +1,27 @@
+// One layer of the effects: a track of events, with nothing where it has nothing to show.
+import ./recording { Footage }
+import ./span { Span }
+
+// What an event plays. `auxiliary` is whatever has no frames that an EDL could name.
+pub type Shot = black | auxiliary | footage(Take)
+
+// The first and last frames that are shown. Played backward, the first is the later one.
+pub data Take { first: Footage, last: Footage }
+
+// The frames of the recording that it shows or skips.
+pub fn Take.frames(self) -> Span {
+  Span { start: min(@first.frame, @last.frame), end: max(@first.frame, @last.frame) + 1 }
+}
+
+// `effect` is the index of the rebuild that it's part of.
+pub data Event { record: Span, shot: Shot, effect: Int }
+
+pub type Layer { pub readonly events: List<Event> }
+
+pub fn Layer.new() -> Layer { Layer { events: [] } }
+
+pub fn Layer.add(edit self, take event: Event) {
+  require if @events.last() is some(last) { last.record.end <= event.record.start }
+
+  @events.push(event)
+}
