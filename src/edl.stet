@@ -1,4 +1,5 @@
 // Writes the flat list and the layers as CMX 3600 edit decision lists.
+import big
 import printf
 import ./catalog
 import ./clocks { Clocks }
@@ -39,7 +40,16 @@ pub fn write_layer(title: Str, layer: Layer, clocks: Clocks) -> Text {
 }
 
 // What an edit line says of its source. `counter` turns its `frames` into timecodes.
-data Cue { reel: Text, counter: Counter, frames: Span, clip_name: Text? = none }
+data Cue {
+  reel: Text,
+  counter: Counter,
+  frames: Span,
+  clip_name: Text? = none,
+  motion: Motion? = none,
+}
+
+// What an M2 line says: a speed in tenths of a frame a second, and the first frame that's shown.
+data Motion { speed: big.Integer, first: Int }
 
 fn source_cue(source: Source, record: Span, clocks: Clocks) -> Cue {
   match source {
@@ -56,7 +66,10 @@ fn shot_cue(shot: Shot, record: Span, clocks: Clocks) -> Cue {
   match shot {
     :black => black_cue(record, clocks)
     :auxiliary => stand_in_cue("AX", record, clocks)
-    :footage(shown) => footage_cue(shown.first.recording, shown.frames(), clocks)
+    :footage(shown) => Cue {
+      ..footage_cue(shown.first.recording, shown.frames(), clocks),
+      motion: shown.speed.map(speed => Motion { speed, first: shown.first.frame }),
+    }
   }
 }
 
@@ -88,6 +101,7 @@ fn Writer.new(title: Str, clocks: Clocks) -> Writer {
 fn Writer.add_cut(edit self, record: Span, cue: Cue) {
   @start_event()
   @add_edit_line(cue, "C", record)
+  @add_motion(cue)
   @add_clip_name("FROM", cue)
 }
 
@@ -118,6 +132,14 @@ fn Writer.add_edit_line(edit self, cue: Cue, kind: Str, record: Span) {
     @clocks.record(record.end),
   ].join(" ")
   @text.add("{@number.zero_pad(3)}  {cue.reel.pad_end(8)} V     {kind.pad_end(8)} {times}\n")
+}
+
+fn Writer.add_motion(edit self, cue: Cue) {
+  Motion { speed, first } = cue.motion else return
+  digits = speed.abs().decimal().pad_start(4, '0')
+  written =
+    "{if speed.negative { "-" } else { "" }}{digits[..digits.size - 1]}.{digits.last_bytes(1)}"
+  @text.add("M2   {cue.reel.pad_end(8)} {written} {cue.counter.timecode(first)}\n")
 }
 
 fn Writer.add_clip_name(edit self, side: Str, cue: Cue) {

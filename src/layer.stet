@@ -1,12 +1,14 @@
 // One layer of the effects: a track of events, with nothing where it has nothing to show.
+import big
 import ./recording { Footage }
 import ./span { Span }
 
 // What an event plays. `auxiliary` is whatever has no frames that an EDL could name.
 pub type Shot = black | auxiliary | footage(Take)
 
-// The first and last frames that are shown. Played backward, the first is the later one.
-pub data Take { first: Footage, last: Footage }
+// The first and last frames that are shown. Played backward, the first is the later one. `speed` is
+// for its M2 line, if it has one, and is in tenths of a frame a second.
+pub data Take { first: Footage, last: Footage, speed: big.Integer? }
 
 // The frames of the recording that it shows or skips.
 pub fn Take.frames(self) -> Span {

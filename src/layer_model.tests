@@ -5,15 +5,37 @@ import ./model { Canvas, Edit }
 // A row of effects.csv, with its frames in the episode.
 pub data Row { effect: Text, name: Text, start: Int, end: Int }
 
-// What the model knows of a clip or a gap.
-data Facts { item: Edit }
+// What the model knows of a clip or a gap, and of each track and nest around it.
+data Facts { item: Edit, around: List<Wrapper> }
 
-fn add_facts(edit known: Map<Text, Facts>, item: Edit) {
+data Wrapper { halves: Int }
+
+fn add_facts(edit known: Map<Text, Facts>, item: Edit, around: [Wrapper]) {
+  inside = around.list() + [Wrapper { halves: item.halves }]
   match item.kind {
-    :stack(tracks) => for track in tracks { add_facts(edit known, track) }
-    :track(cuts) => for cut in cuts { add_facts(edit known, cut.item) }
-    else => known[item.name] = Facts { item }
+    :stack(tracks) => for track in tracks { add_facts(edit known, track, inside) }
+    :track(cuts) => for cut in cuts { add_facts(edit known, cut.item, inside) }
+    else => known[item.name] = Facts { item, around }
   }
+}
+
+fn Facts.is_in_retimed_nest(self) -> Bool { @around.any(wrapper => wrapper.halves != 2) }
+
+// The speed for its M2 line, if footage here would need one.
+fn Facts.speed(self) -> Text? {
+  (content, episode) = (@item.content_rate(), @item.rates.episode)
+  if @item.halves == 2 and content == episode and not @is_in_retimed_nest() { return none }
+
+  // A second of the episode's timecode lasts `episode.milliseconds()`.
+  var tenths = 10 * @item.halves * content.base * episode.milliseconds()
+  var per = 2 * content.milliseconds()
+  for wrapper in @around {
+    tenths *= wrapper.halves
+    per *= 2
+  }
+
+  rounded = (2 * tenths.abs() + per) / (2 * per)
+  "{if tenths < 0 and rounded > 0 { "-" } else { "" }}{(rounded / 10).zero_pad(3)}.{rounded % 10}"
 }
 
 // `rows` are those of clips and gaps, and `layers` has the layer of each.
@@ -27,7 +49,7 @@ pub type Layout {
 // Every row starts in layer 1, and is raised until no rule is broken.
 pub fn Layout.new(root: Edit, painted: [Canvas], all_rows: [Row]) -> Layout {
   var known = Map<Text, Facts>()
-  add_facts(edit known, root)
+  add_facts(edit known, root, [])
   rows = all_rows.filter(row => known.has(row.name))
   var layout = Layout { painted, known, rows, layers: List.filled(rows.size, 1) }
   loop {
@@ -82,6 +104,14 @@ fn Piece.source(self) -> (Int, Int) {
   if @reel() == "BL" { (0, @end - @start) } else { (@start, @end) }
 }
 
+fn Piece.motion(self) -> List<Text> {
+  if @shown.first() is some(first) and @facts.speed() is some(speed) {
+    ["M2 {@reel()} {speed} {first}"]
+  } else {
+    []
+  }
+}
+
 fn Piece.clip_name(self, side: Str) -> List<Text> {
   if @shown.is_empty() { [] } else { ["* {side} CLIP NAME: {@reel()}.mov"] }
 }
@@ -97,6 +127,7 @@ pub fn Layout.lines(self, layer: Int) -> List<Text> {
     number = (index + 1).zero_pad(3)
     (source_in, source_out) = piece.source()
     lines.push("{number} {piece.reel()} V C {source_in} {source_out} {piece.start} {piece.end}")
+    lines.append(piece.motion())
     lines.append(piece.clip_name("FROM"))
     lines.push("* PART OF: {piece.row.effect}")
   }

@@ -3,14 +3,14 @@ import ./contexts { Context }
 import ./layer { Event, Layer, Shot, Take }
 import ./rebuilds { Element, Rebuild }
 import ./stacking
-import ./timeline { Item }
+import ./timeline { Timeline }
 
 // `all` is from the bottom up. `numbers` has the layer of each element of each rebuild, if it has
 // one, counting from 1.
 pub data Layers { all: List<Layer>, numbers: List<List<Int?>> }
 
-pub fn lay_out(episode: Item, set_aside: [Rebuild]) -> Layers {
-  known = contexts.of_clips(episode)
+pub fn lay_out(episode: Timeline, set_aside: [Rebuild]) -> Layers {
+  known = contexts.of_clips(episode.root, episode.rate)
   var layers = Layers { all: [], numbers: [] }
   for effect, rebuild in set_aside { layers.add_effect(effect, rebuild, known) }
   layers
@@ -39,7 +39,8 @@ fn Row.shot(self) -> Shot {
   match (@element.first, @element.last) {
     (:image(:black), _) => :black
     (:image(:generated | :somewhere(_, _)), _) => :auxiliary
-    (:image(:footage(first)), :image(:footage(last))) => :footage(Take { first, last })
+    (:image(:footage(first)), :image(:footage(last))) =>
+      :footage(Take { first, last, speed: @context.speed })
     else => panic("a row that can't be traced has been refused")
   }
 }

@@ -425,6 +425,55 @@ test "there are no layers without an effect, or without --layers" with scenarios
   )
 }
 
+// The M2 lines of out/layer1.edl.
+fn motions() -> List<Text> {
+  (read_file("out/layer1.edl") else "").lines()
+    .filter(line => line.starts_with("M2"))
+    .map(line => copy line)
+}
+
+// A frame of a nest at this speed, which has the item in it.
+fn nested(item: Str, speed: F64) -> Text { at_speed(trimmed(stack([copy item]), 0, 1), speed) }
+
+test "an M2 line multiplies all the speeds, and rounds halves away from zero" with scenarios {
+  frame = shot("A", 1200, 1)
+  (item, speed) = each(
+    (at_speed(frame, 2.0), "048.0"),
+    (at_speed(frame, -1.0), "-024.0"),
+    (at_speed(frame, 0.0), "000.0"),
+    (at_speed(frame, -0.001), "000.0"),
+    (at_speed(frame, 0.04375), "001.1"),
+    (nested(at_speed(frame, 0.0875), -0.5), "-001.1"),
+    (nested(at_speed(frame, -2.0), -0.5), "024.0"),
+    (nested(frame, 1.0 / 3.0), "008.0"),
+    (
+      nested(
+        nested(nested(nested(nested(nested(frame, 1000.0), 1000.0), 1000.0), 1000.0), 1000.0),
+        1000.0,
+      ),
+      "24000000000000000000.0",
+    ),
+  )
+  with_timeline(episode([item]), () => {
+    expect run_command("in.otio out --layers").exit_code == 0
+    expect motions() == ["M2   A        {speed} 00:00:50:00"]
+  })
+}
+
+test "an M2 line counts the recording's frames for each second of timecode" with scenarios {
+  (rate, factor, speed) =
+    each((23.976, -1.0, "-024.0"), (25.0, 2.0, "050.1"), (47.952, 0.5, "024.0"))
+  trim = otio_samples.range_of(otio_samples.time(0.0, rate), otio_samples.time(1.0, 23.976))
+  filmed = untrimmed_clip("A", movie("A.mxf", range(0, 100, rate)))
+  with_timeline(
+    episode([at_speed(having(filmed, "\"source_range\":{trim}"), factor)], 0, 23.976),
+    () => {
+      expect run_command("in.otio out --layers").exit_code == 0
+      expect motions() == ["M2   A        {speed} 00:00:00:00"]
+    },
+  )
+}
+
 test "whatever fails, the layers are saved with the other lists or not at all" with scenarios {
   with_timeline(title_over_key(), () => check_all_or_nothing("in.otio out --layers"))
 }

@@ -20,7 +20,7 @@ pub table Medium | kind: Str {
 pub data FrameRate { base: Int = 24, is_ntsc: Bool = false }
 
 // How long `base` frames take.
-fn FrameRate.milliseconds(self) -> Int {
+pub fn FrameRate.milliseconds(self) -> Int {
   if @is_ntsc { 1001 } else { 1000 }
 }
 
@@ -179,7 +179,7 @@ pub fn Edit.at_rates(self, rates: Rates) -> Edit {
   Edit { ..self, kind, rates }
 }
 
-fn Edit.content_rate(self) -> FrameRate {
+pub fn Edit.content_rate(self) -> FrameRate {
   if @kind is :clip(reel) { @rates.of_reel(reel) } else { @rates.episode }
 }
 

@@ -1,4 +1,5 @@
 // Speeds as exact fractions, so that a third of normal speed shows each frame just three times.
+import big
 
 const max_speed = 1000
 const max_per = 1_000_000
@@ -33,9 +34,27 @@ fn simplest_fraction(number: F64) -> (Int, Int) {
   best
 }
 
+pub fn Speed.is_normal(self) -> Bool { @frames == @per }
+
 // How many whole frames the content has advanced after `elapsed` frames.
 pub fn Speed.advance(self, elapsed: Int) -> Int {
   claim result * @per <= @phase + elapsed * @frames < (result + 1) * @per
 
   (@phase + elapsed * @frames).floor_div(@per)
+}
+
+// Several speeds multiplied together. A few nests are enough to overflow an Int.
+pub type Product { frames: big.Integer, per: big.Integer }
+
+pub fn Product.new() -> Product {
+  Product { frames: big.Integer.from_int(1), per: big.Integer.from_int(1) }
+}
+
+pub fn Product.times(self, speed: Speed) -> Product {
+  Product { frames: @frames.mul_int(speed.frames), per: @per.mul_int(speed.per) }
+}
+
+// How far the content advances in `elapsed` frames, to the nearest frame, with halves away from 0.
+pub fn Product.advance_rounded(self, elapsed: Int) -> big.Integer {
+  @frames.mul_int(elapsed).div_rounded(@per, :half_up) else panic("no speed is per 0 frames")
 }

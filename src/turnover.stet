@@ -52,7 +52,7 @@ pub fn prepare(source: [u8], choices: Choices) -> Turnover {
   }
 
   laid_out: Layers? = if choices.wants_layers {
-    layers.lay_out(episode.root, flat.rebuilds)
+    layers.lay_out(episode, flat.rebuilds)
   } else {
     none
   }

@@ -277,6 +277,7 @@ fn in_frames(setup: Setup, list: Str) -> List<Text> {
     .filter(line => not line.is_empty() and not line.starts_with("FCM"))
     .map(line => {
       var words = line.words().map(word => copy word)
+      if words[0] == "M2" { words[3] = "{setup.source(words[1], words[3])}" }
       if words.size >= 8 {
         for index in words.size - 4..words.size {
           is_record = index >= words.size - 2 or words[1] == "AX"
