@@ -220,7 +220,7 @@ fn Reader.blank(edit self, length: Length) -> Item {
 fn gap_content(edit treatment: Treatment) -> Content {
   if treatment.effects.is_empty() { return :nothing }
   treatment.is_see_through = true
-  :generated
+  :adjustment
 }
 
 fn Reader.stack(edit self, node: Node, place: Str) -> Stack {

@@ -142,7 +142,7 @@ pub fn of_item(item: Item, offset: Int) -> Picture {
   match item.content {
     :nothing => :empty
     :black => :layer(item.label, :black)
-    :generated => :layer(item.label, :generated)
+    :generated | :adjustment => :layer(item.label, :generated)
     :recording(recording) => :layer(item.label, image_of(recording, frame))
     :ramped(recording) => :layer(item.label, any_image_of(recording))
     :unusable(flaw) => :layer(item.label, :unusable(flaw))

@@ -49,7 +49,8 @@ pub fn Item.frame_at(self, offset: Int) -> Int {
 pub type Content =
   | nothing  // a gap, or anything that's disabled
   | black
-  | generated  // a title, for instance, which no camera recorded
+  | generated   // a title, for instance, which no camera recorded
+  | adjustment  // an effect on a gap
   | recording(Frozen<Recording>)
   | ramped(Frozen<Recording>)  // at a speed that varies in a way that the file doesn't give
   | unusable(Flaw)             // only a problem where it's seen
@@ -71,7 +72,7 @@ pub spec fn Content.refers_to(self, recording: Frozen<Recording>) -> Bool {
     :recording(own) | :ramped(own) => own == recording
     :track(track) => track.refers_to(recording)
     :stack(stack) => stack.refers_to(recording)
-    :nothing | :black | :generated | :unusable(_) => false
+    :nothing | :black | :generated | :adjustment | :unusable(_) => false
   }
 }
 
