@@ -2,11 +2,15 @@
 import big
 import ./speed { Product }
 import ./timecode { Rate }
-import ./timeline { Item }
+import ./timeline { Item, Track, Transition }
 
 // Of two clips that are seen together, the one with the higher `rank` is above. `speed` is what
 // its M2 line gives, in tenths of a frame a second, if it's footage that needs one.
-pub data Context { rank: Int, speed: big.Integer? }
+pub data Context { rank: Int, speed: big.Integer?, handover: Handover? = none }
+
+// A dissolve from a clip to the one with the id `incoming`, which is kept if all of it is seen. The
+// outgoing clip is at its frame `last_alone` just before the dissolve, and then at `first_mixed`.
+pub data Handover { incoming: Int, length: Int, last_alone: Int, first_mixed: Int }
 
 // Returns the context of each clip and gap, by the id of its label.
 pub fn of_clips(episode: Item, rate: Rate) -> Map<Int, Context> {
@@ -33,8 +37,30 @@ fn Survey.add(edit self, item: Item, around: Nesting) {
   nesting = around.inside(item)
   match item.content {
     :stack(stack) => for layer in stack.layers { @add(layer, nesting) }
-    :track(track) => for slot in track.slots { @add(slot.item, nesting) }
+    :track(track) => {
+      for slot in track.slots { @add(slot.item, nesting) }
+      if nesting.speed is none {
+        for transition in track.transitions { @add_handover(track, transition) }
+      }
+    }
     else => @found[item.label.id] = Context { rank: @found.size, speed: @m2_speed(item, nesting) }
+  }
+}
+
+fn Survey.add_handover(edit self, track: Track, transition: Transition) {
+  outgoing = track.slots.get(transition.next - 1) else return
+  incoming = track.slots.get(transition.next) else return
+  if transition.is_dissolve
+      and outgoing.item.content.is_clip()
+      and incoming.item.content.is_clip() {
+    offset = transition.frames.start - outgoing.start
+    edit context = @found.get(outgoing.item.label.id) else panic("the track's clips were added")
+    context.handover = Handover {
+      incoming: incoming.item.label.id,
+      length: transition.frames.length(),
+      last_alone: outgoing.item.frame_at(offset - 1),
+      first_mixed: outgoing.item.frame_at(offset),
+    }
   }
 }
 

@@ -15,7 +15,7 @@ pub fn write(title: Str, cuts: CutList, clocks: Clocks) -> Text {
   for event in cuts.events {
     cue = source_cue(event.source, event.record, clocks)
     if event.dissolve is some(dissolve) {
-      outgoing = source_cue(dissolve.outgoing, event.record.at_start(), clocks)
+      outgoing = source_cue(dissolve.outgoing, event.record, clocks)
       list.add_dissolve(event.record, outgoing, cue, dissolve.length)
     } else {
       list.add_cut(event.record, cue)
@@ -32,7 +32,14 @@ pub fn write(title: Str, cuts: CutList, clocks: Clocks) -> Text {
 pub fn write_layer(title: Str, layer: Layer, clocks: Clocks) -> Text {
   var list = Writer(title, clocks)
   for event in layer.events {
-    list.add_cut(event.record, shot_cue(event.shot, event.record, clocks))
+    cue = shot_cue(event.shot, event.record, clocks)
+    if event.dissolve is some(dissolve) {
+      outgoing = shot_cue(dissolve.outgoing, event.record, clocks)
+      list.add_dissolve(event.record, outgoing, cue, dissolve.length)
+    } else {
+      list.add_cut(event.record, cue)
+    }
+
     list.add_comment("PART OF", rebuilds.reel(event.effect))
   }
 
@@ -50,6 +57,9 @@ data Cue {
 
 // What an M2 line says: a speed in tenths of a frame a second, and the first frame that's shown.
 data Motion { speed: big.Integer, first: Int }
+
+// Only footage with an M2 line can play backward.
+fn Cue.first_shown(self) -> Int { @motion?.first else @frames.start }
 
 fn source_cue(source: Source, record: Span, clocks: Clocks) -> Cue {
   match source {
@@ -108,8 +118,14 @@ fn Writer.add_cut(edit self, record: Span, cue: Cue) {
 // A dissolve takes two lines. The first has no length, and says where the outgoing side plays from.
 fn Writer.add_dissolve(edit self, record: Span, outgoing: Cue, incoming: Cue, length: Int) {
   @start_event()
-  @add_edit_line(outgoing, "C", record.at_start())
+  @add_edit_line(
+    Cue { ..outgoing, frames: span.at(outgoing.first_shown()) },
+    "C",
+    span.at(record.start),
+  )
   @add_edit_line(incoming, "D    {length.zero_pad(3)}", record)
+  @add_motion(outgoing)
+  @add_motion(incoming)
   @add_clip_name("FROM", outgoing)
   @add_clip_name("TO", incoming)
 }

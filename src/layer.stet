@@ -15,8 +15,27 @@ pub fn Take.frames(self) -> Span {
   Span { start: min(@first.frame, @last.frame), end: max(@first.frame, @last.frame) + 1 }
 }
 
+// The frame of its recording with this number, which has to be one that it shows or skips.
+fn Take.footage_at(self, frame: Int) -> Footage {
+  require @frames().has(frame)
+
+  Footage.of(@first.recording, frame) else panic("a take is inside its recording")
+}
+
+// Makes footage end on this frame of its recording. Other shots have no frames to trim.
+pub fn Shot.end_on(edit self, frame: Int) {
+  if edit self is :footage(shown) { shown.last = shown.footage_at(frame) }
+}
+
+pub fn Shot.start_on(edit self, frame: Int) {
+  if edit self is :footage(shown) { shown.first = shown.footage_at(frame) }
+}
+
 // `effect` is the index of the rebuild that it's part of.
-pub data Event { record: Span, shot: Shot, effect: Int }
+pub data Event { record: Span, shot: Shot, effect: Int, dissolve: Dissolve? }
+
+// For the first `length` frames of an event, `outgoing` plays too, and fades away.
+pub data Dissolve { outgoing: Shot, length: Int }
 
 pub type Layer { pub readonly events: List<Event> }
 

@@ -1,12 +1,13 @@
 // A slow model of the layers. It calls none of the program's code, and takes the order of two clips
 // from the canvases that they were painted on.
-import ./model { Canvas, Edit }
+import ./model { Canvas, Cut, Edit }
 
 // A row of effects.csv, with its frames in the episode.
 pub data Row { effect: Text, name: Text, start: Int, end: Int }
 
-// What the model knows of a clip or a gap, and of each track and nest around it.
-data Facts { item: Edit, around: List<Wrapper> }
+// What the model knows of a clip or a gap, and of each track and nest around it. `into` is the cut
+// into it, and the name of the item before that.
+data Facts { item: Edit, around: List<Wrapper>, into: (Cut, Text)? = none }
 
 data Wrapper { halves: Int }
 
@@ -14,7 +15,12 @@ fn add_facts(edit known: Map<Text, Facts>, item: Edit, around: [Wrapper]) {
   inside = around.list() + [Wrapper { halves: item.halves }]
   match item.kind {
     :stack(tracks) => for track in tracks { add_facts(edit known, track, inside) }
-    :track(cuts) => for cut in cuts { add_facts(edit known, cut.item, inside) }
+    :track(cuts) => for index, cut in cuts {
+      add_facts(edit known, cut.item, inside)
+      if index > 0 and edit known.get(cut.item.name) is some(facts) {
+        facts.into = (copy cut, copy cuts[index - 1].item.name)
+      }
+    }
     else => known[item.name] = Facts { item, around }
   }
 }
@@ -70,8 +76,33 @@ fn Layout.raise_at(edit self, frame: Int) {
   seen = @rows_at(frame)
   for index in 1..seen.size {
     (lower, upper) = (seen[index - 1], seen[index])
-    @layers[upper] = max(@layers[upper], @layers[lower] + 1)
+    if @dissolves(@rows[lower], @rows[upper]) {
+      shared_layer = max(@layers[lower], @layers[upper])
+      @layers[lower] = shared_layer
+      @layers[upper] = shared_layer
+    } else {
+      @layers[upper] = max(@layers[upper], @layers[lower] + 1)
+    }
   }
+}
+
+fn Layout.facts(self, row: Row) -> read Facts {
+  @known.get(row.name) else panic("it's a clip or a gap")
+}
+
+// Whether a dissolve that's kept leads from one row to the other.
+fn Layout.dissolves(self, outgoing: Row, incoming: Row) -> Bool {
+  facts = @facts(incoming)
+  (cut, previous) = facts.into else return false
+  length = cut.before + cut.after
+  steps_seen = @painted.count(canvas => canvas.layers.any(layer => layer.name == cut.name()))
+  previous == outgoing.name
+    and incoming.start < outgoing.end
+    and not cut.is_wipe
+    and steps_seen == length
+    and facts.item.kind is not :gap
+    and @facts(outgoing).item.kind is not :gap
+    and not facts.is_in_retimed_nest()
 }
 
 // What the row has in the column `layer`.
@@ -86,8 +117,7 @@ data Piece { row: Row, facts: Facts, start: Int, end: Int, shown: List<Int> }
 
 fn Layout.piece(self, row: Row, start: Int, end: Int) -> Piece {
   seen = @painted[start..end].flat_map(canvas => canvas.seen.filter(one => one.clip == row.name))
-  facts = @known.get(row.name) else panic("it's a clip or a gap")
-  Piece { row, facts, start, end, shown: seen.map(one => one.frame) }
+  Piece { row, facts: @facts(row), start, end, shown: seen.map(one => one.frame) }
 }
 
 fn Piece.reel(self) -> Str {
@@ -116,19 +146,43 @@ fn Piece.clip_name(self, side: Str) -> List<Text> {
   if @shown.is_empty() { [] } else { ["* {side} CLIP NAME: {@reel()}.mov"] }
 }
 
+// `outgoing` is what dissolves into it.
+data Event { piece: Piece, outgoing: Piece? }
+
+fn Layout.events(self, layer: Int) -> List<Event> {
+  rows = @rows.filter(row => @cell(row) == "{layer}")
+  var events = List<Event>()
+  for row in rows.sorted_by(row => row.start) {
+    end = rows.first_where(next => @dissolves(row, next))?.start else row.end
+    earlier = rows.first_where(other => @dissolves(other, row))
+    outgoing = earlier.map(other => @piece(other, row.start, other.end))
+    if row.start < end {
+      events.push(Event { piece: @piece(row, row.start, end), outgoing })
+    }
+  }
+
+  events
+}
+
 // The lines of a layer's events, with single spaces, and frame numbers in place of timecodes.
 pub fn Layout.lines(self, layer: Int) -> List<Text> {
-  pieces = @rows
-    .filter(row => @cell(row) == "{layer}")
-    .map(row => @piece(row, row.start, row.end))
-    .sorted_by(piece => piece.start)
   var lines = List<Text>()
-  for index, piece in pieces {
-    number = (index + 1).zero_pad(3)
+  for index, event in @events(layer) {
+    (number, piece) = ((index + 1).zero_pad(3), event.piece)
     (source_in, source_out) = piece.source()
-    lines.push("{number} {piece.reel()} V C {source_in} {source_out} {piece.start} {piece.end}")
-    lines.append(piece.motion())
-    lines.append(piece.clip_name("FROM"))
+    times = "{source_in} {source_out} {piece.start} {piece.end}"
+    if event.outgoing is some(outgoing) {
+      first = outgoing.shown.first() else outgoing.source().0
+      length = (outgoing.end - outgoing.start).zero_pad(3)
+      lines.push("{number} {outgoing.reel()} V C {first} {first} {piece.start} {piece.start}")
+      lines.push("{number} {piece.reel()} V D {length} {times}")
+      lines.append(outgoing.motion() + piece.motion())
+      lines.append(outgoing.clip_name("FROM") + piece.clip_name("TO"))
+    } else {
+      lines.push("{number} {piece.reel()} V C {times}")
+      lines.append(piece.motion() + piece.clip_name("FROM"))
+    }
+
     lines.push("* PART OF: {piece.row.effect}")
   }
 

@@ -1,7 +1,8 @@
 // Sorts the shots inside the effects into layers, each of which one track can show.
-import ./contexts { Context }
-import ./layer { Event, Layer, Shot, Take }
+import ./contexts { Context, Handover }
+import ./layer { Dissolve, Event, Layer, Shot, Take }
 import ./rebuilds { Element, Rebuild }
+import ./span { Span }
 import ./stacking
 import ./timeline { Timeline }
 
@@ -17,16 +18,15 @@ pub fn lay_out(episode: Timeline, set_aside: [Rebuild]) -> Layers {
 }
 
 fn Layers.add_effect(edit self, effect: Int, rebuild: Rebuild, known: Map<Int, Context>) {
-  rows = rows_of(rebuild, known)
-  placed = stacking.layers_of(rows.map(row => row.element.record))
+  chains = chains_of(rows_of(rebuild, known))
+  spans = chains.map(chain => chain.record)
+  placed = stacking.layers_of(spans)
   var numbers = List<Int?>.filled(rebuild.elements.size, none)
-  for index in rows.sorted_indexes(
-    (one, other) => one.element.record.start < other.element.record.start
-  ) {
-    (row, number) = (rows[index], placed[index])
-    numbers[row.index] = number
+  for index in spans.sorted_indexes((one, other) => one.start < other.start) {
+    (chain, number) = (chains[index], placed[index])
+    for row in chain.rows { numbers[row.index] = number }
     @all.grow_to(number, Layer())
-    @all[number - 1].add(Event { record: row.element.record, shot: row.shot(), effect })
+    chain.add_events(edit @all[number - 1], effect)
   }
 
   @numbers.push(numbers)
@@ -56,4 +56,53 @@ fn rows_of(rebuild: Rebuild, known: Map<Int, Context>) -> List<Row> {
 
   rows.sort_by(row => row.context.rank)
   rows
+}
+
+// Rows that share a layer, because each dissolves into the next. Most chains have just one.
+data Chain { record: Span, rows: List<Row> }
+
+// Two clips that dissolve are neighbors in rank, so the chains are from the bottom up too.
+fn chains_of(take rows: List<Row>) -> List<Chain> {
+  var chains = List<Chain>()
+  for row in take rows {
+    record = row.element.record
+    if edit chains.last() is some(chain) and chain.rows[chain.rows.size - 1].dissolves_into(row) {
+      chain.record.end = record.end
+      chain.rows.push(row)
+    } else {
+      chains.push(Chain { record, rows: [row] })
+    }
+  }
+
+  chains
+}
+
+// Neighbors on a track only share the frames of their transition, so all of it is seen if their
+// rows share that many.
+fn Row.dissolves_into(self, next: Row) -> Bool {
+  (own, other) = (@element.record, next.element.record)
+  @context.handover is some(handover)
+    and handover.incoming == next.element.label.id
+    and min(own.end, other.end) - max(own.start, other.start) == handover.length
+}
+
+// As in the flat list, a dissolve is the start of the incoming row's event. So a row that's only
+// seen as it fades away has no event of its own.
+fn Chain.add_events(self, edit layer: Layer, effect: Int) {
+  var dissolve: Dissolve? = none
+  for index, row in @rows {
+    var event = Event { record: row.element.record, shot: row.shot(), effect, dissolve }
+    if index + 1 < @rows.size {
+      Handover { length, last_alone, first_mixed, .. } =
+        row.context.handover else panic("it dissolves into the next row")
+      var outgoing = row.shot()
+      outgoing.start_on(first_mixed)
+      dissolve = Dissolve { outgoing, length }
+      if event.record.length() == length { continue }
+      event.record.end -= length
+      event.shot.end_on(last_alone)
+    }
+
+    layer.add(event)
+  }
 }

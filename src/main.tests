@@ -474,6 +474,124 @@ test "an M2 line counts the recording's frames for each second of timecode" with
   )
 }
 
+test "the shots under a title are conformed, with their dissolve" with scenarios {
+  story = track([shot("A", 1100, 48), shot("B", 1100, 48), transition(6, 6), shot("C", 1100, 48)])
+  with_timeline(episode([story, track([gap(20), generator("Title", 110)])]), () => {
+    expect run_command("in.otio out --layers").stdout
+      == "144 frames at 24 fps, 3 events, 1 effect to rebuild, 3 ranges to fetch, 2 layers with 4 events\n"
+    expect read_file("out/layer1.edl") == """
+      TITLE: Pilot layer 1
+      FCM: NON-DROP FRAME
+
+      001  A        V     C        00:00:46:16 00:00:47:20 01:00:00:20 01:00:02:00
+      * FROM CLIP NAME: A.mxf
+      * PART OF: FX001
+
+      002  B        V     C        00:00:45:20 00:00:47:14 01:00:02:00 01:00:03:18
+      * FROM CLIP NAME: B.mxf
+      * PART OF: FX001
+
+      003  B        V     C        00:00:47:14 00:00:47:14 01:00:03:18 01:00:03:18
+      003  C        V     D    012 00:00:45:14 00:00:47:06 01:00:03:18 01:00:05:10
+      * FROM CLIP NAME: B.mxf
+      * TO CLIP NAME: C.mxf
+      * PART OF: FX001
+
+      """
+  })
+}
+
+test "a dissolve is kept between clips at any speeds" with scenarios {
+  retimed = track([
+    at_speed(shot("A", 1200, 24), 2.0),
+    transition(4, 4),
+    at_speed(shot("B", 1200, 24), -1.0),
+    with_effects(shot("C", 1200, 24), [object("FreezeFrame.1", [`"time_scalar":0`])]),
+    with_effects(shot("D", 1200, 24), [object("TimeEffect.1", [])]),
+  ])
+  with_timeline(episode([retimed]), () => {
+    expect run_command("in.otio out --layers").stdout
+      == "96 frames at 24 fps, 3 events, 3 effects to rebuild, 4 ranges to fetch, 1 layer with 4 events\n"
+    expect read_file("out/layer1.edl") == """
+      TITLE: Pilot layer 1
+      FCM: NON-DROP FRAME
+
+      001  A        V     C        00:00:50:00 00:00:51:15 01:00:00:00 01:00:00:20
+      M2   A        048.0 00:00:50:00
+      * FROM CLIP NAME: A.mxf
+      * PART OF: FX001
+
+      002  A        V     C        00:00:51:16 00:00:51:16 01:00:00:20 01:00:00:20
+      002  B        V     D    008 00:00:49:01 00:00:50:05 01:00:00:20 01:00:02:00
+      M2   A        048.0 00:00:51:16
+      M2   B        -024.0 00:00:50:04
+      * FROM CLIP NAME: A.mxf
+      * TO CLIP NAME: B.mxf
+      * PART OF: FX001
+
+      003  C        V     C        00:00:50:00 00:00:50:01 01:00:02:00 01:00:03:00
+      M2   C        000.0 00:00:50:00
+      * FROM CLIP NAME: C.mxf
+      * PART OF: FX002
+
+      004  AX       V     C        01:00:03:00 01:00:04:00 01:00:03:00 01:00:04:00
+      * PART OF: FX003
+
+      """
+  })
+}
+
+test "each side of a dissolve that's partly covered plays through on its own layer" with scenarios {
+  story = track([shot("A", 1100, 48), transition(12, 12), shot("B", 1100, 48)])
+  with_timeline(episode([story, track([gap(59), shot("C", 1100, 10)])]), () => {
+    expect run_command("in.otio out --layers").stdout
+      == "96 frames at 24 fps, 4 events, 1 effect to rebuild, 3 ranges to fetch, 2 layers with 2 events\n"
+    expect placed() == ": A:1 B:2"
+  })
+}
+
+test "a dissolve is only kept directly between clips, in nests at normal speed" with scenarios {
+  blurred = with_effects(shot("B", 1100, 8), [effect("Blur")])
+  both = track([shot("A", 1100, 8), transition(2, 2), blurred])
+  (item, counts) = each(
+    (both, "1 layer with 1 event"),
+    (with_effects(both, [effect("Key")]), "1 layer with 2 events"),
+    (at_speed(trimmed(stack([at_speed(both, 0.5)]), 0, 8), 2.0), "2 layers with 2 events"),
+    (track([stack([shot("A", 1100, 8)]), transition(2, 0), blurred]), "2 layers with 2 events"),
+    (
+      track([with_effects(gap(8), [effect("Key")]), transition(2, 2), blurred]),
+      "2 layers with 2 events",
+    ),
+  )
+  with_timeline(episode([item]), () => {
+    expect run_command("in.otio out --layers").stdout.ends_with(", {counts}\n")
+  })
+}
+
+test "an FCM line comes between the sides of a dissolve that are counted differently"
+    with scenarios {
+  a = trimmed(untrimmed_clip("A", movie("A.mxf", range(1_080_000, 300))), 1_080_005, 30)
+  file = episode([track([generator("Title", 30), transition(5, 5), a])], 107_892)
+  with_timeline(file.replace(`"rate":24`, `"rate":29.97`), () => {
+    expect run_command("in.otio out --layers --drop-frame --non-drop-cameras").stdout
+      == "60 frames at 29.970 fps, 2 events, 1 effect to rebuild, 1 range to fetch, 1 layer with 2 events\n"
+    expect read_file("out/layer1.edl") == """
+      TITLE: Pilot layer 1
+      FCM: DROP FRAME
+
+      001  AX       V     C        01:00:00;00 01:00:00;25 01:00:00;00 01:00:00;25
+      * PART OF: FX001
+
+      002  AX       V     C        01:00:00;25 01:00:00;25 01:00:00;25 01:00:00;25
+      FCM: NON-DROP FRAME
+      002  A        V     D    010 10:00:00:00 10:00:00:10 01:00:00;25 01:00:01;05
+      * TO CLIP NAME: A.mxf
+      * PART OF: FX001
+
+      """
+  })
+}
+
 test "whatever fails, the layers are saved with the other lists or not at all" with scenarios {
   with_timeline(title_over_key(), () => check_all_or_nothing("in.otio out --layers"))
 }

@@ -250,7 +250,7 @@ pub fn Edit.otio(self) -> Text {
   if @is_enabled { written } else { otio_samples.disabled(written) }
 }
 
-fn Cut.name(self) -> Text { "into {@item.name}" }
+pub fn Cut.name(self) -> Text { "into {@item.name}" }
 
 fn Cut.kind(self) -> Str {
   if @is_wipe { "Wipe" } else { "SMPTE_Dissolve" }

@@ -9,8 +9,8 @@ pub fn Span.has(self, frame: Int) -> Bool { @start <= frame < @end }
 
 pub fn Span.contains(self, inner: Span) -> Bool { @start <= inner.start and inner.end <= @end }
 
-// The span of no frames where this one starts.
-pub fn Span.at_start(self) -> Span { Span { start: @start, end: @start } }
+// The span of no frames that starts at this one.
+pub fn at(frame: Int) -> Span { Span { start: frame, end: frame } }
 
 expect Span { start: 2, end: 5 }.has(4) and not Span { start: 2, end: 5 }.has(5)
 expect not Span { start: 2, end: 5 }.contains(Span { start: 3, end: 6 })

@@ -66,6 +66,13 @@ pub fn Content.length(self) -> Length? {
   }
 }
 
+pub fn Content.is_clip(self) -> Bool {
+  match self {
+    :black | :generated | :recording(_) | :ramped(_) | :unusable(_) => true
+    :nothing | :adjustment | :track(_) | :stack(_) => false
+  }
+}
+
 // Whether any clip in it, at any depth, is of that recording.
 pub spec fn Content.refers_to(self, recording: Frozen<Recording>) -> Bool {
   match self {
