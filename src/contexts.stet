@@ -5,8 +5,9 @@ import ./timecode { Rate }
 import ./timeline { Item, Track, Transition }
 
 // Of two clips that are seen together, the one with the higher `rank` is above. `speed` is what
-// its M2 line gives, in tenths of a frame a second, if it's footage that needs one.
-pub data Context { rank: Int, speed: big.Integer?, handover: Handover? = none }
+// its M2 line gives, in tenths of a frame a second, if it's footage that needs one. It `has_work`
+// if any is listed for it, or for a track or a nest around it.
+pub data Context { rank: Int, speed: big.Integer?, has_work: Bool, handover: Handover? = none }
 
 // A dissolve from a clip to the one with the id `incoming`, which is kept if all of it is seen. The
 // outgoing clip is at its frame `last_alone` just before the dissolve, and then at `first_mixed`.
@@ -21,12 +22,13 @@ pub fn of_clips(episode: Item, rate: Rate) -> Map<Int, Context> {
 
 // What's done by an item and all the tracks and nests around it. `speed` is none if none of them
 // changes speed.
-data Nesting { speed: Product? = none }
+data Nesting { speed: Product? = none, has_work: Bool = false }
 
 fn Nesting.inside(self, item: Item) -> Nesting {
-  Nesting {
-    speed: if item.speed.is_normal() { @speed } else { (@speed else Product()).times(item.speed) },
-  }
+  var nesting = copy self
+  if not item.speed.is_normal() { nesting.speed = (@speed else Product()).times(item.speed) }
+  if not item.label.effects.is_empty() { nesting.has_work = true }
+  nesting
 }
 
 // `rate` is the episode's.
@@ -43,7 +45,11 @@ fn Survey.add(edit self, item: Item, around: Nesting) {
         for transition in track.transitions { @add_handover(track, transition) }
       }
     }
-    else => @found[item.label.id] = Context { rank: @found.size, speed: @m2_speed(item, nesting) }
+    else => @found[item.label.id] = Context {
+      rank: @found.size,
+      speed: @m2_speed(item, nesting),
+      has_work: nesting.has_work,
+    }
   }
 }
 

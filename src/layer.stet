@@ -31,18 +31,38 @@ pub fn Shot.start_on(edit self, frame: Int) {
   if edit self is :footage(shown) { shown.first = shown.footage_at(frame) }
 }
 
-// `effect` is the index of the rebuild that it's part of.
-pub data Event { record: Span, shot: Shot, effect: Int, dissolve: Dissolve? }
+// `effect` is the index of the rebuild that it's part of. It `has_work` if any is listed for its
+// clip, or for a track or a nest around that.
+pub data Event { record: Span, shot: Shot, effect: Int, has_work: Bool, dissolve: Dissolve? }
 
 // For the first `length` frames of an event, `outgoing` plays too, and fades away.
 pub data Dissolve { outgoing: Shot, length: Int }
+
+// Whether the cut between two neighbors changes nothing, and no work starts or ends there.
+fn Event.runs_into(self, next: Event) -> Bool {
+  if @effect != next.effect or @record.end != next.record.start { return false }
+  if @has_work or next.has_work or next.dissolve is not none { return false }
+  if @shot is :footage(earlier) and next.shot is :footage(later) {
+    earlier.last.recording == later.first.recording and earlier.last.frame + 1 == later.first.frame
+  } else {
+    @shot is :black and next.shot is :black
+  }
+}
 
 pub type Layer { pub readonly events: List<Event> }
 
 pub fn Layer.new() -> Layer { Layer { events: [] } }
 
+// Adds the event at its end, as part of the last one if that runs into it.
 pub fn Layer.add(edit self, take event: Event) {
   require if @events.last() is some(last) { last.record.end <= event.record.start }
 
-  @events.push(event)
+  if edit @events.last() is some(last) and last.runs_into(event) {
+    last.record.end = event.record.end
+    if edit last.shot is :footage(earlier) and event.shot is :footage(later) {
+      earlier.last = later.last
+    }
+  } else {
+    @events.push(event)
+  }
 }

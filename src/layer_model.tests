@@ -9,10 +9,10 @@ pub data Row { effect: Text, name: Text, start: Int, end: Int }
 // into it, and the name of the item before that.
 data Facts { item: Edit, around: List<Wrapper>, into: (Cut, Text)? = none }
 
-data Wrapper { halves: Int }
+data Wrapper { halves: Int, work: Text }
 
 fn add_facts(edit known: Map<Text, Facts>, item: Edit, around: [Wrapper]) {
-  inside = around.list() + [Wrapper { halves: item.halves }]
+  inside = around.list() + [Wrapper { halves: item.halves, work: item.work() }]
   match item.kind {
     :stack(tracks) => for track in tracks { add_facts(edit known, track, inside) }
     :track(cuts) => for index, cut in cuts {
@@ -26,6 +26,10 @@ fn add_facts(edit known: Map<Text, Facts>, item: Edit, around: [Wrapper]) {
 }
 
 fn Facts.is_in_retimed_nest(self) -> Bool { @around.any(wrapper => wrapper.halves != 2) }
+
+fn Facts.is_plain(self) -> Bool {
+  @item.work() == "" and @around.all(wrapper => wrapper.work == "")
+}
 
 // The speed for its M2 line, if footage here would need one.
 fn Facts.speed(self) -> Text? {
@@ -146,6 +150,15 @@ fn Piece.clip_name(self, side: Str) -> List<Text> {
   if @shown.is_empty() { [] } else { ["* {side} CLIP NAME: {@reel()}.mov"] }
 }
 
+fn Piece.runs_into(self, next: Piece) -> Bool {
+  @facts.is_plain()
+    and next.facts.is_plain()
+    and @row.effect == next.row.effect
+    and @end == next.start
+    and @reel() == next.reel()
+    and (@reel() == "BL" or @source().1 == next.source().0)
+}
+
 // `outgoing` is what dissolves into it.
 data Event { piece: Piece, outgoing: Piece? }
 
@@ -156,8 +169,13 @@ fn Layout.events(self, layer: Int) -> List<Event> {
     end = rows.first_where(next => @dissolves(row, next))?.start else row.end
     earlier = rows.first_where(other => @dissolves(other, row))
     outgoing = earlier.map(other => @piece(other, row.start, other.end))
-    if row.start < end {
-      events.push(Event { piece: @piece(row, row.start, end), outgoing })
+    if row.start == end { continue }
+    piece = @piece(row, row.start, end)
+    if outgoing is none and edit events.last() is some(last) and last.piece.runs_into(piece) {
+      last.piece.end = end
+      last.piece.shown.extend(piece.shown)
+    } else {
+      events.push(Event { piece, outgoing })
     }
   }
 

@@ -91,7 +91,14 @@ fn Row.dissolves_into(self, next: Row) -> Bool {
 fn Chain.add_events(self, edit layer: Layer, effect: Int) {
   var dissolve: Dissolve? = none
   for index, row in @rows {
-    var event = Event { record: row.element.record, shot: row.shot(), effect, dissolve }
+    var event = Event {
+      record: row.element.record,
+      shot: row.shot(),
+      effect,
+      has_work: row.context.has_work,
+      dissolve,
+    }
+
     if index + 1 < @rows.size {
       Handover { length, last_alone, first_mixed, .. } =
         row.context.handover else panic("it dissolves into the next row")

@@ -592,6 +592,38 @@ test "an FCM line comes between the sides of a dissolve that are counted differe
   })
 }
 
+test "a needless cut in a layer is rejoined, unless a clip has work" with scenarios {
+  resized = with_effects(shot("A", 1148, 24), [effect("Resize")])
+  story = track([shot("A", 1100, 24), shot("A", 1124, 24), resized])
+  with_timeline(episode([story, track([generator("Title", 72)])]), () => {
+    expect run_command("in.otio out --layers").stdout
+      == "72 frames at 24 fps, 1 event, 1 effect to rebuild, 1 range to fetch, 2 layers with 3 events\n"
+    expect (read_file("out/layer1.edl") else "").contains(
+      "001  A        V     C        00:00:45:20 00:00:47:20 01:00:00:00 01:00:02:00\n"
+    )
+  })
+}
+
+test "a cut is only rejoined within one effect and layer, and outside treated nests"
+    with scenarios {
+  (first, second, title) = (shot("A", 1100, 4), shot("A", 1104, 4), generator("Title", 8))
+  (lower, upper, counts) = each(
+    (track([generator("Black", 4), generator("Black", 4)]), title, "2 layers with 2 events"),
+    (stack([first, track([gap(4), second])]), title, "2 layers with 2 events"),
+    (track([first, gap(1), second]), generator("Title", 9), "2 layers with 3 events"),
+    (with_effects(track([first, second]), [effect("Blur")]), title, "2 layers with 3 events"),
+    (
+      track([first, second]),
+      track([generator("Title", 4), generator("Title", 4)]),
+      "2 layers with 4 events",
+    ),
+    (track([first, transition(1, 1, "Wipe"), second]), title, "3 layers with 3 events"),
+  )
+  with_timeline(episode([lower, upper]), () => {
+    expect run_command("in.otio out --layers").stdout.ends_with(", {counts}\n")
+  })
+}
+
 test "whatever fails, the layers are saved with the other lists or not at all" with scenarios {
   with_timeline(title_over_key(), () => check_all_or_nothing("in.otio out --layers"))
 }

@@ -316,7 +316,7 @@ fn Edit.content_frame(self, elapsed: Int) -> Int {
   @start + if @halves < 0 { moved.ceil_div(per) } else { moved.floor_div(per) }
 }
 
-fn Edit.work(self) -> Text {
+pub fn Edit.work(self) -> Text {
   var work = List<Text>()
   if @finish is :blurred | :keyed { work.push(@finish.name) }
   if @has_alpha { work.push("alpha") }
