@@ -138,6 +138,13 @@ pub fn random_time_lapse(edit rng: random.Rng, depth: Int) -> Edit {
   Edit { name: "", kind: :stack([nest]), start: 0, length: nest.length }
 }
 
+// Puts a title over all of the stack, so that every shot in it is part of an effect.
+pub fn Edit.titled(self) -> Edit {
+  :stack(tracks) = @kind else panic("it's a stack")
+  title = Edit { name: "title", kind: :generator(:title), start: 0, length: @length }
+  Edit { ..self, kind: :stack(tracks + [title]) }
+}
+
 // Many clips start at 130 plus their position, so that their footage runs on from a neighbor's.
 fn random_item(edit rng: random.Rng, name: Str, depth: Int, position: Int) -> Edit {
   length = rng.below(9)
@@ -203,6 +210,15 @@ pub fn Edit.names(self) -> List<Text> {
   }
 
   names
+}
+
+// The names of the tracks and nests, at any depth.
+pub fn Edit.group_names(self) -> List<Text> {
+  match @kind {
+    :stack(tracks) => tracks.flat_map(track => track.group_names()) + [@name]
+    :track(cuts) => cuts.flat_map(cut => cut.item.group_names()) + [@name]
+    :gap | :clip(_) | :offline | :generator(_) => []
+  }
 }
 
 fn named(written: Str, name: Str) -> Text { otio_samples.having(written, "\"name\":\"{name}\"") }

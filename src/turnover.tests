@@ -271,6 +271,76 @@ fn check_layers(setup: Setup, root: Edit, painted: [Canvas], plain: Turnover, li
     == "{plain.summary}, {layer_count} with {event_count.with_noun("event", "events")}"
 }
 
+// What a layer shows at one frame. Its `frame` is only known for footage with no M2 line.
+data Conformed { reel: Text, frame: Int? }
+
+// Plays a layer over those in `frames`, and checks that it only names frames that are `fetched`.
+fn play_layer(setup: Setup, list: Str, fetched: Set<(Text, Int)>, edit frames: [List<Conformed>]) {
+  var end = 0
+  for event in list.split_text("\n\n").list()[1..] {
+    lines = event.lines().map(line => line.words().list())
+    sides = lines.filter(words => words.size >= 8)
+    motions = lines.filter(words => words[0] == "M2")
+    own = sides[sides.size - 1].last_items(2)
+    start = setup.record(own[0])
+    expect end <= start
+    end = setup.record(own[1])
+    for words in motions {
+      expect fetched.has((words[1], setup.source(words[1], words[3])))
+    }
+
+    for index, words in sides {
+      (reel, times) = (words[1], words.last_items(4))
+      (source_in, source_out) = (setup.source(reel, times[0]), setup.source(reel, times[1]))
+      length = if index + 1 < sides.size { number(sides[1][4]) } else { end - start }
+      expect 0 < length <= end - start
+
+      is_footage = reel is not "AX" | "BL"
+      if is_footage {
+        for frame in source_in..max(source_out, source_in + 1) { expect fetched.has((reel, frame)) }
+      }
+
+      is_exact = is_footage and not motions.any(motion => motion[1] == reel)
+      for step in 0..length {
+        frames[start + step].push(Conformed {
+          reel,
+          frame: if is_exact { source_in + step } else { none },
+        })
+      }
+    }
+  }
+}
+
+// Plays the layers with no help from effects.csv. Under a stand-in they have to show just the
+// clips that the editor saw, in the same order, and elsewhere nothing.
+fn check_conform(setup: Setup, lists: Turnover, root: Edit, painted: [Canvas]) {
+  var fetched = Set<(Text, Int)>()
+  for row in csv.rows(lists.pulls, ',')[1..] {
+    for frame in setup.source(row[0], row[3])..setup.source(row[0], row[4]) {
+      _ = fetched.add((row[0], frame))
+    }
+  }
+
+  var frames = List.filled(painted.size, List<Conformed>())
+  for list in lists.layers { play_layer(setup, list, fetched, edit frames) }
+  groups = root.group_names()
+  for index, flat in play(setup, lists.cuts) {
+    canvas = painted[index]
+    clips = canvas.layers.filter(layer => {
+      flat.effect is not none and layer.role is not :transition(_, _) and not groups.has(layer.name)
+    })
+
+    expect frames[index].size == clips.size
+    for height, shown in frames[index] {
+      if canvas.seen.first_where(one => one.clip == clips[height].name) is some(seen) {
+        expect shown.reel == seen.reel and (shown.frame is none or shown.frame == seen.frame)
+      } else {
+        expect shown.reel == if clips[height].role == :black { "BL" } else { "AX" }
+      }
+    }
+  }
+}
+
 // The lines of a layer's events, as the model writes them.
 fn in_frames(setup: Setup, list: Str) -> List<Text> {
   list.lines()[1..]
@@ -327,6 +397,7 @@ fn check_episode(setup: Setup, root: Edit) -> Turnover? {
   check_pulls(setup, lists.pulls, needed_frames(root, painted))
   layered = prepare(file, Choices { ..choices, wants_layers: true })
   check_layers(setup, root, painted, lists, layered)
+  check_conform(setup, layered, root, painted)
   layered
 }
 
@@ -352,6 +423,27 @@ test "the lists agree with the model" {
   expect ["alpha", "card", "convert", "title", "freeze", "speed", "Wipe:"].all(
     work => works.has(work)
   )
+}
+
+test "the layers under a title agree with the model" {
+  set_time_limit(120s)
+  var with_dissolves = 0, with_retimed_dissolves = 0, with_rejoins = 0
+  for seed in 0..3000 {
+    var rng = random.new(u64(seed))
+    setup = random_setup(edit rng, 0)
+    root = model.random_stack(edit rng, "V", seed % 3).titled().at_rates(setup.rates)
+    lists = check_episode(setup, root) else continue
+    events = lists.layers.flat_map(list => list.split_text("\n\n").list()[1..].map(one => copy one))
+    dissolves = events.filter(event => event.contains("V     D"))
+    if not dissolves.is_empty() { with_dissolves += 1 }
+    if dissolves.any(event => event.contains("M2")) { with_retimed_dissolves += 1 }
+
+    // Only a dissolve or a rejoined cut can leave a row without an event of its own.
+    rows = csv.rows(lists.effects, ',')[1..].count(row => not row[9].is_empty())
+    if events.size + dissolves.size < rows { with_rejoins += 1 }
+  }
+
+  expect with_dissolves > 200 and with_retimed_dissolves > 50 and with_rejoins > 20
 }
 
 test "fast nests agree with the model" {
