@@ -7,6 +7,7 @@ import subprocess
 import sys
 
 RATE = 24
+BLUR = {"OTIO_SCHEMA": "Effect.1", "effect_name": "Blur"}
 sys.setrecursionlimit(50_000)
 
 
@@ -74,14 +75,37 @@ assert summary == (
 ), summary
 assert reels("day") == {"K"} | {f"A{shot}" for shot in range(shots)}
 
+# Under a day-long key, all of those shots are one effect, and all of their dissolves are kept.
+overlay = [clip("Logo", 0, 100_000, ["Key"]) for _ in range(21)]
+overlay = {**group("Track.1", overlay), "source_range": span(0, 100 * shots), "effects": [BLUR]}
+tracks = [group("Track.1", items) for items in (hidden, story, keyed)] + [overlay]
+summary = flatten("layered", tracks, "--layers")
+assert summary.endswith(
+    "1 effect to rebuild, 20,702 ranges to fetch, 3 layers with 41,421 events\n"
+), summary
+with open("layered/layer1.edl") as file:
+    assert sum(" D    010 " in line for line in file) == shots - 1
+
 nest = clip("A", 0, 1000)
 for _ in range(1000):
     nest = group("Stack.1", [group("Track.1", [nest])])
 summary = flatten("deep", [nest])
 assert summary.startswith("1,000 frames at 24 fps, 1 event,"), summary
 
-summary = flatten("tall", [clip(f"K{layer}", 0, 1000, ["Key"]) for layer in range(1000)])
+# The speeds of a thousand nests multiply to 1, by way of numbers that no machine word holds.
+nest = clip("A", 0, 1)
+for factor in [0.001] * 500 + [1000] * 500:
+    nest = sped_up(group("Stack.1", [nest]), factor, 1)
+flatten("deep_layers", [nest], "--layers")
+with open("deep_layers/layer1.edl") as file:
+    assert "M2   A        024.0 00:00:00:00\n" in file.read()
+
+tall = [clip(f"K{layer}", 0, 1000, ["Key"]) for layer in range(1000)]
+summary = flatten("tall", tall)
 assert summary.endswith("1 effect to rebuild, 1,000 ranges to fetch\n"), summary
+summary = flatten("tall_layers", tall, "--layers")
+assert summary.endswith(", 1,000 layers with 1,000 events\n"), summary
+assert len(os.listdir("tall_layers")) == 1003
 
 # 23 hours at ten times the speed. Every 100 frames, it passes over a clip that hides the one below.
 below = [clip(f"A{take}", 0, 100_000) for take in range(20)]
