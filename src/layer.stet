@@ -1,7 +1,8 @@
 // One layer of the effects: a track of events, with nothing where it has nothing to show.
 import big
-import ./recording { Footage }
+import ./recording { Footage, Recording }
 import ./span { Span }
+import ./visibility { is_between }
 
 // What an event plays. `auxiliary` is whatever has no frames that an EDL could name.
 pub type Shot = black | auxiliary | footage(Take)
@@ -10,8 +11,18 @@ pub type Shot = black | auxiliary | footage(Take)
 // for its M2 line, if it has one, and is in tenths of a frame a second.
 pub data Take { first: Footage, last: Footage, speed: big.Integer? }
 
+pub spec fn Shot.names(self, recording: Frozen<Recording>, frame: Int) -> Bool {
+  self is :footage(shown)
+    and shown.first.recording == recording
+    and is_between(frame, shown.first.frame, shown.last.frame)
+}
+
 // The frames of the recording that it shows or skips.
 pub fn Take.frames(self) -> Span {
+  claim every frame: Int {
+    result.has(frame) == is_between(frame, @first.frame, @last.frame)
+  }
+
   Span { start: min(@first.frame, @last.frame), end: max(@first.frame, @last.frame) + 1 }
 }
 
@@ -38,24 +49,40 @@ pub data Event { record: Span, shot: Shot, effect: Int, has_work: Bool, dissolve
 // For the first `length` frames of an event, `outgoing` plays too, and fades away.
 pub data Dissolve { outgoing: Shot, length: Int }
 
+pub spec fn Event.names(self, recording: Frozen<Recording>, frame: Int) -> Bool {
+  @shot.names(recording, frame)
+    or (@dissolve is some(dissolve) and dissolve.outgoing.names(recording, frame))
+}
+
 // Whether the cut between two neighbors changes nothing, and no work starts or ends there.
 fn Event.runs_into(self, next: Event) -> Bool {
   if @effect != next.effect or @record.end != next.record.start { return false }
   if @has_work or next.has_work or next.dissolve is not none { return false }
   if @shot is :footage(earlier) and next.shot is :footage(later) {
-    earlier.last.recording == later.first.recording and earlier.last.frame + 1 == later.first.frame
+    earlier.first.recording == later.first.recording and earlier.last.frame + 1 == later.first.frame
   } else {
     @shot is :black and next.shot is :black
   }
 }
 
 pub type Layer { pub readonly events: List<Event> }
+  // The events are in order, and don't overlap.
+  claim every i in 1..@events.size { @events[i - 1].record.end <= @events[i].record.start }
+
+pub spec fn Layer.names(self, recording: Frozen<Recording>, frame: Int) -> Bool {
+  any event in @events { event.names(recording, frame) }
+}
 
 pub fn Layer.new() -> Layer { Layer { events: [] } }
 
 // Adds the event at its end, as part of the last one if that runs into it.
 pub fn Layer.add(edit self, take event: Event) {
   require if @events.last() is some(last) { last.record.end <= event.record.start }
+  claim every recording: Frozen<Recording>, frame: Int {
+    if @names(recording, frame) {
+      (old self).names(recording, frame) or (old event).names(recording, frame)
+    }
+  }
 
   if edit @events.last() is some(last) and last.runs_into(event) {
     last.record.end = event.record.end

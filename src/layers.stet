@@ -2,6 +2,7 @@
 import ./contexts { Context, Handover }
 import ./layer { Dissolve, Event, Layer, Shot, Take }
 import ./rebuilds { Element, Rebuild }
+import ./recording { Recording }
 import ./span { Span }
 import ./stacking
 import ./timeline { Timeline }
@@ -10,7 +11,18 @@ import ./timeline { Timeline }
 // one, counting from 1.
 pub data Layers { all: List<Layer>, numbers: List<List<Int?>> }
 
+spec fn Layers.names(self, recording: Frozen<Recording>, frame: Int) -> Bool {
+  any layer in @all { layer.names(recording, frame) }
+}
+
 pub fn lay_out(episode: Timeline, set_aside: [Rebuild]) -> Layers {
+  // The layers only name frames that a rebuild takes, and all of those are fetched.
+  claim every recording: Frozen<Recording>, frame: Int {
+    if result.names(recording, frame) {
+      any rebuild in set_aside { rebuild.spans(recording, frame) }
+    }
+  }
+
   known = contexts.of_clips(episode.root, episode.rate)
   var layers = Layers { all: [], numbers: [] }
   for effect, rebuild in set_aside { layers.add_effect(effect, rebuild, known) }
@@ -18,6 +30,12 @@ pub fn lay_out(episode: Timeline, set_aside: [Rebuild]) -> Layers {
 }
 
 fn Layers.add_effect(edit self, effect: Int, rebuild: Rebuild, known: Map<Int, Context>) {
+  claim every recording: Frozen<Recording>, frame: Int {
+    if @names(recording, frame) {
+      (old self).names(recording, frame) or rebuild.spans(recording, frame)
+    }
+  }
+
   chains = chains_of(rows_of(rebuild, known))
   spans = chains.map(chain => chain.record)
   placed = stacking.layers_of(spans)
@@ -36,6 +54,10 @@ fn Layers.add_effect(edit self, effect: Int, rebuild: Rebuild, known: Map<Int, C
 data Row { index: Int, element: read Element, context: read Context }
 
 fn Row.shot(self) -> Shot {
+  claim every recording: Frozen<Recording>, frame: Int {
+    if result.names(recording, frame) { @element.spans(recording, frame) }
+  }
+
   match (@element.first, @element.last) {
     (:image(:black), _) => :black
     (:image(:generated | :somewhere(_, _)), _) => :auxiliary
@@ -47,6 +69,8 @@ fn Row.shot(self) -> Shot {
 
 // Lists them from the bottom up, and a clip's own in the order that they're seen.
 fn rows_of(rebuild: Rebuild, known: Map<Int, Context>) -> List<Row> {
+  claim every row in result { rebuild.elements.has(row.element) }
+
   var rows = List<Row>()
   for index, element in rebuild.elements {
     if element.first is not :image(_) { continue }
@@ -63,6 +87,10 @@ data Chain { record: Span, rows: List<Row> }
 
 // Two clips that dissolve are neighbors in rank, so the chains are from the bottom up too.
 fn chains_of(take rows: List<Row>) -> List<Chain> {
+  claim every chain in result {
+    every row in chain.rows { (old rows).has(row) }
+  }
+
   var chains = List<Chain>()
   for row in take rows {
     record = row.element.record
@@ -89,8 +117,23 @@ fn Row.dissolves_into(self, next: Row) -> Bool {
 // As in the flat list, a dissolve is the start of the incoming row's event. So a row that's only
 // seen as it fades away has no event of its own.
 fn Chain.add_events(self, edit layer: Layer, effect: Int) {
+  claim every recording: Frozen<Recording>, frame: Int {
+    if layer.names(recording, frame) {
+      (old layer).names(recording, frame)
+        or any row in @rows { row.element.spans(recording, frame) }
+    }
+  }
+
   var dissolve: Dissolve? = none
   for index, row in @rows {
+    invariant every recording: Frozen<Recording>, frame: Int {
+      if layer.names(recording, frame)
+          or (dissolve is some(pending) and pending.outgoing.names(recording, frame)) {
+        (old layer).names(recording, frame)
+          or any own in @rows { own.element.spans(recording, frame) }
+      }
+    }
+
     var event = Event {
       record: row.element.record,
       shot: row.shot(),
