@@ -28,7 +28,6 @@ pub fn layers_of(spans: [Span]) -> List<Int> {
   starts = starts_of(spans)
   var heights = List.filled(starts.size, 0), layers = List<Int>()
   for done, span in spans {
-    invariant layers.size == done and heights.size == starts.size
     invariant every index in 0..done { is_placed(spans, layers, index) }
     invariant every at, start in starts {
       every index in 0..done {
@@ -47,17 +46,10 @@ pub fn layers_of(spans: [Span]) -> List<Int> {
     prove every at, start in starts { (first <= at < end) == span.has(start) }
     prove every earlier in 0..done {
       if share_a_frame(spans[earlier], span) { layers[earlier] < layer }
-    } by {
-      prove starts.has(max(spans[earlier].start, span.start))
-    }
-
-    prove layer == 1 or any earlier in 0..done {
-      share_a_frame(spans[earlier], span) and layers[earlier] == layer - 1
     }
 
     heights[first..end].fill(layer)
     layers.push(layer)
-    prove is_placed(spans, layers, done)
   }
 
   layers
