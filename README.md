@@ -27,7 +27,8 @@ An "out" is the frame after the last one, but `last_frame` is the last one shown
 | `--alpha NAME` | Says that the clips with this name are partly transparent, as a logo is. |
 | `--media NAME` | Follows each clip to its media reference with this key, such as the camera's original, if it has one. Otherwise a clip is followed to its active reference, which may be a proxy. The clip keeps its place, length and source timecodes, and the recording that's followed gives the reel, rate and available range. If it's given twice, only the last counts. |
 | `--drop-frame` | Writes drop-frame timecode, at 29.97 or 59.94. |
-| `--non-drop-cameras` | With `--drop-frame`, writes the source timecodes of recordings and black as non-drop, in all three lists. Record and stand-in timecodes stay the episode's. The EDL's first FCM line is the episode's, and another goes directly before each edit line whose source is counted otherwise than the last one says. |
+| `--non-drop-cameras` | With `--drop-frame`, writes the source timecodes of recordings and black as non-drop, in every list. Record, stand-in and `AX` timecodes stay the episode's. The EDL's first FCM line is the episode's, and another goes directly before each edit line whose source is counted otherwise than the last one says. |
+| `--layers` | Also writes layer1.edl, layer2.edl and so on, with the shots inside the effects. See below. |
 
 `--opaque`, `--ignore` and `--alpha` can be repeated, and take the names that effects.csv shows.
 They don't apply to speed changes or transitions. The first two accept any name. But the timeline is
@@ -39,6 +40,28 @@ The exit code is 1 if the timeline is refused, 2 for a wrong command line or a f
 read, and 3 if the lists couldn't be saved. A timeline is refused if it's malformed, if a visible
 clip is offline, has no `available_range` or needs frames that weren't recorded, or if a reversed
 nest would be seen before its first frame. All such items are named, and nothing is saved.
+
+## Layers
+`--layers` writes as many layers as the effects need, numbered from the bottom. Each holds that
+layer of every effect, at the episode's record timecodes, and has no event where it has nothing.
+It's written like cuts.edl, and each event ends with its effect, as in `* PART OF: FX001`.
+effects.csv gains a last column, `layer`, and the summary ends as in `, 2 layers with 4 events`.
+- **Placing.** Each row of effects.csv goes in one layer, except those of transitions, tracks and
+  nests. Of two rows that share a frame, the one on the higher track is above, or in a transition,
+  the later one on its track. Each takes the lowest layer that this allows, so a run of wipes inside
+  one effect takes a new layer for each shot.
+- **Dissolves.** One is kept if all of it is seen, it's directly between two clips that have rows,
+  and no track or nest around it changes speed. Those rows share the lowest layer that suits both.
+  In any other transition or fade, each side plays through on its own layer.
+- **Sources.** Footage's source in and out span the frames that the event shows, lowest first, and a
+  dissolve's outgoing line has its first frame in the dissolve. Black is `BL`. Any other generator,
+  an effect on a gap or a ramped clip is `AX`, at the episode's timecode.
+- **Speeds.** Footage has an M2 line if it has a speed change or another rate, or a track or nest
+  around it changes speed. `M2   A        048.0 00:00:50:00` gives the reel, the speed and the first
+  frame shown. The speed is the recording's frames for each second of the episode's timecode, with
+  all speeds multiplied, to the nearest tenth.
+- **Needless cuts** are rejoined within one effect and layer, unless either clip, or a track or nest
+  around it, has work listed.
 
 ## Limits
 - **A speed ramp's curve isn't in the file** (a `TimeEffect`). So a visible clip with one has its
@@ -54,6 +77,9 @@ nest would be seen before its first frame. All such items are named, and nothing
   frames. A clip of 37 frames at 25 refuses an episode at 24, even if it's hidden.
 - **A movie's rate is the one that its `available_range`'s duration is written at.** If that's in
   seconds, it's taken for a recording at 1 frame a second.
+- **An M2 line may not pick the editor's exact frames.** Its speed is rounded, and it can't say how
+  far into a frame the shot starts, or that each retimed nest picks whole frames. So a finishing
+  system may drift from the edit, even past the event's source in or out.
 - **Long fields aren't cut** to fit the EDL's columns. A reel's name may have more than 8
   characters, and event numbers and dissolve lengths go past 999.
 
@@ -78,6 +104,9 @@ as showing its whole recording, so its trim isn't checked, and its hidden frames
 - Nothing else is fetched but the frames that fast motion skips while their clip stays uncovered,
   and their spare frames. Spare frames may be hidden ones.
 - No two recordings of an episode have the same reel, in any mix of upper and lower case.
+- With `--layers`, the rows of an effect are stacked in the order that they're given: each is above
+  every earlier one that shares a frame with it, and no higher than that needs. Rows that are joined
+  by kept dissolves count as one. Finding that order and those dissolves is only tested.
 
 It's also proved that a run saves at most once, only for a timeline that wasn't refused, and never
 asks to replace a folder that has anything in it. The save itself is the standard library's.
@@ -92,20 +121,27 @@ asks to replace a folder that has anything in it. The save itself is the standar
   each frame.
 - That every simple dissolve is kept, and that the frames which uncovered fast motion skips are all
   fetched.
+- The rest of `--layers`: that every clip that's seen is in just one layer and on the right frames,
+  which cuts are rejoined, the M2 lines, and that cuts.edl and pulls.csv don't change.
 - Timecode and FCM lines, how reels are spelled, the order of an effect's rows, and the text of the
   files and of a refusal.
-- That all three lists are saved or none, through kills, power cuts and disk failures.
-- Size: episodes of almost 24 hours and 62,000 clips, with and without proxies, and 23 hours of
-  footage in one fast nest. Measured by hand, each took at most about a second and 170 MB.
+- That all the files are saved or none, through kills, power cuts and disk failures.
+- Size: episodes of almost 24 hours and 62,000 clips, with and without proxies, 23 hours of footage
+  in one fast nest, a day-long effect in layers, and 1,000 layers. Measured by hand, each took at
+  most 2 seconds and 170 MB.
 
-All three files, or the reasons for a refusal, are read back and compared with a separate model, on
-3,000 random episodes. Those have nests, transitions, speed changes and ramps, generators, offline
-clips, proxies, effects on gaps, tracks of sound and data, mixed rates and every option. What's
-fetched has to match to the frame.
+All the files, or the reasons for a refusal, are read back and compared with a separate model, on
+6,000 random episodes, with and without `--layers`. Those have nests, transitions, speed changes and
+ramps, generators, offline clips, proxies, effects on gaps, tracks of sound and data, mixed rates
+and every option. What's fetched has to match to the frame.
 
 ## What's checked as it runs
 Overflow and indexes are checked where they aren't proved, and so are a few facts about values, such
 as that a see-through item has an effect. If a check failed while the lists were being worked out,
 the run would stop and save nothing. The proofs are about runs that finish.
+
+Every run with `--layers` checks that a layer's events don't overlap, and that a kept dissolve
+starts among its outgoing row's frames. Given that, it's proved that no event's source in and out
+span a frame that isn't fetched.
 
 NOTES.md has the open questions, and the smaller rules.
