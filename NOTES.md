@@ -1,8 +1,7 @@
 # Notes
 
 ## Open questions
-- With `--layers`, is a dissolve to or from an effect on a gap kept? It has a row, but a gap isn't a clip, so for now it's a fade, and each side plays through on its own layer.
-- A row that starts with its kept dissolve out, as a plain shot before a blurred one does, is only that dissolve's outgoing line. As in cuts.edl, it gets no event of zero length, and isn't counted in the summary. Does finishing want one?
+- Should `--join` fetch hidden footage that lies between two ranges, as under a cutaway on an upper track? Its ticket joins any ranges that are near enough, but rule 3 and SPEC.md say that hidden footage is never requested. For now rule 3 wins, and those two ranges stay apart.
 
 ## Rules that must always hold
 1. The flat list has exactly the episode's frames, with no gaps, and no overlaps except declared dissolves.
@@ -16,6 +15,8 @@
 9. At each frame of a stand-in, every clip that's seen is in exactly one layer, above all that it's seen over, and the layers have nothing else. Footage with no M2 line is on the very frame that the editor saw.
 10. A layer's events never overlap, except in declared dissolves, and never name a frame that isn't fetched.
 11. `--layers` never changes cuts.edl or pulls.csv.
+12. Every frame that's fetched without `--join` is fetched with it, and no frame is fetched twice.
+13. `--join` changes only pulls.csv and the summary's count of ranges.
 
 ## Other rules
 - A track is picture if its `kind` is "Video", in any case, or is blank. Any other, such as sound or subtitles, shows nothing.
@@ -44,8 +45,12 @@
 - A recording at another rate than the episode's plays in real time, and is set aside like a speed change.
 - effects.csv only gives the order of layers that start at different times with `--layers`. No list gives a generator's trim or speed, or where a ramped clip starts, so whoever rebuilds an effect needs the timeline too.
 - Spare frames lie next to visible ones, so where a clip is partly covered they may run under the cover. A clip that's never seen gets none.
-- Ranges of one recording are fetched as one if they meet or overlap once they have their spare frames.
+- Ranges of one recording are fetched as one if they meet or overlap once they have their spare frames, or if at most `--join` frames then lie between them and none of those is hidden.
+- For `--join`, a frame is hidden if a clip plays it under an opaque layer, even in the frames of a nest that fast motion passes over, or skips it between two such frames. What's only trimmed off or disabled isn't hidden.
+- A hidden item whose frames aren't known, because it has a speed ramp or no `available_range`, counts as hiding every frame of each file that it names.
 - A clip that fades out on an upper track stays above what it fades to, since only the two sides of a transition go by their order on a track.
+- A dissolve to or from an effect on a gap isn't kept. Each side plays through on its own layer.
+- A row that's only the outgoing side of a kept dissolve gets no event of its own, and isn't counted in the summary.
 - Rows that are joined by a run of kept dissolves all share one layer.
 - Rows are given their layers before needless cuts are rejoined. A layer rejoins black with black, and footage from different tracks, and a transition isn't work on the clips beside it.
 - A track or a nest changes speed even if another one undoes that, so footage may have an M2 line at normal speed. A speed within a millionth of normal plays as normal, and isn't a change.
