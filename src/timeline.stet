@@ -220,6 +220,23 @@ pub fn Track.playing_at(self, frame: Int) -> Span {
   Span { start: max(transition.next - 1, 0), end: min(transition.next + 1, @slots.size) }
 }
 
+// The frames at which a slot plays, which include all of the transitions on either side of it.
+pub fn Track.frames_of(self, index: Int) -> Span {
+  require 0 <= index < @slots.size
+
+  slot = @slots[index]
+  var start: Int = slot.start, end = slot.start + slot.item.length
+  if @transition_at(start - 1) is some(before) and before.next == index {
+    start = max(before.frames.start, 0)
+  }
+
+  if @transition_at(end) is some(after) and after.next == index + 1 {
+    end = min(after.frames.end, @length)
+  }
+
+  Span { start, end }
+}
+
 // Items that play at the same time. The first is at the bottom.
 pub data Stack { layers: List<Item> }
 

@@ -1,0 +1,51 @@
+import ./samples { clip, dissolving, gap, stack, track, with_effect }
+import ./speed { Speed }
+
+// The hidden frames of the recording A, under the layers that are given from the bottom up.
+fn under(layers: [Item]) -> Text {
+  find(stack(layers))
+    .spans_of(samples.recording("A").value)
+    .map(span => "{span.start}-{span.end}")
+    .join(" ")
+}
+
+// A track that has an opaque clip at just these frames.
+fn cover(start: Int, end: Int) -> Item { track([gap(start), clip("B", 100, end - start)]) }
+
+fn sped_up(item: Item, frames: Int, length: Int) -> Item {
+  Item { ..item, length, speed: Speed { frames } }
+}
+
+test "a clip's frames are hidden wherever any higher layer is opaque" {
+  shot = clip("A", 120, 30)
+  expect under([shot, cover(10, 15)]) == "130-135"
+  expect under([shot, cover(20, 40), cover(0, 5), cover(5, 8)]) == "120-128 140-150"
+  expect under([cover(10, 15), shot]) == ""
+  expect under([shot, with_effect(cover(10, 15), "Key", true)]) == ""
+  expect under([]) == ""
+}
+
+test "each side of a transition is hidden past its cut too" {
+  expect under([dissolving(clip("A", 120, 10), clip("C", 120, 10)), cover(11, 20)]) == "131-132"
+  expect under([dissolving(clip("C", 120, 10), clip("A", 120, 10)), cover(0, 9)]) == "118-119"
+}
+
+test "a nest hides only what its trim plays" {
+  nest = stack([clip("A", 120, 30), cover(10, 20)])
+  expect under([Item { ..nest, start: 15, length: 10 }]) == "135-140"
+  expect under([Item { ..nest, start: 20, length: 20 }]) == ""
+  expect under([Item { ..nest, start: -5, length: 8 }, cover(0, 8)]) == "120-123"
+}
+
+test "fast motion hides what it skips between two hidden frames, or under a cover in its nest" {
+  fast = sped_up(clip("A", 150, 5), each(10, -10), 5)
+  expect under([fast, cover(1, 2), cover(2, 3)])
+    == if fast.speed.frames > 0 { "160-171" } else { "130-141" }
+  expect under([sped_up(stack([clip("A", 100, 20), cover(3, 5)]), 10, 2)]) == "103-105"
+}
+
+test "a hidden clip with a speed ramp may be on any frame" {
+  ramped = samples.item("A", 0, 5, :ramped(samples.recording("A")))
+  expect under([ramped, cover(0, 5)]) == "100-200"
+  expect under([ramped]) == ""
+}
