@@ -41,7 +41,7 @@ test "footage that runs on is rejoined across cuts and tracks" {
 expect events(stack([])) == ""
 
 test "every visible item with a problem is reported once" {
-  offline = item("Offline", 0, 5, :unusable(:offline))
+  offline = item("Offline", 0, 5, :unusable(:offline, []))
   expect flatten(track([clip("A", 99, 5), offline, clip("B", 197, 5)])) fails Unflattenable {
     problems: [
       Problem { label: label("A"), flaw: :before_recording, frame: 0 },
@@ -52,7 +52,7 @@ test "every visible item with a problem is reported once" {
 }
 
 test "a problem that's hidden doesn't matter" {
-  lower = track([item("Offline", 0, 5, :unusable(:offline)), clip("B", 500, 5)])
+  lower = track([item("Offline", 0, 5, :unusable(:offline, [])), clip("B", 500, 5)])
   expect events(stack([lower, clip("A", 100, 10)])) == "A100+10"
 }
 

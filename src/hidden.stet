@@ -4,6 +4,8 @@ import ./recording { Recording }
 import ./span { Span }
 import ./timeline { Item, Stack, Track }
 
+const every_frame = Span { start: Int.min_value(), end: Int.max_value() }
+
 // The frames that are hidden somewhere, by the location of their file. They may be seen elsewhere.
 // The spans are in no order, and may overlap.
 pub type Hidden { by_file: Map<Text, List<Span>> }
@@ -35,7 +37,10 @@ fn Hidden.add_item(edit self, item: Item, from: Int, to: Int, is_covered: Bool) 
       @add(recording.location, Span { start: first, end: last + 1 })
     }
     :ramped(recording) => if is_covered { @add(recording.location, recording.frames) }
-    :nothing | :black | :generated | :adjustment | :unusable(_) => {}
+    :unusable(_, files) => if is_covered {
+      for file in files { @add(file, every_frame) }
+    }
+    :nothing | :black | :generated | :adjustment => {}
   }
 }
 

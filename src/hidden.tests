@@ -1,3 +1,5 @@
+import ./otio
+import ./otio_samples
 import ./samples { clip, dissolving, gap, stack, track, with_effect }
 import ./speed { Speed }
 
@@ -48,4 +50,15 @@ test "a hidden clip with a speed ramp may be on any frame" {
   ramped = samples.item("A", 0, 5, :ramped(samples.recording("A")))
   expect under([ramped, cover(0, 5)]) == "100-200"
   expect under([ramped]) == ""
+}
+
+test "a hidden item that can't be traced may be on any frame of the files that it names" {
+  unmeasured = otio_samples.object("ExternalReference.1", [`"target_url":"/media/A.mov"`])
+  ramp = otio_samples.object("TimeEffect.1", [])
+  shot = otio_samples.trimmed(otio_samples.untrimmed_clip("A", unmeasured), 120, 5)
+  nest = otio_samples.stack([otio_samples.track([each(shot, otio_samples.clip("A", 120, 5))])])
+  lower = each(shot, otio_samples.with_effects(nest, [ramp]))
+  found = find(otio.read(otio_samples.episode([lower, otio_samples.clip("B", 100, 5)])).root)
+  expect found.spans_of(samples.recording("A").value) == [every_frame]
+  expect found.spans_of(samples.recording("B").value).is_empty()
 }

@@ -209,7 +209,8 @@ fn timecode_rate(clip: Node, time: Node) -> Rate? {
 }
 
 fn ramped(content: Content) -> Content {
-  if content is :recording(recording) { :ramped(recording) } else { :unusable(:ramped_nest) }
+  if content is :recording(recording) { return :ramped(recording) }
+  :unusable(:ramped_nest, content.files())
 }
 
 fn Reader.blank(edit self, length: Length) -> Item {
@@ -278,7 +279,7 @@ fn Reader.add_child(edit self, edit track: Track, child: Node, place: Str) {
 fn Reader.clip(edit self, node: Node, edit treatment: Treatment) -> Content {
   if @hints.with_alpha.has(name_of(node)) { treatment.add("alpha", Hints {}) }
   media = named_media(node, @hints.media) else active_media(node)
-  if not media.has_value() { return :unusable(:offline) }
+  if not media.has_value() { return :unusable(:offline, []) }
   if schema(media) != "GeneratorReference" { return @recording(media) }
 
   kind = otio_effects.kind_of(media, "generator_kind")
@@ -297,10 +298,10 @@ fn Reader.recording(edit self, media: Node) -> Content {
     else => fail media.at("OTIO_SCHEMA").error("isn't a known kind of media reference")
   }
 
-  if name.is_empty() { return :unusable(:offline) }
+  if name.is_empty() { return :unusable(:offline, []) }
 
   range = media.at("available_range")
-  if not range.has_value() { return :unusable(:unknown_extent) }
+  if not range.has_value() { return :unusable(:unknown_extent, [name]) }
   rate = recording_rate(media)
   frames = otio_time.span(range, rate)
   if frames.length() >= Counter(rate, true).frames_in_day() {

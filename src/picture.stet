@@ -145,7 +145,7 @@ pub fn of_item(item: Item, offset: Int) -> Picture {
     :generated | :adjustment => :layer(item.label, :generated)
     :recording(recording) => :layer(item.label, image_of(recording, frame))
     :ramped(recording) => :layer(item.label, any_image_of(recording))
-    :unusable(flaw) => :layer(item.label, :unusable(flaw))
+    :unusable(flaw, _) => :layer(item.label, :unusable(flaw))
     :track(_) | :stack(_) if item.speed.frames < 0 and frame < 0 => :overrun(item.label)
     :track(track) => with_effects(item.label, of_track(track, frame))
     :stack(stack) => with_effects(item.label, of_stack(stack, frame))

@@ -24,7 +24,7 @@ fn add_item(edit ids: Set<Int>, item: Item, from: Int, to: Int) {
     :track(track) => add_track(edit ids, track, first, last)
     :stack(stack) => add_stack(edit ids, stack, first, last)
     :recording(_) => _ = ids.add(item.label.id)
-    :nothing | :black | :generated | :adjustment | :ramped(_) | :unusable(_) => {}
+    :nothing | :black | :generated | :adjustment | :ramped(_) | :unusable(_, _) => {}
   }
 }
 

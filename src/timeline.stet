@@ -52,8 +52,8 @@ pub type Content =
   | generated   // a title, for instance, which no camera recorded
   | adjustment  // an effect on a gap
   | recording(Frozen<Recording>)
-  | ramped(Frozen<Recording>)  // at a speed that varies in a way that the file doesn't give
-  | unusable(Flaw)             // only a problem where it's seen
+  | ramped(Frozen<Recording>)          // at a speed that varies in a way that the file doesn't give
+  | unusable(Flaw, files: List<Text>)  // a problem if it's seen, but it may play any of these
   | track(Track)
   | stack(Stack)
 
@@ -68,8 +68,19 @@ pub fn Content.length(self) -> Length? {
 
 pub fn Content.is_clip(self) -> Bool {
   match self {
-    :black | :generated | :recording(_) | :ramped(_) | :unusable(_) => true
+    :black | :generated | :recording(_) | :ramped(_) | :unusable(_, _) => true
     :nothing | :adjustment | :track(_) | :stack(_) => false
+  }
+}
+
+// The locations of the files that its clips name, at any depth.
+pub fn Content.files(self) -> List<Text> {
+  match self {
+    :recording(recording) | :ramped(recording) => [recording.location]
+    :unusable(_, files) => files
+    :track(track) => track.slots.flat_map(slot => slot.item.content.files())
+    :stack(stack) => stack.layers.flat_map(layer => layer.content.files())
+    :nothing | :black | :generated | :adjustment => []
   }
 }
 
@@ -79,7 +90,7 @@ pub spec fn Content.refers_to(self, recording: Frozen<Recording>) -> Bool {
     :recording(own) | :ramped(own) => own == recording
     :track(track) => track.refers_to(recording)
     :stack(stack) => stack.refers_to(recording)
-    :nothing | :black | :generated | :adjustment | :unusable(_) => false
+    :nothing | :black | :generated | :adjustment | :unusable(_, _) => false
   }
 }
 

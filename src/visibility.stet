@@ -26,7 +26,7 @@ pub spec fn is_blank(item: Item, offset: Int) -> Bool {
     :nothing => true
     :track(track) => is_track_blank(track, content_frame(item, offset))
     :stack(stack) => is_stack_blank(stack, content_frame(item, offset))
-    :black | :generated | :adjustment | :recording(_) | :ramped(_) | :unusable(_) => false
+    :black | :generated | :adjustment | :recording(_) | :ramped(_) | :unusable(_, _) => false
   }
 }
 
@@ -48,7 +48,7 @@ pub spec fn covers(item: Item, offset: Int) -> Bool {
     :nothing => false
     :track(track) => track_covers(track, content_frame(item, offset))
     :stack(stack) => stack_covers(stack, 0, content_frame(item, offset))
-    :black | :generated | :adjustment | :recording(_) | :ramped(_) | :unusable(_) => true
+    :black | :generated | :adjustment | :recording(_) | :ramped(_) | :unusable(_, _) => true
   }
 }
 
@@ -97,7 +97,7 @@ pub spec fn is_image(content: Content, frame: Int, image: Image) -> Bool {
   match content {
     :black => image is :black
     :generated | :adjustment => image is :generated
-    :unusable(flaw) => image == :unusable(flaw)
+    :unusable(flaw, _) => image == :unusable(flaw)
     :recording(recording) if frame < recording.frames.start => image is :unusable(:before_recording)
     :recording(recording) if frame >= recording.frames.end => image is :unusable(:after_recording)
     :recording(recording) => {
