@@ -14,6 +14,7 @@ data Options {
   timeline: cli.File,
   folder: cli.File,
   handles: Length = 12,    // spare frames to fetch at each end of a range
+  join: Length = 0,        // fetch ranges as one if at most N frames, none hidden, lie between them
   drop_frame: Bool,        // write drop-frame timecode, at 29.97 or 59.94
   non_drop_cameras: Bool,  // with --drop-frame, still write source timecodes as non-drop
   opaque: List<Text>,      // an effect or a generator that hides the tracks under it
@@ -79,6 +80,7 @@ fn main() -> u8 {
 
   choices = Choices {
     handles: options.handles,
+    max_gap: options.join,
     is_drop_frame: options.drop_frame,
     has_non_drop_cameras: options.non_drop_cameras,
     wants_layers: options.layers,

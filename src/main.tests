@@ -628,6 +628,101 @@ test "whatever fails, the layers are saved with the other lists or not at all" w
   with_timeline(title_over_key(), () => check_all_or_nothing("in.otio out --layers"))
 }
 
+// The rows of out/pulls.csv, without its headings.
+fn pulled() -> List<Text> {
+  (read_file("out/pulls.csv") else "").lines()[1..].map(line => copy line)
+}
+
+// With 12 spare frames at each end, A's two ranges have 28 frames between them.
+fn cutting_back() -> Text {
+  episode([track([shot("A", 1100, 48), shot("B", 1100, 48), shot("A", 1200, 48)])])
+}
+
+test "--join fetches two ranges as one if at most that many frames lie between them"
+    with scenarios {
+  with_timeline(cutting_back(), () => {
+    expect run_command("in.otio out --join 28") == CommandResult {
+      stdout: "144 frames at 24 fps, 3 events, 0 effects to rebuild, 2 ranges to fetch\n",
+    }
+
+    expect pulled() == [
+      "A,file:///cam/A.mxf,24,00:00:45:08,00:00:52:12,88,172,12,12",
+      "B,file:///cam/B.mxf,24,00:00:45:08,00:00:48:08,88,72,12,12",
+    ]
+    expect run_command("in.otio apart {each("--join 27", "--join 0", "")}".trim()).stdout
+      == "144 frames at 24 fps, 3 events, 0 effects to rebuild, 3 ranges to fetch\n"
+  })
+}
+
+test "a joined range may join the next, wherever each is used in the episode" with scenarios {
+  with_timeline(
+    episode([track([1300, 1240, 1400, 1270].map(start => shot("A", start, 20)))]),
+    () => {
+      expect run_command("in.otio out --join 10 --handles 0").stdout
+        == "80 frames at 24 fps, 4 events, 0 effects to rebuild, 2 ranges to fetch\n"
+      expect fetched() == "A240+80 A400+20"
+    },
+  )
+}
+
+test "a range for an effect is joined like any other" with scenarios {
+  with_timeline(episode([track([shot("A", 1100, 24), at_speed(shot("A", 1200, 24), 2.0)])]), () => {
+    expect run_command("in.otio out --join 52 --layers").stdout
+      == "48 frames at 24 fps, 2 events, 1 effect to rebuild, 1 range to fetch, 1 layer with 1 event\n"
+    expect fetched() == "A88+171"
+  })
+}
+
+test "a joined range has the spare frames of its first and last parts" with scenarios {
+  file = episode([track([shot("A", 1002, 10), shot("B", 1100, 10), shot("A", 1990, 5)])])
+  with_timeline(file, () => {
+    expect run_command("in.otio out --join 1000000000").stdout
+      == "25 frames at 24 fps, 3 events, 0 effects to rebuild, 2 ranges to fetch\n"
+    expect pulled()[0] == "A,file:///cam/A.mxf,24,00:00:41:16,00:01:23:08,0,1000,2,5"
+  })
+}
+
+test "--join counts the recording's own frames" with scenarios {
+  filmed = untrimmed_clip("H", movie("file:///cam/H.mxf", range(1000, 1000, 48.0)))
+  shots = [1100.0, 1200.0, 1299.0].map(start => {
+    trim = otio_samples.range_of(otio_samples.time(start, 48.0), otio_samples.time(24.0))
+    having(filmed, "\"source_range\":{trim}")
+  })
+
+  with_timeline(episode([track(shots)]), () => {
+    expect run_command("in.otio out --join 52 --handles 0").stdout
+      == "72 frames at 24 fps, 3 events, 3 effects to rebuild, 2 ranges to fetch\n"
+    expect fetched() == "H100+47 H200+146"
+  })
+}
+
+test "--join has the same limits as --handles" with scenarios {
+  with_timeline(cutting_back(), () => {
+    refused = run_command("in.otio out --join {each("-1", "1000000001", "1.5")}")
+    expect refused.exit_code == 2 and refused.stdout == "" and refused.stderr.contains("--join")
+  })
+}
+
+test "--join never fetches footage that an opaque clip hides" with scenarios {
+  (long, cutaway) = (shot("A", 1100, 148), track([gap(48), shot("B", 1100, 52)]))
+  story = track([shot("A", 1100, 48), gap(52), shot("A", 1200, 48)])
+  unseen = track([gap(60), shot("A", 1170, 1)])
+  ramped = with_effects(stack([unseen]), [object("TimeEffect.1", [])])
+  (lower, options, ranges) = each(
+    (long, "", "A88+72 A188+72"),
+    (long, "--handles 26", "A74+200"),  // The spare frames meet, as they do without --join.
+    (stack([story, unseen]), "", "A88+72 A188+72"),
+    // Those are spare frames.
+    (stack([story, track([gap(60), shot("A", 1150, 10)])]), "", "A88+172"),
+    (stack([story, disabled(unseen)]), "", "A88+172"),
+    (stack([story, track([gap(60), trimmed(ramped, 0, 10)])]), "", "A88+72 A188+72"),
+  )
+  with_timeline(episode([lower, cutaway]), () => {
+    expect run_command("in.otio out --join 1000 {options}".trim()).exit_code == 0
+    expect fetched().starts_with("{ranges} B")
+  })
+}
+
 test "a name can't add a line to the EDL" with scenarios {
   with_timeline(two_tracks().replace("Pilot", `a\nb`).replace("A.mov", "A%0A999.mov"), () => {
     expect run_command("in.otio out").exit_code == 0

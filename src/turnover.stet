@@ -4,6 +4,7 @@ import printf
 import ./clocks { Clocks }
 import ./edl
 import ./flatten { Flattened, Problem, Unflattenable }
+import ./joins
 import ./layers { Layers }
 import ./otio
 import ./otio_effects { Hints }
@@ -16,6 +17,7 @@ import ./visibility { is_in_sight, is_seen }
 
 pub data Choices {
   handles: Length,
+  max_gap: Length = 0,  // the most frames between two ranges that are fetched as one
   is_drop_frame: Bool = false,
   has_non_drop_cameras: Bool = false,
   wants_layers: Bool = false,
@@ -47,7 +49,9 @@ pub fn prepare(source: [u8], choices: Choices) -> Turnover {
     has_non_drop_cameras: choices.has_non_drop_cameras,
   }
 
-  (flat, planned) = work_out(episode.root, choices.handles) catch Unflattenable { problems } {
+  (flat, planned) = work_out(
+    episode.root, choices.handles, choices.max_gap,
+  ) catch Unflattenable { problems } {
     fail Refusal { reasons: problems.map(problem => describe(problem, clocks)) }
   }
 
@@ -84,7 +88,7 @@ pub fn prepare(source: [u8], choices: Choices) -> Turnover {
 }
 
 // Returns all that the three lists say, before any of it is text.
-fn work_out(episode: Item, handles: Length) -> (Flattened, List<Pull>) {
+fn work_out(episode: Item, handles: Length, max_gap: Length) -> (Flattened, List<Pull>) {
   // Every frame that's seen, or that an event or an effect takes, is fetched, with its spare frames
   // wherever the recording has them.
   claim if succeeds {
@@ -97,8 +101,9 @@ fn work_out(episode: Item, handles: Length) -> (Flattened, List<Pull>) {
     }
   }
 
-  // Nothing is fetched but recorded frames that are in sight, and their spare frames.
-  claim if succeeds {
+  // With no joins, nothing is fetched but recorded frames that are in sight, and their spare
+  // frames.
+  claim if succeeds and max_gap == 0 {
     every recording: Frozen<Recording>, frame: Int {
       if fetches(result.1, recording, frame) {
         recording.frames.has(frame) and any needed in frame - handles..=frame + handles {
@@ -127,7 +132,7 @@ fn work_out(episode: Item, handles: Length) -> (Flattened, List<Pull>) {
     )
   }
 
-  (flat, planned)
+  (flat, joins.join_nearby(episode, planned, max_gap))
 }
 
 fn describe(problem: Problem, clocks: Clocks) -> Text {
