@@ -468,3 +468,56 @@ pub fn Edit.sweep(self, from: Int, to: Int) -> List<Seen> {
 fn keep_seen(edit swept: List<Seen>, canvas: Canvas) {
   swept.retain(one => canvas.seen.any(seen => seen.clip == one.clip))
 }
+
+// The reels of the clips that are switched on, at any depth.
+fn Edit.reels(self) -> List<Text> {
+  if not @is_enabled or @medium != :video { return [] }
+  match @kind {
+    :stack(tracks) => tracks.flat_map(track => track.reels())
+    :track(cuts) => cuts.flat_map(cut => cut.item.reels())
+    :clip(reel) => [reel]
+    :gap | :offline | :generator(_) => []
+  }
+}
+
+// Adds every frame that a clip plays under something opaque between two moments, which are the same
+// or one frame apart. The item `is_covered` if a track that's outside it hides it at both.
+pub fn Edit.bury(self, from: Int, to: Int, is_covered: Bool, edit buried: Set<(Text, Int)>) {
+  if not @is_enabled or @medium != :video { return }
+  if @is_ramped {
+    for reel in @reels() {
+      if is_covered {
+        buried.extend(List.filled_by(100, frame => (reel, 100 + frame)))
+      }
+    }
+
+    return
+  }
+
+  first = min(@content_frame(from), @content_frame(to))
+  last = max(@content_frame(from), @content_frame(to))
+  for frame in max(first, 0)..=last {
+    for next in frame..=min(frame + 1, last) {
+      match @kind {
+        :gap | :offline | :generator(_) => {}
+        :clip(reel) => if is_covered { _ = buried.add((reel, frame)) }
+        :stack(tracks) => for index, track in tracks {
+          if next >= track.length { continue }
+          is_under = [frame, next].all(one => paint_stack(tracks[index + 1..], one).is_opaque)
+          track.bury(frame, next, is_covered or is_under, edit buried)
+        }
+        :track(cuts) => {
+          var start = 0
+          for index, cut in cuts {
+            end = start + cut.item.length
+            if start - cut.before <= frame and next < end + (cuts.get(index + 1)?.after else 0) {
+              cut.item.bury(frame - start, next - start, is_covered, edit buried)
+            }
+
+            start = end
+          }
+        }
+      }
+    }
+  }
+}

@@ -49,9 +49,8 @@ pub fn prepare(source: [u8], choices: Choices) -> Turnover {
     has_non_drop_cameras: choices.has_non_drop_cameras,
   }
 
-  (flat, planned) = work_out(
-    episode.root, choices.handles, choices.max_gap,
-  ) catch Unflattenable { problems } {
+  Choices { handles, max_gap, .. } = choices
+  (flat, planned) = work_out(episode.root, handles, max_gap) catch Unflattenable { problems } {
     fail Refusal { reasons: problems.map(problem => describe(problem, clocks)) }
   }
 

@@ -365,12 +365,13 @@ fn in_frames(setup: Setup, list: Str) -> List<Text> {
     })
 }
 
-// Returns the lists with --layers, or none if the episode is rightly refused.
-fn check_episode(setup: Setup, root: Edit) -> Turnover? {
+fn file_of(setup: Setup, root: Edit) -> Text {
   :stack(tracks) = root.kind else panic("an episode is a stack")
   rate = setup.rates.episode.per_second()
-  file = otio_samples.episode(tracks.map(track => track.otio()), setup.start, rate)
-  painted = List.filled_by(root.length, frame => root.paint(frame))
+  otio_samples.episode(tracks.map(track => track.otio()), setup.start, rate)
+}
+
+fn choices_for(setup: Setup, root: Edit) -> Choices {
   hints = Hints {
     opaque: ["blurred", "card"],
     ignored: ["graded", "burn_in"],
@@ -378,13 +379,18 @@ fn check_episode(setup: Setup, root: Edit) -> Turnover? {
     media: if root.clips().any(clip => clip.proxy is not none) { "original" } else { none },
   }
 
-  choices = Choices {
+  Choices {
     handles: setup.handles,
     is_drop_frame: setup.is_drop_frame,
     has_non_drop_cameras: setup.has_non_drop_cameras,
     hints,
   }
+}
 
+// Returns the lists with --layers, or none if the episode is rightly refused.
+fn check_episode(setup: Setup, root: Edit) -> Turnover? {
+  (file, choices) = (file_of(setup, root), choices_for(setup, root))
+  painted = List.filled_by(root.length, frame => root.paint(frame))
   lists = prepare(file, choices) catch Refusal { reasons } {
     expect not reasons.is_empty()
     check_refusal(setup, reasons, painted)
@@ -460,6 +466,69 @@ test "fast nests agree with the model" {
 
   // Enough of them have to hide the long clip between two frames that show it.
   expect interrupted > 30
+}
+
+// The rows of pulls.csv that --join should make of the rows that it has without.
+fn joined_rows(plain: [List<Text>], max_gap: Int, buried: Set<(Text, Int)>) -> List<List<Text>> {
+  var rows = List<List<Text>>()
+  for row in plain {
+    if edit rows.last() is some(last) and last[0] == row[0] {
+      end = number(last[5]) + number(last[6])
+      between = List.filled_by(number(row[5]) - end, frame => (row[0], 100 + end + frame))
+      if between.size <= max_gap and not between.any(frame => buried.has(frame)) {
+        last[4] = row[4]
+        last[6] = "{number(last[6]) + between.size + number(row[6])}"
+        last[8] = row[8]
+        continue
+      }
+    }
+
+    rows.push(row)
+  }
+
+  rows
+}
+
+test "--join agrees with the model, and changes nothing else" {
+  set_time_limit(120s)
+  var with_joins = 0, kept_apart = 0
+  for seed in 0..6000 {
+    var rng = random.new(u64(seed))
+    setup = random_setup(edit rng, rng.below(3))
+    edited = if seed % 4 == 3 {
+      model.random_time_lapse(edit rng, rng.below(2))
+    } else {
+      model.random_stack(edit rng, "V", seed % 4)
+    }
+
+    root = edited.at_rates(setup.rates)
+    file = file_of(setup, root)
+    choices = Choices { ..choices_for(setup, root), wants_layers: rng.below(2) == 0 }
+    max_gap = 1 + rng.below(if rng.below(2) == 0 { 10 } else { 100 })
+    plain = prepare(file, choices) catch Refusal { reasons } {
+      expect prepare(file, Choices { ..choices, max_gap }) fails Refusal { reasons }
+      continue
+    }
+
+    var buried = Set<(Text, Int)>()
+    for frame in 0..root.length {
+      root.bury(frame, min(frame + 1, root.length - 1), false, edit buried)
+    }
+
+    before = csv.rows(plain.pulls, ',')
+    after = joined_rows(before, max_gap, buried)
+    lists = prepare(file, Choices { ..choices, max_gap })
+    expect csv.rows(lists.pulls, ',') == after
+    summary = plain.summary.replace(
+      "{(before.size - 1).with_noun("range", "ranges")} to fetch",
+      "{(after.size - 1).with_noun("range", "ranges")} to fetch",
+    )
+    expect lists == Turnover { ..plain, pulls: lists.pulls, summary }
+    if after.size < before.size { with_joins += 1 }
+    if after != joined_rows(before, max_gap, Set()) { kept_apart += 1 }
+  }
+
+  expect with_joins > 500 and kept_apart > 200
 }
 
 test "--alpha is refused for just the names that no clip of picture has" {
