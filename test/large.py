@@ -116,6 +116,29 @@ with open("fast/pulls.csv") as file:
     ranges = [(int(row["offset"]) % 100, row["frames"]) for row in csv.DictReader(file)]
 assert ranges == [(0, "91")] * 20_000, ranges[:5]
 
+# There's hidden footage between each of those ranges and the next, so none is joined.
+summary = flatten("fast_joined", [sped_up(nest, 10, 200_000)], "--handles", "0", "--join", "1000")
+assert summary.endswith(", 20,000 ranges to fetch\n"), summary
+
+# 23 hours and 58 minutes that keep cutting back to one take, over a hidden track. That plays a frame
+# from every tenth gap between the take's ranges, and has 20,700 clips of its own.
+story = [item for shot in range(shots) for item in (clip("A", 4 * shot, 1), clip("B", 0, 99))]
+under = [clip("A", 4 * shot + 2, 1) if shot % 10 == 9 else gap(1) for shot in range(shots)]
+under = [item for shot in range(shots) for item in (under[shot], clip(f"H{shot}", 0, 99))]
+tracks = [group("Track.1", under), group("Track.1", story)]
+summary = flatten("joined", tracks, "--handles", "0", "--join", "1000000000")
+assert summary.endswith(", 2,071 ranges to fetch\n"), summary
+assert reels("joined") == {"A", "B"}
+
+# The only hidden frame is under a thousand layers, or inside a thousand nests.
+apart = group("Track.1", [clip("A", 0, 500), clip("A", 600, 500)])
+nest = group("Stack.1", [clip("A", 550, 1), apart])
+for _ in range(1000):
+    nest = group("Stack.1", [group("Track.1", [nest])])
+for name, tracks in ("tall_joined", [clip("A", 550, 1)] + [apart] * 1000), ("deep_joined", [nest]):
+    summary = flatten(name, tracks, "--join", "100")
+    assert summary.endswith(", 2 ranges to fetch\n"), summary
+
 
 def behind_proxy(shot):
     """The shot with no trim, which takes its times from an active proxy."""
