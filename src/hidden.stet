@@ -3,6 +3,7 @@ import ./picture
 import ./recording { Recording }
 import ./span { Span }
 import ./timeline { Item, Stack, Track }
+import ./visibility { content_frame, hides, is_between, is_hidden, stack_covers, stays_covered }
 
 const every_frame = Span { start: Int.min_value(), end: Int.max_value() }
 
@@ -12,13 +13,42 @@ pub type Hidden { by_file: Map<Text, List<Span>> }
 
 pub fn Hidden.new() -> Hidden { Hidden { by_file: Map() } }
 
+pub spec fn Hidden.has(self, recording: Frozen<Recording>, frame: Int) -> Bool {
+  @by_file.get(recording.location) is some(spans)
+    and any span in spans { span.start <= frame < span.end }
+}
+
+spec fn Hidden.includes(self, other: Hidden) -> Bool {
+  every recording: Frozen<Recording>, frame: Int {
+    if other.has(recording, frame) { @has(recording, frame) }
+  }
+}
+
+// Whether it has all that the item hides between two offsets, and so between any two within them.
+spec fn Hidden.accounts_for(self, item: Item, first: Int, last: Int, is_covered: Bool) -> Bool {
+  every from: Int, to: Int, recording: Frozen<Recording>, source: Int {
+    if first <= from <= to <= last and hides(item, from, to, is_covered, recording, source) {
+      @has(recording, source)
+    }
+  }
+}
+
 // Lists them in the order of their starts.
-pub fn Hidden.spans_of(self, recording: Recording) -> List<Span> {
+pub fn Hidden.spans_of(self, recording: Frozen<Recording>) -> List<Span> {
+  claim result.is_sorted_by(span => span.start)
+  claim every frame: Int {
+    @has(recording, frame) == any span in result { span.start <= frame < span.end }
+  }
+
   spans = @by_file.get(recording.location) else return []
   spans.sorted_by(span => span.start)
 }
 
 pub fn find(episode: Item) -> Hidden {
+  claim every recording: Frozen<Recording>, source: Int {
+    if is_hidden(episode, recording, source) { result.has(recording, source) }
+  }
+
   var found = Hidden()
   found.add_item(episode, 0, episode.length - 1, false)
   found
@@ -27,7 +57,15 @@ pub fn find(episode: Item) -> Hidden {
 // Follows the item from the offset `from` to the offset `to`. It `is_covered` if something outside
 // it hides it at all of those.
 fn Hidden.add_item(edit self, item: Item, from: Int, to: Int, is_covered: Bool) {
+  claim @includes(old self) and @accounts_for(item, from, to, is_covered)
+
   if to < from { return }
+  prove every offset in from..=to {
+    is_between(content_frame(item, offset), content_frame(item, from), content_frame(item, to))
+  } by {
+    plays_steadily(item, from, offset, to)
+  }
+
   first = min(item.frame_at(from), item.frame_at(to))
   last = max(item.frame_at(from), item.frame_at(to))
   match item.content {
@@ -44,9 +82,38 @@ fn Hidden.add_item(edit self, item: Item, from: Int, to: Int, is_covered: Bool) 
   }
 }
 
-fn Hidden.add(edit self, file: Str, frames: Span) { @by_file.get_or_insert(file, []).push(frames) }
+proof fn plays_steadily(item: Item, from: Int, offset: Int, to: Int) {
+  require from <= offset <= to
+  claim is_between(
+    content_frame(item, offset),
+    content_frame(item, from),
+    content_frame(item, to),
+  ) by {
+    unfold content_frame(item, offset)
+    unfold content_frame(item, from)
+    unfold content_frame(item, to)
+  }
+}
+
+fn Hidden.add(edit self, file: Str, frames: Span) {
+  claim every recording: Frozen<Recording>, frame: Int {
+    @has(recording, frame)
+      == ((old self).has(recording, frame)
+        or (recording.location == file and frames.start <= frame < frames.end))
+  }
+
+  @by_file.get_or_insert(file, []).push(frames)
+}
 
 fn Hidden.add_track(edit self, track: Track, first: Int, last: Int, is_covered: Bool) {
+  proved require 0 <= first and last < track.length
+  claim @includes(old self)
+  claim every recording: Frozen<Recording>, source: Int {
+    if visibility.track_hides(track, first, last, is_covered, recording, source) {
+      @has(recording, source)
+    }
+  }
+
   for index in track.playing_at(first).start..track.playing_at(last).end {
     (slot, own) = (track.slots[index], track.frames_of(index))
     (from, to) = (max(first, own.start), min(last, own.end - 1))
@@ -55,19 +122,64 @@ fn Hidden.add_track(edit self, track: Track, first: Int, last: Int, is_covered: 
 }
 
 fn Hidden.add_stack(edit self, stack: Stack, first: Int, last: Int, is_covered: Bool) {
+  proved require 0 <= first
+  claim @includes(old self)
+  claim every recording: Frozen<Recording>, source: Int {
+    if visibility.stack_hides(stack, first, last, is_covered, recording, source) {
+      @has(recording, source)
+    }
+  }
+
   for layer in stack.layers { @add_layer(layer, first, last, is_covered) }
   if not is_covered { @add_covered_layers(stack, first, last) }
 }
 
 fn Hidden.add_layer(edit self, layer: Item, first: Int, last: Int, is_covered: Bool) {
+  claim @includes(old self) and @accounts_for(layer, first, min(last, layer.length - 1), is_covered)
+
   @add_item(layer, first, min(last, layer.length - 1), is_covered)
 }
 
 // Follows each layer through each run of frames in which a higher one covers it.
 fn Hidden.add_covered_layers(edit self, stack: Stack, first: Int, last: Int) {
+  proved require 0 <= first
+  claim @includes(old self)
+  claim every index, layer in stack.layers {
+    every from: Int, to: Int {
+      if first <= from <= to <= last
+          and to < layer.length
+          and stays_covered(stack, index, from, to) {
+        @accounts_for(layer, from, to, true)
+      }
+    }
+  }
+
   // The frame at which each layer's run began. The covered layers are always the lowest ones.
   var run_starts = List<Int>()
-  for frame in first..=last + 1 {
+  for frame in first..last + 2 {
+    invariant @includes(old self) and run_starts.size <= stack.layers.size
+    invariant frame <= last + 1 or run_starts.is_empty()
+    invariant every index, layer in stack.layers {
+      every from: Int, to: Int {
+        if first <= from <= to < frame
+            and to <= last
+            and to < layer.length
+            and stays_covered(stack, index, from, to) {
+          @accounts_for(layer, from, to, true)
+            or (index < run_starts.size and run_starts[index] <= from)
+        }
+      }
+    }
+
+    // Each run goes back as far as it can, and every layer that was just covered has one.
+    invariant every index, start in run_starts {
+      first <= start < frame and (start == first or not stack_covers(stack, index + 1, start - 1))
+    }
+
+    invariant every index in run_starts.size..stack.layers.size {
+      frame == first or frame > last + 1 or not stack_covers(stack, index + 1, frame - 1)
+    }
+
     count = if frame <= last { covered_count(stack, frame) } else { 0 }
     for index in count..run_starts.size {
       @add_layer(stack.layers[index], run_starts[index], frame - 1, true)
@@ -80,6 +192,12 @@ fn Hidden.add_covered_layers(edit self, stack: Stack, first: Int, last: Int) {
 
 // How many layers lie under the highest one that's opaque.
 fn covered_count(stack: Stack, frame: Int) -> Size {
+  proved require 0 <= frame
+  claim result <= stack.layers.size
+  claim every index in 0..stack.layers.size {
+    (index < result) == stack_covers(stack, index + 1, frame)
+  }
+
   for index in reverse 1..stack.layers.size {
     layer = stack.layers[index]
     if frame < layer.length and picture.of_item(layer, frame).is_opaque() { return index }

@@ -6,7 +6,7 @@ import ./speed { Speed }
 // The hidden frames of the recording A, under the layers that are given from the bottom up.
 fn under(layers: [Item]) -> Text {
   find(stack(layers))
-    .spans_of(samples.recording("A").value)
+    .spans_of(samples.recording("A"))
     .map(span => "{span.start}-{span.end}")
     .join(" ")
 }
@@ -59,6 +59,6 @@ test "a hidden item that can't be traced may be on any frame of the files that i
   nest = otio_samples.stack([otio_samples.track([each(shot, otio_samples.clip("A", 120, 5))])])
   lower = each(shot, otio_samples.with_effects(nest, [ramp]))
   found = find(otio.read(otio_samples.episode([lower, otio_samples.clip("B", 100, 5)])).root)
-  expect found.spans_of(samples.recording("A").value) == [every_frame]
-  expect found.spans_of(samples.recording("B").value).is_empty()
+  expect found.spans_of(samples.recording("A")) == [every_frame]
+  expect found.spans_of(samples.recording("B")).is_empty()
 }

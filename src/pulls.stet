@@ -78,8 +78,25 @@ fn add_source(edit needs: List<Need>, source: Source, length: Int) {
   needs.push(Need { recording: first.recording, frames })
 }
 
-spec fn Pull.has(self, frame: Int) -> Bool {
+pub spec fn Pull.has(self, frame: Int) -> Bool {
   any range in @ranges { range.fetch.start <= frame < range.fetch.end }
+}
+
+// Whether each has frames, and they're in order with frames left out between them.
+pub spec fn are_apart(in_order: [Range]) -> Bool {
+  (every range in in_order { range.fetch.start < range.fetch.end })
+    and every i in 1..in_order.size { in_order[i - 1].fetch.end < in_order[i].fetch.start }
+}
+
+pub spec fn Pull.is_tidy(self) -> Bool {
+  are_apart(@ranges) and every range in @ranges { @recording.frames.contains(range.fetch) }
+}
+
+// Whether no frame is fetched twice, or from beyond its recording.
+pub spec fn is_tidy(planned: [Pull]) -> Bool {
+  (every pull in planned { pull.is_tidy() }) and every j in 0..planned.size {
+    every i in 0..j { planned[i].recording != planned[j].recording }
+  }
 }
 
 pub spec fn fetches(planned: [Pull], recording: Frozen<Recording>, frame: Int) -> Bool {
@@ -117,6 +134,8 @@ pub fn plan(needs: [Need], handles: Length) -> List<Pull> {
     every i in 1..pull.ranges.size { pull.ranges[i - 1].fetch.end < pull.ranges[i].fetch.start }
   }
 
+  claim is_tidy(result)
+
   var pulls = List<Pull>()
   groups = needs.group_by(need => need.recording)
   for recording, group in groups {
@@ -138,7 +157,7 @@ pub fn plan(needs: [Need], handles: Length) -> List<Pull> {
 
 fn pull_of(recording: Frozen<Recording>, needs: [Need], handles: Length) -> Pull {
   proved require every need in needs { need.recording == recording }
-  claim result.recording == recording
+  claim result.recording == recording and result.is_tidy()
   claim every frame: Int {
     result.has(frame) == is_wanted(needs, handles, recording, frame)
   }
@@ -156,6 +175,10 @@ spec fn is_near(frame: Int, span: Span, handles: Int) -> Bool {
 fn ranges(shown: [Span], extent: Span, handles: Length) -> List<Range> {
   require every span in shown { extent.contains(span) }
   require shown.is_sorted_by(span => span.start)
+  proved require every span in shown { span.start < span.end }
+
+  // No range is empty.
+  claim every range in result { range.fetch.start < range.fetch.end }
 
   // Nothing is fetched from beyond the recording.
   claim every range in result { extent.contains(range.fetch) }

@@ -234,6 +234,7 @@ pub fn Track.playing_at(self, frame: Int) -> Span {
 // The frames at which a slot plays, which include all of the transitions on either side of it.
 pub fn Track.frames_of(self, index: Int) -> Span {
   require 0 <= index < @slots.size
+  claim every frame: Int { result.has(frame) == @plays(index, frame) }
 
   slot = @slots[index]
   var start: Int = slot.start, end = slot.start + slot.item.length

@@ -13,7 +13,7 @@ import ./pulls { Pull, fetches }
 import ./recording { Recording }
 import ./sheets
 import ./timeline { Item, Length }
-import ./visibility { is_in_sight, is_seen }
+import ./visibility { is_hidden, is_in_sight, is_seen }
 
 pub data Choices {
   handles: Length,
@@ -86,6 +86,16 @@ pub fn prepare(source: [u8], choices: Choices) -> Turnover {
   }
 }
 
+// Whether the frame is in sight, or within `handles` of one that is.
+spec fn is_near_sight(
+  episode: Item,
+  handles: Int,
+  recording: Frozen<Recording>,
+  frame: Int,
+) -> Bool {
+  any needed in frame - handles..=frame + handles { is_in_sight(episode, recording, needed) }
+}
+
 // Returns all that the three lists say, before any of it is text.
 fn work_out(episode: Item, handles: Length, max_gap: Length) -> (Flattened, List<Pull>) {
   // Every frame that's seen, or that an event or an effect takes, is fetched, with its spare frames
@@ -100,17 +110,24 @@ fn work_out(episode: Item, handles: Length, max_gap: Length) -> (Flattened, List
     }
   }
 
-  // With no joins, nothing is fetched but recorded frames that are in sight, and their spare
-  // frames.
-  claim if succeeds and max_gap == 0 {
+  // Nothing is fetched but recorded frames that are in sight, their spare frames, and frames that
+  // fill a short gap between two of those and aren't hidden.
+  claim if succeeds {
     every recording: Frozen<Recording>, frame: Int {
       if fetches(result.1, recording, frame) {
-        recording.frames.has(frame) and any needed in frame - handles..=frame + handles {
-          is_in_sight(episode, recording, needed)
-        }
+        recording.frames.has(frame)
+          and (is_near_sight(episode, handles, recording, frame)
+            or (not is_hidden(episode, recording, frame) and any before: Int, after: Int {
+              before < frame < after <= before + max_gap + 1
+                and is_near_sight(episode, handles, recording, before)
+                and is_near_sight(episode, handles, recording, after)
+            }))
       }
     }
   }
+
+  // No frame is fetched twice.
+  claim if succeeds { pulls.is_tidy(result.1) }
 
   flat = flatten.flatten(episode)
   needs = pulls.needs_of(flat)

@@ -250,3 +250,82 @@ pub spec fn is_skipped(episode: Item, recording: Frozen<Recording>, source: Int)
 pub spec fn is_in_sight(episode: Item, recording: Frozen<Recording>, source: Int) -> Bool {
   is_seen(episode, recording, source) or is_skipped(episode, recording, source)
 }
+
+// Whether a clip plays or skips a frame of a recording under an opaque layer, between two of the
+// item's offsets. The item `is_covered` if something outside it hides it all that time. A clip
+// whose frames aren't known may be on any of them.
+pub spec fn hides(
+  item: Item,
+  from: Int,
+  to: Int,
+  is_covered: Bool,
+  recording: Frozen<Recording>,
+  source: Int,
+) -> Bool {
+  first = min(content_frame(item, from), content_frame(item, to))
+  last = max(content_frame(item, from), content_frame(item, to))
+  match item.content {
+    :track(track) => track_hides(track, first, last, is_covered, recording, source)
+    :stack(stack) => stack_hides(stack, first, last, is_covered, recording, source)
+    :recording(own) => is_covered and own == recording and first <= source <= last
+    :ramped(own) => is_covered and own == recording and recording.frames.has(source)
+    :unusable(_, files) => {
+      is_covered and files.has(recording.location) and recording.frames.has(source)
+    }
+    :nothing | :black | :generated | :adjustment => false
+  }
+}
+
+pub spec fn track_hides(
+  track: Track,
+  first: Int,
+  last: Int,
+  is_covered: Bool,
+  recording: Frozen<Recording>,
+  source: Int,
+) -> Bool {
+  any index, slot in track.slots {
+    any from: Int, to: Int {
+      first <= from <= to <= last
+        and track.plays(index, from)
+        and track.plays(index, to)
+        and hides(slot.item, from - slot.start, to - slot.start, is_covered, recording, source)
+    }
+  }
+}
+
+pub spec fn stack_hides(
+  stack: Stack,
+  first: Int,
+  last: Int,
+  is_covered: Bool,
+  recording: Frozen<Recording>,
+  source: Int,
+) -> Bool {
+  any index, layer in stack.layers {
+    any from: Int, to: Int {
+      first <= from <= to <= last
+        and is_playing(layer, from)
+        and is_playing(layer, to)
+        and hides(
+          layer,
+          from,
+          to,
+          is_covered or stays_covered(stack, index, from, to),
+          recording,
+          source,
+        )
+    }
+  }
+}
+
+// Whether some higher layer covers the one at this index, at each of these frames.
+pub spec fn stays_covered(stack: Stack, index: Int, first: Int, last: Int) -> Bool {
+  every frame in first..=last { stack_covers(stack, index + 1, frame) }
+}
+
+// Whether a frame of a recording is under an opaque layer anywhere in the episode. It may be seen
+// somewhere else.
+pub spec fn is_hidden(episode: Item, recording: Frozen<Recording>, source: Int) -> Bool {
+  episode.length > 0 and hides(episode, 0, episode.length - 1, false, recording, source)
+}
