@@ -84,15 +84,7 @@ fn Hidden.add_item(edit self, item: Item, from: Int, to: Int, is_covered: Bool) 
 
 proof fn plays_steadily(item: Item, from: Int, offset: Int, to: Int) {
   require from <= offset <= to
-  claim is_between(
-    content_frame(item, offset),
-    content_frame(item, from),
-    content_frame(item, to),
-  ) by {
-    unfold content_frame(item, offset)
-    unfold content_frame(item, from)
-    unfold content_frame(item, to)
-  }
+  claim is_between(content_frame(item, offset), content_frame(item, from), content_frame(item, to))
 }
 
 fn Hidden.add(edit self, file: Str, frames: Span) {

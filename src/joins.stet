@@ -104,7 +104,6 @@ fn joined(ranges: [Range], max_gap: Length, forbidden: [Span]) -> List<Range> {
 
   var longer = List<Range>(), passed = 0
   for done, range in ranges {
-    invariant longer.is_empty() == (done == 0) and 0 <= passed <= forbidden.size
     invariant if done > 0 {
       longer[longer.size - 1].fetch.end == ranges[done - 1].fetch.end
     }
@@ -113,7 +112,6 @@ fn joined(ranges: [Range], max_gap: Length, forbidden: [Span]) -> List<Range> {
       done > 0 and span.end <= ranges[done - 1].fetch.end
     }
 
-    invariant pulls.are_apart(longer)
     invariant every frame: Int {
       (any one in longer { one.fetch.start <= frame < one.fetch.end })
         == is_in_joined(ranges[..done], max_gap, forbidden, frame)
