@@ -22,6 +22,7 @@ An "out" is the frame after the last one, but `last_frame` is the last one shown
 | Option | What it does |
 |-|-|
 | `--handles N` | Fetches N spare frames at each end of a range. The default is 12. |
+| `--join N` | Fetches two neighboring ranges of a recording as one if, once they have their spare frames, at most N of its frames lie between them. The joined range has the `spare_head` of its first part and the `spare_tail` of its last, and may join the next. Ranges stay apart if a frame between them is hidden by an opaque layer. The default is 0. |
 | `--opaque NAME` | Says that an effect or a generator fills the frame. Otherwise each is taken to be see-through, and the footage under it is fetched. |
 | `--ignore NAME` | Leaves out an effect or a generator, such as a temporary grade or a burn-in. |
 | `--alpha NAME` | Says that the clips with this name are partly transparent, as a logo is. |
@@ -67,6 +68,11 @@ effects.csv gains a last column, `layer`, and the summary ends as in `, 2 layers
 - **A speed ramp's curve isn't in the file** (a `TimeEffect`). So a visible clip with one has its
   whole recording fetched, whatever its trim says and however much of it is covered. A visible nest
   with one is refused.
+- **`--join` doesn't fetch hidden footage.** If a take runs on under a cutaway on a higher track, its
+  ranges on either side stay apart, unless their spare frames reach all that's hidden. A hidden item
+  with a speed ramp or no `available_range` keeps apart all the ranges of each file that it names.
+  The search looks at each frame that a nest plays or passes over, even a hidden nest, which takes
+  about 5 seconds for a billion frames, or for 1,000 frames in 1,000 nests of two layers each.
 - **A reversed item starts at its trim's `start_time`,** and plays back from there. With no trim, it
   plays back from its last frame. If an exporter means the trim to be played from its end, the wrong
   frames are fetched.
@@ -102,7 +108,10 @@ as showing its whole recording, so its trim isn't checked, and its hidden frames
 - Every frame that's seen, or that an event or an effect takes, is fetched once, with its spare
   frames wherever the recording has them.
 - Nothing else is fetched but the frames that fast motion skips while their clip stays uncovered,
-  and their spare frames. Spare frames may be hidden ones.
+  their spare frames, and what `--join` adds. Spare frames may be hidden ones.
+- `--join` loses no frame and fetches none twice. It only adds frames in gaps of at most N, and
+  never one that a clip plays under an opaque layer. Given the frames that were found to be hidden,
+  it fills every other such gap. That no others are taken for hidden is only tested.
 - No two recordings of an episode have the same reel, in any mix of upper and lower case.
 - With `--layers`, the rows of an effect are stacked in the order that they're given: each is above
   every earlier one that shares a frame with it, and no higher than that needs. Rows that are joined
@@ -121,19 +130,22 @@ asks to replace a folder that has anything in it. The save itself is the standar
   each frame.
 - That every simple dissolve is kept, and that the frames which uncovered fast motion skips are all
   fetched.
+- The rest of `--join`: a joined row's spare frames, which files an untraceable item names, and that
+  nothing changes but pulls.csv and the count of ranges.
 - The rest of `--layers`: that every clip that's seen is in just one layer and on the right frames,
   which cuts are rejoined, the M2 lines, and that cuts.edl and pulls.csv don't change.
 - Timecode and FCM lines, how reels are spelled, the order of an effect's rows, and the text of the
   files and of a refusal.
 - That all the files are saved or none, through kills, power cuts and disk failures.
 - Size: episodes of almost 24 hours and 62,000 clips, with and without proxies, 23 hours of footage
-  in one fast nest, a day-long effect in layers, and 1,000 layers. Measured by hand, each took at
-  most 2 seconds and 170 MB.
+  in one fast nest, a day-long effect in layers, 1,000 layers, and 20,700 ranges of one take to
+  join. Measured by hand, with and without `--join`, each took at most 2 seconds and 170 MB.
 
 All the files, or the reasons for a refusal, are read back and compared with a separate model, on
 6,000 random episodes, with and without `--layers`. Those have nests, transitions, speed changes and
 ramps, generators, offline clips, proxies, effects on gaps, tracks of sound and data, mixed rates
-and every option. What's fetched has to match to the frame.
+and every other option. What's fetched has to match to the frame. On 6,000 more, `--join` has to
+join just the rows that the model does.
 
 ## What's checked as it runs
 Overflow and indexes are checked where they aren't proved, and so are a few facts about values, such
