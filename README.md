@@ -110,8 +110,8 @@ as showing its whole recording, so its trim isn't checked, and its hidden frames
 - Nothing else is fetched but the frames that fast motion skips while their clip stays uncovered,
   their spare frames, and what `--join` adds. Spare frames may be hidden ones.
 - `--join` loses no frame and fetches none twice. It only adds frames in gaps of at most N, and
-  never one that a clip plays under an opaque layer. Given the frames that were found to be hidden,
-  it fills every other such gap. That no others are taken for hidden is only tested.
+  never one that a clip plays under an opaque layer. That it fills all other such gaps is only
+  tested.
 - No two recordings of an episode have the same reel, in any mix of upper and lower case.
 - With `--layers`, the rows of an effect are stacked in the order that they're given: each is above
   every earlier one that shares a frame with it, and no higher than that needs. Rows that are joined
@@ -139,7 +139,7 @@ asks to replace a folder that has anything in it. The save itself is the standar
 - That all the files are saved or none, through kills, power cuts and disk failures.
 - Size: episodes of almost 24 hours and 62,000 clips, with and without proxies, 23 hours of footage
   in one fast nest, a day-long effect in layers, 1,000 layers, and 20,700 ranges of one take to
-  join. Measured by hand, with and without `--join`, each took at most 2 seconds and 170 MB.
+  join. Measured by hand, each took at most 2 seconds and 170 MB.
 
 All the files, or the reasons for a refusal, are read back and compared with a separate model, on
 6,000 random episodes, with and without `--layers`. Those have nests, transitions, speed changes and
