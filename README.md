@@ -90,32 +90,41 @@ effects.csv gains a last column, `layer`, and the summary ends as in `, 2 layers
   characters, and event numbers and dissolve lengths go past 999.
 
 ## What's proved
-These hold for every timeline, from after it's read until before the lists are written as text.
-What's "seen" is defined in src/visibility.stet, apart from the code that finds it. That follows
-trims, nests, transitions and steady speeds down to a source frame, and leaves out whatever is under
-an opaque layer. A nest has no footage beyond its own ends. A visible clip with a speed ramp counts
-as showing its whole recording, so its trim isn't checked, and its hidden frames are fetched.
-- Flattening refuses a timeline just when something that's seen is offline, is beyond its recording,
-  is a reversed nest before its first frame, or can't be traced. It names all such items, and no
-  others.
+These rules hold for every timeline as it was read. Reading the file and writing the lists as text
+are only tested, so a misread clip can still give a wrong list.
+
+What's "seen" is found by following trims, nests, transitions and steady speeds down to a source
+frame, and leaving out whatever is under an opaque layer. It's defined in src/visibility.stet, apart
+from the code that finds it. A nest shows nothing beyond its own ends. A visible clip with a speed
+ramp counts as showing its whole recording, so its trim isn't checked, and its hidden frames are
+fetched.
+
+The rules take each recording by itself. A file whose URL is spelled in two ways counts as two
+recordings, and so does a sequence of images that's given two ranges of numbers. The same frame may
+then be fetched from both, or be hidden in one and added by `--join` in the other.
+- Once it's read, a timeline is refused just when one of these is seen: a clip that's offline, has
+  no `available_range` or is beyond its recording, a nest with a speed ramp, or a reversed nest
+  before its first frame. All such items are named, and no others.
 - The flat list has exactly the episode's frames, with no gap, and no overlap but its dissolves.
 - At each frame, it has the source frame or the black that's seen, or the right step of a dissolve
-  with its sides the right way round, or else a stand-in. A plain clip or a gap never gets one.
+  with its sides the right way round, or else a stand-in. There's never a stand-in where all that's
+  seen is one clip with no effects, or nothing.
+- The flat list has no cut where footage or black runs on unbroken.
 - A stand-in names an effect that covers just its frames. At each of them, the effect lists every
   item that's seen and no other, and each row starts and ends on the source frame that's seen there.
 - No event, side of a dissolve or range to fetch reaches beyond its recording.
-- No cut is left where footage or black runs on unbroken.
 - Every frame that's seen, or that an event or an effect takes, is fetched once, with its spare
   frames wherever the recording has them.
 - Nothing else is fetched but the frames that fast motion skips while their clip stays uncovered,
   their spare frames, and what `--join` adds. Spare frames may be hidden ones.
 - `--join` loses no frame and fetches none twice. It only adds frames in gaps of at most N, and
-  never one that a clip plays under an opaque layer. That it fills all other such gaps is only
-  tested.
+  never one that a clip plays under an opaque layer. For a hidden clip that has no
+  `available_range`, or is in a nest with a speed ramp, that last part is only tested.
 - No two recordings of an episode have the same reel, in any mix of upper and lower case.
-- With `--layers`, the rows of an effect are stacked in the order that they're given: each is above
-  every earlier one that shares a frame with it, and no higher than that needs. Rows that are joined
-  by kept dissolves count as one. Finding that order and those dissolves is only tested.
+- With `--layers`, each row of an effect gets the lowest layer that's above the rows under it. Rows
+  that are joined by kept dissolves count as one. Only the choice of the layer's number is proved.
+  Finding which rows are under which and which dissolves are kept, and then putting each row in its
+  layer, are only tested.
 
 It's also proved that a run saves at most once, only for a timeline that wasn't refused, and never
 asks to replace a folder that has anything in it. The save itself is the standard library's.
@@ -130,8 +139,9 @@ asks to replace a folder that has anything in it. The save itself is the standar
   each frame.
 - That every simple dissolve is kept, and that the frames which uncovered fast motion skips are all
   fetched.
-- The rest of `--join`: a joined row's spare frames, which files an untraceable item names, and that
-  nothing changes but pulls.csv and the count of ranges.
+- The rest of `--join`: that it joins all the ranges that it may, that it leaves out all the frames
+  which hidden fast motion skips, a joined row's spare frames, and that nothing changes but
+  pulls.csv and the count of ranges.
 - The rest of `--layers`: that every clip that's seen is in just one layer and on the right frames,
   which cuts are rejoined, the M2 lines, and that cuts.edl and pulls.csv don't change.
 - Timecode and FCM lines, how reels are spelled, the order of an effect's rows, and the text of the
@@ -156,4 +166,4 @@ Every run with `--layers` checks that a layer's events don't overlap, and that a
 starts among its outgoing row's frames. Given that, it's proved that no event's source in and out
 span a frame that isn't fetched.
 
-NOTES.md has the open questions, and the smaller rules.
+NOTES.md has the open questions, and the smaller rules. REVIEWS.md has the bugs that reviews found.
