@@ -74,3 +74,72 @@ and could hurt a user. All but the last exit 0 with no warning.
   adds 19 seconds of black.
 - **An M2 line drifts.** 1,000 frames at 50.2% are written as `012.0`, which ends 2 frames early.
 - **A hidden clip of 37 frames at 25 refuses an episode at 24.**
+
+## 2027-01-09, second review, at 3b887c2
+Three more bugs, of which only the first fetches the wrong footage. No code has changed since the
+review above, so its four are still open. Inputs are written as they are there.
+
+### What was tried
+- 6,000 random episodes, against a new model that uses exact fractions. They had eleven rates,
+  timecodes all through the day, starts between frames, proxies, sequences of images, drop-frame,
+  `--non-drop-cameras`, `--opaque`, `--ignore`, `--alpha`, and episode-long effects. The flat
+  list and the layers played back right, with the right FCM lines and M2 speeds, and all that's seen
+  was fetched. That compared a proxy and its original by frame number, at rates such as 24 and
+  23.976. Their timecodes, and other pairs of rates, were compared by hand.
+- 40,000 files with extreme numbers, wrong types, or items that were dropped or doubled. None
+  panicked or hung, and none that was refused left a folder.
+- Odd metadata, 300 MB of it in one file, odd folder names, and a save that hits a limit on file size.
+- 100 see-through tracks for an hour, 5,000 wipes under a title, 60,000 offline clips, and 62,000
+  proxies with no range. Each took under 2 seconds.
+
+### Bugs
+1. **`--media` with `--drop-frame` fetches footage that's 36 seconds off, if only one of the two
+   references has drop-frame timecode.**
+   - Input: an episode at 29.97 has one clip of 60 frames, trimmed from 1080000 at rate 30. Its
+     active reference, `proxy`, has 1070000+20000 at 30, and its `original` has 1070000+20000 at
+     29.97. Run with `--drop-frame --media original --handles 0`.
+   - Right: the range starts at 10:00:00;00, at offset 8920. Without `--media`, the lists start the
+     clip at 10:00:00:00. README.md and NOTES.md both say that `--media` keeps a clip's timecode,
+     and without `--non-drop-cameras` the original's is drop-frame.
+   - Seen: exit 0, and cuts.edl and pulls.csv have 10:00:36;00 to 10:00:38;00, at offset 10000. If
+     the original has just the 600 frames from 10:00:00;00, the clip is refused as beyond its end.
+   - The other way round, a clip at 10:00:00;00 in a proxy at 29.97 (frame 1078920) is fetched from
+     09:59:24:00 of an original at 23.976 that has 860000+10000.
+2. **A speed within a millionth of normal is set aside as an effect.** It takes a rounding error in
+   the export, and only makes needless work.
+   - Input: A 100+24 with a `LinearTimeWarp` of 1.0000001, a dissolve of 4 frames on each side of the
+     cut, and B 100+24.
+   - Right: A dissolves to B in cuts.edl, with no effect, as at a speed of 1. NOTES.md says that such
+     a speed "plays as normal, and isn't a change".
+   - Seen: A and the dissolve become FX001, whose work is `speed 100%`. It's the same at 0.99999994.
+     With that first speed on the track, the whole track is one stand-in.
+3. **A reel keeps a `_` for each digit of an image number that's in the middle of the name.** It only
+   affects the reel's spelling.
+   - Input: a clip of a sequence with `name_prefix` `R1_`, `name_suffix` `_v2.exr` and
+     `frame_zero_padding` 4.
+   - Right: `R1__v2`. NOTES.md says that a reel is named after its file, "less any image numbers".
+   - Seen: `R1______v2`, or `R1_________v2` with a padding of 7.
+
+### For the owner to decide
+Each of these follows from README.md or NOTES.md, or may be deliberate. Each was tried, could hurt a
+user, and exits 0 with no warning unless it says otherwise.
+- **`--media` keeps only a clip's first timecode when the rates differ.** Ten minutes from 10:00:00:00
+  in a proxy at 24 end on 10:09:59:08 of an original at 23.976, since that plays in real time. If
+  the two match frame for frame, the last 15 frames that the editor saw are dropped, and 3 of
+  them aren't even among the 12 spare ones. With the rates swapped, a clip that uses a whole take
+  of 2,400 frames is refused.
+- **A drop-frame camera can't be listed as one in an episode at 23.976.** `--drop-frame` is refused
+  there, so its 10:00:00;00 is written as 09:59:24:00. The `offset` is right.
+- **A reel can have another file's name.** `/day1/A.mxf`, `/day2/A.mxf` and `/day1/A_2.mxf` get `A`,
+  `A_2` and `A_2_2`. Scans that are named only by their folders, as `/scan/A001/1001.dpx` is, get
+  `REEL`, `REEL_2` and so on.
+- **A range may miss its first image if a sequence has one for every second frame.** With
+  `--handles 0`, R 101+20 of `R1.[1001-2000x2].dpx` is fetched from offset 101, which is number 1102.
+  The image that's shown there is 1101.
+- **A retime that's exported as a plain `Effect`,** such as one named `Time Remap`, is listed as work,
+  but only its trim's frames are fetched, and its layer has no M2 line.
+- **`--media` fetches the proxy of any clip whose original is null or left out,** provided that one
+  other clip has the key.
+- **effects.csv shows some names in a form that the options don't take.** It writes `@logo` as
+  `'@logo`, and `+grade` as `'+grade`, so that they can't run as formulas. Given those spellings,
+  `--alpha` is refused and `--ignore` does nothing.
