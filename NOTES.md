@@ -1,7 +1,7 @@
 # Notes
 
 ## Open questions
-- Should `--join` fetch hidden footage that lies between two ranges, as under a cutaway on an upper track? Its ticket joins any ranges that are near enough, but rule 3 and SPEC.md say that hidden footage is never requested. For now rule 3 wins, and those two ranges stay apart.
+None.
 
 ## Rules that must always hold
 1. The flat list has exactly the episode's frames, with no gaps, and no overlaps except declared dissolves.
@@ -17,6 +17,9 @@
 11. `--layers` never changes cuts.edl or pulls.csv.
 12. Every frame that's fetched without `--join` is fetched with it, and no frame is fetched twice.
 13. `--join` changes only pulls.csv and the summary's count of ranges.
+14. `--join` never adds a hidden frame, even under a cutaway.
+15. A clip that's trimmed by its proxy's timecode starts there in the original.
+16. A timeline that's accepted without `--layers` is accepted with it.
 
 ## Other rules
 - A track is picture if its `kind` is "Video", in any case, or is blank. Any other, such as sound or subtitles, shows nothing.
