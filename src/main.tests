@@ -5,7 +5,8 @@ import server/scenarios {
 }
 import ./otio_samples {
   at_speed, clip, disabled, effect, episode, gap, generator, having, images, media, movie, object,
-  proxied_clip, range, stack, track, transition, trimmed, untrimmed_clip, with_effects,
+  proxied_clip, range, range_of, stack, time, track, transition, trimmed, untrimmed_clip,
+  with_effects,
 }
 
 fn with_timeline(timeline: Str, scene: fn()) {
@@ -240,6 +241,58 @@ test "--media follows each clip that has that reference to it" with scenarios {
   })
 }
 
+const ntsc_24 = 24_000.0 / 1001.0
+const ntsc_30 = 30_000.0 / 1001.0
+
+fn proxied_shot(proxy: Str, original: Str, start: Str, length: Str) -> Text {
+  having(proxied_clip("A", proxy, original), "\"source_range\":{range_of(start, length)}")
+}
+
+test "--media keeps a clip's timecode even if its proxy gives no rate" with scenarios {
+  original = movie("A.mxf", range(860_000, 10_000, ntsc_24))
+  proxies = [
+    movie("q.mxf", "null"),
+    object("MissingReference.1", []),
+    movie("p.mxf", range(860_000, 10_000)),
+  ]
+  shots = proxies.map(proxy => proxied_shot(proxy, original, time(864_000.0), time(48.0)))
+  with_timeline(episode([track(shots)]), () => {
+    expect run_command("in.otio out --media original --handles 0").stdout
+      == "144 frames at 24 fps, 3 events, 3 effects to rebuild, 1 range to fetch\n"
+    expect pulled() == ["A,A.mxf,23.976,10:00:00:00,10:00:01:23,4000,47,0,0"]
+  })
+}
+
+test "--media finds a non-drop proxy's timecode in a drop-frame original" with scenarios {
+  proxy = movie("p.mxf", range(1_070_000, 20_000, 30.0))
+  original = movie("A.mxf", range(1_070_000, 20_000, ntsc_30))
+  length = time(60.0, ntsc_30)
+  shots = [
+    proxied_shot(proxy, original, time(1_080_000.0, 30.0), length),
+    proxied_shot(original, original, time(1_078_980.0, ntsc_30), length),
+    proxied_shot(proxy, original, time(1_081_800.0, 30.0), length),  // 10:01:00;00 is skipped.
+  ]
+  with_timeline(episode([track(shots)], 107_892, ntsc_30), () => {
+    expect run_command("in.otio out --drop-frame --media original --handles 0").stdout
+      == "180 frames at 29.970 fps, 2 events, 0 effects to rebuild, 2 ranges to fetch\n"
+    expect pulled() == [
+      "A,A.mxf,29.970,10:00:00;00,10:00:04;00,8920,120,0,0",
+      "A,A.mxf,29.970,10:01:00;02,10:01:02;02,10720,60,0,0",
+    ]
+  })
+}
+
+test "--media finds a drop-frame proxy's timecode in a non-drop original" with scenarios {
+  proxy = movie("p.mxf", range(1_078_920, 750, ntsc_30))
+  original = movie("A.mxf", range(864_000, 600, ntsc_24))
+  cut = proxied_shot(proxy, original, time(1_078_920.0, ntsc_30), time(60.0, ntsc_30))
+  with_timeline(episode([track([cut])], 107_892, ntsc_30), () => {
+    expect run_command("in.otio out --drop-frame --media original --handles 0").stdout
+      == "60 frames at 29.970 fps, 1 event, 1 effect to rebuild, 1 range to fetch\n"
+    expect pulled() == ["A,A.mxf,23.976,10:00:00:00,10:00:02:00,0,48,0,0"]
+  })
+}
+
 test "--media has to name a reference that a clip has" with scenarios {
   with_timeline(edited_with_proxies(), () => {
     expect run_command("in.otio out --media orignal --alpha shot") == CommandResult {
@@ -463,7 +516,7 @@ test "an M2 line multiplies all the speeds, and rounds halves away from zero" wi
 test "an M2 line counts the recording's frames for each second of timecode" with scenarios {
   (rate, factor, speed) =
     each((23.976, -1.0, "-024.0"), (25.0, 2.0, "050.1"), (47.952, 0.5, "024.0"))
-  trim = otio_samples.range_of(otio_samples.time(0.0, rate), otio_samples.time(1.0, 23.976))
+  trim = range_of(time(0.0, rate), time(1.0, 23.976))
   filmed = untrimmed_clip("A", movie("A.mxf", range(0, 100, rate)))
   with_timeline(
     episode([at_speed(having(filmed, "\"source_range\":{trim}"), factor)], 0, 23.976),
@@ -685,7 +738,7 @@ test "a joined range has the spare frames of its first and last parts" with scen
 test "--join counts the recording's own frames" with scenarios {
   filmed = untrimmed_clip("H", movie("file:///cam/H.mxf", range(1000, 1000, 48.0)))
   shots = [1100.0, 1200.0, 1299.0].map(start => {
-    trim = otio_samples.range_of(otio_samples.time(start, 48.0), otio_samples.time(24.0))
+    trim = range_of(time(start, 48.0), time(24.0))
     having(filmed, "\"source_range\":{trim}")
   })
 
