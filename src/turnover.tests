@@ -26,11 +26,17 @@ fn random_setup(edit rng: random.Rng, handles: Length) -> Setup {
 
 fn number(text: Str) -> Int { text.to_int() else panic("that isn't a number") }
 
-// The frame of a reel that a timecode names. The episode itself is the reel "".
-fn Setup.source(self, reel: Str, timecode: Str) -> Int {
-  rate = @rates.of_reel(reel)
+// Whether the lists write a reel's timecode as drop-frame. The episode itself is the reel "".
+fn Setup.drops(self, reel: Str) -> Bool {
   is_episode = reel == "" or reel == "AX" or reel.starts_with("FX")
-  drops = @is_drop_frame and has_drop_frame(rate) and (is_episode or not @has_non_drop_cameras)
+  @is_drop_frame
+    and has_drop_frame(@rates.of_reel(reel))
+    and (is_episode or not @has_non_drop_cameras)
+}
+
+// The frame of a reel that a timecode names.
+fn Setup.source(self, reel: Str, timecode: Str) -> Int {
+  (rate, drops) = (@rates.of_reel(reel), @drops(reel))
   expect timecode.contains(";") == drops
   [hours, minutes, seconds, frames] =
     timecode.replace(";", ":").split(':').map(number) else panic("that isn't a timecode")
@@ -560,6 +566,104 @@ test "--media is refused just when no clip of picture has that reference" {
   }
 
   expect 30 < refused < 270
+}
+
+// The reel D's timecode for this frame of this second, or the next one if drop-frame skips it.
+fn Setup.timecode(self, second: Int, frame: Int) -> Text {
+  is_short = @drops("D") and second % 60 == 0 and second % 600 != 0
+  counted = if is_short { max(frame, @rates.other.base / 15) } else { frame }
+  clock = [second / 3600, second / 60 % 60, second % 60].map(part => part.zero_pad(2)).join(":")
+  "{clock}{if @drops("D") { ";" } else { ":" }}{counted.zero_pad(2)}"
+}
+
+// The frame of the reel D that has this timecode, some days after the one that it's counted from.
+fn Setup.frame_on(self, day: Int, timecode: Str) -> Int {
+  day * @source("D", @timecode(86_400, 0)) + @source("D", timecode)
+}
+
+// How a clip says where it starts in its proxy. The last two have no trim.
+type Opening = trimmed(proxy: Text) | first_frame | last_frame
+
+// A clip that starts on this frame of its proxy, and lasts for three frames of the episode.
+fn Opening.clip(self, rates: Rates, frame: Int, original: Str) -> Text {
+  rate = rates.other.per_second()
+  length = 3.0 * rate / rates.episode.per_second()
+  start = if self is :last_frame { F64(frame + 1) - length } else { F64(frame) }
+  used = otio_samples.range_of(otio_samples.time(start, rate), otio_samples.time(length, rate))
+  if self is :trimmed(proxy) {
+    shot = otio_samples.proxied_clip("shot", proxy, original)
+    return otio_samples.at_speed(otio_samples.having(shot, "\"source_range\":{used}"), 2.0)
+  }
+
+  shot = otio_samples.proxied_clip("shot", otio_samples.movie("P.mov", used), original)
+  otio_samples.at_speed(shot, if self is :last_frame { -1.0 } else { 2.0 })
+}
+
+fn random_opening(edit rng: random.Rng, rate: FrameRate) -> Opening {
+  proxies: List<Text> = [
+    otio_samples.media("P", rate.per_second()),
+    otio_samples.movie("P.mov", "null"),
+    otio_samples.images(1, "null", rate: rate.per_second()),
+    otio_samples.object("MissingReference.1", []),
+    "null",
+  ]
+  match rng.below(4) {
+    0 => :first_frame
+    1 => :last_frame
+    else => :trimmed(proxies[rng.below(proxies.size)])
+  }
+}
+
+// Most start near the turn of a minute, where drop-frame timecode may skip.
+test "a clip starts on the same timecode in its original as in its proxy, as the lists write each" {
+  set_time_limit(120s)
+  var counted_apart = 0, skipped = 0
+  for seed in 0..6000 {
+    var rng = random.new(u64(seed))
+    var camera = random_setup(edit rng, 0)
+    if seed % 4 > 0 {
+      camera.rates.episode = FrameRate { base: 30 + 30 * rng.below(2), is_ntsc: true }
+      camera.is_drop_frame = true
+      camera.has_non_drop_cameras = seed % 4 == 1
+    }
+
+    proxy = Setup { ..camera, rates: Rates { ..camera.rates, other: model.random_rate(edit rng) } }
+    (from, to) = (proxy.rates.other, camera.rates.other)
+    (day, second) =
+      (rng.below(3) - 1, 60 * rng.below(1440) + [0, 0, 59, rng.below(60)][rng.below(4)])
+    cut_at =
+      proxy.timecode(second, [rng.below(5), from.base - 1, rng.below(from.base)][rng.below(3)])
+    opening = random_opening(edit rng, from)
+
+    // Played back from its end, it starts on the last frame that the proxy has any of.
+    part = number(cut_at.last_bytes(2))
+    frame = if opening is :last_frame {
+      ((part + 1) * to.base).ceil_div(from.base) - 1
+    } else {
+      part * to.base / from.base
+    }
+
+    wanted = camera.timecode(second, frame)
+    recorded = otio_samples.range(camera.frame_on(day, wanted) - 10_000, 20_000, to.per_second())
+    shot =
+      opening.clip(proxy.rates, proxy.frame_on(day, cut_at), otio_samples.movie("D.mov", recorded))
+    lists = prepare(
+      otio_samples.episode([shot], camera.start, camera.rates.episode.per_second()),
+      Choices {
+        handles: 0,
+        is_drop_frame: camera.is_drop_frame,
+        has_non_drop_cameras: camera.has_non_drop_cameras,
+        hints: Hints { media: "original" },
+      },
+    )
+    [_, row] = csv.rows(lists.effects, ',') else panic("the clip is the only effect")
+    expect row[7] == wanted
+    expect camera.record(row[1]) == 0 and camera.record(row[2]) == 3
+    if proxy.drops("D") != camera.drops("D") { counted_apart += 1 }
+    if number(wanted.last_bytes(2)) != frame { skipped += 1 }
+  }
+
+  expect counted_apart > 500 and skipped > 20
 }
 
 // 20 frames of images, which are numbered from `first`, and have one for every `step` frames.
