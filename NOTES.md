@@ -30,7 +30,8 @@ None.
 - Timecode starts again at midnight, so an episode or a recording of 24 hours or more is refused.
 - A recording is known by its URL, as it's spelled. Two clips that give one URL different rates or available ranges are refused.
 - A reference that isn't followed only gives a clip its times. It needn't meet the rules for a recording, and takes no reel's name. A clip with no trim needs an `available_range` in its active reference, even with `--media`.
-- `--media` keeps a clip's timecode, and not its time in seconds, so 10:00:00:00 in a proxy at 24 is 10:00:00:00 in a recording at 23.976. But a start that's written in seconds, or not at the active reference's rate, is taken in real time.
+- `--media` keeps a clip's timecode, and not its time in seconds, so 10:00:00:00 in a proxy at 24 is 10:00:00:00 in a recording at 23.976. If the active reference gives no rate, the start's own rate is taken for it. But a start that's written in seconds, at a rate that has no timecode, or not at a rate that the active reference gives, is taken in real time.
+- Both of those timecodes are counted as the lists would write them, so `--drop-frame` may change which frames `--media` fetches. Within a second, frames convert in proportion. If drop-frame skips the timecode, the clip starts at the beginning of the next one that exists, even if it plays backward.
 - A clip with a single `media_reference` has no key, not even DEFAULT_MEDIA, and a key whose value is null counts as missing.
 - A sequence of images is known by its path and its numbers, and plays at its own `rate`. The lists write it as `R1.[1001-1100].dpx`, or with `[1001-1100x2]` if it has an image for every second frame. An `offset` counts frames from the first number.
 - A reel is named after its file, less any image numbers, with `_` for all but letters and digits, and `_2` and so on if the name is reserved, or is taken by an earlier clip, even a hidden one.

@@ -26,7 +26,7 @@ An "out" is the frame after the last one, but `last_frame` is the last one shown
 | `--opaque NAME` | Says that an effect or a generator fills the frame. Otherwise each is taken to be see-through, and the footage under it is fetched. |
 | `--ignore NAME` | Leaves out an effect or a generator, such as a temporary grade or a burn-in. |
 | `--alpha NAME` | Says that the clips with this name are partly transparent, as a logo is. |
-| `--media NAME` | Follows each clip to its media reference with this key, such as the camera's original, if it has one. Otherwise a clip is followed to its active reference, which may be a proxy. The clip keeps its place, length and source timecodes, and the recording that's followed gives the reel, rate and available range. If it's given twice, only the last counts. |
+| `--media NAME` | Follows each clip to its media reference with this key, such as the camera's original, if it has one. Otherwise a clip is followed to its active reference, which may be a proxy. The clip keeps its place, length and first source timecode, and the recording that's followed gives the reel, rate and available range. If it's given twice, only the last counts. |
 | `--drop-frame` | Writes drop-frame timecode, at 29.97 or 59.94. |
 | `--non-drop-cameras` | With `--drop-frame`, writes the source timecodes of recordings and black as non-drop, in every list. Record, stand-in and `AX` timecodes stay the episode's. The EDL's first FCM line is the episode's, and another goes directly before each edit line whose source is counted otherwise than the last one says. |
 | `--layers` | Also writes layer1.edl, layer2.edl and so on, with the shots inside the effects. See below. |
@@ -73,6 +73,12 @@ effects.csv gains a last column, `layer`, and the summary ends as in `, 2 layers
   with a speed ramp or no `available_range` keeps apart all the ranges of each file that it names.
   The search looks at each frame that a nest plays or passes over, even a hidden nest, which takes
   about 5 seconds for a billion frames, or for 1,000 frames in 1,000 nests of two layers each.
+- **`--media` keeps only a clip's first timecode.** The clip plays in real time from there, so a long
+  take at another rate ends on another timecode. Ten minutes from 10:00:00:00 in a proxy at 24 end on
+  10:09:59:08 of an original at 23.976.
+- **Non-drop cameras need `--non-drop-cameras` to be matched rightly.** The file doesn't say how a
+  camera counted. With just `--drop-frame`, `--media` takes every proxy and original at 29.97 or
+  59.94 to be drop-frame, which for a non-drop one is 3.6 seconds off for each hour since midnight.
 - **A reversed item starts at its trim's `start_time`,** and plays back from there. With no trim, it
   plays back from its last frame. If an exporter means the trim to be played from its end, the wrong
   frames are fetched.

@@ -3,15 +3,13 @@ import ./recording { Recording }
 import ./timecode { Counter, Rate }
 
 // `rate` and `start` are the episode's.
-pub data Clocks { rate: Rate, start: Int, prefers_drop_frame: Bool, has_non_drop_cameras: Bool }
+pub data Clocks { rate: Rate, start: Int, prefers_drop_frame: Bool, has_drop_frame_cameras: Bool }
 
 // Counts the frames of the episode.
 pub fn Clocks.counter(self) -> Counter { Counter(@rate, @prefers_drop_frame) }
 
 // Counts the frames of a recording, or of black, at this rate.
-pub fn Clocks.source_counter(self, rate: Rate) -> Counter {
-  Counter(rate, @prefers_drop_frame and not @has_non_drop_cameras)
-}
+pub fn Clocks.source_counter(self, rate: Rate) -> Counter { Counter(rate, @has_drop_frame_cameras) }
 
 pub fn Clocks.record(self, frame: Int) -> Text { @counter().timecode(@start + frame) }
 

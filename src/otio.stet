@@ -15,7 +15,12 @@ import ./timeline {
 // The most that the JSON library allows.
 const max_json_depth = 10_000
 
-pub fn read(source: [u8], hints: Hints = Hints {}) -> Timeline {
+// `has_drop_frame_cameras` says how the lists count a recording's timecode, as it does in Clocks.
+pub fn read(
+  source: [u8],
+  hints: Hints = Hints {},
+  has_drop_frame_cameras: Bool = false,
+) -> Timeline {
   // The lists name a recording by its reel, so no two may have the same one.
   claim if succeeds {
     every one: Frozen<Recording>, other: Frozen<Recording> {
@@ -41,7 +46,7 @@ pub fn read(source: [u8], hints: Hints = Hints {}) -> Timeline {
       else fail start_time.error("is needed in frames, since no clip gives the frame rate")
   }
 
-  var reader = Reader { rate, hints, catalog: Catalog() }
+  var reader = Reader { rate, hints, has_drop_frame_cameras, catalog: Catalog() }
   root = reader.item(tracks, "", "")
   if root.length >= Counter(rate, true).frames_in_day() {
     fail tracks.error("must last less than 24 hours, or timecodes would repeat")
@@ -107,7 +112,13 @@ fn unseen_length(node: Node, rate: Rate) -> F64 {
 }
 
 // `rate` is the episode's.
-type Reader { rate: Rate, hints: Hints, catalog: Catalog, label_count: Int = 0 }
+type Reader {
+  rate: Rate,
+  hints: Hints,
+  has_drop_frame_cameras: Bool,
+  catalog: Catalog,
+  label_count: Int = 0,
+}
 
 fn Reader.label(edit self, place: Str, name: Str, treatment: Treatment) -> Frozen<Label> {
   @label_count += 1
@@ -166,7 +177,7 @@ fn Reader.item(edit self, node: Node, place: Str, name: Str) -> Item {
   }
 
   (start, head) = if content is :recording(_) {
-    clip_start(node, content_rate, treatment.speed)
+    @followed_start(node, content_rate, treatment.speed)
   } else {
     nest_start(node, @rate, length, treatment.speed)
   }
@@ -187,25 +198,42 @@ fn nest_start(nest: Node, rate: Rate, length: Length, speed: F64) -> (Position, 
   (if speed < 0.0 { length - 1 } else { 0 }, 0.0)
 }
 
-// The same for a clip, in frames of the recording that it's followed to, which is at `rate`.
-fn clip_start(clip: Node, rate: Rate, speed: F64) -> (Position, F64) {
+// The same for a clip, in frames at `rate`, once it's moved on by `shift` of them.
+fn clip_start(clip: Node, rate: Rate, speed: F64, shift: F64 = 0.0) -> (Position, F64) {
   range = used_range(clip)
-  start_time = range.at("start_time")
-  counted = Rate { ..rate, is_ntsc: timecode_rate(clip, start_time)?.is_ntsc else rate.is_ntsc }
   if speed < 0.0 and not clip.at("source_range").has_value() {
-    return (otio_time.last_frame(range, counted), 0.0)
+    return (otio_time.last_frame(range, rate, shift), 0.0)
   }
 
-  otio_time.position_within(start_time, counted)
+  otio_time.position_within(range.at("start_time"), rate, shift)
 }
 
-// A time that counts frames of the clip's active media is a timecode, which the clip keeps in any
-// recording. Taken in real time, 10:00:00:00 at 24 would be 36 seconds off at 23.976. Returns none
-// for any other time, such as one in seconds.
-fn timecode_rate(clip: Node, time: Node) -> Rate? {
-  if otio_time.is_in_seconds(time) { return none }
-  rate = recording_rate(active_media(clip)) catch _ { return none }
-  if Rate.of(time.at("rate").float()) == rate { rate } else { none }
+// Where a clip starts in the recording that it's followed to, which is at `rate`. It keeps its
+// timecode there. Taken in real time, 10:00:00:00 at 24 would be 36 seconds off at 23.976.
+fn Reader.followed_start(self, clip: Node, rate: Rate, speed: F64) -> (Position, F64) {
+  own_rate = timecode_rate(clip) else rate
+  if own_rate == rate { return clip_start(clip, rate, speed) }
+
+  // Once the skipped timecodes are counted too, a second has `base` numbers at either rate.
+  (frame, _) = clip_start(clip, own_rate, speed)
+  skipped = Counter(own_rate, @has_drop_frame_cameras).number_of(frame) - frame
+  shift = F64(skipped * rate.base) / F64(own_rate.base)
+  (number, head) = clip_start(clip, Rate { ..own_rate, base: rate.base }, speed, shift)
+
+  counter = Counter(rate, @has_drop_frame_cameras)
+  start = counter.frame_of(number)
+  (start, if counter.number_of(start) == number { head } else { 0.0 })
+}
+
+// A start that counts frames of the clip's active media is a timecode at that rate. If that media
+// gives no rate, the start's own stands for it. Returns none for any other, such as one in seconds.
+fn timecode_rate(clip: Node) -> Rate? {
+  start_time = used_range(clip).at("start_time")
+  if otio_time.is_in_seconds(start_time) { return none }
+  rate = try Rate.of(start_time.at("rate").float())
+  rated = rate_holder(active_media(clip)) catch _ { return rate }
+  given = rated.at("rate").as_float() else return rate
+  if Rate.of(given) == rate { rate } else { none }
 }
 
 fn ramped(content: Content) -> Content {
@@ -302,7 +330,7 @@ fn Reader.recording(edit self, media: Node) -> Content {
 
   range = media.at("available_range")
   if not range.has_value() { return :unusable(:unknown_extent, [name]) }
-  rate = recording_rate(media)
+  rate = otio_time.frame_rate(rate_holder(media))
   frames = otio_time.span(range, rate)
   if frames.length() >= Counter(rate, true).frames_in_day() {
     fail range.error("must last less than 24 hours, or timecodes would repeat")
@@ -320,11 +348,10 @@ fn Reader.recording(edit self, media: Node) -> Content {
   :recording(recording)
 }
 
-fn recording_rate(media: Node) -> Rate {
+// The part of a media reference whose `rate` is its recording's.
+fn rate_holder(media: Node) -> Node {
   has_own_rate = schema(media) == "ImageSequenceReference" and media.at("rate").has_value()
-  otio_time.frame_rate(
-    if has_own_rate { media } else { media.at("available_range").at("duration") }
-  )
+  if has_own_rate { media } else { media.at("available_range").at("duration") }
 }
 
 // The path of a sequence of images, with `numbers` where each has its number.

@@ -102,10 +102,25 @@ test "a trim that doesn't count the proxy's frames is taken in real time" {
   (proxy, start) = each(
     (media("P"), time(864_000.0, ntsc)),
     (media("P", 1.0), time(36_036.0, 1.0)),
-    ("null", time(864_864.0)),
+    (media("P", 12.5), time(864_864.0)),
+    ("null", time(36_036.0, 1.0)),
+    ("null", time(450_450.0, 12.5)),
   )
   trim = "\"source_range\":{range_of(start, time(1.0))}"
   expect frames(episode([having(proxied_clip("A", proxy, original), trim)]), originals) == "A864000"
+}
+
+// 10:01:00:01 at 60 is halfway through 10:01:00;00, which is skipped, and :05 through 10:01:00;02.
+test "a clip starts partway through a frame of its original, unless that timecode is skipped" {
+  (start, shown) = each((2_163_601.0, [0, 0, 1]), (2_163_605.0, [0, 1, 1]))
+  original = movie("A.mov", range(1_080_720, 100, 29.97))
+  trim = "\"source_range\":{range_of(time(start, 60.0), time(3.0, 59.94))}"
+  file = episode([having(proxied_clip("A", "null", original), trim)], 0, 59.94)
+  root = read(file, originals, has_drop_frame_cameras: true).root
+  for frame in 0..3 {
+    expect picture.of_item(root, frame) is :layer(_, :footage(footage))
+      and footage.frame == 1_080_720 + shown[frame]
+  }
 }
 
 test "the rules for a recording apply to the one that's followed, and not to the proxy" {

@@ -27,9 +27,10 @@ pub fn position(time: Node, rate: Rate) -> Position {
   whole
 }
 
-// Returns the frame that a time falls in, and how much of that frame has passed.
-pub fn position_within(time: Node, rate: Rate) -> (Position, F64) {
-  exact = frames(time, rate)
+// Returns the frame that a time falls in, once it's moved on by `shift` frames, and how much of
+// that frame has passed.
+pub fn position_within(time: Node, rate: Rate, shift: F64 = 0.0) -> (Position, F64) {
+  exact = frames(time, rate) + shift
   whole = (exact + tolerance).floor().to_int(-max_frames, max_frames)
     else fail time.error("is out of range")
   (whole, max(exact - F64(whole), 0.0))
@@ -60,9 +61,9 @@ pub fn span(range: Node, rate: Rate) -> Span {
   Span { start, end: start + length(range.at("duration"), rate) }
 }
 
-// Returns the last frame that a range has any of.
-pub fn last_frame(range: Node, rate: Rate) -> Position {
-  end = frames(range.at("start_time"), rate) + frames(range.at("duration"), rate)
+// Returns the last frame that a range has any of, once it's moved on by `shift` frames.
+pub fn last_frame(range: Node, rate: Rate, shift: F64) -> Position {
+  end = frames(range.at("start_time"), rate) + frames(range.at("duration"), rate) + shift
 
   // Each of the two times may have been rounded up.
   (end - 2.0 * tolerance).floor().to_int(-max_frames, max_frames)

@@ -48,14 +48,27 @@ fn Counter.frames_in_ten_minutes(self) -> Int { 600 * @base - 9 * @skipped }
 
 pub fn Counter.frames_in_day(self) -> Int { 144 * @frames_in_ten_minutes() }
 
+// A frame's timecode as one number, which counts the skipped timecodes too, and runs past midnight.
+pub fn Counter.number_of(self, frame: Int) -> Int {
+  tens = frame.floor_div(@frames_in_ten_minutes())
+  rest = frame.floor_mod(@frames_in_ten_minutes())
+  short_minutes = 9 * tens + max(rest - @skipped, 0) / (60 * @base - @skipped)
+  frame + short_minutes * @skipped
+}
+
+// Returns the frame whose timecode has this number, or the next one if that number is skipped.
+pub fn Counter.frame_of(self, number: Int) -> Int {
+  claim @number_of(result - 1) < number <= @number_of(result)
+
+  minutes = number.floor_div(60 * @base)
+  short_minutes = minutes - minutes.floor_div(10)
+  first = minutes * 60 * @base + if minutes.floor_mod(10) == 0 { 0 } else { @skipped }
+  max(number, first) - short_minutes * @skipped
+}
+
 // Returns the timecode of a frame that's counted from midnight. It starts again after 24 hours.
 pub fn Counter.timecode(self, frame: Int) -> Text {
-  of_day = frame.floor_mod(@frames_in_day())
-  tens = of_day / @frames_in_ten_minutes()
-  rest = of_day % @frames_in_ten_minutes()
-  short_minutes = 9 * tens + max(rest - @skipped, 0) / (60 * @base - @skipped)
-  number = of_day + short_minutes * @skipped
-
+  number = @number_of(frame.floor_mod(@frames_in_day()))
   seconds = number / @base
   clock = [seconds / 3600, seconds / 60 % 60, seconds % 60].map(part => part.zero_pad(2)).join(":")
   separator = if @is_drop_frame() { ";" } else { ":" }

@@ -31,7 +31,8 @@ pub data Turnover { cuts: Text, pulls: Text, effects: Text, layers: List<Text>, 
 pub data Refusal { reasons: List<Text> }
 
 pub fn prepare(source: [u8], choices: Choices) -> Turnover {
-  episode = otio.read(source, choices.hints) catch e {
+  has_drop_frame_cameras = choices.is_drop_frame and not choices.has_non_drop_cameras
+  episode = otio.read(source, choices.hints, has_drop_frame_cameras) catch e {
     fail match e {
       UnknownNames { reasons } => Refusal { reasons: reasons.map(printf.replace_control_chars) }
       json.Error(error) => Refusal { reasons: ["{error}"] }
@@ -46,7 +47,7 @@ pub fn prepare(source: [u8], choices: Choices) -> Turnover {
     rate: episode.rate,
     start: episode.start,
     prefers_drop_frame: choices.is_drop_frame,
-    has_non_drop_cameras: choices.has_non_drop_cameras,
+    has_drop_frame_cameras,
   }
 
   Choices { handles, max_gap, .. } = choices
