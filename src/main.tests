@@ -677,6 +677,37 @@ test "a cut is only rejoined within one effect and layer, and outside treated ne
   })
 }
 
+test "a dissolve of no frames under a title is a cut" with scenarios {
+  story = track([shot("A", 1100, 24), transition(0, 0), shot("B", 1200, 24)])
+  with_timeline(episode([story, track([generator("Title", 48)])]), () => {
+    expect run_command("in.otio out --layers") == CommandResult {
+      stdout: "48 frames at 24 fps, 1 event, 1 effect to rebuild, 2 ranges to fetch, 2 layers with 3 events\n",
+    }
+  })
+}
+
+test "a dissolve of no frames is a cut after black too, and is rejoined if it's needless"
+    with scenarios {
+  cut = transition(0, 0)
+  story = track([generator("black", 24), cut, shot("A", 1100, 12), cut, shot("A", 1112, 12)])
+  with_timeline(episode([story, track([generator("Title", 48)])]), () => {
+    expect run_command("in.otio out --layers").stdout
+      == "48 frames at 24 fps, 1 event, 1 effect to rebuild, 1 range to fetch, 2 layers with 3 events\n"
+    expect read_file("out/layer1.edl") == """
+      TITLE: Pilot layer 1
+      FCM: NON-DROP FRAME
+
+      001  BL       V     C        00:00:00:00 00:00:01:00 01:00:00:00 01:00:01:00
+      * PART OF: FX001
+
+      002  A        V     C        00:00:45:20 00:00:46:20 01:00:01:00 01:00:02:00
+      * FROM CLIP NAME: A.mxf
+      * PART OF: FX001
+
+      """
+  })
+}
+
 test "whatever fails, the layers are saved with the other lists or not at all" with scenarios {
   with_timeline(title_over_key(), () => check_all_or_nothing("in.otio out --layers"))
 }
