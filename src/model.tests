@@ -272,11 +272,19 @@ fn Cut.kind(self) -> Str {
   if @is_wipe { "Wipe" } else { "SMPTE_Dissolve" }
 }
 
+// Half of the cuts also get a transition of no frames, before or after any that they have.
 fn Cut.otio(self) -> List<Text> {
   var written = List<Text>()
+  rate = @item.rates.episode.per_second()
   if @before + @after > 0 {
-    rate = @item.rates.episode.per_second()
     written.push(named(otio_samples.transition(@before, @after, @kind(), rate), @name()))
+  }
+
+  match (@item.start + @item.length).floor_mod(6) {
+    0 => written.insert(0, otio_samples.transition(0, 0, "SMPTE_Dissolve", rate))
+    1 => written.push(otio_samples.transition(0, 0, "SMPTE_Dissolve", rate))
+    2 => written.push(otio_samples.transition(0, 0, "Wipe", rate))
+    else => {}
   }
 
   if not @is_implied { written.push(@item.otio()) }

@@ -135,6 +135,9 @@ pub type Track {
   }
   claim every transition in @transitions { transition.fits(@slots, @length) }
 
+  // A transition of no frames is a cut, so nothing that reads a track can tell the two apart.
+  claim every transition in @transitions { transition.frames.start < transition.frames.end }
+
 pub data Slot { start: Length, item: Item }
 
 pub spec fn Slot.end(self) -> Int { @start + @item.length }
