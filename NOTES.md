@@ -39,6 +39,7 @@ None.
 - A track counts as a nest, and a nest plays backward if its own speed is negative, whatever those around it do. Before its first frame it hides nothing, so a refusal also names any flawed item under it.
 - A dissolve is simple if all of it is seen, and each side is black or one unbroken run of footage with no effects. A fade on an upper track is a dissolve with what's under it.
 - Any transition between two opaque clips is opaque. One that's longer than the clips beside it, or overlaps another, is refused.
+- A transition of no frames, of any kind, is a cut, and every list is as if it weren't there. So it may share its cut with another transition.
 - A transition that runs past its track's end makes the track longer. What comes before a track's start is never seen, and adds nothing to its length.
 - An effect's stand-in has the episode's timecode as its source timecode. A new effect starts wherever two frames have no item in common.
 - An effect on a gap adjusts the tracks under it, and never hides them. A generator of the kind "black" is plain black.

@@ -135,7 +135,7 @@ pub type Track {
   }
   claim every transition in @transitions { transition.fits(@slots, @length) }
 
-  // A transition of no frames is a cut, so nothing that reads a track can tell the two apart.
+  // A transition of no frames is a cut, and is left out.
   claim every transition in @transitions { transition.frames.start < transition.frames.end }
 
 pub data Slot { start: Length, item: Item }
@@ -195,6 +195,7 @@ pub fn Track.add_transition(
   before: Length,
   after: Length,
 ) {
+  if before + after == 0 { return }
   frames = Span { start: @length - before, end: @length + after }
   if @slots.last() is some(slot) and frames.start < slot.start { fail Misfit.no_room }
   if @transitions.last() is some(last) {
