@@ -807,6 +807,18 @@ test "--join never fetches footage that an opaque clip hides" with scenarios {
   })
 }
 
+test "--join never fetches hidden images, even if their clip has no available_range"
+    with scenarios {
+  scan = untrimmed_clip("R", images(1001, range(0, 1000)))
+  unmeasured = trimmed(untrimmed_clip("R", images(1001, "null")), 150, 20)
+  story = track([trimmed(scan, 100, 20), trimmed(scan, 200, 20)])
+  with_timeline(episode([track([unmeasured]), story]), () => {
+    expect run_command("in.otio out --join 100").stdout
+      == "40 frames at 24 fps, 2 events, 0 effects to rebuild, 2 ranges to fetch\n"
+    expect fetched() == "R188+44 R1188+44"
+  })
+}
+
 test "a name can't add a line to the EDL" with scenarios {
   with_timeline(two_tracks().replace("Pilot", `a\nb`).replace("A.mov", "A%0A999.mov"), () => {
     expect run_command("in.otio out").exit_code == 0
