@@ -706,3 +706,68 @@ test "pulls.csv names just the images that are needed, whatever else has their n
   lists = prepare(file, Choices { handles: 0 })
   expect fetched_images(lists.pulls) == Set.of(one.needed(0) + other.needed(start))
 }
+
+// What a sequence of images is called, apart from its numbers.
+data ScanName { folder: Text, prefix: Text, padding: Int, suffix: Text }
+
+// The same name, or one that differs in one part.
+fn ScanName.varied(self, edit rng: random.Rng) -> ScanName {
+  match rng.below(8) {
+    0 => ScanName { ..self, folder: "/other" }
+    1 => ScanName { ..self, prefix: "R2." }
+    2 => ScanName { ..self, padding: [3, 5][rng.below(2)] }
+    3 => ScanName { ..self, suffix: ".exr" }
+    else => self
+  }
+}
+
+// A clip with no trim. Its folder may be written with or without a slash.
+fn ScanName.clip(self, edit rng: random.Rng, first: Int, available: Str) -> Text {
+  folder = "{@folder}{["", "/"][rng.below(2)]}"
+  media = otio_samples.object("ImageSequenceReference.1", [
+    "\"target_url_base\":\"{folder}\",\"name_prefix\":\"{@prefix}\",\"name_suffix\":\"{@suffix}\"",
+    "\"frame_zero_padding\":{@padding},\"start_frame\":{first},\"available_range\":{available}",
+  ])
+  otio_samples.untrimmed_clip("scan", media)
+}
+
+// How the lists write its 100 images from `first`. From 1001, a padding of 3 looks like one of 4.
+fn ScanName.location(self, first: Int) -> Text {
+  "{@folder}/{@prefix}[{first.zero_pad(@padding)}-{(first + 99).zero_pad(@padding)}]{@suffix}"
+}
+
+test "hidden images with no range keep apart each sequence with their name, and no other" {
+  usual = ScanName { folder: "/scans", prefix: "R1.", padding: 4, suffix: ".dpx" }
+  for seed in 0..1000 {
+    var rng = random.new(u64(seed))
+    name = usual.varied(edit rng)
+    unmeasured = otio_samples.trimmed(name.clip(edit rng, [1, 1001][rng.below(2)], "null"), 30, 5)
+    ramp = otio_samples.object("TimeEffect.1", [])
+    nest = otio_samples.stack([unmeasured])
+    choice = rng.below(4)
+    lower = [
+      unmeasured,
+      nest,
+      otio_samples.with_effects(nest, [ramp]),
+      otio_samples.disabled(nest),
+    ][choice]
+
+    // Each sequence that's seen has two ranges to fetch, or one if they're joined.
+    var shots = List<Text>(), wanted = Map<Text, Int>()
+    for _ in 0..4 {
+      (own, first) = (usual.varied(edit rng), [1, 1001, 5001][rng.below(3)])
+      whole = own.clip(edit rng, first, otio_samples.range(0, 100))
+      shots.append([otio_samples.trimmed(whole, 10, 5), otio_samples.trimmed(whole, 50, 5)])
+      edit count = wanted.get_or_insert(own.location(first), 1)
+      if own == name and choice < 3 { count = 2 }
+    }
+
+    file = otio_samples.episode([lower, otio_samples.track(shots)])
+    var counts = Map<Text, Int>()
+    for row in csv.rows(prepare(file, Choices { handles: 0, max_gap: 100 }).pulls, ',')[1..] {
+      counts.increment(row[1])
+    }
+
+    expect counts == wanted
+  }
+}
