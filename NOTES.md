@@ -52,7 +52,7 @@ None.
 - Spare frames lie next to visible ones, so where a clip is partly covered they may run under the cover. A clip that's never seen gets none.
 - Ranges of one recording are fetched as one if they meet or overlap once they have their spare frames, or if at most `--join` frames then lie between them and none of those is hidden.
 - For `--join`, a frame is hidden if a clip plays it under an opaque layer, even in the frames of a nest that fast motion passes over, or skips it between two such frames. What's only trimmed off or disabled isn't hidden.
-- A hidden item whose frames aren't known, because it has a speed ramp or no `available_range`, counts as hiding every frame of each file that it names.
+- A hidden item whose frames aren't known, because it has a speed ramp or no `available_range`, counts as hiding every frame of each file that it names. A clip of images with no `available_range` names each sequence with its folder, prefix, suffix and padding, whatever their numbers.
 - A clip that fades out on an upper track stays above what it fades to, since only the two sides of a transition go by their order on a track.
 - A dissolve to or from an effect on a gap isn't kept. Each side plays through on its own layer.
 - A row that's only the outgoing side of a kept dissolve gets no event of its own, and isn't counted in the summary.

@@ -71,6 +71,7 @@ effects.csv gains a last column, `layer`, and the summary ends as in `, 2 layers
 - **`--join` doesn't fetch hidden footage.** If a take runs on under a cutaway on a higher track, its
   ranges on either side stay apart, unless their spare frames reach all that's hidden. A hidden item
   with a speed ramp or no `available_range` keeps apart all the ranges of each file that it names.
+  Images with no range name each sequence with their folder, prefix, suffix and padding.
   The search looks at each frame that a nest plays or passes over, even a hidden nest, which takes
   about 5 seconds for a billion frames, or for 1,000 frames in 1,000 nests of two layers each.
 - **`--media` keeps only a clip's first timecode.** The clip plays in real time from there, so a long

@@ -2,7 +2,7 @@
 import ./picture
 import ./recording { Recording }
 import ./span { Span }
-import ./timeline { Item, Stack, Track }
+import ./timeline { Item, Sequences, Stack, Track }
 import ./visibility { content_frame, hides, is_between, is_hidden, stack_covers, stays_covered }
 
 const every_frame = Span { start: Int.min_value(), end: Int.max_value() }
@@ -44,14 +44,26 @@ pub fn Hidden.spans_of(self, recording: Frozen<Recording>) -> List<Span> {
   spans.sorted_by(span => span.start)
 }
 
-pub fn find(episode: Item) -> Hidden {
+pub fn find(episode: Item, sequences: Sequences = Map()) -> Hidden {
   claim every recording: Frozen<Recording>, source: Int {
     if is_hidden(episode, recording, source) { result.has(recording, source) }
   }
 
   var found = Hidden()
   found.add_item(episode, 0, episode.length - 1, false)
+  found.add_sequences(sequences)
   found
+}
+
+// A clip of images whose numbers aren't known may play any sequence with its name.
+fn Hidden.add_sequences(edit self, sequences: Sequences) {
+  claim @includes(old self)
+
+  for name, locations in sequences {
+    if @by_file.get(name) is some(spans) and spans.has(every_frame) {
+      for location in locations { @add(location, every_frame) }
+    }
+  }
 }
 
 // Follows the item from the offset `from` to the offset `to`. It `is_covered` if something outside

@@ -9,7 +9,7 @@ import ./recording { Recording }
 import ./speed { Speed }
 import ./timecode { Counter, Rate }
 import ./timeline {
-  Content, Item, Label, Length, Misfit, Position, Stack, Timeline, Track, max_frames,
+  Content, Item, Label, Length, Misfit, Position, Sequences, Stack, Timeline, Track, max_frames,
 }
 
 // The most that the JSON library allows.
@@ -61,7 +61,7 @@ pub fn read(
   }
 
   otio_names.check(tracks, hints)
-  Timeline { name: name_of(top), rate, start, root }
+  Timeline { name: name_of(top), rate, start, root, sequences: reader.sequences }
 }
 
 fn active_media(clip: Node) -> Node {
@@ -117,6 +117,7 @@ type Reader {
   hints: Hints,
   has_drop_frame_cameras: Bool,
   catalog: Catalog,
+  sequences: Sequences = Map(),
   label_count: Int = 0,
 }
 
@@ -345,6 +346,7 @@ fn Reader.recording(edit self, media: Node) -> Content {
 
   recording = @catalog.add(location, rate, frames, named_after: name)
     else fail range.error("differs from an earlier clip's range for the same file")
+  if is_sequence { _ = @sequences.get_or_insert(name, Set()).add(location) }
   :recording(recording)
 }
 

@@ -12,7 +12,11 @@ pub type Length = Int where 0 <= it <= max_frames
 pub type Position = Int where -max_frames <= it <= max_frames
 
 // `start` is the timecode of the first frame, in frames from midnight.
-pub data Timeline { name: Text, rate: Rate, start: Position, root: Item }
+pub data Timeline { name: Text, rate: Rate, start: Position, root: Item, sequences: Sequences }
+
+// The locations of the sequences of images, by what they're called without their numbers, such as
+// R1.####.dpx. A clip of one that has no range can only name it in that way.
+pub type Sequences = Map<Text, Set<Text>>
 
 // What an item is called, and what's done to it. Every picture that shows the item shares this.
 pub data Label {

@@ -12,7 +12,7 @@ import ./otio_names { UnknownNames }
 import ./pulls { Pull, fetches }
 import ./recording { Recording }
 import ./sheets
-import ./timeline { Item, Length }
+import ./timeline { Item, Length, Sequences }
 import ./visibility { is_hidden, is_in_sight, is_seen }
 
 pub data Choices {
@@ -51,7 +51,9 @@ pub fn prepare(source: [u8], choices: Choices) -> Turnover {
   }
 
   Choices { handles, max_gap, .. } = choices
-  (flat, planned) = work_out(episode.root, handles, max_gap) catch Unflattenable { problems } {
+  (flat, planned) = work_out(
+    episode.root, episode.sequences, handles, max_gap,
+  ) catch Unflattenable { problems } {
     fail Refusal { reasons: problems.map(problem => describe(problem, clocks)) }
   }
 
@@ -98,7 +100,12 @@ spec fn is_near_sight(
 }
 
 // Returns all that the three lists say, before any of it is text.
-fn work_out(episode: Item, handles: Length, max_gap: Length) -> (Flattened, List<Pull>) {
+fn work_out(
+  episode: Item,
+  sequences: Sequences,
+  handles: Length,
+  max_gap: Length,
+) -> (Flattened, List<Pull>) {
   // Every frame that's seen, or that an event or an effect takes, is fetched, with its spare frames
   // wherever the recording has them.
   claim if succeeds {
@@ -149,7 +156,7 @@ fn work_out(episode: Item, handles: Length, max_gap: Length) -> (Flattened, List
     )
   }
 
-  (flat, joins.join_nearby(episode, planned, max_gap))
+  (flat, joins.join_nearby(episode, sequences, planned, max_gap))
 }
 
 fn describe(problem: Problem, clocks: Clocks) -> Text {
