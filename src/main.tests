@@ -166,6 +166,21 @@ test "speed changes are set aside, and the frames that they reach are fetched" w
   })
 }
 
+test "a speed that's less than a millionth from normal isn't an effect" with scenarios {
+  story = track([
+    at_speed(shot("A", 1100, 24), 1.0000001),
+    transition(4, 4),
+    at_speed(shot("B", 1100, 24), 0.99999994),
+    at_speed(shot("C", 1100, 24), 1.00001),
+  ])
+  with_timeline(episode([at_speed(story, 1.0000001)]), () => {
+    expect run_command("in.otio out").stdout
+      == "72 frames at 24 fps, 3 events, 1 effect to rebuild, 3 ranges to fetch\n"
+    expect (read_file("out/cuts.edl") else "").contains("002  B        V     D    008 ")
+    expect (read_file("out/effects.csv") else "").contains(`"V1","C","speed 100.001%"`)
+  })
+}
+
 test "the frames that a fast nest skips are fetched, unless they're hidden" with scenarios {
   cover = clip("B", 100, 9)
   (upper, ranges) = each(
