@@ -236,6 +236,18 @@ fn Edit.start_time(self) -> Text {
   otio_samples.time(F64(@start * rate.base) / F64(@content_rate().base), rate.per_second())
 }
 
+// The speeds in the file. Half of the items at normal speed get some that multiply to nearly 1.
+fn Edit.factors(self) -> List<F64> {
+  if @halves != 2 { return [F64(@halves) / 2.0] }
+  match (@start + @length + @name.size).floor_mod(8) {
+    0 => [1.0000001]
+    1 => [0.99999901]
+    2 => [3.0, 0.3333333]
+    3 => [1.000002, -1.0, -0.9999989]
+    else => []
+  }
+}
+
 pub fn Edit.otio(self) -> Text {
   body = match @kind {
     :gap => named(otio_samples.object("Gap.1", []), @name)
@@ -251,9 +263,7 @@ pub fn Edit.otio(self) -> Text {
   var effects = List<Text>()
   if @finish != :untouched { effects.push(otio_samples.effect(@finish.name)) }
   if @is_ramped { effects.push(otio_samples.object("TimeEffect.1", [])) }
-  if @halves != 2 {
-    effects.push(otio_samples.object("LinearTimeWarp.1", ["\"time_scalar\":{F64(@halves) / 2.0}"]))
-  }
+  effects.append(@factors().map(factor => otio_samples.time_warp(factor)))
 
   // Half of the tracks leave their length to be worked out.
   is_whole = @kind is :track(_) and @length % 2 == 0

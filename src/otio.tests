@@ -2,7 +2,8 @@ import random
 import ./model
 import ./otio_samples {
   at_speed, clip, disabled, episode, gap, having, media, movie, object, proxied_clip, range,
-  range_of, stack, time, track, track_of, transition, trimmed, untrimmed_clip, with_effects,
+  range_of, stack, time, time_warp, track, track_of, transition, trimmed, untrimmed_clip,
+  with_effects,
 }
 import ./picture { Detail }
 
@@ -244,6 +245,21 @@ test "speed changes are followed, through nests too" {
   nest = track([at_speed(clip("A", 110, 3), 3.0), clip("B", 110, 3)])
   expect frames(episode([at_speed(trimmed(nest, 1, 5), 0.5)])) == "A113 A113 A116 A116 B110"
   expect refusal(episode([at_speed(nest, 1001.0)])).contains("more than 1000")
+}
+
+// Each number is how far a speed is from normal, in ten-millionths. A pair may cancel or add up.
+test "an item is read as at a speed of 1 just if its speeds multiply to within a millionth of it" {
+  item = each(clip("A", 110, 3), untrimmed_clip("A", media("A", 25.0)), track([gap(1)]), stack([]))
+  plain = read(episode([item]))
+  for first in -12..=12 {
+    for second in [0, 6, -6] {
+      // Two errors make a product that's a little nearer or further than their sum.
+      if second != 0 and (first + second).abs() == 10 { continue }
+      warps = [first, second].map(error => time_warp(F64(10_000_000 + error) / 10_000_000.0))
+      is_normal = read(episode([with_effects(item, warps)])) == plain
+      expect is_normal == ((first + second).abs() < 10)
+    }
+  }
 }
 
 test "a reversed nest or clip with no trim plays back from its end" {

@@ -97,6 +97,6 @@ pub fn transition(before: Int, after: Int, kind: Str = "SMPTE_Dissolve", rate: F
   object("Transition.1", ["\"transition_type\":\"{kind}\"", offsets])
 }
 
-pub fn at_speed(written: Str, factor: F64) -> Text {
-  with_effects(written, [object("LinearTimeWarp.1", ["\"time_scalar\":{factor}"])])
-}
+pub fn time_warp(factor: F64) -> Text { object("LinearTimeWarp.1", ["\"time_scalar\":{factor}"]) }
+
+pub fn at_speed(written: Str, factor: F64) -> Text { with_effects(written, [time_warp(factor)]) }
