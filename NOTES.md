@@ -58,6 +58,7 @@ None.
 - A row that's only the outgoing side of a kept dissolve gets no event of its own, and isn't counted in the summary.
 - Rows that are joined by a run of kept dissolves all share one layer.
 - Rows are given their layers before needless cuts are rejoined. A layer rejoins black with black, and footage from different tracks, and a transition isn't work on the clips beside it.
-- A track or a nest changes speed even if another one undoes that, so footage may have an M2 line at normal speed. A speed within a millionth of normal plays as normal, and isn't a change.
+- A track or a nest changes speed even if another one undoes that, so footage may have an M2 line at normal speed.
+- If the speeds of one clip, track or nest multiply to less than a millionth from normal, every list is as at a speed of 1. So 1.000001 is still an effect.
 - An M2 line's timecode is counted as its source is, and no FCM line goes before it. A speed that rounds to zero has no sign, and one of 1000 or more takes more digits.
 - A black generator is `BL` in a layer even if it has effects or a ramp.

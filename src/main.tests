@@ -177,7 +177,7 @@ test "a speed that's less than a millionth from normal isn't an effect" with sce
     expect run_command("in.otio out").stdout
       == "72 frames at 24 fps, 3 events, 1 effect to rebuild, 3 ranges to fetch\n"
     expect (read_file("out/cuts.edl") else "").contains("002  B        V     D    008 ")
-    expect (read_file("out/effects.csv") else "").contains(`"V1","C","speed 100.001%"`)
+    expect (read_file("out/effects.csv") else "").contains(",V1,C,speed 100.001%,")
   })
 }
 

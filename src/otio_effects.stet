@@ -33,7 +33,7 @@ pub fn Treatment.speed_effect(self) -> Text? {
   }
 
   if @speed == 0.0 { return "freeze frame" }
-  if (@speed - 1.0).abs() < 0.000000001 { return none }
+  if @speed == 1.0 { return none }
   "speed {(@speed * 1_000_000.0).round() / 10_000.0}%"
 }
 
@@ -49,6 +49,8 @@ pub fn read(item: Node, hints: Hints) -> Treatment {
     }
   }
 
+  // That near to normal, it's only a rounding error in the export.
+  if 0.999999 < treatment.speed < 1.000001 { treatment.speed = 1.0 }
   treatment
 }
 
