@@ -834,6 +834,21 @@ test "--join never fetches hidden images, even if their clip has no available_ra
   })
 }
 
+test "a signed link is named after its file, and is fetched by its whole URL" with scenarios {
+  urls = ["https://store.example/cam/A001.mxf?sig=a/b.c", "file:///cam/Take#2.mxf"]
+  shots = urls.map(url => trimmed(untrimmed_clip("A", movie(url, range(0, 1000))), 100, 24))
+  with_timeline(episode([track(shots)]), () => {
+    expect run_command("in.otio out").stdout
+      == "48 frames at 24 fps, 2 events, 0 effects to rebuild, 2 ranges to fetch\n"
+    expect pulled() == [
+      "A001,{urls[0]},24,00:00:03:16,00:00:05:16,88,48,12,12",
+      "Take_2,{urls[1]},24,00:00:03:16,00:00:05:16,88,48,12,12",
+    ]
+    expect (read_file("out/cuts.edl") else "").lines().filter(line => line.starts_with("*"))
+      == ["* FROM CLIP NAME: A001.mxf", "* FROM CLIP NAME: Take#2.mxf"]
+  })
+}
+
 test "a name can't add a line to the EDL" with scenarios {
   with_timeline(two_tracks().replace("Pilot", `a\nb`).replace("A.mov", "A%0A999.mov"), () => {
     expect run_command("in.otio out").exit_code == 0
