@@ -771,3 +771,49 @@ test "hidden images with no range keep apart each sequence with their name, and 
     expect counts == wanted
   }
 }
+
+// The lists for a movie in this folder, or a sequence of images, with `ending` after its name.
+fn lists_of_file(folder: Str, is_sequence: Bool, ending: Str) -> Turnover {
+  available = otio_samples.range(0, 10)
+  media = if is_sequence {
+    otio_samples.images(1, available).replace("/scans", folder).replace(".dpx", "_v2.dpx{ending}")
+  } else {
+    otio_samples.movie("{folder}/A%3F1%23b.mxf{ending}", available)
+  }
+
+  shot = otio_samples.untrimmed_clip("shot", media)
+  file = otio_samples.episode([otio_samples.track([shot, otio_samples.at_speed(shot, 0.5)])])
+  prepare(file, Choices { handles: 0, wants_layers: true })
+}
+
+// Up to six pieces of a path or a query, after a `?` or a `#`.
+fn random_ending(edit rng: random.Rng) -> Text {
+  pieces = ["?", "#", "/", `\\`, ".", "=", "&", "%2F", "%", "sig", "b.c"]
+  var ending = copy pieces[rng.below(2)]
+  for _ in 0..rng.below(7) { ending.add(pieces[rng.below(pieces.size)]) }
+  ending
+}
+
+test "a file on the web has the names that it would have on a disk, whatever follows its path" {
+  folder = each("http://store.example", "https://store.example:8443/cam", "HTTPS://STORE.EXAMPLE")
+  is_sequence = each(false, true)
+  local = lists_of_file("/cam", is_sequence, "")
+  for seed in 0..100 {
+    var rng = random.new(u64(seed))
+    ending = if seed == 0 { "" } else { random_ending(edit rng) }
+    lists = lists_of_file(folder, is_sequence, ending)
+    expect lists == Turnover { ..local, pulls: lists.pulls }
+
+    var rows = csv.rows(local.pulls, ',')
+    rows[1][1] = rows[1][1].replace("/cam", folder) + ending.replace(`\\`, `\`)
+    expect csv.rows(lists.pulls, ',') == rows
+  }
+}
+
+test "anywhere else, a question mark or a hash is part of a file's name" {
+  folder = each("/cam", "file:///cam", "s3://cam", "httpd://cam", "http", "/copy/https://cam")
+  mark = each("?", "#")
+  cuts = lists_of_file(folder, false, "{mark}2.mov").cuts
+  expect cuts.contains("001  A_1_b_mxf_2 V")
+  expect cuts.contains("* FROM CLIP NAME: A?1#b.mxf{mark}2.mov\n")
+}
