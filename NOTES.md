@@ -35,6 +35,7 @@ None.
 - A clip with a single `media_reference` has no key, not even DEFAULT_MEDIA, and a key whose value is null counts as missing.
 - A sequence of images is known by its path and its numbers, and plays at its own `rate`. The lists write it as `R1.[1001-1100].dpx`, or with `[1001-1100x2]` if it has an image for every second frame. An `offset` counts frames from the first number.
 - A reel is named after its file, less any image numbers, with `_` for all but letters and digits, and `_2` and so on if the name is reserved, or is taken by an earlier clip, even a hidden one.
+- In a URL that starts with `http://` or `https://`, in any case, the file's name for the reel and the clip name is found in what comes before the first `?` or `#`. The whole URL still identifies the recording, and is in pulls.csv.
 - A hidden clip may be offline or reach beyond its recording, but it has to be well formed.
 - A track counts as a nest, and a nest plays backward if its own speed is negative, whatever those around it do. Before its first frame it hides nothing, so a refusal also names any flawed item under it.
 - A dissolve is simple if all of it is seen, and each side is black or one unbroken run of footage with no effects. A fade on an upper track is a dissolve with what's under it.

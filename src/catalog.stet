@@ -73,9 +73,13 @@ fn is_reserved(reel: Str) -> Bool {
     or (name.strip_prefix("FX") is some(number) and number.parse_digits(10) is not none)
 }
 
-// The last part of a path or a URL.
+// The last part of a path or a URL. Only on the web does a `?` or a `#` end the path.
 pub fn file_name(location: Str) -> Text {
-  name = location.split_in(ascii_set("/\\")).last() else ""
+  is_on_web = ["http://", "https://"].any(
+    scheme => location.first_bytes(scheme.size).equals_no_case_ascii(scheme)
+  )
+  path = if is_on_web { location.cut('?').0.cut('#').0 } else { location }
+  name = path.split_in(ascii_set("/\\")).last() else ""
   name.percent_decode() else name
 }
 

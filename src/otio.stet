@@ -344,7 +344,14 @@ fn Reader.recording(edit self, media: Node) -> Content {
     name
   }
 
-  recording = @catalog.add(location, rate, frames, named_after: name)
+  // On the web, the name's `#`s would be taken for the end of its path.
+  named_after = if is_sequence {
+    image_path(media, "_".repeat(image_digits(media)))
+  } else {
+    location
+  }
+
+  recording = @catalog.add(location, rate, frames, named_after)
     else fail range.error("differs from an earlier clip's range for the same file")
   if is_sequence { _ = @sequences.get_or_insert(name, Set()).add(location) }
   :recording(recording)
