@@ -822,6 +822,17 @@ test "--join never fetches footage that an opaque clip hides" with scenarios {
   })
 }
 
+test "--join never fetches what's skipped between a cover inside a nest and one outside it"
+    with scenarios {
+  fast = at_speed(shot("A", 1000, 4), 10.0)
+  (inside, outside) = each((1, 2), (2, 1))
+  nest = stack([track([fast]), track([gap(inside), shot("B", 1000, 1)])])
+  with_timeline(episode([track([nest]), track([gap(outside), shot("B", 1001, 1)])]), () => {
+    expect run_command("in.otio out --handles 10 --join 9").exit_code == 0
+    expect fetched() == "A0+11 A20+21 B0+12"
+  })
+}
+
 test "--join never fetches hidden images, even if their clip has no available_range"
     with scenarios {
   scan = untrimmed_clip("R", images(1001, range(0, 1000)))
