@@ -1,3 +1,5 @@
+import random
+import ./model
 import ./otio
 import ./otio_samples
 import ./samples { clip, dissolving, gap, stack, track, with_effect }
@@ -61,4 +63,20 @@ test "a hidden item that can't be traced may be on any frame of the files that i
   found = find(otio.read(otio_samples.episode([lower, otio_samples.clip("B", 100, 5)])).root)
   expect found.spans_of(samples.recording("A")) == [every_frame]
   expect found.spans_of(samples.recording("B")).is_empty()
+}
+
+test "the frames that are hidden are just the model's, whichever nests the covers are in" {
+  set_time_limit(120s)
+  for seed in 0..1000 {
+    var rng = random.new(u64(seed))
+    root = model.random_covered_run(edit rng, seed % 4)
+    var buried = Set<(Text, Int)>()
+    for frame in 1..root.length { root.bury(frame - 1, frame, [], edit buried) }
+
+    found = find(otio.read(otio_samples.episode([root.otio()])).root)
+    spans = found.spans_of(samples.recording("E"))
+    for frame in 100..200 {
+      expect spans.any(span => span.has(frame)) == buried.has(("E", frame))
+    }
+  }
 }

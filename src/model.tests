@@ -138,6 +138,27 @@ pub fn random_time_lapse(edit rng: random.Rng, depth: Int) -> Edit {
   Edit { name: "", kind: :stack([nest]), start: 0, length: nest.length }
 }
 
+// A fast clip in a few nests, each at its own speed, and with short clips on top of it. Other
+// random episodes hardly ever go straight from a cover inside a nest to one outside it.
+pub fn random_covered_run(edit rng: random.Rng, depth: Int) -> Edit {
+  halves = (4 + rng.below(9)) * [1, -1][rng.below(2)]
+  var item = Edit { name: "base", kind: :clip("E"), start: 150, length: 8, halves }
+  for level in 0..=depth {
+    covers = List.filled_by(8, frame => {
+      kind: Kind = if rng.below(4) == 0 { :clip("A") } else { :gap }
+      Cut { item: Edit { name: "cover{level}.{frame}", kind, start: 100, length: 1 } }
+    })
+
+    upper = Edit { name: "upper{level}", kind: :track(covers), start: 0, length: 8 }
+    lower = Edit { name: "lower{level}", kind: :track([Cut { item }]), start: 0, length: 8 }
+    item = Edit { name: "nest{level}", kind: :stack([lower, upper]), start: 0, length: 8 }
+    if level < depth { item.halves = [2, 2, 1, 4, -2][rng.below(5)] }
+    if item.halves < 0 { item.start = 7 }
+  }
+
+  item
+}
+
 // Puts a title over all of the stack, so that every shot in it is part of an effect.
 pub fn Edit.titled(self) -> Edit {
   :stack(tracks) = @kind else panic("it's a stack")
@@ -499,12 +520,13 @@ fn Edit.reels(self) -> List<Text> {
 }
 
 // Adds every frame that a clip plays under something opaque between two moments, which are the same
-// or one frame apart. The item `is_covered` if a track that's outside it hides it at both.
-pub fn Edit.bury(self, from: Int, to: Int, is_covered: Bool, edit buried: Set<(Text, Int)>) {
+// or one frame apart. `covered` has those of the two at which a track outside the item hides it.
+pub fn Edit.bury(self, from: Int, to: Int, covered: [Int], edit buried: Set<(Text, Int)>) {
   if not @is_enabled or @medium != :video { return }
+  stays_covered = covered.has(from) and covered.has(to)
   if @is_ramped {
     for reel in @reels() {
-      if is_covered {
+      if stays_covered {
         buried.extend(List.filled_by(100, frame => (reel, 100 + frame)))
       }
     }
@@ -516,20 +538,29 @@ pub fn Edit.bury(self, from: Int, to: Int, is_covered: Bool, edit buried: Set<(T
   last = max(@content_frame(from), @content_frame(to))
   for frame in max(first, 0)..=last {
     for next in frame..=min(frame + 1, last) {
+      inside = [frame, next].filter(one => {
+        stays_covered or covered.any(moment => @content_frame(moment) == one)
+      })
+
       match @kind {
         :gap | :offline | :generator(_) => {}
-        :clip(reel) => if is_covered { _ = buried.add((reel, frame)) }
+        :clip(reel) => if inside.has(frame) { _ = buried.add((reel, frame)) }
         :stack(tracks) => for index, track in tracks {
           if next >= track.length { continue }
-          is_under = [frame, next].all(one => paint_stack(tracks[index + 1..], one).is_opaque)
-          track.bury(frame, next, is_covered or is_under, edit buried)
+          under = [frame, next].filter(one => paint_stack(tracks[index + 1..], one).is_opaque)
+          track.bury(frame, next, inside + under, edit buried)
         }
         :track(cuts) => {
           var start = 0
           for index, cut in cuts {
             end = start + cut.item.length
             if start - cut.before <= frame and next < end + (cuts.get(index + 1)?.after else 0) {
-              cut.item.bury(frame - start, next - start, is_covered, edit buried)
+              cut.item.bury(
+                frame - start,
+                next - start,
+                inside.map(one => one - start),
+                edit buried,
+              )
             }
 
             start = end

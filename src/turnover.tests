@@ -518,7 +518,7 @@ test "--join agrees with the model, and changes nothing else" {
 
     var buried = Set<(Text, Int)>()
     for frame in 0..root.length {
-      root.bury(frame, min(frame + 1, root.length - 1), false, edit buried)
+      root.bury(frame, min(frame + 1, root.length - 1), [], edit buried)
     }
 
     before = csv.rows(plain.pulls, ',')
