@@ -189,8 +189,54 @@ fn Hidden.add_covered_layers(edit self, stack: Stack, first: Int, last: Int) {
       @add_layer(stack.layers[index], run_starts[index], frame - 1, true)
     }
 
+    if first < frame <= last { @add_steps(stack, frame, run_starts.size, count) }
     run_starts.truncate(count)
     run_starts.grow_to(count, frame)
+  }
+}
+
+// Follows the layers that go under a cover at this frame, or come out from one. `count` layers are
+// covered at it, and `count_before` at the one before.
+fn Hidden.add_steps(edit self, stack: Stack, frame: Int, count_before: Int, count: Int) {
+  claim @includes(old self)
+
+  (covered, beside) = if count_before < count { (frame, frame - 1) } else { (frame - 1, frame) }
+  for layer in stack.layers[min(count_before, count)..max(count_before, count)] {
+    if frame < layer.length { @add_step(layer, covered, beside) }
+  }
+}
+
+// Follows the step from an offset at which the item is covered from outside, to the one beside it.
+// If a layer inside covers that end, then what a clip skips is between two hidden frames.
+fn Hidden.add_step(edit self, item: Item, covered: Int, beside: Int) {
+  claim @includes(old self)
+
+  frame = item.frame_at(covered)
+  next = frame + (item.frame_at(beside) - frame).sign()
+  (first, last) = (min(frame, next), max(frame, next))
+  if first == last or first < 0 { return }
+  match item.content {
+    :track(track) => {
+      playing = track.playing_at(frame)
+      for index in playing.start..playing.end {
+        slot = track.slots[index]
+        if track.playing_at(next).has(index) {
+          @add_step(slot.item, frame - slot.start, next - slot.start)
+        }
+      }
+    }
+    :stack(stack) => {
+      count = covered_count(stack, next)
+      for index, layer in stack.layers {
+        if last >= layer.length { continue }
+        if index < count {
+          @add_item(layer, first, last, true)
+        } else {
+          @add_step(layer, frame, next)
+        }
+      }
+    }
+    else => {}
   }
 }
 
