@@ -165,3 +165,43 @@ assert summary == (
 assert reels("proxies") == {f"A{shot}" for shot in range(shots)}
 with open("proxies/cuts.edl") as file:
     assert sum(line.startswith("FCM") for line in file) == shots + 1
+
+
+def behind_offline_proxy(shot):
+    """41 frames of a signed link, trimmed at 10:00:00:00 of a proxy at 30 that gives no rate."""
+    original = {
+        "OTIO_SCHEMA": "ExternalReference.1",
+        "target_url": f"https://store.example/A{shot}.mxf?sig=a/b.c",
+        "available_range": span(1_078_920, 41),
+    }
+    return {
+        "OTIO_SCHEMA": "Clip.2",
+        "source_range": {"start_time": {"value": 1_080_000, "rate": 30}, "duration": time(41)},
+        "media_references": {"proxy": {"OTIO_SCHEMA": "MissingReference.1"}, "original": original},
+        "active_media_reference_key": "proxy",
+    }
+
+
+# As long again, from drop-frame cameras that have just the frames from 10:00:00;00.
+takes = [behind_offline_proxy(shot) for shot in range(shots)]
+flatten("offline", [group("Track.1", takes)], "--drop-frame", "--media", "original")
+assert reels("offline") == {f"A{shot}" for shot in range(shots)}
+
+
+def images(first, start, available):
+    media = {
+        "OTIO_SCHEMA": "ImageSequenceReference.1",
+        "target_url_base": "/scans",
+        "name_prefix": "R1.",
+        "name_suffix": ".dpx",
+        "start_frame": first,
+        "available_range": available,
+    }
+    return {"OTIO_SCHEMA": "Clip.1", "source_range": span(start, 41), "media_reference": media}
+
+
+# 31,000 sequences with one name, over as many hidden clips of it that have no range.
+story = [images(200 * shot, start, span(0, 200)) for shot in range(31_000) for start in (0, 100)]
+under = [images(1, 50, None)] * 31_000
+summary = flatten("scans", [group("Track.1", under), group("Track.1", story)], "--join", "100")
+assert summary.endswith(", 62,000 ranges to fetch\n"), summary
