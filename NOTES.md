@@ -1,7 +1,8 @@
 # Notes
 
 ## Open questions
-None.
+- Should `--join` also leave out images that are hidden under another spelling? A sequence that's given two ranges of numbers is two recordings, and so is a URL that's spelled or signed in two ways. A hidden clip with no `available_range` only names sequences with its own padding, though from 1000 on a padding of 3 names the same files as one of 4. For now, rule 14 takes each recording by itself.
+- Is a trim at 24 a timecode if its proxy's range is at another rate, or is written in seconds? For now it's taken in real time, since the proxy does give a rate. So it's 36 seconds off at 10:00:00:00 of an original at 23.976.
 
 ## Rules that must always hold
 1. The flat list has exactly the episode's frames, with no gaps, and no overlaps except declared dissolves.

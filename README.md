@@ -73,7 +73,8 @@ effects.csv gains a last column, `layer`, and the summary ends as in `, 2 layers
   with a speed ramp or no `available_range` keeps apart all the ranges of each file that it names.
   Images with no range name each sequence with their folder, prefix, suffix and padding.
   The search looks at each frame that a nest plays or passes over, even a hidden nest, which takes
-  about 5 seconds for a billion frames, or for 1,000 frames in 1,000 nests of two layers each.
+  about 5 seconds for a billion frames, or for 1,000 frames in 1,000 nests of two layers each. It's
+  slower if every nest keeps cutting: 11 seconds for 100 nests that each cut at all of 1,000 frames.
 - **`--media` keeps only a clip's first timecode.** The clip plays in real time from there, so a long
   take at another rate ends on another timecode. Ten minutes from 10:00:00:00 in a proxy at 24 end on
   10:09:59:08 of an original at 23.976.
@@ -139,9 +140,10 @@ asks to replace a folder that has anything in it. The save itself is the standar
 ## What's only tested
 - Reading OpenTimelineIO: the episode's rate, start and length, which tracks are picture, each
   item's recording, place, trim and speed, whether it's opaque, what the options do, and telling
-  items with the same name apart. That includes which reference `--media` follows, and refusing a
-  name that no clip has. The proofs take all of that as it was read. The test files were written for
-  this project: no editing system's export or finishing system has been tried.
+  items with the same name apart. That includes which reference `--media` follows, where a clip
+  starts in it, and refusing a name that no clip has. The proofs take all of that as it was read.
+  The test files were written for this project: no editing system's export or finishing system has
+  been tried.
 - Where one effect or row of effects.csv ends and the next begins. The proofs would allow one for
   each frame.
 - That every simple dissolve is kept, and that the frames which uncovered fast motion skips are all
@@ -150,19 +152,22 @@ asks to replace a folder that has anything in it. The save itself is the standar
   which hidden fast motion skips, a joined row's spare frames, and that nothing changes but
   pulls.csv and the count of ranges.
 - The rest of `--layers`: that every clip that's seen is in just one layer and on the right frames,
-  which cuts are rejoined, the M2 lines, and that cuts.edl and pulls.csv don't change.
-- Timecode and FCM lines, how reels are spelled, the order of an effect's rows, and the text of the
-  files and of a refusal.
+  which cuts are rejoined, the M2 lines, that cuts.edl and pulls.csv don't change, and that it
+  accepts every timeline that's accepted without it.
+- Timecode and FCM lines, how reels and clip names are spelled, the order of an effect's rows, and
+  the text of the files and of a refusal.
 - That all the files are saved or none, through kills, power cuts and disk failures.
 - Size: episodes of almost 24 hours and 62,000 clips, with and without proxies, 23 hours of footage
-  in one fast nest, a day-long effect in layers, 1,000 layers, and 20,700 ranges of one take to
-  join. Measured by hand, each took at most 2 seconds and 170 MB.
+  in one fast nest, a day-long effect in layers, 1,000 layers, and 20,700 ranges of one take or
+  31,000 sequences to join. Measured by hand, each took at most 2 seconds and 170 MB.
 
 All the files, or the reasons for a refusal, are read back and compared with a separate model, on
 6,000 random episodes, with and without `--layers`. Those have nests, transitions, speed changes and
 ramps, generators, offline clips, proxies, effects on gaps, tracks of sound and data, mixed rates
 and every other option. What's fetched has to match to the frame. On 6,000 more, `--join` has to
-join just the rows that the model does.
+join just the rows that the model does. Those episodes also have transitions of no frames, and speeds
+within a millionth of normal. Another 6,000 clips have to start on their proxy's timecode, at mixed
+rates and any time of day, with and without drop-frame.
 
 ## What's checked as it runs
 Overflow and indexes are checked where they aren't proved, and so are a few facts about values, such

@@ -1,5 +1,7 @@
 # Reviews
 
+All the bugs below have since been fixed, except the second review's third, about a reel's spelling.
+
 ## 2027-01-09, at ef38005
 Four bugs. Unless it says otherwise, an episode is at 24, a recording has frames 0 to 999, and
 "A 100+24" is a clip of A that's trimmed from frame 100 and lasts 24 frames.
