@@ -185,11 +185,21 @@ fn Hidden.add_covered_layers(edit self, stack: Stack, first: Int, last: Int) {
     }
 
     count = if frame <= last { covered_count(stack, frame) } else { 0 }
+    if first < frame <= last { @add_steps(stack, frame, run_starts.size, count) }
     for index in count..run_starts.size {
       @add_layer(stack.layers[index], run_starts[index], frame - 1, true)
     }
 
-    if first < frame <= last { @add_steps(stack, frame, run_starts.size, count) }
+    // A run that reaches this frame is carried on, or starts here.
+    prove every index in 0..stack.layers.size {
+      every from: Int {
+        if first <= from <= frame <= last and stays_covered(stack, index, from, frame) {
+          index < count
+            and (from == frame or (index < run_starts.size and run_starts[index] <= from))
+        }
+      }
+    }
+
     run_starts.truncate(count)
     run_starts.grow_to(count, frame)
   }
