@@ -75,12 +75,27 @@ effects.csv gains a last column, `layer`, and the summary ends as in `, 2 layers
   The search looks at each frame that a nest plays or passes over, even a hidden nest, which takes
   about 5 seconds for a billion frames, or for 1,000 frames in 1,000 nests of two layers each. It's
   slower if every nest keeps cutting: 11 seconds for 100 nests that each cut at all of 1,000 frames.
+- **`--join` takes each recording by itself.** A URL that's spelled or signed in two ways is two
+  recordings, and so are the same images under two ranges of numbers or two paddings. A frame that's
+  hidden in one may be added in the other.
 - **`--media` keeps only a clip's first timecode.** The clip plays in real time from there, so a long
   take at another rate ends on another timecode. Ten minutes from 10:00:00:00 in a proxy at 24 end on
   10:09:59:08 of an original at 23.976.
+- **A trim is in real time if its proxy gives another rate,** or has its range in seconds. `--media`
+  may then be 36 seconds off, as it is at 10:00:00:00 of an original at 23.976.
 - **Non-drop cameras need `--non-drop-cameras` to be matched rightly.** The file doesn't say how a
   camera counted. With just `--drop-frame`, `--media` takes every proxy and original at 29.97 or
   59.94 to be drop-frame, which for a non-drop one is 3.6 seconds off for each hour since midnight.
+- **A drop-frame camera can't be listed as one in an episode at 23.976,** since `--drop-frame` is
+  refused there. Its 10:00:00;00 is written as 09:59:24:00, though the `offset` is right.
+- **A retime that's exported as a plain `Effect` has only its trim fetched.** One named `Time Remap`
+  is listed as work, but isn't known to change the speed.
+- **A range may start after the first image that's shown,** if a sequence has an image for every
+  second frame. With `--handles 0`, a clip that starts at 1102 is fetched from there, but shows 1101.
+- **A reel keeps a `_` for each digit of an image number in the middle of its name.** The images
+  `R1_1001_v2.exr` and so on get the reel `R1______v2`.
+- **effects.csv writes `@logo` as `'@logo`,** so that a spreadsheet can't run it as a formula. The
+  options take the name without the `'`.
 - **A reversed item starts at its trim's `start_time`,** and plays back from there. With no trim, it
   plays back from its last frame. If an exporter means the trim to be played from its end, the wrong
   frames are fetched.
@@ -178,4 +193,4 @@ Every run with `--layers` checks that a layer's events don't overlap, and that a
 starts among its outgoing row's frames. Given that, it's proved that no event's source in and out
 span a frame that isn't fetched.
 
-NOTES.md has the open questions, and the smaller rules. REVIEWS.md has the bugs that reviews found.
+NOTES.md has the rules that must always hold, and the smaller rules that this page leaves out.
