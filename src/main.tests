@@ -5,7 +5,7 @@ import server/scenarios {
 }
 import ./otio_samples {
   at_speed, clip, disabled, effect, episode, gap, generator, having, images, media, movie, object,
-  proxied_clip, range, range_of, stack, time, track, transition, trimmed, untrimmed_clip,
+  proxied_clip, range, range_of, stack, time, track, track_of, transition, trimmed, untrimmed_clip,
   with_effects,
 }
 
@@ -217,6 +217,63 @@ test "a wipe is set aside with both of its sides, and hides what's under it" wit
   })
 }
 
+test "an offline clip may lie under a wipe, but is refused if one frame of it is seen"
+    with scenarios {
+  lost = track([trimmed(untrimmed_clip("Lost", object("MissingReference.1", [])), 0, 96)])
+  wiped = track([shot("A", 1100, 48), transition(6, 6, "Wipe"), shot("B", 1100, 48)])
+  with_timeline(episode([lost, wiped]), () => {
+    expect run_command("in.otio out").stdout
+      == "96 frames at 24 fps, 3 events, 1 effect to rebuild, 2 ranges to fetch\n"
+    expect (read_file("out/effects.csv") else "").contains("Wipe: frames 1 to 12 of 12")
+
+    write_file("in.otio", episode([lost, track([shot("A", 1100, 95)])]))
+    expect run_command("in.otio other") == CommandResult {
+      exit_code: 1,
+      stderr: "cutlist: in.otio: 01:00:03:23: V1 > Lost: its media is offline\n",
+    }
+  })
+}
+
+test "a wipe of no frames may share its cut with a dissolve" with scenarios {
+  story = [shot("A", 1100, 24), transition(0, 0, "Wipe"), transition(4, 4), shot("B", 1100, 24)]
+  with_timeline(episode([track(story)]), () => {
+    expect run_command("in.otio out").stdout
+      == "48 frames at 24 fps, 2 events, 0 effects to rebuild, 2 ranges to fetch\n"
+    expect (read_file("out/cuts.edl") else "").count(" D    008 ") == 1
+  })
+}
+
+test "what's ignored leaves no cut, and sound that runs on is over black" with scenarios {
+  graded = [1100, 1124].map(start => with_effects(shot("A", start, 24), [effect("LUT")]))
+  sound = track_of("Audio", [shot("W", 1000, 60)])
+  with_timeline(episode([track(graded), track([generator("Burn-in", 48)]), sound]), () => {
+    expect run_command("in.otio out --ignore LUT --ignore Burn-in").stdout
+      == "60 frames at 24 fps, 2 events, 0 effects to rebuild, 1 range to fetch\n"
+    expect (read_file("out/cuts.edl") else "").ends_with("""
+      001  A        V     C        00:00:45:20 00:00:47:20 01:00:00:00 01:00:02:00
+      * FROM CLIP NAME: A.mxf
+
+      002  BL       V     C        00:00:00:00 00:00:00:12 01:00:02:00 01:00:02:12
+
+      """)
+  })
+}
+
+test "each file gets a reel of its own, with a `_` for each digit inside its name" with scenarios {
+  available = range(0, 1000)
+  scan = images(1001, available)
+    .replace("/scans", "https://store.example/scan/")
+    .replace("R1.", "R1_")
+    .replace(".dpx", "_v2.exr")
+  files = ["/day1/A.mxf", "/day2/A.mxf", "/day1/BL.mxf"].map(url => movie(url, available)) + [scan]
+  shots = files.map(file => trimmed(untrimmed_clip("A", file), 100, 24))
+  with_timeline(episode([track(shots)]), () => {
+    expect run_command("in.otio out").stdout
+      == "96 frames at 24 fps, 4 events, 0 effects to rebuild, 4 ranges to fetch\n"
+    expect pulled().map(row => copy row.cut(',').0) == ["A", "A_2", "BL_2", "R1______v2"]
+  })
+}
+
 test "two runs of images with one name are two recordings" with scenarios {
   first = trimmed(untrimmed_clip("A", images(1001, range(0, 100))), 0, 10)
   second = trimmed(untrimmed_clip("B", images(5001, range(0, each(100, 200)))), 10, 10)
@@ -276,6 +333,19 @@ test "--media keeps a clip's timecode even if its proxy gives no rate" with scen
       == "144 frames at 24 fps, 3 events, 3 effects to rebuild, 1 range to fetch\n"
     expect pulled() == ["A,A.mxf,23.976,10:00:00:00,10:00:01:23,4000,47,0,0"]
   })
+}
+
+test "--media takes a trim in real time if its proxy gives another rate" with scenarios {
+  proxy = movie("p.mxf", range(890_000, 20_000, 25.0))
+  original = movie("A.mxf", range(860_000, 10_000, ntsc_24))
+  with_timeline(
+    episode([track([proxied_shot(proxy, original, time(864_000.0), time(48.0))])]),
+    () => {
+      expect run_command("in.otio out --media original --handles 0").stdout
+        == "48 frames at 24 fps, 1 event, 1 effect to rebuild, 1 range to fetch\n"
+      expect pulled() == ["A,A.mxf,23.976,09:59:24:00,09:59:26:00,3136,48,0,0"]
+    },
+  )
 }
 
 test "--media finds a non-drop proxy's timecode in a drop-frame original" with scenarios {
@@ -822,13 +892,26 @@ test "--join never fetches footage that an opaque clip hides" with scenarios {
   })
 }
 
+test "--join doesn't join a take across a cutaway that fades in and out" with scenarios {
+  cutaway = track([gap(24), transition(6, 6), shot("B", 1100, 48), transition(6, 6), gap(24)])
+  with_timeline(episode([track([shot("A", 1100, 96)]), cutaway]), () => {
+    expect run_command("in.otio out --join 100").stdout
+      == "96 frames at 24 fps, 3 events, 0 effects to rebuild, 3 ranges to fetch\n"
+    expect (read_file("out/cuts.edl") else "").count(" D    012 ") == 2
+    expect fetched() == "A88+54 A154+54 B82+84"
+  })
+}
+
 test "--join never fetches what's skipped between a cover inside a nest and one outside it"
     with scenarios {
   fast = at_speed(shot("A", 1000, 4), 10.0)
-  (inside, outside) = each((1, 2), (2, 1))
+  (inside, outside, events) = each((1, 2, 3), (2, 1, 4))  // In the first, B runs on unbroken.
   nest = stack([track([fast]), track([gap(inside), shot("B", 1000, 1)])])
   with_timeline(episode([track([nest]), track([gap(outside), shot("B", 1001, 1)])]), () => {
-    expect run_command("in.otio out --handles 10 --join 9").exit_code == 0
+    expect run_command("in.otio out --handles 10 --join 9") == CommandResult {
+      stdout: "4 frames at 24 fps, {events} events, 2 effects to rebuild, 3 ranges to fetch\n",
+    }
+
     expect fetched() == "A0+11 A20+21 B0+12"
   })
 }
@@ -842,6 +925,17 @@ test "--join never fetches hidden images, even if their clip has no available_ra
     expect run_command("in.otio out --join 100").stdout
       == "40 frames at 24 fps, 2 events, 0 effects to rebuild, 2 ranges to fetch\n"
     expect fetched() == "R188+44 R1188+44"
+  })
+}
+
+test "--join takes a movie whose URL has a `#` for each digit to name those images" with scenarios {
+  (seen, unmeasured) = each(
+    (images(1001, range(0, 1000)), movie("/scans/R1.####.dpx", "null")),
+    (movie("/scans/R1.####.dpx", range(0, 1000)), images(1001, "null")),
+  )
+  story = track([100, 200].map(start => trimmed(untrimmed_clip("R", seen), start, 20)))
+  with_timeline(episode([trimmed(untrimmed_clip("R", unmeasured), 150, 20), story]), () => {
+    expect run_command("in.otio out --join 100").stdout.ends_with(", 2 ranges to fetch\n")
   })
 }
 
