@@ -48,9 +48,7 @@ pub fn read(
 
   var reader = Reader { rate, hints, has_drop_frame_cameras, catalog: Catalog() }
   root = reader.item(tracks, "", "")
-  if root.length >= Counter(rate, true).frames_in_day() {
-    fail tracks.error("must last less than 24 hours, or timecodes would repeat")
-  }
+  otio_time.check_under_a_day(tracks, root.length, rate)
 
   start = if is_in_frames {
     otio_time.position(start_time, rate)
@@ -306,7 +304,7 @@ fn Reader.add_child(edit self, edit track: Track, child: Node, place: Str) {
 
 // A generator or an alpha channel is one more thing to rebuild, so it joins the clip's effects.
 fn Reader.clip(edit self, node: Node, edit treatment: Treatment) -> Content {
-  if @hints.with_alpha.has(name_of(node)) { treatment.add("alpha", Hints {}) }
+  if @hints.with_alpha.has(name_of(node)) { treatment.add_alpha() }
   media = named_media(node, @hints.media) else active_media(node)
   if not media.has_value() { return :unusable(:offline, []) }
   if schema(media) != "GeneratorReference" { return @recording(media) }
@@ -333,9 +331,7 @@ fn Reader.recording(edit self, media: Node) -> Content {
   if not range.has_value() { return :unusable(:unknown_extent, [name]) }
   rate = otio_time.frame_rate(rate_holder(media))
   frames = otio_time.span(range, rate)
-  if frames.length() >= Counter(rate, true).frames_in_day() {
-    fail range.error("must last less than 24 hours, or timecodes would repeat")
-  }
+  otio_time.check_under_a_day(range, frames.length(), rate)
 
   // A folder may hold several runs of images with one name, so only their numbers tell them apart.
   location = if is_sequence {

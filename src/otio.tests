@@ -215,6 +215,23 @@ test "a mistake is refused with its place" {
   expect refusal(episode([clip("A", 100, 1), longer])).contains("differs from an earlier")
 }
 
+test "an episode or a recording has to be shorter than a day of drop-frame timecode" {
+  (length, is_refused) = each((2_589_407, false), (2_589_408, true))
+  day = range(0, length, 29.97)
+  item = each(
+    having(object("Gap.1", []), "\"source_range\":{day}"),
+    having(untrimmed_clip("A", movie("A.mov", day)), "\"source_range\":{range(0, 1, 29.97)}"),
+  )
+  expect refusal(episode([item], 0, 29.97)).contains("less than 24 hours") == is_refused
+}
+
+test "--opaque and --ignore don't apply to an alpha channel" {
+  hints = Hints { opaque: ["alpha"], ignored: ["alpha"], with_alpha: ["A"] }
+  expect picture.of_item(read(episode([clip("A", 100, 1)]), hints).root, 0) is :layer(label, _)
+    and label.effects == ["alpha"]
+    and label.is_see_through
+}
+
 test "a transition takes up no time, and a disabled one is a cut" {
   (a, b) = (clip("A", 110, 3), clip("B", 110, 3))
   expect frames(episode([track([a, transition(1, 2), b])])) == "A110 A111 other other other B112"

@@ -26,6 +26,13 @@ pub fn Treatment.add(edit self, name: Str, hints: Hints) {
   if not hints.opaque.has(name) { @is_see_through = true }
 }
 
+// An alpha channel is always see-through. --opaque and --ignore don't apply to it, even if they
+// name an effect that's called "alpha" too.
+pub fn Treatment.add_alpha(edit self) {
+  @effects.push("alpha")
+  @is_see_through = true
+}
+
 // A speed change is an effect too, but it's always opaque and can't be ignored.
 pub fn Treatment.speed_effect(self) -> Text? {
   if @is_ramped {

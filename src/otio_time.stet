@@ -2,7 +2,7 @@
 // of the frames that it's about.
 import json { Node }
 import ./span { Span }
-import ./timecode { Rate }
+import ./timecode { Counter, Rate }
 import ./timeline { Length, Position, max_frames }
 
 // How far a time may be from a whole frame, through rounding, and still count as that frame.
@@ -59,6 +59,14 @@ pub fn exact_length(time: Node, rate: Rate) -> F64 {
 pub fn span(range: Node, rate: Rate) -> Span {
   start = position(range.at("start_time"), rate)
   Span { start, end: start + length(range.at("duration"), rate) }
+}
+
+// Refuses the node if it lasts so long that its timecodes would repeat, however they're counted.
+pub fn check_under_a_day(node: Node, frame_count: Int, rate: Rate) {
+  // Where a rate has drop-frame timecode, that has the shorter day.
+  if frame_count >= Counter(rate, prefers_drop_frame: true).frames_in_day() {
+    fail node.error("must last less than 24 hours, or timecodes would repeat")
+  }
 }
 
 // Returns the last frame that a range has any of, once it's moved on by `shift` frames.
