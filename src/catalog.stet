@@ -1,4 +1,5 @@
 // Keeps one Recording for each media file, and gives each its own reel name.
+import ./media { Media }
 import ./recording { Recording }
 import ./span { Span }
 import ./timecode { Rate }
@@ -22,28 +23,25 @@ pub spec fn Catalog.has(self, recording: Frozen<Recording>) -> Bool {
 
 pub fn Catalog.new() -> Catalog { Catalog { by_location: Map(), reels: Map() } }
 
-// Returns none if the same file was added before with another rate or other frames. Its reel is
-// named after its location, unless another path is given.
-pub fn Catalog.add(
-  edit self,
-  location: Str,
-  rate: Rate,
-  frames: Span,
-  named_after: Str? = none,
-) -> Frozen<Recording>? {
+// Returns none if the same file was added before with another rate or other frames.
+pub fn Catalog.add(edit self, media: Media, rate: Rate, frames: Span) -> Frozen<Recording>? {
   claim if result is some(added) {
-    @has(added) and added.location == location and added.rate == rate and added.frames == frames
+    @has(added)
+      and added.location == media.location()
+      and added.rate == rate
+      and added.frames == frames
   }
 
   claim every known: Frozen<Recording> {
     if (old self).has(known) { @has(known) }
   }
 
+  location = media.location()
   if @by_location.get(location) is some(known) {
     return if known.rate == rate and known.frames == frames { known } else { none }
   }
 
-  reel = @take_reel(plain_name(named_after else location))
+  reel = @take_reel(media.plain_name())
   added = Frozen.of(Recording { reel, location, rate, frames })
   @by_location[location] = added
   added
@@ -71,27 +69,4 @@ fn is_reserved(reel: Str) -> Bool {
   name = reel.upper_ascii()
   name is "BL" | "BLK" | "BLACK" | "AX" | "BARS"
     or (name.strip_prefix("FX") is some(number) and number.parse_digits(10) is not none)
-}
-
-// The last part of a path or a URL. Only on the web does a `?` or a `#` end the path.
-pub fn file_name(location: Str) -> Text {
-  is_on_web = ["http://", "https://"].any(
-    scheme => location.first_bytes(scheme.size).equals_no_case_ascii(scheme)
-  )
-  path = if is_on_web { location.cut('?').0.cut('#').0 } else { location }
-  name = path.split_in(ascii_set("/\\")).last() else ""
-  name.percent_decode() else name
-}
-
-// The file's name without its extension, in characters that are safe in an EDL's reel column.
-fn plain_name(location: Str) -> Text {
-  name = file_name(location)
-  (stem, _) = name.cut_last('.')
-  var plain = ""
-  for char in stem.chars {
-    plain.push_char(if char is 'a'..='z' | 'A'..='Z' | '0'..='9' { char } else { '_' })
-  }
-
-  trimmed = plain.trim_chars("_")
-  if trimmed.is_empty() { "REEL" } else { trimmed }
 }

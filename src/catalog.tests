@@ -3,7 +3,7 @@ const frames = Span { start: 0, end: 10 }
 
 fn reels(locations: [Str]) -> List<Text> {
   var catalog = Catalog()
-  locations.map(location => catalog.add(location, rate, frames)?.reel else "refused")
+  locations.map(location => catalog.add(:movie(location), rate, frames)?.reel else "refused")
 }
 
 test "a reel is named after its file" {
@@ -18,9 +18,9 @@ test "files with the same name get different reels" {
 
 test "a file can't have two extents" {
   var catalog = Catalog()
-  expect catalog.add("a.mov", rate, frames) is not none
-  expect catalog.add("a.mov", rate, Span { start: 0, end: 11 }) is none
-  expect catalog.add("a.mov", Rate { base: 25 }, frames) is none
+  expect catalog.add(:movie("a.mov"), rate, frames) is not none
+  expect catalog.add(:movie("a.mov"), rate, Span { start: 0, end: 11 }) is none
+  expect catalog.add(:movie("a.mov"), Rate { base: 25 }, frames) is none
 }
 
 expect reels(["fx001.mov", "FX6_001.mov"]) == ["fx001_2", "FX6_001"]

@@ -1,10 +1,10 @@
 // Writes the flat list and the layers as CMX 3600 edit decision lists.
 import big
 import printf
-import ./catalog
 import ./clocks { Clocks }
 import ./cut_list { CutList, Source }
 import ./layer { Layer, Shot }
+import ./media
 import ./rebuilds
 import ./recording { Recording }
 import ./span { Span }
@@ -90,7 +90,7 @@ fn black_cue(record: Span, clocks: Clocks) -> Cue {
 
 fn footage_cue(recording: Recording, frames: Span, clocks: Clocks) -> Cue {
   counter = clocks.source_counter(recording.rate)
-  Cue { reel: recording.reel, counter, frames, clip_name: catalog.file_name(recording.location) }
+  Cue { reel: recording.reel, counter, frames, clip_name: media.file_name(recording.location) }
 }
 
 // What has yet to be made has the episode's own timecode.

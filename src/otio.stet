@@ -1,11 +1,13 @@
 // Reads a timeline from an OpenTimelineIO file.
 import json { Node }
 import ./catalog { Catalog }
+import ./media { Media, Numbers, Pattern }
 import ./otio_effects { Hints, Treatment }
 import ./otio_names
 import ./otio_node { is_enabled, is_picture, items_of, name_of, named_media, schema }
 import ./otio_time
 import ./recording { Recording }
+import ./span { Span }
 import ./speed { Speed }
 import ./timecode { Counter, Rate }
 import ./timeline {
@@ -305,79 +307,77 @@ fn Reader.add_child(edit self, edit track: Track, child: Node, place: Str) {
 // A generator or an alpha channel is one more thing to rebuild, so it joins the clip's effects.
 fn Reader.clip(edit self, node: Node, edit treatment: Treatment) -> Content {
   if @hints.with_alpha.has(name_of(node)) { treatment.add_alpha() }
-  media = named_media(node, @hints.media) else active_media(node)
-  if not media.has_value() { return :unusable(:offline, []) }
-  if schema(media) != "GeneratorReference" { return @recording(media) }
+  reference = named_media(node, @hints.media) else active_media(node)
+  if not reference.has_value() { return :unusable(:offline, []) }
+  if schema(reference) != "GeneratorReference" { return @recording(reference) }
 
-  kind = otio_effects.kind_of(media, "generator_kind")
+  kind = otio_effects.kind_of(reference, "generator_kind")
   if @hints.ignored.has(kind) { return :nothing }
   if kind.equals_no_case_ascii("black") { return :black }
   treatment.add(kind, @hints)
   :generated
 }
 
-fn Reader.recording(edit self, media: Node) -> Content {
-  is_sequence = schema(media) == "ImageSequenceReference"
-  name = match schema(media) {
-    "ExternalReference" => media.at("target_url").opt_text() else ""
-    "ImageSequenceReference" => image_path(media, "#".repeat(image_digits(media)))
-    "MissingReference" => ""
-    else => fail media.at("OTIO_SCHEMA").error("isn't a known kind of media reference")
+fn Reader.recording(edit self, reference: Node) -> Content {
+  match schema(reference) {
+    "ExternalReference" => {
+      url = reference.at("target_url").opt_text() else ""
+      if url.is_empty() { return :unusable(:offline, []) }
+      (rate, frames) = extent(reference) else return :unusable(:unknown_extent, [url])
+      :recording(@add_media(reference, :movie(url), rate, frames))
+    }
+    "ImageSequenceReference" => {
+      pattern = image_pattern(reference)
+      (rate, frames) = extent(reference) else return :unusable(:unknown_extent, [pattern.name()])
+      images = Media.images(pattern, image_numbers(reference, frames.length()))
+      recording = @add_media(reference, images, rate, frames)
+      _ = @sequences.get_or_insert(pattern.name(), Set()).add(recording.location)
+      :recording(recording)
+    }
+    "MissingReference" => :unusable(:offline, [])
+    else => fail reference.at("OTIO_SCHEMA").error("isn't a known kind of media reference")
   }
+}
 
-  if name.is_empty() { return :unusable(:offline, []) }
+fn Reader.add_media(
+  edit self,
+  reference: Node,
+  media: Media,
+  rate: Rate,
+  frames: Span,
+) -> Frozen<Recording> {
+  @catalog.add(media, rate, frames) else fail reference.at("available_range")
+    .error("differs from an earlier clip's range for the same file")
+}
 
-  range = media.at("available_range")
-  if not range.has_value() { return :unusable(:unknown_extent, [name]) }
-  rate = otio_time.frame_rate(rate_holder(media))
+// A recording's rate and frames, or none if its reference doesn't say which frames exist.
+fn extent(reference: Node) -> (Rate, Span)? {
+  range = reference.at("available_range")
+  if not range.has_value() { return none }
+  rate = otio_time.frame_rate(rate_holder(reference))
   frames = otio_time.span(range, rate)
   otio_time.check_under_a_day(range, frames.length(), rate)
-
-  // A folder may hold several runs of images with one name, so only their numbers tell them apart.
-  location = if is_sequence {
-    image_path(media, image_numbers(media, frames.length()))
-  } else {
-    name
-  }
-
-  // On the web, the name's `#`s would be taken for the end of its path.
-  named_after = if is_sequence {
-    image_path(media, "_".repeat(image_digits(media)))
-  } else {
-    location
-  }
-
-  recording = @catalog.add(location, rate, frames, named_after)
-    else fail range.error("differs from an earlier clip's range for the same file")
-  if is_sequence { _ = @sequences.get_or_insert(name, Set()).add(location) }
-  :recording(recording)
+  (rate, frames)
 }
 
 // The part of a media reference whose `rate` is its recording's.
-fn rate_holder(media: Node) -> Node {
-  has_own_rate = schema(media) == "ImageSequenceReference" and media.at("rate").has_value()
-  if has_own_rate { media } else { media.at("available_range").at("duration") }
+fn rate_holder(reference: Node) -> Node {
+  has_own_rate = schema(reference) == "ImageSequenceReference" and reference.at("rate").has_value()
+  if has_own_rate { reference } else { reference.at("available_range").at("duration") }
 }
 
-// The path of a sequence of images, with `numbers` where each has its number.
-fn image_path(media: Node, numbers: Str) -> Text {
-  folder = media.at("target_url_base").text()
+fn image_pattern(reference: Node) -> Pattern {
+  digits = max(reference.at("frame_zero_padding").opt_int(0, 255) else 0, 1)
+  folder = reference.at("target_url_base").text()
   separator = if folder.is_empty() or folder.ends_with("/") { "" } else { "/" }
-  prefix = media.at("name_prefix").opt_text() else ""
-  suffix = media.at("name_suffix").opt_text() else ""
-  "{folder}{separator}{prefix}{numbers}{suffix}"
+  prefix = reference.at("name_prefix").opt_text() else ""
+  suffix = reference.at("name_suffix").opt_text() else ""
+  Pattern { head: "{folder}{separator}{prefix}", digits, tail: suffix }
 }
 
-fn image_digits(media: Node) -> Int {
-  max(media.at("frame_zero_padding").opt_int(0, 255) else 0, 1)
-}
-
-// Such as [1001-1100], or [1001-1100x2] if there's only an image for every second frame.
-fn image_numbers(media: Node, frame_count: Int) -> Text {
-  first = media.at("start_frame").opt_int() else 1
-  last =
-    first.checked_add(frame_count - 1) else fail media.at("start_frame").error("is out of range")
-  step = media.at("frame_step").opt_int(min: 1) else 1
-  digits = image_digits(media)
-  "[{first.zero_pad(digits)}-{last.zero_pad(digits)}{if step == 1 { "" } else { "x{step}" }}]"
+fn image_numbers(reference: Node, frame_count: Int) -> Numbers {
+  start = reference.at("start_frame")
+  first = start.opt_int() else 1
+  last = first.checked_add(frame_count - 1) else fail start.error("is out of range")
+  Numbers { first, last, step: reference.at("frame_step").opt_int(min: 1) else 1 }
 }
