@@ -3,9 +3,14 @@ import ./media { Media }
 import ./recording { Recording }
 import ./span { Span }
 import ./timecode { Rate }
+import ./timeline { Sequences }
 
 // `reels` has the names that are taken, in capitals, each with the last suffix tried after it.
-pub type Catalog { by_location: Map<Text, Frozen<Recording>>, reels: Map<Text, Int> }
+pub type Catalog {
+  by_location: Map<Text, Frozen<Recording>>,
+  reels: Map<Text, Int>,
+  pub readonly sequences: Sequences,
+}
   claim every location, recording in @by_location {
     recording.location == location and @reels.has(recording.reel.upper_ascii())
   }
@@ -21,7 +26,9 @@ pub spec fn Catalog.has(self, recording: Frozen<Recording>) -> Bool {
   @by_location.get(recording.location) == recording
 }
 
-pub fn Catalog.new() -> Catalog { Catalog { by_location: Map(), reels: Map() } }
+pub fn Catalog.new() -> Catalog {
+  Catalog { by_location: Map(), reels: Map(), sequences: Map() }
+}
 
 // Returns none if the same file was added before with another rate or other frames.
 pub fn Catalog.add(edit self, media: Media, rate: Rate, frames: Span) -> Frozen<Recording>? {
@@ -37,6 +44,10 @@ pub fn Catalog.add(edit self, media: Media, rate: Rate, frames: Span) -> Frozen<
   }
 
   location = media.location()
+  if media is :images(pattern, _) {
+    _ = @sequences.get_or_insert(pattern.name(), Set()).add(location)
+  }
+
   if @by_location.get(location) is some(known) {
     return if known.rate == rate and known.frames == frames { known } else { none }
   }

@@ -1,18 +1,16 @@
-// Reads a timeline from an OpenTimelineIO file.
+// Reads a timeline from an OpenTimelineIO file, by walking its stacks and tracks.
 import json { Node }
 import ./catalog { Catalog }
-import ./media { Media, Numbers, Pattern }
 import ./otio_effects { Hints, Treatment }
+import ./otio_media { used_range }
 import ./otio_names
-import ./otio_node { is_enabled, is_picture, items_of, name_of, named_media, schema }
+import ./otio_node { is_enabled, is_picture, items_of, name_of, schema }
+import ./otio_start
 import ./otio_time
 import ./recording { Recording }
-import ./span { Span }
 import ./speed { Speed }
-import ./timecode { Counter, Rate }
-import ./timeline {
-  Content, Item, Label, Length, Misfit, Position, Sequences, Stack, Timeline, Track, max_frames,
-}
+import ./timecode { Rate }
+import ./timeline { Content, Item, Label, Length, Misfit, Stack, Timeline, Track, max_frames }
 
 // The most that the JSON library allows.
 const max_json_depth = 10_000
@@ -61,20 +59,7 @@ pub fn read(
   }
 
   otio_names.check(tracks, hints)
-  Timeline { name: name_of(top), rate, start, root, sequences: reader.sequences }
-}
-
-fn active_media(clip: Node) -> Node {
-  choices = clip.at("media_references")
-  if not choices.has_value() { return clip.at("media_reference") }
-  choices.at(clip.at("active_media_reference_key").as_text() else "DEFAULT_MEDIA")
-}
-
-// The part of its content that an item uses. It's missing if a track or a stack uses all of it.
-// It never comes from a reference that isn't active, since that could move the clips after it.
-fn used_range(node: Node) -> Node {
-  trim = node.at("source_range")
-  if trim.has_value() { trim } else { active_media(node).at("available_range") }
+  Timeline { name: name_of(top), rate, start, root, sequences: reader.catalog.sequences }
 }
 
 // The rate of the first piece of picture that has one.
@@ -117,7 +102,6 @@ type Reader {
   hints: Hints,
   has_drop_frame_cameras: Bool,
   catalog: Catalog,
-  sequences: Sequences = Map(),
   label_count: Int = 0,
 }
 
@@ -178,63 +162,14 @@ fn Reader.item(edit self, node: Node, place: Str, name: Str) -> Item {
   }
 
   (start, head) = if content is :recording(_) {
-    @followed_start(node, content_rate, treatment.speed)
+    otio_start.of_clip(node, content_rate, treatment.speed, @has_drop_frame_cameras)
   } else {
-    nest_start(node, @rate, length, treatment.speed)
+    otio_start.of_nest(node, @rate, length, treatment.speed)
   }
 
   speed = Speed.of(treatment.speed * (content_rate.per_second() / @rate.per_second()), head)
     else fail node.error("has a speed of more than 1000 frames for each one shown")
   Item { label, length, start, speed, content }
-}
-
-// The first frame that's shown, and how much of it has passed. With no trim, all of the nest plays,
-// so backward it starts at the last frame.
-fn nest_start(nest: Node, rate: Rate, length: Length, speed: F64) -> (Position, F64) {
-  trim = nest.at("source_range")
-  if trim.has_value() {
-    return otio_time.position_within(trim.at("start_time"), rate)
-  }
-
-  (if speed < 0.0 { length - 1 } else { 0 }, 0.0)
-}
-
-// The same for a clip, in frames at `rate`, once it's moved on by `shift` of them.
-fn clip_start(clip: Node, rate: Rate, speed: F64, shift: F64 = 0.0) -> (Position, F64) {
-  range = used_range(clip)
-  if speed < 0.0 and not clip.at("source_range").has_value() {
-    return (otio_time.last_frame(range, rate, shift), 0.0)
-  }
-
-  otio_time.position_within(range.at("start_time"), rate, shift)
-}
-
-// Where a clip starts in the recording that it's followed to, which is at `rate`. It keeps its
-// timecode there. Taken in real time, 10:00:00:00 at 24 would be 36 seconds off at 23.976.
-fn Reader.followed_start(self, clip: Node, rate: Rate, speed: F64) -> (Position, F64) {
-  own_rate = timecode_rate(clip) else rate
-  if own_rate == rate { return clip_start(clip, rate, speed) }
-
-  // Once the skipped timecodes are counted too, a second has `base` numbers at either rate.
-  (frame, _) = clip_start(clip, own_rate, speed)
-  skipped = Counter(own_rate, @has_drop_frame_cameras).number_of(frame) - frame
-  shift = F64(skipped * rate.base) / F64(own_rate.base)
-  (number, head) = clip_start(clip, Rate { ..own_rate, base: rate.base }, speed, shift)
-
-  counter = Counter(rate, @has_drop_frame_cameras)
-  start = counter.frame_of(number)
-  (start, if counter.number_of(start) == number { head } else { 0.0 })
-}
-
-// A start that counts frames of the clip's active media is a timecode at that rate. If that media
-// gives no rate, the start's own stands for it. Returns none for any other, such as one in seconds.
-fn timecode_rate(clip: Node) -> Rate? {
-  start_time = used_range(clip).at("start_time")
-  if otio_time.is_in_seconds(start_time) { return none }
-  rate = try Rate.of(start_time.at("rate").float())
-  rated = rate_holder(active_media(clip)) catch _ { return rate }
-  given = rated.at("rate").as_float() else return rate
-  if Rate.of(given) == rate { rate } else { none }
 }
 
 fn ramped(content: Content) -> Content {
@@ -307,77 +242,13 @@ fn Reader.add_child(edit self, edit track: Track, child: Node, place: Str) {
 // A generator or an alpha channel is one more thing to rebuild, so it joins the clip's effects.
 fn Reader.clip(edit self, node: Node, edit treatment: Treatment) -> Content {
   if @hints.with_alpha.has(name_of(node)) { treatment.add_alpha() }
-  reference = named_media(node, @hints.media) else active_media(node)
+  reference = otio_media.followed_reference(node, @hints.media)
   if not reference.has_value() { return :unusable(:offline, []) }
-  if schema(reference) != "GeneratorReference" { return @recording(reference) }
+  if schema(reference) != "GeneratorReference" { return otio_media.read(reference, edit @catalog) }
 
   kind = otio_effects.kind_of(reference, "generator_kind")
   if @hints.ignored.has(kind) { return :nothing }
   if kind.equals_no_case_ascii("black") { return :black }
   treatment.add(kind, @hints)
   :generated
-}
-
-fn Reader.recording(edit self, reference: Node) -> Content {
-  match schema(reference) {
-    "ExternalReference" => {
-      url = reference.at("target_url").opt_text() else ""
-      if url.is_empty() { return :unusable(:offline, []) }
-      (rate, frames) = extent(reference) else return :unusable(:unknown_extent, [url])
-      :recording(@add_media(reference, :movie(url), rate, frames))
-    }
-    "ImageSequenceReference" => {
-      pattern = image_pattern(reference)
-      (rate, frames) = extent(reference) else return :unusable(:unknown_extent, [pattern.name()])
-      images = Media.images(pattern, image_numbers(reference, frames.length()))
-      recording = @add_media(reference, images, rate, frames)
-      _ = @sequences.get_or_insert(pattern.name(), Set()).add(recording.location)
-      :recording(recording)
-    }
-    "MissingReference" => :unusable(:offline, [])
-    else => fail reference.at("OTIO_SCHEMA").error("isn't a known kind of media reference")
-  }
-}
-
-fn Reader.add_media(
-  edit self,
-  reference: Node,
-  media: Media,
-  rate: Rate,
-  frames: Span,
-) -> Frozen<Recording> {
-  @catalog.add(media, rate, frames) else fail reference.at("available_range")
-    .error("differs from an earlier clip's range for the same file")
-}
-
-// A recording's rate and frames, or none if its reference doesn't say which frames exist.
-fn extent(reference: Node) -> (Rate, Span)? {
-  range = reference.at("available_range")
-  if not range.has_value() { return none }
-  rate = otio_time.frame_rate(rate_holder(reference))
-  frames = otio_time.span(range, rate)
-  otio_time.check_under_a_day(range, frames.length(), rate)
-  (rate, frames)
-}
-
-// The part of a media reference whose `rate` is its recording's.
-fn rate_holder(reference: Node) -> Node {
-  has_own_rate = schema(reference) == "ImageSequenceReference" and reference.at("rate").has_value()
-  if has_own_rate { reference } else { reference.at("available_range").at("duration") }
-}
-
-fn image_pattern(reference: Node) -> Pattern {
-  digits = max(reference.at("frame_zero_padding").opt_int(0, 255) else 0, 1)
-  folder = reference.at("target_url_base").text()
-  separator = if folder.is_empty() or folder.ends_with("/") { "" } else { "/" }
-  prefix = reference.at("name_prefix").opt_text() else ""
-  suffix = reference.at("name_suffix").opt_text() else ""
-  Pattern { head: "{folder}{separator}{prefix}", digits, tail: suffix }
-}
-
-fn image_numbers(reference: Node, frame_count: Int) -> Numbers {
-  start = reference.at("start_frame")
-  first = start.opt_int() else 1
-  last = first.checked_add(frame_count - 1) else fail start.error("is out of range")
-  Numbers { first, last, step: reference.at("frame_step").opt_int(min: 1) else 1 }
 }

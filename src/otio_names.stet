@@ -1,7 +1,8 @@
 // Checks the names that the user gave, where a miss would leave the right footage unfetched.
 import json { Node }
 import ./otio_effects { Hints }
-import ./otio_node { is_picture, named_media, schema }
+import ./otio_media { named_reference }
+import ./otio_node { is_picture, schema }
 
 // Each reason is about one name that no clip of picture has.
 pub data UnknownNames { reasons: List<Text> }
@@ -14,7 +15,7 @@ pub fn check(tracks: Node, hints: Hints) {
   names = Set.of(clips.map(clip => copy clip.at("name").as_text() else ""))
   unknown = Set.of(hints.with_alpha.filter(name => not names.has(name)))
   var reasons = unknown.map(name => "--alpha {name}: no clip of picture has that name")
-  if hints.media is some(key) and clips.all(clip => named_media(clip, key) is none) {
+  if hints.media is some(key) and clips.all(clip => named_reference(clip, key) is none) {
     reasons.push("--media {key}: no clip of picture has a media reference with that key")
   }
 

@@ -14,14 +14,6 @@ pub fn is_picture(node: Node) -> Bool {
   kind.is_empty() or kind.equals_no_case_ascii("Video")
 }
 
-// A clip's media reference under this key, if a key is given and the clip has one.
-pub fn named_media(clip: Node, key: Text?) -> Node? {
-  from clip
-
-  media = try clip.at("media_references").get(try key)
-  if media.has_value() { media } else { none }
-}
-
 // The items of a list that may be left out.
 pub fn items_of(list: Node) -> json.Items {
   if list.has_value() { list.items() } else { json.no_items }
