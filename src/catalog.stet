@@ -1,15 +1,13 @@
-// Keeps one Recording for each media file, and gives each its own reel name.
-import ./media { Media }
+// Keeps one Recording for each media file, gives each its own reel, and knows what clips call it.
+import ./media { Media, MediaName }
 import ./recording { Recording }
 import ./span { Span }
 import ./timecode { Rate }
-import ./timeline { Sequences }
 
-// `reels` has the names that are taken, in capitals, each with the last suffix tried after it.
 pub type Catalog {
   by_location: Map<Text, Frozen<Recording>>,
-  reels: Map<Text, Int>,
-  pub readonly sequences: Sequences,
+  reels: Map<Text, Int>,  // those that are taken, in capitals, each with the last suffix tried
+  sequence_names: Map<Text, List<MediaName>>,  // by location
 }
   claim every location, recording in @by_location {
     recording.location == location and @reels.has(recording.reel.upper_ascii())
@@ -27,7 +25,7 @@ pub spec fn Catalog.has(self, recording: Frozen<Recording>) -> Bool {
 }
 
 pub fn Catalog.new() -> Catalog {
-  Catalog { by_location: Map(), reels: Map(), sequences: Map() }
+  Catalog { by_location: Map(), reels: Map(), sequence_names: Map() }
 }
 
 // Returns none if the same file was added before with another rate or other frames.
@@ -45,7 +43,7 @@ pub fn Catalog.add(edit self, media: Media, rate: Rate, frames: Span) -> Frozen<
 
   location = media.location()
   if media is :images(pattern, _) {
-    _ = @sequences.get_or_insert(pattern.name(), Set()).add(location)
+    @sequence_names.get_or_insert(location, []).push_unique(pattern.name())
   }
 
   if @by_location.get(location) is some(known) {
@@ -56,6 +54,14 @@ pub fn Catalog.add(edit self, media: Media, rate: Rate, frames: Span) -> Frozen<
   added = Frozen.of(Recording { reel, location, rate, frames })
   @by_location[location] = added
   added
+}
+
+// Whether any of the names refers to the recording. A sequence may go by several, since from 1001
+// on, a padding of 3 gives the same location as one of 4.
+pub fn Catalog.is_named(self, recording: Recording, names: Set<MediaName>) -> Bool {
+  names.has(recording.own_name())
+    or (@sequence_names.get(recording.location) is some(others)
+      and others.any(name => names.has(name)))
 }
 
 fn Catalog.take_reel(edit self, wanted: Str) -> Text {

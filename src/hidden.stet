@@ -1,21 +1,23 @@
 // Finds the footage that the episode plays under an opaque layer.
+import ./catalog { Catalog }
+import ./media { MediaName }
 import ./picture
 import ./recording { Recording }
 import ./span { Span }
-import ./timeline { Item, Sequences, Stack, Track }
+import ./timeline { Item, Stack, Timeline, Track }
 import ./visibility { content_frame, hides, is_between, is_hidden, stack_covers, stays_covered }
 
-const every_frame = Span { start: Int.min_value(), end: Int.max_value() }
-
-// The frames that are hidden somewhere, by the location of their file. They may be seen elsewhere.
-// The spans are in no order, and may overlap.
-pub type Hidden { by_file: Map<Text, List<Span>> }
-
-pub fn Hidden.new() -> Hidden { Hidden { by_file: Map() } }
+// The frames that are hidden somewhere. They may be seen elsewhere.
+pub type Hidden {
+  catalog: read Catalog,
+  by_location: Map<Text, List<Span>>,  // in no order, and they may overlap
+  untraced: Set<MediaName>,  // the media of items whose frames aren't known, so may be any
+}
 
 pub spec fn Hidden.has(self, recording: Frozen<Recording>, frame: Int) -> Bool {
-  @by_file.get(recording.location) is some(spans)
-    and any span in spans { span.start <= frame < span.end }
+  (@by_location.get(recording.location) is some(spans)
+      and any span in spans { span.start <= frame < span.end })
+    or (@catalog.is_named(recording, @untraced) and recording.frames.has(frame))
 }
 
 spec fn Hidden.includes(self, other: Hidden) -> Bool {
@@ -40,30 +42,19 @@ pub fn Hidden.spans_of(self, recording: Frozen<Recording>) -> List<Span> {
     @has(recording, frame) == any span in result { span.start <= frame < span.end }
   }
 
-  spans = @by_file.get(recording.location) else return []
+  var spans = copy @by_location.get(recording.location) else []
+  if @catalog.is_named(recording, @untraced) { spans.push(recording.frames) }
   spans.sorted_by(span => span.start)
 }
 
-pub fn find(episode: Item, sequences: Sequences = Map()) -> Hidden {
+pub fn find(episode: Timeline) -> Hidden {
   claim every recording: Frozen<Recording>, source: Int {
-    if is_hidden(episode, recording, source) { result.has(recording, source) }
+    if is_hidden(episode.root, recording, source) { result.has(recording, source) }
   }
 
-  var found = Hidden()
-  found.add_item(episode, 0, episode.length - 1, false)
-  found.add_sequences(sequences)
+  var found = Hidden { catalog: episode.catalog, by_location: Map(), untraced: Set() }
+  found.add_item(episode.root, 0, episode.root.length - 1, false)
   found
-}
-
-// A clip of images whose numbers aren't known may play any sequence with its name.
-fn Hidden.add_sequences(edit self, sequences: Sequences) {
-  claim @includes(old self)
-
-  for name, locations in sequences {
-    if @by_file.get(name) is some(spans) and spans.has(every_frame) {
-      for location in locations { @add(location, every_frame) }
-    }
-  }
 }
 
 // Follows the item from the offset `from` to the offset `to`. It `is_covered` if something outside
@@ -87,9 +78,7 @@ fn Hidden.add_item(edit self, item: Item, from: Int, to: Int, is_covered: Bool) 
       @add(recording.location, Span { start: first, end: last + 1 })
     }
     :ramped(recording) => if is_covered { @add(recording.location, recording.frames) }
-    :unusable(_, files) => if is_covered {
-      for file in files { @add(file, every_frame) }
-    }
+    :unusable(_, names) => if is_covered { @untraced.extend(names) }
     :nothing | :black | :generated | :adjustment => {}
   }
 }
@@ -99,14 +88,14 @@ proof fn plays_steadily(item: Item, from: Int, offset: Int, to: Int) {
   claim is_between(content_frame(item, offset), content_frame(item, from), content_frame(item, to))
 }
 
-fn Hidden.add(edit self, file: Str, frames: Span) {
+fn Hidden.add(edit self, location: Str, frames: Span) {
   claim every recording: Frozen<Recording>, frame: Int {
     @has(recording, frame)
       == ((old self).has(recording, frame)
-        or (recording.location == file and frames.start <= frame < frames.end))
+        or (recording.location == location and frames.start <= frame < frames.end))
   }
 
-  @by_file.get_or_insert(file, []).push(frames)
+  @by_location.get_or_insert(location, []).push(frames)
 }
 
 fn Hidden.add_track(edit self, track: Track, first: Int, last: Int, is_covered: Bool) {

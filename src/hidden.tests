@@ -7,7 +7,7 @@ import ./speed { Speed }
 
 // The hidden frames of the recording A, under the layers that are given from the bottom up.
 fn under(layers: [Item]) -> Text {
-  find(stack(layers))
+  find(samples.episode(stack(layers)))
     .spans_of(samples.recording("A"))
     .map(span => "{span.start}-{span.end}")
     .join(" ")
@@ -60,8 +60,8 @@ test "a hidden item that can't be traced may be on any frame of the files that i
   shot = otio_samples.trimmed(otio_samples.untrimmed_clip("A", unmeasured), 120, 5)
   nest = otio_samples.stack([otio_samples.track([each(shot, otio_samples.clip("A", 120, 5))])])
   lower = each(shot, otio_samples.with_effects(nest, [ramp]))
-  found = find(otio.read(otio_samples.episode([lower, otio_samples.clip("B", 100, 5)])).root)
-  expect found.spans_of(samples.recording("A")) == [every_frame]
+  found = find(otio.read(otio_samples.episode([lower, otio_samples.clip("B", 100, 5)])))
+  expect found.spans_of(samples.recording("A")) == [samples.recording("A").frames]
   expect found.spans_of(samples.recording("B")).is_empty()
 }
 
@@ -73,7 +73,7 @@ test "the frames that are hidden are just the model's, whichever nests the cover
     var buried = Set<(Text, Int)>()
     for frame in 1..root.length { root.bury(frame - 1, frame, [], edit buried) }
 
-    found = find(otio.read(otio_samples.episode([root.otio()])).root)
+    found = find(otio.read(otio_samples.episode([root.otio()])))
     spans = found.spans_of(samples.recording("E"))
     for frame in 100..200 {
       expect spans.any(span => span.has(frame)) == buried.has(("E", frame))

@@ -3,7 +3,7 @@ import ./hidden { Hidden }
 import ./pulls { Pull, Range, fetches }
 import ./recording { Recording }
 import ./span { Span }
-import ./timeline { Item, Length, Sequences }
+import ./timeline { Length, Timeline }
 import ./visibility { is_hidden }
 
 // Whether the frame lies between two that are fetched, with at most `max_gap` between those.
@@ -22,12 +22,7 @@ pub spec fn is_bridged(
 
 // Joins neighboring ranges that have at most `max_gap` frames between them, unless the episode
 // hides any of those.
-pub fn join_nearby(
-  episode: Item,
-  sequences: Sequences,
-  take planned: List<Pull>,
-  max_gap: Length,
-) -> List<Pull> {
+pub fn join_nearby(episode: Timeline, take planned: List<Pull>, max_gap: Length) -> List<Pull> {
   proved require pulls.is_tidy(planned)
   claim pulls.is_tidy(result)
 
@@ -40,14 +35,14 @@ pub fn join_nearby(
   claim every recording: Frozen<Recording>, frame: Int {
     if fetches(result, recording, frame) and not fetches(old planned, recording, frame) {
       is_bridged(old planned, max_gap, recording, frame)
-        and not is_hidden(episode, recording, frame)
+        and not is_hidden(episode.root, recording, frame)
     }
   }
 
   // Ranges that meet are already one, so there's no need to look for what's hidden.
   if max_gap == 0 { return planned }
 
-  found = hidden.find(episode, sequences)
+  found = hidden.find(episode)
   planned.map(pull => joined_pull(pull, max_gap, found))
 }
 

@@ -8,10 +8,13 @@ pub data Pattern { head: Text, digits: Int, tail: Text }
 // The numbers of a sequence's first and last frames. It has an image for every `step` of them.
 pub data Numbers { first: Int, last: Int, step: Int }
 
+// What a clip calls its media, which doesn't say which frames that has. So it isn't a location: any
+// number of sequences may go by the name R1.####.dpx. The catalog knows each recording's names.
+pub data MediaName { text: Text }
+
 fn Pattern.path(self, number: Str) -> Text { "{@head}{number}{@tail}" }
 
-// What the sequence is called without its numbers, such as R1.####.dpx.
-pub fn Pattern.name(self) -> Text { @path("#".repeat(@digits)) }
+pub fn Pattern.name(self) -> MediaName { MediaName { text: @path("#".repeat(@digits)) } }
 
 // What tells a recording from every other. A folder may hold several runs of images with one name,
 // so a sequence's has its numbers, as in R1.[1001-1100].dpx or R1.[1001-1100x2].dpx.

@@ -59,7 +59,7 @@ pub fn read(
   }
 
   otio_names.check(tracks, hints)
-  Timeline { name: name_of(top), rate, start, root, sequences: reader.catalog.sequences }
+  Timeline { name: name_of(top), rate, start, root, catalog: reader.catalog }
 }
 
 // The rate of the first piece of picture that has one.
@@ -174,7 +174,7 @@ fn Reader.item(edit self, node: Node, place: Str, name: Str) -> Item {
 
 fn ramped(content: Content) -> Content {
   if content is :recording(recording) { return :ramped(recording) }
-  :unusable(:ramped_nest, content.files())
+  :unusable(:ramped_nest, content.media_names())
 }
 
 fn Reader.blank(edit self, length: Length) -> Item {

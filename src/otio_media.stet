@@ -1,7 +1,7 @@
 // Chooses among a clip's media references, and reads the recording that one refers to.
 import json { Node }
 import ./catalog { Catalog }
-import ./media { Media, Numbers, Pattern }
+import ./media { Media, MediaName, Numbers, Pattern }
 import ./otio_node { schema }
 import ./otio_time
 import ./recording { Recording }
@@ -44,7 +44,8 @@ pub fn read(reference: Node, edit catalog: Catalog) -> Content {
     "ExternalReference" => {
       url = reference.at("target_url").opt_text() else ""
       if url.is_empty() { return :unusable(:offline, []) }
-      (rate, frames) = extent(reference) else return :unusable(:unknown_extent, [url])
+      (rate, frames) =
+        extent(reference) else return :unusable(:unknown_extent, [MediaName { text: url }])
       :recording(add(edit catalog, reference, :movie(url), rate, frames))
     }
     "ImageSequenceReference" => {

@@ -1,10 +1,14 @@
 // The camera's recordings, and frames that are known to be in one.
+import ./media { MediaName }
 import ./span { Span }
 import ./timecode { Rate }
 
 // `frames` are counted from midnight, as the recording's timecode is. No two recordings of an
 // episode have the same reel.
 pub data Recording { reel: Text, location: Text, rate: Rate, frames: Span }
+
+// The name that's sure to refer to it. A sequence of images has others too.
+pub fn Recording.own_name(self) -> MediaName { MediaName { text: @location } }
 
 // A frame of a recording.
 pub type Footage { pub readonly recording: Frozen<Recording>, pub readonly frame: Int }

@@ -1,8 +1,9 @@
 // Helpers that the tests of several modules share.
+import ./catalog { Catalog }
 import ./recording { Footage, Recording }
 import ./span { Span }
 import ./timecode { Rate }
-import ./timeline { Content, Item, Label, Length, Position, Stack, Track }
+import ./timeline { Content, Item, Label, Length, Position, Stack, Timeline, Track }
 
 // A recording at 24 frames a second that has the frames from 100 to 199.
 pub fn recording(reel: Str) -> Frozen<Recording> {
@@ -46,6 +47,10 @@ pub fn dissolving(outgoing: Item, incoming: Item) -> Item {
 pub fn stack(layers: [Item]) -> Item {
   built = Stack { layers }
   item("stack", 0, built.length(), :stack(built))
+}
+
+pub fn episode(take root: Item) -> Timeline {
+  Timeline { name: "Pilot", rate: Rate { base: 24 }, start: 0, root, catalog: Catalog() }
 }
 
 pub fn with_effect(plain: Item, effect: Str, is_see_through: Bool) -> Item {

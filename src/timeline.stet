@@ -1,4 +1,6 @@
 // An episode as it was edited: stacks of tracks, which hold clips and further stacks.
+import ./catalog { Catalog }
+import ./media { MediaName }
 import ./recording { Recording }
 import ./span { Span }
 import ./speed { Speed }
@@ -12,11 +14,7 @@ pub type Length = Int where 0 <= it <= max_frames
 pub type Position = Int where -max_frames <= it <= max_frames
 
 // `start` is the timecode of the first frame, in frames from midnight.
-pub data Timeline { name: Text, rate: Rate, start: Position, root: Item, sequences: Sequences }
-
-// The locations of the sequences of images, by what they're called without their numbers, such as
-// R1.####.dpx. A clip of one that has no range can only name it in that way.
-pub type Sequences = Map<Text, Set<Text>>
+pub data Timeline { name: Text, rate: Rate, start: Position, root: Item, catalog: Catalog }
 
 // What an item is called, and what's done to it. Every picture that shows the item shares this.
 pub data Label {
@@ -56,8 +54,8 @@ pub type Content =
   | generated   // a title, for instance, which no camera recorded
   | adjustment  // an effect on a gap
   | recording(Frozen<Recording>)
-  | ramped(Frozen<Recording>)          // at a speed that varies in a way that the file doesn't give
-  | unusable(Flaw, files: List<Text>)  // a problem if it's seen, but it may play any of these
+  | ramped(Frozen<Recording>)        // at a speed that varies in a way that the file doesn't give
+  | unusable(Flaw, List<MediaName>)  // a problem if it's seen, but it may play any of these
   | track(Track)
   | stack(Stack)
 
@@ -77,13 +75,13 @@ pub fn Content.is_clip(self) -> Bool {
   }
 }
 
-// The locations of the files that its clips name, at any depth.
-pub fn Content.files(self) -> List<Text> {
+// What its clips call their media, at any depth.
+pub fn Content.media_names(self) -> List<MediaName> {
   match self {
-    :recording(recording) | :ramped(recording) => [recording.location]
-    :unusable(_, files) => files
-    :track(track) => track.slots.flat_map(slot => slot.item.content.files())
-    :stack(stack) => stack.layers.flat_map(layer => layer.content.files())
+    :recording(recording) | :ramped(recording) => [recording.own_name()]
+    :unusable(_, names) => names
+    :track(track) => track.slots.flat_map(slot => slot.item.content.media_names())
+    :stack(stack) => stack.layers.flat_map(layer => layer.content.media_names())
     :nothing | :black | :generated | :adjustment => []
   }
 }

@@ -12,7 +12,7 @@ import ./otio_names { UnknownNames }
 import ./pulls { Pull, fetches }
 import ./recording { Recording }
 import ./sheets
-import ./timeline { Item, Length, Sequences }
+import ./timeline { Item, Length, Timeline }
 import ./visibility { is_hidden, is_in_sight, is_seen }
 
 pub data Choices {
@@ -51,9 +51,7 @@ pub fn prepare(source: [u8], choices: Choices) -> Turnover {
   }
 
   Choices { handles, max_gap, .. } = choices
-  (flat, planned) = work_out(
-    episode.root, episode.sequences, handles, max_gap,
-  ) catch Unflattenable { problems } {
+  (flat, planned) = work_out(episode, handles, max_gap) catch Unflattenable { problems } {
     fail Refusal { reasons: problems.map(problem => describe(problem, clocks)) }
   }
 
@@ -100,17 +98,12 @@ spec fn is_near_sight(
 }
 
 // Returns all that the three lists say, before any of it is text.
-fn work_out(
-  episode: Item,
-  sequences: Sequences,
-  handles: Length,
-  max_gap: Length,
-) -> (Flattened, List<Pull>) {
+fn work_out(episode: Timeline, handles: Length, max_gap: Length) -> (Flattened, List<Pull>) {
   // Every frame that's seen, or that an event or an effect takes, is fetched, with its spare frames
   // wherever the recording has them.
   claim if succeeds {
     every recording: Frozen<Recording>, needed: Int, frame: Int {
-      if (is_seen(episode, recording, needed) or result.0.takes(recording, needed))
+      if (is_seen(episode.root, recording, needed) or result.0.takes(recording, needed))
           and needed - handles <= frame <= needed + handles
           and recording.frames.has(frame) {
         fetches(result.1, recording, frame)
@@ -124,11 +117,11 @@ fn work_out(
     every recording: Frozen<Recording>, frame: Int {
       if fetches(result.1, recording, frame) {
         recording.frames.has(frame)
-          and (is_near_sight(episode, handles, recording, frame)
-            or (not is_hidden(episode, recording, frame) and any before: Int, after: Int {
+          and (is_near_sight(episode.root, handles, recording, frame)
+            or (not is_hidden(episode.root, recording, frame) and any before: Int, after: Int {
               before < frame < after <= before + max_gap + 1
-                and is_near_sight(episode, handles, recording, before)
-                and is_near_sight(episode, handles, recording, after)
+                and is_near_sight(episode.root, handles, recording, before)
+                and is_near_sight(episode.root, handles, recording, after)
             }))
       }
     }
@@ -137,14 +130,14 @@ fn work_out(
   // No frame is fetched twice.
   claim if succeeds { pulls.is_tidy(result.1) }
 
-  flat = flatten.flatten(episode)
+  flat = flatten.flatten(episode.root)
   needs = pulls.needs_of(flat)
   planned = pulls.plan(needs, handles)
   prove every need in needs {
     every frame: Int {
       if need.frames.start - handles <= frame < need.frames.end + handles {
         any needed in frame - handles..=frame + handles {
-          is_in_sight(episode, need.recording, needed)
+          is_in_sight(episode.root, need.recording, needed)
         }
       }
     }
@@ -156,7 +149,7 @@ fn work_out(
     )
   }
 
-  (flat, joins.join_nearby(episode, sequences, planned, max_gap))
+  (flat, joins.join_nearby(episode, planned, max_gap))
 }
 
 fn describe(problem: Problem, clocks: Clocks) -> Text {

@@ -269,8 +269,10 @@ pub spec fn hides(
     :stack(stack) => stack_hides(stack, first, last, is_covered, recording, source)
     :recording(own) => is_covered and own == recording and first <= source <= last
     :ramped(own) => is_covered and own == recording and recording.frames.has(source)
-    :unusable(_, files) => {
-      is_covered and files.has(recording.location) and recording.frames.has(source)
+    :unusable(_, names) => {
+      is_covered
+        and names.any(name => name.text == recording.location)
+        and recording.frames.has(source)
     }
     :nothing | :black | :generated | :adjustment => false
   }
