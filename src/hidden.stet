@@ -1,7 +1,7 @@
 // Finds the footage that the episode plays under an opaque layer.
 import ./catalog { Catalog }
+import ./covers { Stretch }
 import ./media { MediaName }
-import ./picture
 import ./recording { Recording }
 import ./span { Span }
 import ./timeline { Item, Stack, Timeline, Track }
@@ -124,7 +124,13 @@ fn Hidden.add_stack(edit self, stack: Stack, first: Int, last: Int, is_covered: 
   }
 
   for layer in stack.layers { @add_layer(layer, first, last, is_covered) }
-  if not is_covered { @add_covered_layers(stack, first, last) }
+  if is_covered { return }
+
+  stretches = covers.stretches_of(stack, first, last)
+  @add_covered_runs(stack, stretches, first, last)
+  for index in 1..stretches.size {
+    @add_skips_at_edge(stack, stretches[index - 1], stretches[index])
+  }
 }
 
 fn Hidden.add_layer(edit self, layer: Item, first: Int, last: Int, is_covered: Bool) {
@@ -134,8 +140,8 @@ fn Hidden.add_layer(edit self, layer: Item, first: Int, last: Int, is_covered: B
 }
 
 // Follows each layer through each run of frames in which a higher one covers it.
-fn Hidden.add_covered_layers(edit self, stack: Stack, first: Int, last: Int) {
-  proved require 0 <= first
+fn Hidden.add_covered_runs(edit self, stack: Stack, stretches: [Stretch], first: Int, last: Int) {
+  proved require covers.divide(stretches, stack, first, last + 1)
   claim @includes(old self)
   claim every index, layer in stack.layers {
     every from: Int, to: Int {
@@ -147,15 +153,15 @@ fn Hidden.add_covered_layers(edit self, stack: Stack, first: Int, last: Int) {
     }
   }
 
-  // The frame at which each layer's run began. The covered layers are always the lowest ones.
+  // The frame at which each covered layer's run began.
   var run_starts = List<Int>()
-  for frame in first..last + 2 {
+  spec var reached = first
+  for done, stretch in stretches {
     invariant @includes(old self) and run_starts.size <= stack.layers.size
-    invariant frame <= last + 1 or run_starts.is_empty()
+    invariant reached == if done == 0 { first } else { stretches[done - 1].end }
     invariant every index, layer in stack.layers {
       every from: Int, to: Int {
-        if first <= from <= to < frame
-            and to <= last
+        if first <= from <= to < reached
             and to < layer.length
             and stays_covered(stack, index, from, to) {
           @accounts_for(layer, from, to, true)
@@ -166,48 +172,75 @@ fn Hidden.add_covered_layers(edit self, stack: Stack, first: Int, last: Int) {
 
     // Each run goes back as far as it can, and every layer that was just covered has one.
     invariant every index, start in run_starts {
-      first <= start < frame and (start == first or not stack_covers(stack, index + 1, start - 1))
+      first <= start < reached and (start == first or not stack_covers(stack, index + 1, start - 1))
     }
 
     invariant every index in run_starts.size..stack.layers.size {
-      frame == first or frame > last + 1 or not stack_covers(stack, index + 1, frame - 1)
+      reached == first or not stack_covers(stack, index + 1, reached - 1)
     }
 
-    count = if frame <= last { covered_count(stack, frame) } else { 0 }
-    if first < frame <= last { @add_steps(stack, frame, run_starts.size, count) }
-    for index in count..run_starts.size {
-      @add_layer(stack.layers[index], run_starts[index], frame - 1, true)
-    }
+    @end_runs(stack, run_starts, stretch.covered, stretch.start - 1)
 
-    // A run that reaches this frame is carried on, or starts here.
+    // A run that reaches this stretch is carried on, or starts in it.
     prove every index in 0..stack.layers.size {
-      every from: Int {
-        if first <= from <= frame <= last and stays_covered(stack, index, from, frame) {
-          index < count
-            and (from == frame or (index < run_starts.size and run_starts[index] <= from))
+      every from: Int, to: Int {
+        if first <= from <= to
+            and stretch.start <= to < stretch.end
+            and stays_covered(stack, index, from, to) {
+          index < stretch.covered
+            and (stretch.start <= from or (index < run_starts.size and run_starts[index] <= from))
         }
       }
     }
 
-    run_starts.truncate(count)
-    run_starts.grow_to(count, frame)
+    run_starts.truncate(stretch.covered)
+    run_starts.grow_to(stretch.covered, stretch.start)
+    spec reached = stretch.end
+  }
+
+  @end_runs(stack, run_starts, 0, last)
+}
+
+// Follows the runs of the layers from `lowest` up, which all end on the frame `last`.
+fn Hidden.end_runs(edit self, stack: Stack, run_starts: [Int], lowest: Size, last: Int) {
+  proved require run_starts.size <= stack.layers.size
+  claim @includes(old self)
+  claim every index in lowest..run_starts.size {
+    @accounts_for(
+      stack.layers[index],
+      run_starts[index],
+      min(last, stack.layers[index].length - 1),
+      true,
+    )
+  }
+
+  for index in lowest..run_starts.size {
+    @add_layer(stack.layers[index], run_starts[index], last, true)
   }
 }
 
-// Follows the layers that go under a cover at this frame, or come out from one. `count` layers are
-// covered at it, and `count_before` at the one before.
-fn Hidden.add_steps(edit self, stack: Stack, frame: Int, count_before: Int, count: Int) {
+// Where a layer goes under a cover or comes out, fast motion may skip frames that no one run has.
+// Those are hidden too if a cover inside the layer takes over from the one outside it.
+fn Hidden.add_skips_at_edge(edit self, stack: Stack, before: Stretch, after: Stretch) {
   claim @includes(old self)
 
-  (covered, beside) = if count_before < count { (frame, frame - 1) } else { (frame - 1, frame) }
-  for layer in stack.layers[min(count_before, count)..max(count_before, count)] {
-    if frame < layer.length { @add_step(layer, covered, beside) }
+  frame = after.start
+  (covered, beside) = if before.covered < after.covered {
+    (frame, frame - 1)
+  } else {
+    (frame - 1, frame)
+  }
+
+  for layer in stack.layers[
+    min(before.covered, after.covered)..max(before.covered, after.covered)
+  ] {
+    if frame < layer.length { @add_skips_between_covers(layer, covered, beside) }
   }
 }
 
-// Follows the step from an offset at which the item is covered from outside, to the one beside it.
-// If a layer inside covers that end, then what a clip skips is between two hidden frames.
-fn Hidden.add_step(edit self, item: Item, covered: Int, beside: Int) {
+// The item is covered from outside at the offset `covered`, but not at the one `beside` it. Adds
+// what its clips skip between the two, in each layer that's covered from inside at that other end.
+fn Hidden.add_skips_between_covers(edit self, item: Item, covered: Int, beside: Int) {
   claim @includes(old self)
 
   frame = item.frame_at(covered)
@@ -220,37 +253,21 @@ fn Hidden.add_step(edit self, item: Item, covered: Int, beside: Int) {
       for index in playing.start..playing.end {
         slot = track.slots[index]
         if track.playing_at(next).has(index) {
-          @add_step(slot.item, frame - slot.start, next - slot.start)
+          @add_skips_between_covers(slot.item, frame - slot.start, next - slot.start)
         }
       }
     }
     :stack(stack) => {
-      count = covered_count(stack, next)
+      count = covers.covered_count(stack, next)
       for index, layer in stack.layers {
         if last >= layer.length { continue }
         if index < count {
           @add_item(layer, first, last, true)
         } else {
-          @add_step(layer, frame, next)
+          @add_skips_between_covers(layer, frame, next)
         }
       }
     }
     else => {}
   }
-}
-
-// How many layers lie under the highest one that's opaque.
-fn covered_count(stack: Stack, frame: Int) -> Size {
-  proved require 0 <= frame
-  claim result <= stack.layers.size
-  claim every index in 0..stack.layers.size {
-    (index < result) == stack_covers(stack, index + 1, frame)
-  }
-
-  for index in reverse 1..stack.layers.size {
-    layer = stack.layers[index]
-    if frame < layer.length and picture.of_item(layer, frame).is_opaque() { return index }
-  }
-
-  0
 }
