@@ -1,15 +1,15 @@
 // The timecodes that the lists use, for the episode and for its recordings.
 import ./recording { Recording }
-import ./timecode { Counter, Rate }
+import ./timecode { Counter, Counting, Rate }
 
 // `rate` and `start` are the episode's.
-pub data Clocks { rate: Rate, start: Int, prefers_drop_frame: Bool, has_drop_frame_cameras: Bool }
+pub data Clocks { rate: Rate, start: Int, counting: Counting }
 
 // Counts the frames of the episode.
-pub fn Clocks.counter(self) -> Counter { Counter(@rate, @prefers_drop_frame) }
+pub fn Clocks.counter(self) -> Counter { @counting.episode_counter(@rate) }
 
 // Counts the frames of a recording, or of black, at this rate.
-pub fn Clocks.source_counter(self, rate: Rate) -> Counter { Counter(rate, @has_drop_frame_cameras) }
+pub fn Clocks.source_counter(self, rate: Rate) -> Counter { @counting.source_counter(rate) }
 
 pub fn Clocks.record(self, frame: Int) -> Text { @counter().timecode(@start + frame) }
 

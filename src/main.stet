@@ -6,6 +6,7 @@ import file_trees
 import io
 import system
 import ./otio_effects { Hints }
+import ./timecode { Counting }
 import ./timeline { Length }
 import ./turnover { Choices, Refusal, Turnover }
 
@@ -81,8 +82,7 @@ fn main() -> u8 {
   choices = Choices {
     handles: options.handles,
     max_gap: options.join,
-    is_drop_frame: options.drop_frame,
-    has_non_drop_cameras: options.non_drop_cameras,
+    counting: Counting.of(options.drop_frame, options.non_drop_cameras),
     wants_layers: options.layers,
     hints,
   }

@@ -9,18 +9,13 @@ import ./otio_start
 import ./otio_time
 import ./recording { Recording }
 import ./speed { Speed }
-import ./timecode { Rate }
+import ./timecode { Counting, Rate }
 import ./timeline { Content, Item, Label, Length, Misfit, Stack, Timeline, Track, max_frames }
 
 // The most that the JSON library allows.
 const max_json_depth = 10_000
 
-// `has_drop_frame_cameras` says how the lists count a recording's timecode, as it does in Clocks.
-pub fn read(
-  source: [u8],
-  hints: Hints = Hints {},
-  has_drop_frame_cameras: Bool = false,
-) -> Timeline {
+pub fn read(source: [u8], hints: Hints = Hints {}, counting: Counting = :non_drop) -> Timeline {
   // The lists name a recording by its reel, so no two may have the same one.
   claim if succeeds {
     every one: Frozen<Recording>, other: Frozen<Recording> {
@@ -46,7 +41,7 @@ pub fn read(
       else fail start_time.error("is needed in frames, since no clip gives the frame rate")
   }
 
-  var reader = Reader { rate, hints, has_drop_frame_cameras, catalog: Catalog() }
+  var reader = Reader { rate, hints, counting, catalog: Catalog() }
   root = reader.item(tracks, "", "")
   otio_time.check_under_a_day(tracks, root.length, rate)
 
@@ -97,13 +92,7 @@ fn unseen_length(node: Node, rate: Rate) -> F64 {
 }
 
 // `rate` is the episode's.
-type Reader {
-  rate: Rate,
-  hints: Hints,
-  has_drop_frame_cameras: Bool,
-  catalog: Catalog,
-  label_count: Int = 0,
-}
+type Reader { rate: Rate, hints: Hints, counting: Counting, catalog: Catalog, label_count: Int = 0 }
 
 fn Reader.label(edit self, place: Str, name: Str, treatment: Treatment) -> Frozen<Label> {
   @label_count += 1
@@ -162,7 +151,7 @@ fn Reader.item(edit self, node: Node, place: Str, name: Str) -> Item {
   }
 
   (start, head) = if content is :recording(_) {
-    otio_start.of_clip(node, content_rate, treatment.speed, @has_drop_frame_cameras)
+    otio_start.of_clip(node, content_rate, treatment.speed, @counting)
   } else {
     otio_start.of_nest(node, @rate, length, treatment.speed)
   }

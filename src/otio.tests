@@ -117,7 +117,7 @@ test "a clip starts partway through a frame of its original, unless that timecod
   original = movie("A.mov", range(1_080_720, 100, 29.97))
   trim = "\"source_range\":{range_of(time(start, 60.0), time(3.0, 59.94))}"
   file = episode([having(proxied_clip("A", "null", original), trim)], 0, 59.94)
-  root = read(file, originals, has_drop_frame_cameras: true).root
+  root = read(file, originals, counting: :drop_frame).root
   for frame in 0..3 {
     expect picture.of_item(root, frame) is :layer(_, :footage(footage))
       and footage.frame == 1_080_720 + shown[frame]

@@ -3,7 +3,7 @@
 import json { Node }
 import ./otio_media { active_reference, rate_holder, used_range }
 import ./otio_time
-import ./timecode { Counter, Rate }
+import ./timecode { Counting, Rate }
 import ./timeline { Length, Position }
 
 // With no trim, all of the nest plays, so backward it starts at its last frame.
@@ -18,22 +18,17 @@ pub fn of_nest(nest: Node, rate: Rate, length: Length, speed: F64) -> (Position,
 
 // Where a clip starts in the recording that it's followed to, which is at `rate`. It keeps its
 // timecode there. Taken in real time, 10:00:00:00 at 24 would be 36 seconds off at 23.976.
-pub fn of_clip(
-  clip: Node,
-  rate: Rate,
-  speed: F64,
-  has_drop_frame_cameras: Bool,
-) -> (Position, F64) {
+pub fn of_clip(clip: Node, rate: Rate, speed: F64, counting: Counting) -> (Position, F64) {
   own_rate = timecode_rate(clip) else rate
   if own_rate == rate { return in_real_time(clip, rate, speed) }
 
   // Once the skipped timecodes are counted too, a second has `base` numbers at either rate.
   (frame, _) = in_real_time(clip, own_rate, speed)
-  skipped = Counter(own_rate, has_drop_frame_cameras).number_of(frame) - frame
+  skipped = counting.source_counter(own_rate).number_of(frame) - frame
   shift = F64(skipped * rate.base) / F64(own_rate.base)
   (number, head) = in_real_time(clip, Rate { ..own_rate, base: rate.base }, speed, shift)
 
-  counter = Counter(rate, has_drop_frame_cameras)
+  counter = counting.source_counter(rate)
   start = counter.frame_of(number)
   (start, if counter.number_of(start) == number { head } else { 0.0 })
 }

@@ -64,7 +64,7 @@ pub fn span(range: Node, rate: Rate) -> Span {
 // Refuses the node if it lasts so long that its timecodes would repeat, however they're counted.
 pub fn check_under_a_day(node: Node, frame_count: Int, rate: Rate) {
   // Where a rate has drop-frame timecode, that has the shorter day.
-  if frame_count >= Counter(rate, prefers_drop_frame: true).frames_in_day() {
+  if frame_count >= Counter(rate, is_drop_frame: true).frames_in_day() {
     fail node.error("must last less than 24 hours, or timecodes would repeat")
   }
 }

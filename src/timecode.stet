@@ -36,9 +36,9 @@ pub fn Rate.can_drop_frames(self) -> Bool { @is_ntsc and (@base == 30 or @base =
 pub type Counter { base: TimeBase, skipped: Int }
   where skipped == 0 or (base == 30 and skipped == 2) or (base == 60 and skipped == 4)
 
-// A rate that has no drop-frame timecode ignores `prefers_drop_frame`.
-pub fn Counter.new(rate: Rate, prefers_drop_frame: Bool) -> Counter {
-  skipped = if prefers_drop_frame and rate.can_drop_frames() { rate.base / 15 } else { 0 }
+// A rate that has no drop-frame timecode is always counted as non-drop.
+pub fn Counter.new(rate: Rate, is_drop_frame: Bool) -> Counter {
+  skipped = if is_drop_frame and rate.can_drop_frames() { rate.base / 15 } else { 0 }
   Counter { base: rate.base, skipped }
 }
 
@@ -74,3 +74,19 @@ pub fn Counter.timecode(self, frame: Int) -> Text {
   separator = if @is_drop_frame() { ";" } else { ":" }
   "{clock}{separator}{(number % @base).zero_pad(2)}"
 }
+
+// Which of a run's timecodes are drop-frame, where their rate has that. With `non_drop_cameras`,
+// the episode's is, but those of recordings and black aren't.
+pub type Counting = non_drop | drop_frame | non_drop_cameras
+
+// What --drop-frame and --non-drop-cameras ask for.
+pub table Counting.of(drop_frame: Bool, non_drop_cameras: Bool) -> Counting {
+  false | _     => :non_drop
+  true  | false => :drop_frame
+  true  | true  => :non_drop_cameras
+}
+
+pub fn Counting.episode_counter(self, rate: Rate) -> Counter { Counter(rate, self != :non_drop) }
+
+// Both finding a proxy's timecode in its original and writing the lists count a source by this.
+pub fn Counting.source_counter(self, rate: Rate) -> Counter { Counter(rate, self == :drop_frame) }

@@ -12,14 +12,14 @@ import ./otio_names { UnknownNames }
 import ./pulls { Pull, fetches }
 import ./recording { Recording }
 import ./sheets
+import ./timecode { Counting, Rate }
 import ./timeline { Item, Length, Timeline }
 import ./visibility { is_hidden, is_in_sight, is_seen }
 
 pub data Choices {
   handles: Length,
   max_gap: Length = 0,  // the most frames between two ranges that are fetched as one
-  is_drop_frame: Bool = false,
-  has_non_drop_cameras: Bool = false,
+  counting: Counting = :non_drop,
   wants_layers: Bool = false,
   hints: Hints = Hints {},
 }
@@ -31,60 +31,36 @@ pub data Turnover { cuts: Text, pulls: Text, effects: Text, layers: List<Text>, 
 pub data Refusal { reasons: List<Text> }
 
 pub fn prepare(source: [u8], choices: Choices) -> Turnover {
-  has_drop_frame_cameras = choices.is_drop_frame and not choices.has_non_drop_cameras
-  episode = otio.read(source, choices.hints, has_drop_frame_cameras) catch e {
+  Choices { handles, max_gap, counting, wants_layers, hints } = choices
+  episode = read_episode(source, hints, counting)
+  clocks = Clocks { rate: episode.rate, start: episode.start, counting }
+  (flat, planned) = work_out(episode, handles, max_gap) catch Unflattenable { problems } {
+    fail Refusal { reasons: problems.map(problem => describe(problem, clocks)) }
+  }
+
+  laid_out: Layers? = if wants_layers { layers.lay_out(episode, flat.rebuilds) } else { none }
+  Turnover {
+    cuts: edl.write(episode.name, flat.cuts, clocks),
+    pulls: sheets.pull_list(planned, clocks),
+    effects: sheets.effect_list(flat.rebuilds, laid_out, clocks),
+    layers: if laid_out is some(found) { layer_lists(episode.name, found, clocks) } else { [] },
+    summary: summary(episode.rate, flat, planned, laid_out),
+  }
+}
+
+fn read_episode(source: [u8], hints: Hints, counting: Counting) -> Timeline {
+  episode = otio.read(source, hints, counting) catch e {
     fail match e {
       UnknownNames { reasons } => Refusal { reasons: reasons.map(printf.replace_control_chars) }
       json.Error(error) => Refusal { reasons: ["{error}"] }
     }
   }
 
-  if choices.is_drop_frame and not episode.rate.can_drop_frames() {
+  if counting != :non_drop and not episode.rate.can_drop_frames() {
     fail Refusal { reasons: ["there's no drop-frame timecode at {episode.rate} frames a second"] }
   }
 
-  clocks = Clocks {
-    rate: episode.rate,
-    start: episode.start,
-    prefers_drop_frame: choices.is_drop_frame,
-    has_drop_frame_cameras,
-  }
-
-  Choices { handles, max_gap, .. } = choices
-  (flat, planned) = work_out(episode, handles, max_gap) catch Unflattenable { problems } {
-    fail Refusal { reasons: problems.map(problem => describe(problem, clocks)) }
-  }
-
-  laid_out: Layers? = if choices.wants_layers {
-    layers.lay_out(episode, flat.rebuilds)
-  } else {
-    none
-  }
-
-  cuts = flat.cuts
-  var counts: List<Text> = [
-    "{cuts.length.with_noun("frame", "frames")} at {episode.rate} fps",
-    cuts.events.size.with_noun("event", "events"),
-    "{flat.rebuilds.size.with_noun("effect", "effects")} to rebuild",
-    "{planned.sum(pull => pull.ranges.size).with_noun("range", "ranges")} to fetch",
-  ]
-  var layer_lists = List<Text>()
-  if laid_out is some(found) {
-    for index, layer in found.all {
-      layer_lists.push(edl.write_layer("{episode.name} layer {index + 1}", layer, clocks))
-    }
-
-    events = found.all.sum(layer => layer.events.size).with_noun("event", "events")
-    counts.push("{found.all.size.with_noun("layer", "layers")} with {events}")
-  }
-
-  Turnover {
-    cuts: edl.write(episode.name, cuts, clocks),
-    pulls: sheets.pull_list(planned, clocks),
-    effects: sheets.effect_list(flat.rebuilds, laid_out, clocks),
-    layers: layer_lists,
-    summary: counts.join(", "),
-  }
+  episode
 }
 
 // Whether the frame is in sight, or within `handles` of one that is.
@@ -155,4 +131,25 @@ fn work_out(episode: Timeline, handles: Length, max_gap: Length) -> (Flattened, 
 fn describe(problem: Problem, clocks: Clocks) -> Text {
   path = printf.replace_control_chars(problem.label.path())
   "{clocks.record(problem.frame)}: {path}: {problem.flaw.message}"
+}
+
+fn layer_lists(title: Str, laid_out: Layers, clocks: Clocks) -> List<Text> {
+  List.filled_by(laid_out.all.size, index => {
+    edl.write_layer("{title} layer {index + 1}", laid_out.all[index], clocks)
+  })
+}
+
+fn summary(rate: Rate, flat: Flattened, planned: [Pull], laid_out: Layers?) -> Text {
+  var counts: List<Text> = [
+    "{flat.cuts.length.with_noun("frame", "frames")} at {rate} fps",
+    flat.cuts.events.size.with_noun("event", "events"),
+    "{flat.rebuilds.size.with_noun("effect", "effects")} to rebuild",
+    "{planned.sum(pull => pull.ranges.size).with_noun("range", "ranges")} to fetch",
+  ]
+  if laid_out is some(found) {
+    events = found.all.sum(layer => layer.events.size).with_noun("event", "events")
+    counts.push("{found.all.size.with_noun("layer", "layers")} with {events}")
+  }
+
+  counts.join(", ")
 }

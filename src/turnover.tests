@@ -387,8 +387,7 @@ fn choices_for(setup: Setup, root: Edit) -> Choices {
 
   Choices {
     handles: setup.handles,
-    is_drop_frame: setup.is_drop_frame,
-    has_non_drop_cameras: setup.has_non_drop_cameras,
+    counting: Counting.of(setup.is_drop_frame, setup.has_non_drop_cameras),
     hints,
   }
 }
@@ -651,8 +650,7 @@ test "a clip starts on the same timecode in its original as in its proxy, as the
       otio_samples.episode([shot], camera.start, camera.rates.episode.per_second()),
       Choices {
         handles: 0,
-        is_drop_frame: camera.is_drop_frame,
-        has_non_drop_cameras: camera.has_non_drop_cameras,
+        counting: Counting.of(camera.is_drop_frame, camera.has_non_drop_cameras),
         hints: Hints { media: "original" },
       },
     )
