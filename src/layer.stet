@@ -44,18 +44,18 @@ pub fn Shot.start_on(edit self, frame: Int) {
 
 // `effect` is the index of the rebuild that it's part of. It `has_work` if any is listed for its
 // clip, or for a track or a nest around that.
-pub data Event { record: Span, shot: Shot, effect: Int, has_work: Bool, dissolve: Dissolve? }
+pub data LayerEvent { record: Span, shot: Shot, effect: Int, has_work: Bool, dissolve: Dissolve? }
 
 // For the first `length` frames of an event, `outgoing` plays too, and fades away.
 pub data Dissolve { outgoing: Shot, length: Int }
 
-pub spec fn Event.names(self, recording: Frozen<Recording>, frame: Int) -> Bool {
+pub spec fn LayerEvent.names(self, recording: Frozen<Recording>, frame: Int) -> Bool {
   @shot.names(recording, frame)
     or (@dissolve is some(dissolve) and dissolve.outgoing.names(recording, frame))
 }
 
 // Whether the cut between two neighbors changes nothing, and no work starts or ends there.
-fn Event.runs_into(self, next: Event) -> Bool {
+fn LayerEvent.runs_into(self, next: LayerEvent) -> Bool {
   if @effect != next.effect or @record.end != next.record.start { return false }
   if @has_work or next.has_work or next.dissolve is not none { return false }
   if @shot is :footage(earlier) and next.shot is :footage(later) {
@@ -65,7 +65,7 @@ fn Event.runs_into(self, next: Event) -> Bool {
   }
 }
 
-pub type Layer { pub readonly events: List<Event> }
+pub type Layer { pub readonly events: List<LayerEvent> }
   // The events are in order, and don't overlap.
   claim every i in 1..@events.size { @events[i - 1].record.end <= @events[i].record.start }
 
@@ -76,7 +76,7 @@ pub spec fn Layer.names(self, recording: Frozen<Recording>, frame: Int) -> Bool 
 pub fn Layer.new() -> Layer { Layer { events: [] } }
 
 // Adds the event at its end, as part of the last one if that runs into it.
-pub fn Layer.add(edit self, take event: Event) {
+pub fn Layer.add(edit self, take event: LayerEvent) {
   require if @events.last() is some(last) { last.record.end <= event.record.start }
   claim every recording: Frozen<Recording>, frame: Int {
     if @names(recording, frame) {

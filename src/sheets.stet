@@ -1,7 +1,7 @@
 // Writes the lists that are CSV files. As in an EDL, each "out" is the frame after the last one.
 import csv
 import ./clocks { Clocks }
-import ./layers { Layers }
+import ./layering { Layers }
 import ./pulls { Pull }
 import ./rebuilds { Element, Rebuild }
 

@@ -5,7 +5,7 @@ import ./clocks { Clocks }
 import ./edl
 import ./flatten { Flattened, Problem, Unflattenable }
 import ./joins
-import ./layers { Layers }
+import ./layering { Layers }
 import ./otio
 import ./otio_effects { Hints }
 import ./otio_names { UnknownNames }
@@ -38,7 +38,7 @@ pub fn prepare(source: [u8], choices: Choices) -> Turnover {
     fail Refusal { reasons: problems.map(problem => describe(problem, clocks)) }
   }
 
-  laid_out: Layers? = if wants_layers { layers.lay_out(episode, flat.rebuilds) } else { none }
+  laid_out: Layers? = if wants_layers { layering.lay_out(episode, flat.rebuilds) } else { none }
   Turnover {
     cuts: edl.write(episode.name, flat.cuts, clocks),
     pulls: sheets.pull_list(planned, clocks),

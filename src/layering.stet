@@ -1,6 +1,6 @@
 // Sorts the shots inside the effects into layers, each of which one track can show.
 import ./contexts { Context, Handover }
-import ./layer { Dissolve, Event, Layer, Shot, Take }
+import ./layer { Dissolve, LayerEvent, Layer, Shot, Take }
 import ./rebuilds { Element, Rebuild }
 import ./recording { Recording }
 import ./span { Span }
@@ -134,7 +134,7 @@ fn Chain.add_events(self, edit layer: Layer, effect: Int) {
       }
     }
 
-    var event = Event {
+    var event = LayerEvent {
       record: row.element.record,
       shot: row.shot(),
       effect,
