@@ -1,4 +1,5 @@
 // The flat list: one track of events, which grows at its end and rejoins needless cuts.
+import ./dissolve { Dissolve }
 import ./recording { Footage, Recording }
 import ./span { Span }
 
@@ -34,10 +35,7 @@ pub spec fn Source.plays(self, length: Int, recording: Frozen<Recording>, frame:
 }
 
 // `record` is the event's place in the episode, whose first frame is 0.
-pub data Event { record: Span, source: Source, dissolve: Dissolve? = none }
-
-// For the first `length` frames of an event, `outgoing` plays too, and fades away.
-pub data Dissolve { outgoing: Source, length: Int }
+pub data Event { record: Span, source: Source, dissolve: Dissolve<Source>? = none }
 
 pub spec fn Event.plays(self, recording: Frozen<Recording>, frame: Int) -> Bool {
   @source.plays(@record.end - @record.start, recording, frame)
@@ -107,7 +105,7 @@ pub fn CutList.add_frame(edit self, source: Source) {
 }
 
 // Adds the frames of a dissolve, as the start of a new event.
-pub fn CutList.add_dissolve(edit self, dissolve: Dissolve, incoming: Source) {
+pub fn CutList.add_dissolve(edit self, dissolve: Dissolve<Source>, incoming: Source) {
   proved require dissolve.length > 0
   proved require dissolve.outgoing.lasts(dissolve.length) and incoming.lasts(dissolve.length)
   claim @length == old @length + dissolve.length

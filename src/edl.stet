@@ -3,6 +3,7 @@ import big
 import printf
 import ./clocks { Clocks }
 import ./cut_list { CutList, Source }
+import ./dissolve { Dissolve }
 import ./layer { Layer, Shot }
 import ./media
 import ./rebuilds
@@ -13,14 +14,7 @@ import ./timecode { Counter }
 pub fn write(title: Str, cuts: CutList, clocks: Clocks) -> Text {
   var list = Writer(title, clocks)
   for event in cuts.events {
-    cue = source_cue(event.source, event.record, clocks)
-    if event.dissolve is some(dissolve) {
-      outgoing = source_cue(dissolve.outgoing, event.record, clocks)
-      list.add_dissolve(event.record, outgoing, cue, dissolve.length)
-    } else {
-      list.add_cut(event.record, cue)
-    }
-
+    list.add_event(event.record, event.source, event.dissolve, source_cue)
     if event.source is :rebuild(index) {
       list.add_comment("EFFECT TO REBUILD", rebuilds.reel(index))
     }
@@ -32,14 +26,7 @@ pub fn write(title: Str, cuts: CutList, clocks: Clocks) -> Text {
 pub fn write_layer(title: Str, layer: Layer, clocks: Clocks) -> Text {
   var list = Writer(title, clocks)
   for event in layer.events {
-    cue = shot_cue(event.shot, event.record, clocks)
-    if event.dissolve is some(dissolve) {
-      outgoing = shot_cue(dissolve.outgoing, event.record, clocks)
-      list.add_dissolve(event.record, outgoing, cue, dissolve.length)
-    } else {
-      list.add_cut(event.record, cue)
-    }
-
+    list.add_event(event.record, event.shot, event.dissolve, shot_cue)
     list.add_comment("PART OF", rebuilds.reel(event.effect))
   }
 
@@ -108,8 +95,25 @@ fn Writer.new(title: Str, clocks: Clocks) -> Writer {
   Writer { text, clocks, number: 0, is_drop_frame }
 }
 
+// `cue_of` gives what an edit line says of either side.
+fn Writer.add_event<S>(
+  edit self,
+  record: Span,
+  source: S,
+  dissolve: Dissolve<S>?,
+  cue_of: fn(S, Span, Clocks) -> Cue,
+) {
+  @number += 1
+  @text.add("\n")
+  cue = cue_of(source, record, @clocks)
+  if dissolve is some(fade) {
+    @add_dissolve(record, cue_of(fade.outgoing, record, @clocks), cue, fade.length)
+  } else {
+    @add_cut(record, cue)
+  }
+}
+
 fn Writer.add_cut(edit self, record: Span, cue: Cue) {
-  @start_event()
   @add_edit_line(cue, "C", record)
   @add_motion(cue)
   @add_clip_name("FROM", cue)
@@ -117,7 +121,6 @@ fn Writer.add_cut(edit self, record: Span, cue: Cue) {
 
 // A dissolve takes two lines. The first has no length, and says where the outgoing side plays from.
 fn Writer.add_dissolve(edit self, record: Span, outgoing: Cue, incoming: Cue, length: Int) {
-  @start_event()
   @add_edit_line(
     Cue { ..outgoing, frames: span.at(outgoing.first_shown()) },
     "C",
@@ -128,11 +131,6 @@ fn Writer.add_dissolve(edit self, record: Span, outgoing: Cue, incoming: Cue, le
   @add_motion(incoming)
   @add_clip_name("FROM", outgoing)
   @add_clip_name("TO", incoming)
-}
-
-fn Writer.start_event(edit self) {
-  @number += 1
-  @text.add("\n")
 }
 
 fn Writer.add_edit_line(edit self, cue: Cue, kind: Str, record: Span) {

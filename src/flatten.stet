@@ -1,7 +1,8 @@
 // Turns a timeline into the flat list, a frame at a time.
 part flatten_lemmas
 
-import ./cut_list { CutList, Dissolve, Event, Source }
+import ./cut_list { CutList, Event, Source }
+import ./dissolve { Dissolve }
 import ./picture { Blend, Part, Picture }
 import ./rebuilds { Rebuild, Rebuilds }
 import ./recording { Recording }
@@ -44,7 +45,12 @@ spec fn source_shows(source: Source, elapsed: Int, seen: Picture) -> Bool {
   }
 }
 
-spec fn dissolve_shows(dissolve: Dissolve, incoming: Source, elapsed: Int, seen: Picture) -> Bool {
+spec fn dissolve_shows(
+  dissolve: Dissolve<Source>,
+  incoming: Source,
+  elapsed: Int,
+  seen: Picture,
+) -> Bool {
   seen is :mix(blend, fading, arriving)
     and blend.is_dissolve
     and blend.step == elapsed
@@ -72,7 +78,7 @@ spec fn is_right_at(event: Event, episode: Item, frame: Int) -> Bool {
 }
 
 spec fn is_dissolve_right_at(
-  dissolve: Dissolve,
+  dissolve: Dissolve<Source>,
   incoming: Source,
   elapsed: Int,
   episode: Item,
@@ -188,7 +194,7 @@ fn plain_mix(seen: Picture) -> PlainMix? {
 
 // Returns the dissolve that begins with `seen`, at the frame `start`, and its incoming source.
 // An EDL can only say that all of a dissolve plays, between two sources that both run on unbroken.
-fn simple_dissolve(episode: Item, start: Int, seen: Picture) -> (Dissolve, Source)? {
+fn simple_dissolve(episode: Item, start: Int, seen: Picture) -> (Dissolve<Source>, Source)? {
   proved require seen.is_view_of(episode, start)
   claim if result is some((dissolve, incoming)) {
     0 < dissolve.length <= episode.length - start

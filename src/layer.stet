@@ -1,5 +1,6 @@
 // One layer of the effects: a track of events, with nothing where it has nothing to show.
 import big
+import ./dissolve { Dissolve }
 import ./recording { Footage, Recording }
 import ./span { Span }
 import ./visibility { is_between }
@@ -23,7 +24,7 @@ pub fn Take.frames(self) -> Span {
     result.has(frame) == is_between(frame, @first.frame, @last.frame)
   }
 
-  Span { start: min(@first.frame, @last.frame), end: max(@first.frame, @last.frame) + 1 }
+  span.between(@first.frame, @last.frame)
 }
 
 // The frame of its recording with this number, which has to be one that it shows or skips.
@@ -44,10 +45,13 @@ pub fn Shot.start_on(edit self, frame: Int) {
 
 // `effect` is the index of the rebuild that it's part of. It `has_work` if any is listed for its
 // clip, or for a track or a nest around that.
-pub data LayerEvent { record: Span, shot: Shot, effect: Int, has_work: Bool, dissolve: Dissolve? }
-
-// For the first `length` frames of an event, `outgoing` plays too, and fades away.
-pub data Dissolve { outgoing: Shot, length: Int }
+pub data LayerEvent {
+  record: Span,
+  shot: Shot,
+  effect: Int,
+  has_work: Bool,
+  dissolve: Dissolve<Shot>?,
+}
 
 pub spec fn LayerEvent.names(self, recording: Frozen<Recording>, frame: Int) -> Bool {
   @shot.names(recording, frame)

@@ -1,6 +1,7 @@
 // Sorts the shots inside the effects into layers, each of which one track can show.
 import ./contexts { Context, Handover }
-import ./layer { Dissolve, LayerEvent, Layer, Shot, Take }
+import ./dissolve { Dissolve }
+import ./layer { LayerEvent, Layer, Shot, Take }
 import ./rebuilds { Element, Rebuild }
 import ./recording { Recording }
 import ./span { Span }
@@ -124,7 +125,7 @@ fn Chain.add_events(self, edit layer: Layer, effect: Int) {
     }
   }
 
-  var dissolve: Dissolve? = none
+  var dissolve: Dissolve<Shot>? = none
   for index, row in @rows {
     invariant every recording: Frozen<Recording>, frame: Int {
       if layer.names(recording, frame)

@@ -65,10 +65,7 @@ fn add_rebuild(edit needs: List<Need>, rebuild: Rebuild) {
     }
 
     (first, last) = element.footage() else continue
-
-    // Played backward, the first frame is the later one.
-    frames = Span { start: min(first.frame, last.frame), end: max(first.frame, last.frame) + 1 }
-    needs.push(Need { recording: first.recording, frames })
+    needs.push(Need { recording: first.recording, frames: span.between(first.frame, last.frame) })
   }
 }
 
