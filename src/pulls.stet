@@ -114,23 +114,11 @@ pub spec fn is_wanted(
 
 // Returns a Pull for each recording that's needed, in the order of their reels.
 pub fn plan(needs: [Need], handles: Length) -> List<Pull> {
-  claim every pull in result {
-    every range in pull.ranges { pull.recording.frames.contains(range.fetch) }
-  }
-
   claim every recording: Frozen<Recording>, frame: Int {
     fetches(result, recording, frame) == is_wanted(needs, handles, recording, frame)
   }
 
-  // No frame is fetched twice.
-  claim every j in 0..result.size {
-    every i in 0..j { result[i].recording != result[j].recording }
-  }
-
-  claim every pull in result {
-    every i in 1..pull.ranges.size { pull.ranges[i - 1].fetch.end < pull.ranges[i].fetch.start }
-  }
-
+  // No frame is fetched twice, or from beyond its recording.
   claim is_tidy(result)
 
   var pulls = List<Pull>()
