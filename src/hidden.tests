@@ -56,10 +56,9 @@ test "a hidden clip with a speed ramp may be on any frame" {
 
 test "a hidden item that can't be traced may be on any frame of the files that it names" {
   unmeasured = otio_samples.object("ExternalReference.1", [`"target_url":"/media/A.mov"`])
-  ramp = otio_samples.object("TimeEffect.1", [])
   shot = otio_samples.trimmed(otio_samples.untrimmed_clip("A", unmeasured), 120, 5)
   nest = otio_samples.stack([otio_samples.track([each(shot, otio_samples.clip("A", 120, 5))])])
-  lower = each(shot, otio_samples.with_effects(nest, [ramp]))
+  lower = each(shot, otio_samples.with_ramp(nest))
   found = find(otio.read(otio_samples.episode([lower, otio_samples.clip("B", 100, 5)])))
   expect found.spans_of(samples.recording("A")) == [samples.recording("A").frames]
   expect found.spans_of(samples.recording("B")).is_empty()

@@ -4,9 +4,9 @@ import server/scenarios {
   CommandResult, check_all_or_nothing, check_concurrent, read_file, run_command, write_file,
 }
 import ./otio_samples {
-  at_speed, clip, disabled, effect, episode, gap, generator, having, images, media, movie, object,
-  proxied_clip, range, range_of, stack, time, track, track_of, transition, trimmed, untrimmed_clip,
-  with_effects,
+  Scan, at_speed, clip, disabled, effect, episode, gap, generator, media, missing_media, movie,
+  named, object, proxied_clip, range, shot, stack, time, track, track_of, transition, trimmed,
+  trimmed_by, untrimmed_clip, with_effects, with_ramp,
 }
 
 fn with_timeline(timeline: Str, scene: fn()) {
@@ -150,7 +150,7 @@ test "speed changes are set aside, and the frames that they reach are fetched" w
   retimed = track([
     at_speed(clip("A", 150, 5), -2.0),
     at_speed(clip("B", 100, 5), 1.0),
-    with_effects(clip("C", 150, 5), [object("TimeEffect.1", [])]),
+    with_ramp(clip("C", 150, 5)),
     untrimmed_clip("D", media("D", 25.0)),
   ])
   with_timeline(episode([clip("Hidden", 100, 100), retimed]), () => {
@@ -219,7 +219,7 @@ test "a wipe is set aside with both of its sides, and hides what's under it" wit
 
 test "an offline clip may lie under a wipe, but is refused if one frame of it is seen"
     with scenarios {
-  lost = track([trimmed(untrimmed_clip("Lost", object("MissingReference.1", [])), 0, 96)])
+  lost = track([trimmed(untrimmed_clip("Lost", missing_media()), 0, 96)])
   wiped = track([shot("A", 1100, 48), transition(6, 6, "Wipe"), shot("B", 1100, 48)])
   with_timeline(episode([lost, wiped]), () => {
     expect run_command("in.otio out").stdout
@@ -261,11 +261,9 @@ test "what's ignored leaves no cut, and sound that runs on is over black" with s
 
 test "each file gets a reel of its own, with a `_` for each digit inside its name" with scenarios {
   available = range(0, 1000)
-  scan = images(1001, available)
-    .replace("/scans", "https://store.example/scan/")
-    .replace("R1.", "R1_")
-    .replace(".dpx", "_v2.exr")
-  files = ["/day1/A.mxf", "/day2/A.mxf", "/day1/BL.mxf"].map(url => movie(url, available)) + [scan]
+  scan = Scan { folder: "https://store.example/scan/", prefix: "R1_", suffix: "_v2.exr" }
+  files = ["/day1/A.mxf", "/day2/A.mxf", "/day1/BL.mxf"].map(url => movie(url, available))
+    + [scan.media(available)]
   shots = files.map(file => trimmed(untrimmed_clip("A", file), 100, 24))
   with_timeline(episode([track(shots)]), () => {
     expect run_command("in.otio out").stdout
@@ -275,8 +273,9 @@ test "each file gets a reel of its own, with a `_` for each digit inside its nam
 }
 
 test "two runs of images with one name are two recordings" with scenarios {
-  first = trimmed(untrimmed_clip("A", images(1001, range(0, 100))), 0, 10)
-  second = trimmed(untrimmed_clip("B", images(5001, range(0, each(100, 200)))), 10, 10)
+  first = trimmed(untrimmed_clip("A", Scan {}.media(range(0, 100))), 0, 10)
+  second =
+    trimmed(untrimmed_clip("B", Scan { first: 5001 }.media(range(0, each(100, 200)))), 10, 10)
   with_timeline(episode([track([first, second])]), () => {
     expect run_command("in.otio out --handles 0").stdout.contains(" 2 events")
     expect fetched() == "R10+10 R1_210+10"
@@ -284,7 +283,7 @@ test "two runs of images with one name are two recordings" with scenarios {
 }
 
 test "images are counted at their own rate" with scenarios {
-  fast = trimmed(untrimmed_clip("A", images(1001, range(0, 100), rate: 48.0)), 10, 5)
+  fast = trimmed(untrimmed_clip("A", Scan { rate: 48.0 }.media(range(0, 100))), 10, 5)
   with_timeline(episode([fast]), () => {
     expect run_command("in.otio out --handles 0").exit_code == 0
     expect fetched() == "R120+9"
@@ -317,16 +316,12 @@ const ntsc_24 = 24_000.0 / 1001.0
 const ntsc_30 = 30_000.0 / 1001.0
 
 fn proxied_shot(proxy: Str, original: Str, start: Str, length: Str) -> Text {
-  having(proxied_clip("A", proxy, original), "\"source_range\":{range_of(start, length)}")
+  trimmed_by(proxied_clip("A", proxy, original), start, length)
 }
 
 test "--media keeps a clip's timecode even if its proxy gives no rate" with scenarios {
   original = movie("A.mxf", range(860_000, 10_000, ntsc_24))
-  proxies = [
-    movie("q.mxf", "null"),
-    object("MissingReference.1", []),
-    movie("p.mxf", range(860_000, 10_000)),
-  ]
+  proxies = [movie("q.mxf", "null"), missing_media(), movie("p.mxf", range(860_000, 10_000))]
   shots = proxies.map(proxy => proxied_shot(proxy, original, time(864_000.0), time(48.0)))
   with_timeline(episode([track(shots)]), () => {
     expect run_command("in.otio out --media original --handles 0").stdout
@@ -495,11 +490,6 @@ test "a clip that fades out stays above the one that it fades to" with scenarios
   })
 }
 
-// A clip of a recording that has the frames from 1000 to 1999.
-fn shot(reel: Str, start: Int, length: Int) -> Text {
-  trimmed(untrimmed_clip(reel, movie("file:///cam/{reel}.mxf", range(1000, 1000))), start, length)
-}
-
 test "a layer holds its part of every effect, and nothing between them" with scenarios {
   resized = with_effects(shot("A", 1100, 100), [effect("Resize")])
   file = episode([
@@ -601,15 +591,12 @@ test "an M2 line multiplies all the speeds, and rounds halves away from zero" wi
 test "an M2 line counts the recording's frames for each second of timecode" with scenarios {
   (rate, factor, speed) =
     each((23.976, -1.0, "-024.0"), (25.0, 2.0, "050.1"), (47.952, 0.5, "024.0"))
-  trim = range_of(time(0.0, rate), time(1.0, 23.976))
   filmed = untrimmed_clip("A", movie("A.mxf", range(0, 100, rate)))
-  with_timeline(
-    episode([at_speed(having(filmed, "\"source_range\":{trim}"), factor)], 0, 23.976),
-    () => {
-      expect run_command("in.otio out --layers").exit_code == 0
-      expect motions() == ["M2   A        {speed} 00:00:00:00"]
-    },
-  )
+  frame = trimmed_by(filmed, time(0.0, rate), time(1.0, 23.976))
+  with_timeline(episode([at_speed(frame, factor)], 0, 23.976), () => {
+    expect run_command("in.otio out --layers").exit_code == 0
+    expect motions() == ["M2   A        {speed} 00:00:00:00"]
+  })
 }
 
 test "the shots under a title are conformed, with their dissolve" with scenarios {
@@ -645,7 +632,7 @@ test "a dissolve is kept between clips at any speeds" with scenarios {
     transition(4, 4),
     at_speed(shot("B", 1200, 24), -1.0),
     with_effects(shot("C", 1200, 24), [object("FreezeFrame.1", [`"time_scalar":0`])]),
-    with_effects(shot("D", 1200, 24), [object("TimeEffect.1", [])]),
+    with_ramp(shot("D", 1200, 24)),
   ])
   with_timeline(episode([retimed]), () => {
     expect run_command("in.otio out --layers").stdout
@@ -853,11 +840,7 @@ test "a joined range has the spare frames of its first and last parts" with scen
 
 test "--join counts the recording's own frames" with scenarios {
   filmed = untrimmed_clip("H", movie("file:///cam/H.mxf", range(1000, 1000, 48.0)))
-  shots = [1100.0, 1200.0, 1299.0].map(start => {
-    trim = range_of(time(start, 48.0), time(24.0))
-    having(filmed, "\"source_range\":{trim}")
-  })
-
+  shots = [1100.0, 1200.0, 1299.0].map(start => trimmed_by(filmed, time(start, 48.0), time(24.0)))
   with_timeline(episode([track(shots)]), () => {
     expect run_command("in.otio out --join 52 --handles 0").stdout
       == "72 frames at 24 fps, 3 events, 3 effects to rebuild, 2 ranges to fetch\n"
@@ -876,7 +859,7 @@ test "--join never fetches footage that an opaque clip hides" with scenarios {
   (long, cutaway) = (shot("A", 1100, 148), track([gap(48), shot("B", 1100, 52)]))
   story = track([shot("A", 1100, 48), gap(52), shot("A", 1200, 48)])
   unseen = track([gap(60), shot("A", 1170, 1)])
-  ramped = with_effects(stack([unseen]), [object("TimeEffect.1", [])])
+  ramped = with_ramp(stack([unseen]))
   (lower, options, ranges) = each(
     (long, "", "A88+72 A188+72"),
     (long, "--handles 26", "A74+200"),  // The spare frames meet, as they do without --join.
@@ -918,8 +901,8 @@ test "--join never fetches what's skipped between a cover inside a nest and one 
 
 test "--join never fetches hidden images, even if their clip has no available_range"
     with scenarios {
-  scan = untrimmed_clip("R", images(1001, range(0, 1000)))
-  unmeasured = trimmed(untrimmed_clip("R", images(1001, "null")), 150, 20)
+  scan = untrimmed_clip("R", Scan {}.media(range(0, 1000)))
+  unmeasured = trimmed(untrimmed_clip("R", Scan {}.media("null")), 150, 20)
   story = track([trimmed(scan, 100, 20), trimmed(scan, 200, 20)])
   with_timeline(episode([track([unmeasured]), story]), () => {
     expect run_command("in.otio out --join 100").stdout
@@ -930,8 +913,8 @@ test "--join never fetches hidden images, even if their clip has no available_ra
 
 test "--join takes a movie whose URL has a `#` for each digit to name those images" with scenarios {
   (seen, unmeasured) = each(
-    (images(1001, range(0, 1000)), movie("/scans/R1.####.dpx", "null")),
-    (movie("/scans/R1.####.dpx", range(0, 1000)), images(1001, "null")),
+    (Scan {}.media(range(0, 1000)), movie("/scans/R1.####.dpx", "null")),
+    (movie("/scans/R1.####.dpx", range(0, 1000)), Scan {}.media("null")),
   )
   story = track([100, 200].map(start => trimmed(untrimmed_clip("R", seen), start, 20)))
   with_timeline(episode([trimmed(untrimmed_clip("R", unmeasured), 150, 20), story]), () => {
@@ -978,7 +961,7 @@ test "clips that reach beyond their recordings are listed, and nothing is saved"
 
 // A nest of 48 frames that plays back from its first one.
 fn reversed_flashback() -> Text {
-  nest = having(stack([track([clip("A", 110, 48)])]), `"name":"Flashback"`)
+  nest = named(stack([track([clip("A", 110, 48)])]), "Flashback")
   at_speed(trimmed(nest, 0, 48), -1.0)
 }
 

@@ -1,7 +1,7 @@
 // Random episodes, and a slow model of what they show. It calls none of the program's code: it
 // paints every track from the bottom up, where the program searches from the top down.
 import random
-import ./otio_samples
+import ./otio_samples { named }
 
 // A blur is opaque, a key isn't, and a grade is ignored.
 pub type Finish = untouched | blurred | keyed | graded
@@ -242,8 +242,6 @@ pub fn Edit.group_names(self) -> List<Text> {
   }
 }
 
-fn named(written: Str, name: Str) -> Text { otio_samples.having(written, "\"name\":\"{name}\"") }
-
 // A proxy has the same file name as a recording, and a range that's sure to be too short.
 fn Edit.clip_of(self, media: Str) -> Text {
   rate = @proxy else return otio_samples.untrimmed_clip(@name, media)
@@ -273,7 +271,7 @@ pub fn Edit.otio(self) -> Text {
   body = match @kind {
     :gap => named(otio_samples.object("Gap.1", []), @name)
     :clip(reel) => @clip_of(otio_samples.media(reel, @content_rate().per_second()))
-    :offline => @clip_of(otio_samples.object("MissingReference.1", []))
+    :offline => @clip_of(otio_samples.missing_media())
     :generator(kind) => @clip_of(otio_samples.generated(kind.name))
     :stack(tracks) => named(otio_samples.stack(tracks.map(track => track.otio())), @name)
     :track(cuts) => {
@@ -283,16 +281,13 @@ pub fn Edit.otio(self) -> Text {
 
   var effects = List<Text>()
   if @finish != :untouched { effects.push(otio_samples.effect(@finish.name)) }
-  if @is_ramped { effects.push(otio_samples.object("TimeEffect.1", [])) }
+  if @is_ramped { effects.push(otio_samples.time_ramp()) }
   effects.append(@factors().map(factor => otio_samples.time_warp(factor)))
 
   // Half of the tracks leave their length to be worked out.
   is_whole = @kind is :track(_) and @length % 2 == 0
-  trim = otio_samples.range_of(
-    @start_time(),
-    otio_samples.time(F64(@length), @rates.episode.per_second()),
-  )
-  timed = if is_whole { body } else { otio_samples.having(body, "\"source_range\":{trim}") }
+  duration = otio_samples.time(F64(@length), @rates.episode.per_second())
+  timed = if is_whole { body } else { otio_samples.trimmed_by(body, @start_time(), duration) }
   written = otio_samples.with_effects(timed, effects)
   if @is_enabled { written } else { otio_samples.disabled(written) }
 }

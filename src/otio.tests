@@ -1,9 +1,9 @@
 import random
 import ./model
 import ./otio_samples {
-  at_speed, clip, disabled, episode, gap, having, media, movie, object, proxied_clip, range,
-  range_of, stack, time, time_warp, track, track_of, transition, trimmed, untrimmed_clip,
-  with_effects,
+  at_speed, clip, disabled, episode, gap, media, missing_media, movie, object, proxied_clip, range,
+  stack, time, time_warp, track, track_of, transition, trimmed, trimmed_by, untrimmed_clip,
+  with_effects, with_ramp,
 }
 import ./picture { Detail }
 
@@ -44,7 +44,7 @@ test "what's disabled keeps its place and shows nothing" {
 }
 
 test "sound shows nothing, but counts toward the length" {
-  samples = having(object("Clip.2", []), "\"source_range\":{range(0, 2990, 48_000.0)}")
+  samples = trimmed(object("Clip.2", []), 0, 2990, 48_000.0)
   sound = track_of("Audio", [samples, samples])
   expect frames(episode([track([clip("A", 100, 2)]), sound])) == "A100 A101 -"
 }
@@ -107,16 +107,16 @@ test "a trim that doesn't count the proxy's frames is taken in real time" {
     ("null", time(36_036.0, 1.0)),
     ("null", time(450_450.0, 12.5)),
   )
-  trim = "\"source_range\":{range_of(start, time(1.0))}"
-  expect frames(episode([having(proxied_clip("A", proxy, original), trim)]), originals) == "A864000"
+  shot = trimmed_by(proxied_clip("A", proxy, original), start, time(1.0))
+  expect frames(episode([shot]), originals) == "A864000"
 }
 
 // 10:01:00:01 at 60 is halfway through 10:01:00;00, which is skipped, and :05 through 10:01:00;02.
 test "a clip starts partway through a frame of its original, unless that timecode is skipped" {
   (start, shown) = each((2_163_601.0, [0, 0, 1]), (2_163_605.0, [0, 1, 1]))
   original = movie("A.mov", range(1_080_720, 100, 29.97))
-  trim = "\"source_range\":{range_of(time(start, 60.0), time(3.0, 59.94))}"
-  file = episode([having(proxied_clip("A", "null", original), trim)], 0, 59.94)
+  shot = trimmed_by(proxied_clip("A", "null", original), time(start, 60.0), time(3.0, 59.94))
+  file = episode([shot], 0, 59.94)
   root = read(file, originals, counting: :drop_frame).root
   for frame in 0..3 {
     expect picture.of_item(root, frame) is :layer(_, :footage(footage))
@@ -129,7 +129,7 @@ test "the rules for a recording apply to the one that's followed, and not to the
   (original, shown) = each(
     (media("A"), "A199 after_recording"),
     (media("A", 48.0), "after_recording after_recording"),
-    (object("MissingReference.1", []), "offline offline"),
+    (missing_media(), "offline offline"),
     (movie("A.mov", "null"), "unknown_extent unknown_extent"),
   )
   expect frames(episode([trimmed(proxied_clip("A", proxy, original), 199, 2)]), originals) == shown
@@ -159,11 +159,7 @@ test "a sequence of images is a recording" {
 }
 
 test "media that can't be traced is unusable" {
-  references = [
-    "null",
-    object("MissingReference.1", []),
-    object("ExternalReference.1", [`"target_url":"a"`]),
-  ]
+  references = ["null", missing_media(), object("ExternalReference.1", [`"target_url":"a"`])]
   clips = references.map(reference => trimmed(untrimmed_clip("A", reference), 0, 1))
   expect frames(episode([track(clips)])) == "offline offline unknown_extent"
 }
@@ -197,7 +193,7 @@ test "a start time in seconds may be rounded, but needs a clip to give the rate"
 }
 
 test "a time may be written at another rate" {
-  seconds = having(untrimmed_clip("A", media("A")), "\"source_range\":{range(40, 1, 8.0)}")
+  seconds = trimmed(untrimmed_clip("A", media("A")), 40, 1, 8.0)
   expect frames(episode([seconds])) == "A120 A121 A122"
 }
 
@@ -217,10 +213,9 @@ test "a mistake is refused with its place" {
 
 test "an episode or a recording has to be shorter than a day of drop-frame timecode" {
   (length, is_refused) = each((2_589_407, false), (2_589_408, true))
-  day = range(0, length, 29.97)
   item = each(
-    having(object("Gap.1", []), "\"source_range\":{day}"),
-    having(untrimmed_clip("A", movie("A.mov", day)), "\"source_range\":{range(0, 1, 29.97)}"),
+    trimmed(object("Gap.1", []), 0, length, 29.97),
+    trimmed(untrimmed_clip("A", movie("A.mov", range(0, length, 29.97))), 0, 1, 29.97),
   )
   expect refusal(episode([item], 0, 29.97)).contains("less than 24 hours") == is_refused
 }
@@ -318,12 +313,12 @@ test "a slowed clip may start partway through a frame" {
 }
 
 test "a recording at another rate plays in real time" {
-  fast = having(untrimmed_clip("A", media("A", 48.0)), "\"source_range\":{range(101, 6, 48.0)}")
+  fast = trimmed(untrimmed_clip("A", media("A", 48.0)), 101, 6, 48.0)
   expect frames(episode([fast])) == "A101 A103 A105"
   expect frames(episode([at_speed(fast, 0.5)])) == "A101 A102 A103"
 }
 
 test "a nest with a speed ramp can't be followed" {
-  nest = with_effects(track([clip("A", 110, 1)]), [object("TimeEffect.1", [])])
+  nest = with_ramp(track([clip("A", 110, 1)]))
   expect frames(episode([nest])) == "ramped_nest"
 }

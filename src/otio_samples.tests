@@ -21,9 +21,16 @@ pub fn list(name: Str, items: [Text]) -> Text { "\"{name}\":[{items.join(",")}]"
 // Adds a member to an object.
 pub fn having(written: Str, member: Str) -> Text { "{written[..written.size - 1]},{member}}" }
 
-pub fn trimmed(written: Str, start: Int, length: Int) -> Text {
-  having(written, "\"source_range\":{range(start, length)}")
+// Trims an item by two times, which may be at different rates.
+pub fn trimmed_by(written: Str, start: Str, duration: Str) -> Text {
+  having(written, "\"source_range\":{range_of(start, duration)}")
 }
+
+pub fn trimmed(written: Str, start: Int, length: Int, rate: F64 = 24.0) -> Text {
+  trimmed_by(written, time(F64(start), rate), time(F64(length), rate))
+}
+
+pub fn named(written: Str, name: Str) -> Text { having(written, "\"name\":\"{name}\"") }
 
 pub fn disabled(written: Str) -> Text { having(written, `"enabled":false`) }
 
@@ -36,13 +43,28 @@ pub fn movie(url: Str, available: Str) -> Text {
   object("ExternalReference.1", ["\"target_url\":\"{url}\"", "\"available_range\":{available}"])
 }
 
-// The images /scans/R1.####.dpx, with one for every `step` frames, numbered from `first`.
-pub fn images(first: Int, available: Str, step: Int = 1, rate: F64 = 24.0) -> Text {
-  object("ImageSequenceReference.1", [
-    `"target_url_base":"/scans","name_prefix":"R1.","name_suffix":".dpx","frame_zero_padding":4`,
-    "\"start_frame\":{first},\"frame_step\":{step},\"rate\":{rate}",
-    "\"available_range\":{available}",
-  ])
+pub fn missing_media() -> Text { object("MissingReference.1", []) }
+
+// A sequence of images, with one for every `step` frames, numbered from `first`. What's none is
+// left out of the file.
+pub data Scan {
+  folder: Text = "/scans",
+  prefix: Text = "R1.",
+  padding: Int = 4,
+  suffix: Text = ".dpx",
+  first: Int = 1001,
+  step: Int? = 1,
+  rate: F64? = 24.0,
+}
+
+pub fn Scan.media(self, available: Str) -> Text {
+  var members: List<Text> = [
+    "\"target_url_base\":\"{@folder}\",\"name_prefix\":\"{@prefix}\",\"name_suffix\":\"{@suffix}\"",
+    "\"frame_zero_padding\":{@padding},\"start_frame\":{@first},\"available_range\":{available}",
+  ]
+  if @step is some(step) { members.push("\"frame_step\":{step}") }
+  if @rate is some(rate) { members.push("\"rate\":{rate}") }
+  object("ImageSequenceReference.1", members)
 }
 
 pub fn untrimmed_clip(name: Str, reference: Str) -> Text {
@@ -60,6 +82,11 @@ pub fn proxied_clip(name: Str, proxy: Str, original: Str) -> Text {
 
 pub fn clip(reel: Str, start: Int, length: Int) -> Text {
   trimmed(untrimmed_clip(reel, media(reel)), start, length)
+}
+
+// A clip of a longer recording, which has the frames from 1000 to 1999.
+pub fn shot(reel: Str, start: Int, length: Int) -> Text {
+  trimmed(untrimmed_clip(reel, movie("file:///cam/{reel}.mxf", range(1000, 1000))), start, length)
 }
 
 pub fn gap(length: Int) -> Text { trimmed(object("Gap.1", []), 0, length) }
@@ -100,3 +127,7 @@ pub fn transition(before: Int, after: Int, kind: Str = "SMPTE_Dissolve", rate: F
 pub fn time_warp(factor: F64) -> Text { object("LinearTimeWarp.1", ["\"time_scalar\":{factor}"]) }
 
 pub fn at_speed(written: Str, factor: F64) -> Text { with_effects(written, [time_warp(factor)]) }
+
+pub fn time_ramp() -> Text { object("TimeEffect.1", []) }
+
+pub fn with_ramp(written: Str) -> Text { with_effects(written, [time_ramp()]) }

@@ -3,7 +3,7 @@ import csv
 import random
 import ./layer_model { Layout, Row }
 import ./model { Canvas, Edit, FrameRate, Layer, Rates, Seen }
-import ./otio_samples
+import ./otio_samples { Scan }
 
 // All that varies from run to run, apart from the edit. `start` is the episode's first timecode.
 data Setup {
@@ -588,12 +588,13 @@ fn Opening.clip(self, rates: Rates, frame: Int, original: Str) -> Text {
   rate = rates.other.per_second()
   length = 3.0 * rate / rates.episode.per_second()
   start = if self is :last_frame { F64(frame + 1) - length } else { F64(frame) }
-  used = otio_samples.range_of(otio_samples.time(start, rate), otio_samples.time(length, rate))
+  (start_time, duration) = (otio_samples.time(start, rate), otio_samples.time(length, rate))
   if self is :trimmed(proxy) {
     shot = otio_samples.proxied_clip("shot", proxy, original)
-    return otio_samples.at_speed(otio_samples.having(shot, "\"source_range\":{used}"), 2.0)
+    return otio_samples.at_speed(otio_samples.trimmed_by(shot, start_time, duration), 2.0)
   }
 
+  used = otio_samples.range_of(start_time, duration)
   shot = otio_samples.proxied_clip("shot", otio_samples.movie("P.mov", used), original)
   otio_samples.at_speed(shot, if self is :last_frame { -1.0 } else { 2.0 })
 }
@@ -602,8 +603,8 @@ fn random_opening(edit rng: random.Rng, rate: FrameRate) -> Opening {
   proxies: List<Text> = [
     otio_samples.media("P", rate.per_second()),
     otio_samples.movie("P.mov", "null"),
-    otio_samples.images(1, "null", rate: rate.per_second()),
-    otio_samples.object("MissingReference.1", []),
+    Scan { first: 1, rate: rate.per_second() }.media("null"),
+    otio_samples.missing_media(),
     "null",
   ]
   match rng.below(4) {
@@ -664,19 +665,16 @@ test "a clip starts on the same timecode in its original as in its proxy, as the
   expect counted_apart > 500 and skipped > 20
 }
 
-// 20 frames of images, which are numbered from `first`, and have one for every `step` frames.
-data Scan { first: Int, step: Int, rate: Int }
-
-// A clip of its frames from `start`, for 4 of the episode's. All of its times are written at 24.
-fn Scan.clip(self, start: Int) -> Text {
-  media = otio_samples.images(@first, otio_samples.range(100, 20), @step, F64(@rate))
-  otio_samples.trimmed(otio_samples.untrimmed_clip("scan", media), 100 + start, 4)
+// A clip of a scan of 20 frames, from `start`, for 4 of the episode's. All of its times are at 24.
+fn short_clip(scan: Scan, start: Int) -> Text {
+  whole = otio_samples.untrimmed_clip("scan", scan.media(otio_samples.range(100, 20)))
+  otio_samples.trimmed(whole, 100 + start, 4)
 }
 
-// The numbers of the images that the clip shows or skips.
-fn Scan.needed(self, start: Int) -> List<Int> {
-  pace = @rate / 24
-  List.filled_by(3 * pace + 1, frame => @first + (start * pace + frame) / @step * @step)
+// The numbers of the images that such a clip shows or skips.
+fn needed_images(scan: Scan, start: Int) -> List<Int> {
+  (pace, step) = (if scan.rate == 48.0 { 2 } else { 1 }, scan.step else 1)
+  List.filled_by(3 * pace + 1, frame => scan.first + (start * pace + frame) / step * step)
 }
 
 // The numbers of the images that someone would fetch, with only pulls.csv to go by.
@@ -697,66 +695,55 @@ fn fetched_images(sheet: Str) -> Set<Int> {
 }
 
 test "pulls.csv names just the images that are needed, whatever else has their name" {
-  one = Scan { first: 1001, step: each(1, 2), rate: each(24, 48) }
-  other = each(one, Scan { first: each(1, 1021, 86_400), step: each(1, 3), rate: each(24, 48) })
+  one = Scan { first: 1001, step: each(1, 2), rate: each(24.0, 48.0) }
+  other = each(one, Scan { first: each(1, 1021, 86_400), step: each(1, 3), rate: each(24.0, 48.0) })
   start = each(0, 4, 16)
-  file = otio_samples.episode([otio_samples.track([one.clip(0), other.clip(start)])])
+  file = otio_samples.episode([otio_samples.track([short_clip(one, 0), short_clip(other, start)])])
   lists = prepare(file, Choices { handles: 0 })
-  expect fetched_images(lists.pulls) == Set.of(one.needed(0) + other.needed(start))
+  expect fetched_images(lists.pulls) == Set.of(needed_images(one, 0) + needed_images(other, start))
 }
 
-// What a sequence of images is called, apart from its numbers.
-data ScanName { folder: Text, prefix: Text, padding: Int, suffix: Text }
-
 // The same name, or one that differs in one part.
-fn ScanName.varied(self, edit rng: random.Rng) -> ScanName {
+fn renamed(edit rng: random.Rng, scan: Scan) -> Scan {
   match rng.below(8) {
-    0 => ScanName { ..self, folder: "/other" }
-    1 => ScanName { ..self, prefix: "R2." }
-    2 => ScanName { ..self, padding: [3, 5][rng.below(2)] }
-    3 => ScanName { ..self, suffix: ".exr" }
-    else => self
+    0 => Scan { ..scan, folder: "/other" }
+    1 => Scan { ..scan, prefix: "R2." }
+    2 => Scan { ..scan, padding: [3, 5][rng.below(2)] }
+    3 => Scan { ..scan, suffix: ".exr" }
+    else => scan
   }
 }
 
 // A clip with no trim. Its folder may be written with or without a slash.
-fn ScanName.clip(self, edit rng: random.Rng, first: Int, available: Str) -> Text {
-  folder = "{@folder}{["", "/"][rng.below(2)]}"
-  media = otio_samples.object("ImageSequenceReference.1", [
-    "\"target_url_base\":\"{folder}\",\"name_prefix\":\"{@prefix}\",\"name_suffix\":\"{@suffix}\"",
-    "\"frame_zero_padding\":{@padding},\"start_frame\":{first},\"available_range\":{available}",
-  ])
-  otio_samples.untrimmed_clip("scan", media)
+fn whole_clip(edit rng: random.Rng, scan: Scan, first: Int, available: Str) -> Text {
+  folder = "{scan.folder}{["", "/"][rng.below(2)]}"
+  otio_samples.untrimmed_clip("scan", Scan { ..scan, folder, first }.media(available))
 }
 
-// How the lists write its 100 images from `first`. From 1001, a padding of 3 looks like one of 4.
-fn ScanName.location(self, first: Int) -> Text {
-  "{@folder}/{@prefix}[{first.zero_pad(@padding)}-{(first + 99).zero_pad(@padding)}]{@suffix}"
+// How the lists write 100 images from `first`. From 1001, a padding of 3 looks like one of 4.
+fn location(scan: Scan, first: Int) -> Text {
+  numbers = "{first.zero_pad(scan.padding)}-{(first + 99).zero_pad(scan.padding)}"
+  "{scan.folder}/{scan.prefix}[{numbers}]{scan.suffix}"
 }
 
 test "hidden images with no range keep apart each sequence with their name, and no other" {
-  usual = ScanName { folder: "/scans", prefix: "R1.", padding: 4, suffix: ".dpx" }
+  usual = Scan { step: none, rate: none }
   for seed in 0..1000 {
     var rng = random.new(u64(seed))
-    name = usual.varied(edit rng)
-    unmeasured = otio_samples.trimmed(name.clip(edit rng, [1, 1001][rng.below(2)], "null"), 30, 5)
-    ramp = otio_samples.object("TimeEffect.1", [])
+    name = renamed(edit rng, usual)
+    unmeasured =
+      otio_samples.trimmed(whole_clip(edit rng, name, [1, 1001][rng.below(2)], "null"), 30, 5)
     nest = otio_samples.stack([unmeasured])
     choice = rng.below(4)
-    lower = [
-      unmeasured,
-      nest,
-      otio_samples.with_effects(nest, [ramp]),
-      otio_samples.disabled(nest),
-    ][choice]
+    lower = [unmeasured, nest, otio_samples.with_ramp(nest), otio_samples.disabled(nest)][choice]
 
     // Each sequence that's seen has two ranges to fetch, or one if they're joined.
     var shots = List<Text>(), wanted = Map<Text, Int>()
     for _ in 0..4 {
-      (own, first) = (usual.varied(edit rng), [1, 1001, 5001][rng.below(3)])
-      whole = own.clip(edit rng, first, otio_samples.range(0, 100))
+      (own, first) = (renamed(edit rng, usual), [1, 1001, 5001][rng.below(3)])
+      whole = whole_clip(edit rng, own, first, otio_samples.range(0, 100))
       shots.append([otio_samples.trimmed(whole, 10, 5), otio_samples.trimmed(whole, 50, 5)])
-      edit count = wanted.get_or_insert(own.location(first), 1)
+      edit count = wanted.get_or_insert(location(own, first), 1)
       if own == name and choice < 3 { count = 2 }
     }
 
@@ -774,7 +761,7 @@ test "hidden images with no range keep apart each sequence with their name, and 
 fn lists_of_file(folder: Str, is_sequence: Bool, ending: Str) -> Turnover {
   available = otio_samples.range(0, 10)
   media = if is_sequence {
-    otio_samples.images(1, available).replace("/scans", folder).replace(".dpx", "_v2.dpx{ending}")
+    Scan { folder, suffix: "_v2.dpx{ending}", first: 1 }.media(available)
   } else {
     otio_samples.movie("{folder}/A%3F1%23b.mxf{ending}", available)
   }
