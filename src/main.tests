@@ -1,5 +1,4 @@
 // These tests run the real main on a simulated machine.
-import csv
 import server/scenarios {
   CommandResult, check_all_or_nothing, check_concurrent, read_file, run_command, write_file,
 }
@@ -8,6 +7,7 @@ import ./otio_samples {
   named, object, proxied_clip, range, shot, stack, time, track, track_of, transition, trimmed,
   trimmed_by, untrimmed_clip, with_effects, with_ramp,
 }
+import ./sheet_rows { effect_rows, pull_rows }
 
 fn with_timeline(timeline: Str, scene: fn()) {
   scenarios.run(main, autostart: false, files: [("in.otio", timeline)], scene)
@@ -17,10 +17,10 @@ fn two_tracks() -> Text {
   episode([track([clip("A", 120, 30)]), track([gap(10), clip("B", 150, 5), gap(20)])])
 }
 
-// Describes each range in out/pulls.csv by its reel, offset and length.
+// Describes each range in out/pulls.csv by its reel, offset and length, as in `R1@88+44`.
 fn fetched() -> Text {
-  rows = csv.rows(read_file("out/pulls.csv") else "", ',')
-  rows[1..].map(row => "{row[0]}{row[5]}+{row[6]}").join(" ")
+  rows = pull_rows(read_file("out/pulls.csv") else "")
+  rows.map(row => "{row.reel}@{row.offset}+{row.frames}").join(" ")
 }
 
 test "an episode is flattened into an EDL" with scenarios {
@@ -84,23 +84,23 @@ test "an effect has a stand-in in the EDL, and its layers are listed and fetched
       "FX001","01:00:00:12","01:00:00:13","V3","'=Text","'=Text","","",""
 
       """
-    expect fetched() == "A20+20 B50+5"
+    expect fetched() == "A@20+20 B@50+5"
   })
 }
 
 test "what's on top, and what the user says of it, decide what's fetched" with scenarios {
   blurred = with_effects(clip("B", 100, 5), [effect("Blur")])
   (top, options, effects, ranges) = each(
-    (blurred, "", 1, "A0+5 B0+5"),
-    (blurred, "--opaque Blur", 1, "B0+5"),
-    (blurred, "--ignore Blur", 0, "B0+5"),
-    (with_effects(clip("B", 100, 5), [disabled(effect("Blur"))]), "", 0, "B0+5"),
-    (clip("B", 100, 5), "--alpha B", 1, "A0+5 B0+5"),
-    (generator("Text", 5), "", 1, "A0+5"),
+    (blurred, "", 1, "A@0+5 B@0+5"),
+    (blurred, "--opaque Blur", 1, "B@0+5"),
+    (blurred, "--ignore Blur", 0, "B@0+5"),
+    (with_effects(clip("B", 100, 5), [disabled(effect("Blur"))]), "", 0, "B@0+5"),
+    (clip("B", 100, 5), "--alpha B", 1, "A@0+5 B@0+5"),
+    (generator("Text", 5), "", 1, "A@0+5"),
     (generator("Text", 5), "--opaque Text", 1, ""),
-    (generator("Text", 5), "--ignore Text", 0, "A0+5"),
+    (generator("Text", 5), "--ignore Text", 0, "A@0+5"),
     (generator("Black", 5), "", 0, ""),
-    (with_effects(gap(5), [effect("Blur")]), "--opaque Blur", 1, "A0+5"),
+    (with_effects(gap(5), [effect("Blur")]), "--opaque Blur", 1, "A@0+5"),
   )
   with_timeline(episode([clip("A", 100, 5), top]), () => {
     expect run_command("in.otio out --handles 0 {options}".trim()).stdout
@@ -141,7 +141,7 @@ test "a dissolve is declared in the EDL, and its overlap is fetched" with scenar
         * TO CLIP NAME: B.mov
 
         """)
-      expect fetched() == "A19+16 B43+14"
+      expect fetched() == "A@19+16 B@43+14"
     },
   )
 }
@@ -162,7 +162,7 @@ test "speed changes are set aside, and the frames that they reach are fetched" w
       FX003,01:00:00:15,01:00:04:15,V2,D,convert from 25 fps,D,00:00:04:00,00:00:07:23
 
       """
-    expect fetched() == "A42+9 B0+5 C0+100 D0+99"
+    expect fetched() == "A@42+9 B@0+5 C@0+100 D@0+99"
   })
 }
 
@@ -184,11 +184,11 @@ test "a speed that's less than a millionth from normal isn't an effect" with sce
 test "the frames that a fast nest skips are fetched, unless they're hidden" with scenarios {
   cover = clip("B", 100, 9)
   (upper, ranges) = each(
-    (track([gap(1), cover]), "A0+1 A10+1"),
-    (track([gap(9), clip("B", 100, 1)]), "A0+1 A10+1"),
-    (track([gap(11), cover]), "A0+11"),
-    (track([gap(1), disabled(cover)]), "A0+11"),
-    (track([gap(1), with_effects(cover, [effect("Key")])]), "A0+11"),
+    (track([gap(1), cover]), "A@0+1 A@10+1"),
+    (track([gap(9), clip("B", 100, 1)]), "A@0+1 A@10+1"),
+    (track([gap(11), cover]), "A@0+11"),
+    (track([gap(1), disabled(cover)]), "A@0+11"),
+    (track([gap(1), with_effects(cover, [effect("Key")])]), "A@0+11"),
   )
   nest = stack([track([clip("A", 100, 20)]), upper])
   fast = each(
@@ -213,7 +213,7 @@ test "a wipe is set aside with both of its sides, and hides what's under it" wit
       FX001,01:00:00:03,01:00:00:08,V2,B,,B,00:00:04:12,00:00:04:16
 
       """
-    expect fetched() == "A10+8 B8+7"
+    expect fetched() == "A@10+8 B@8+7"
   })
 }
 
@@ -278,7 +278,7 @@ test "two runs of images with one name are two recordings" with scenarios {
     trimmed(untrimmed_clip("B", Scan { first: 5001 }.media(range(0, each(100, 200)))), 10, 10)
   with_timeline(episode([track([first, second])]), () => {
     expect run_command("in.otio out --handles 0").stdout.contains(" 2 events")
-    expect fetched() == "R10+10 R1_210+10"
+    expect fetched() == "R1@0+10 R1_2@10+10"
   })
 }
 
@@ -286,7 +286,7 @@ test "images are counted at their own rate" with scenarios {
   fast = trimmed(untrimmed_clip("A", Scan { rate: 48.0 }.media(range(0, 100))), 10, 5)
   with_timeline(episode([fast]), () => {
     expect run_command("in.otio out --handles 0").exit_code == 0
-    expect fetched() == "R120+9"
+    expect fetched() == "R1@20+9"
   })
 }
 
@@ -305,7 +305,7 @@ test "--media follows each clip that has that reference to it" with scenarios {
     expect (read_file("out/cuts.edl") else "").contains(
       "001  A        V     C        00:00:45:20 00:00:48:20 01:00:00:00 01:00:03:00\n"
     )
-    expect fetched() == "A88+96 B0+46"
+    expect fetched() == "A@88+96 B@0+46"
     for list in ["cuts.edl", "pulls.csv", "effects.csv"] {
       expect read_file("out/{list}") is some(text) and not text.contains("proxies")
     }
@@ -454,9 +454,8 @@ test "a start time in seconds doesn't give the episode its rate" with scenarios 
 
 // Describes each row of out/effects.csv by its item and its layer.
 fn placed() -> Text {
-  rows = csv.rows(read_file("out/effects.csv") else "", ',')
-  expect rows[0][9..] == ["layer"]
-  rows[1..].map(row => "{row[4]}:{row[9]}").join(" ")
+  rows = effect_rows(read_file("out/effects.csv") else "", has_layers: true)
+  rows.map(row => "{row.item}:{row.layer else panic("it has that column")}").join(" ")
 }
 
 test "--layers gives each row the lowest layer that's above all that it's seen over"
@@ -816,7 +815,7 @@ test "a joined range may join the next, wherever each is used in the episode" wi
     () => {
       expect run_command("in.otio out --join 10 --handles 0").stdout
         == "80 frames at 24 fps, 4 events, 0 effects to rebuild, 2 ranges to fetch\n"
-      expect fetched() == "A240+80 A400+20"
+      expect fetched() == "A@240+80 A@400+20"
     },
   )
 }
@@ -825,7 +824,7 @@ test "a range for an effect is joined like any other" with scenarios {
   with_timeline(episode([track([shot("A", 1100, 24), at_speed(shot("A", 1200, 24), 2.0)])]), () => {
     expect run_command("in.otio out --join 52 --layers").stdout
       == "48 frames at 24 fps, 2 events, 1 effect to rebuild, 1 range to fetch, 1 layer with 1 event\n"
-    expect fetched() == "A88+171"
+    expect fetched() == "A@88+171"
   })
 }
 
@@ -844,7 +843,7 @@ test "--join counts the recording's own frames" with scenarios {
   with_timeline(episode([track(shots)]), () => {
     expect run_command("in.otio out --join 52 --handles 0").stdout
       == "72 frames at 24 fps, 3 events, 3 effects to rebuild, 2 ranges to fetch\n"
-    expect fetched() == "H100+47 H200+146"
+    expect fetched() == "H@100+47 H@200+146"
   })
 }
 
@@ -861,13 +860,13 @@ test "--join never fetches footage that an opaque clip hides" with scenarios {
   unseen = track([gap(60), shot("A", 1170, 1)])
   ramped = with_ramp(stack([unseen]))
   (lower, options, ranges) = each(
-    (long, "", "A88+72 A188+72"),
-    (long, "--handles 26", "A74+200"),  // The spare frames meet, as they do without --join.
-    (stack([story, unseen]), "", "A88+72 A188+72"),
+    (long, "", "A@88+72 A@188+72"),
+    (long, "--handles 26", "A@74+200"),  // The spare frames meet, as they do without --join.
+    (stack([story, unseen]), "", "A@88+72 A@188+72"),
     // Those are spare frames.
-    (stack([story, track([gap(60), shot("A", 1150, 10)])]), "", "A88+172"),
-    (stack([story, disabled(unseen)]), "", "A88+172"),
-    (stack([story, track([gap(60), trimmed(ramped, 0, 10)])]), "", "A88+72 A188+72"),
+    (stack([story, track([gap(60), shot("A", 1150, 10)])]), "", "A@88+172"),
+    (stack([story, disabled(unseen)]), "", "A@88+172"),
+    (stack([story, track([gap(60), trimmed(ramped, 0, 10)])]), "", "A@88+72 A@188+72"),
   )
   with_timeline(episode([lower, cutaway]), () => {
     expect run_command("in.otio out --join 1000 {options}".trim()).exit_code == 0
@@ -881,7 +880,7 @@ test "--join doesn't join a take across a cutaway that fades in and out" with sc
     expect run_command("in.otio out --join 100").stdout
       == "96 frames at 24 fps, 3 events, 0 effects to rebuild, 3 ranges to fetch\n"
     expect (read_file("out/cuts.edl") else "").count(" D    012 ") == 2
-    expect fetched() == "A88+54 A154+54 B82+84"
+    expect fetched() == "A@88+54 A@154+54 B@82+84"
   })
 }
 
@@ -895,7 +894,7 @@ test "--join never fetches what's skipped between a cover inside a nest and one 
       stdout: "4 frames at 24 fps, {events} events, 2 effects to rebuild, 3 ranges to fetch\n",
     }
 
-    expect fetched() == "A0+11 A20+21 B0+12"
+    expect fetched() == "A@0+11 A@20+21 B@0+12"
   })
 }
 
@@ -907,7 +906,7 @@ test "--join never fetches hidden images, even if their clip has no available_ra
   with_timeline(episode([track([unmeasured]), story]), () => {
     expect run_command("in.otio out --join 100").stdout
       == "40 frames at 24 fps, 2 events, 0 effects to rebuild, 2 ranges to fetch\n"
-    expect fetched() == "R188+44 R1188+44"
+    expect fetched() == "R1@88+44 R1@188+44"
   })
 }
 
@@ -983,7 +982,7 @@ test "a nest may run out where it's hidden, or if it plays forward" with scenari
   with_timeline(file, () => {
     expect run_command("in.otio out --handles 0").stdout
       == "96 frames at 24 fps, 4 events, 1 effect to rebuild, 3 ranges to fetch\n"
-    expect fetched() == "A10+1 B10+47 C10+24"
+    expect fetched() == "A@10+1 B@10+47 C@10+24"
   })
 }
 
@@ -992,7 +991,7 @@ test "a reversed nest hides nothing where fast motion passes over its overrun" w
   fast = at_speed(trimmed(stack([clip("B", 100, 20), upper]), 0, 2), 10.0)
   with_timeline(episode([fast]), () => {
     expect run_command("in.otio out --handles 0").exit_code == 0
-    expect fetched() == "B0+11"
+    expect fetched() == "B@0+11"
   })
 }
 

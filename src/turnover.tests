@@ -1,9 +1,9 @@
 // Reads the three lists back, and compares them with the model's picture of every frame.
-import csv
 import random
 import ./layer_model { Layout, Row }
 import ./model { Canvas, Edit, FrameRate, Layer, Rates, Seen }
 import ./otio_samples { Scan }
+import ./sheet_rows { EffectRow, PullRow, effect_rows, number, pull_rows }
 
 // All that varies from run to run, apart from the edit. `start` is the episode's first timecode.
 data Setup {
@@ -23,8 +23,6 @@ fn random_setup(edit rng: random.Rng, handles: Length) -> Setup {
   is_drop_frame = has_drop_frame(rates.episode) and rng.below(2) == 0
   Setup { rates, start, is_drop_frame, has_non_drop_cameras: rng.below(2) == 0, handles }
 }
-
-fn number(text: Str) -> Int { text.to_int() else panic("that isn't a number") }
 
 // Whether the lists write a reel's timecode as drop-frame. The episode itself is the reel "".
 fn Setup.drops(self, reel: Str) -> Bool {
@@ -118,14 +116,14 @@ fn spelled(seen: [Seen]) -> List<Text> {
 
 fn check_frames(setup: Setup, lists: Turnover, painted: [Canvas]) {
   frames = play(setup, lists.cuts)
-  rows = csv.rows(lists.effects, ',')
+  rows = effect_rows(lists.effects)
   expect frames.size == painted.size
   for index, canvas in painted {
     if simple_dissolve_at(painted, index) is some(length) {
       expect frames[index..index + length].all(frame => frame.effect is none)
     }
 
-    listed = rows[1..].filter(row => setup.record(row[1]) <= index < setup.record(row[2]))
+    listed = rows.filter(row => setup.record(row.record_in) <= index < setup.record(row.record_out))
     effect = frames[index].effect else {
       expect not canvas.needs_work and listed.is_empty()
       expect spelled(frames[index].seen) == spelled(canvas.seen)
@@ -133,8 +131,8 @@ fn check_frames(setup: Setup, lists: Turnover, painted: [Canvas]) {
     }
 
     expect canvas.needs_work or canvas.layers.any(layer => layer.role is :transition(_, _))
-    expect listed.all(row => row[0] == effect)
-    expect listed.map(row => row[4]).sorted() == canvas.layers.map(layer => layer.name).sorted()
+    expect listed.all(row => row.effect == effect)
+    expect listed.map(row => row.item).sorted() == canvas.layers.map(layer => layer.name).sorted()
     for row in listed { check_row(setup, row, canvas, index) }
   }
 }
@@ -161,31 +159,32 @@ fn rewound(canvas: Canvas, frames: Int) -> List<Text> {
 }
 
 // Checks a row of effects.csv against the canvas at one of its frames.
-fn check_row(setup: Setup, row: [Text], canvas: Canvas, frame: Int) {
-  layer = canvas.layers.first_where(one => one.name == row[4]) else panic("the names match")
-  is_first = setup.record(row[1]) == frame
-  is_last = setup.record(row[2]) == frame + 1
-  if layer.role is not :transition(_, _) { expect row[5] == layer.work }
+fn check_row(setup: Setup, row: EffectRow, canvas: Canvas, frame: Int) {
+  layer = canvas.layers.first_where(one => one.name == row.item) else panic("the names match")
+  is_first = setup.record(row.record_in) == frame
+  is_last = setup.record(row.record_out) == frame + 1
+  if layer.role is not :transition(_, _) { expect row.work == layer.work }
   match layer.role {
     :footage => {
       seen = canvas.seen.first_where(one => one.clip == layer.name) else panic("it's footage")
-      expect row[6] == seen.reel
-      if is_first { expect setup.source(row[6], row[7]) == seen.frame }
-      if is_last { expect setup.source(row[6], row[8]) == seen.frame }
+      expect row.reel == seen.reel
+      if is_first { expect setup.source(row.reel, row.first_frame) == seen.frame }
+      if is_last { expect setup.source(row.reel, row.last_frame) == seen.frame }
     }
     :ramped(reel) => {
-      expect row[6] == reel
-      expect setup.source(reel, row[7]) == 100 and setup.source(reel, row[8]) == 199
+      expect row.reel == reel
+      expect setup.source(reel, row.first_frame) == 100
+        and setup.source(reel, row.last_frame) == 199
     }
     :transition(step, length) => {
       if is_first {
-        expect row[5].starts_with("{layer.work}: frames {step + 1} to ")
+        expect row.work.starts_with("{layer.work}: frames {step + 1} to ")
       }
 
-      if is_last { expect row[5].ends_with(" to {step + 1} of {length}") }
+      if is_last { expect row.work.ends_with(" to {step + 1} of {length}") }
     }
-    :black => expect row[6] == "BL"
-    :untraceable | :other => expect row[6] == ""
+    :black => expect row.reel == "BL"
+    :untraceable | :other => expect row.reel == ""
   }
 }
 
@@ -198,17 +197,17 @@ fn check_pulls(setup: Setup, sheet: Str, seen: [Seen]) {
     }
   }
 
-  rows = csv.rows(sheet, ',')
-  for row in rows[1..] {
-    first = setup.source(row[0], row[3])
-    end = setup.source(row[0], row[4])
-    expect number(row[5]) == first - 100 and number(row[6]) == end - first
-    expect wanted.has((row[0], first)) and wanted.has((row[0], end - 1))
-    expect row[1] == "/media/{row[0]}.mov" and row[2] == setup.rates.of_reel(row[0]).name()
-    for frame in first..end { expect fetched.add((row[0], frame)) }
+  for row in pull_rows(sheet) {
+    first = setup.source(row.reel, row.source_in)
+    end = setup.source(row.reel, row.source_out)
+    expect row.offset == first - 100 and row.frames == end - first
+    expect wanted.has((row.reel, first)) and wanted.has((row.reel, end - 1))
+    expect row.file == "/media/{row.reel}.mov" and row.fps == setup.rates.of_reel(row.reel).name()
+    for frame in first..end { expect fetched.add((row.reel, frame)) }
 
-    used = seen.filter(one => one.reel == row[0] and first <= one.frame < end).map(one => one.frame)
-    expect used.min() == first + number(row[7]) and used.max() == end - 1 - number(row[8])
+    used =
+      seen.filter(one => one.reel == row.reel and first <= one.frame < end).map(one => one.frame)
+    expect used.min() == first + row.spare_head and used.max() == end - 1 - row.spare_tail
   }
 
   expect fetched == wanted
@@ -249,20 +248,20 @@ fn needed_frames(root: Edit, painted: [Canvas]) -> List<Seen> {
 // `plain` has the same episode's lists, without --layers.
 fn check_layers(setup: Setup, root: Edit, painted: [Canvas], plain: Turnover, lists: Turnover) {
   expect lists.cuts == plain.cuts and lists.pulls == plain.pulls
-  sheet = csv.rows(lists.effects, ',')
-  expect sheet.map(cells => cells[..9].list()) == csv.rows(plain.effects, ',')
+  sheet = effect_rows(lists.effects, has_layers: true)
+  expect sheet.map(row => EffectRow { ..row, layer: none }) == effect_rows(plain.effects)
 
-  rows = sheet[1..].map(cells => {
+  rows = sheet.map(row => {
     Row {
-      effect: cells[0],
-      name: cells[4],
-      start: setup.record(cells[1]),
-      end: setup.record(cells[2]),
+      effect: row.effect,
+      name: row.item,
+      start: setup.record(row.record_in),
+      end: setup.record(row.record_out),
     }
   })
 
   layout = Layout(root, painted, rows)
-  expect sheet[1..].map(cells => cells[9..].join(",")) == rows.map(row => layout.cell(row))
+  for index, row in sheet { expect row.layer == layout.cell(rows[index]) }
   expect lists.layers.size == layout.layer_count()
   var event_count = 0
   for index, list in lists.layers {
@@ -321,9 +320,9 @@ fn play_layer(setup: Setup, list: Str, fetched: Set<(Text, Int)>, edit frames: [
 // clips that the editor saw, in the same order, and elsewhere nothing.
 fn check_conform(setup: Setup, lists: Turnover, root: Edit, painted: [Canvas]) {
   var fetched = Set<(Text, Int)>()
-  for row in csv.rows(lists.pulls, ',')[1..] {
-    for frame in setup.source(row[0], row[3])..setup.source(row[0], row[4]) {
-      _ = fetched.add((row[0], frame))
+  for row in pull_rows(lists.pulls) {
+    for frame in setup.source(row.reel, row.source_in)..setup.source(row.reel, row.source_out) {
+      _ = fetched.add((row.reel, frame))
     }
   }
 
@@ -426,7 +425,9 @@ test "the lists agree with the model" {
 
     if lists.cuts.contains(" D  ") { with_dissolves += 1 }
     if lists.cuts.contains("FX") { with_effects += 1 }
-    for row in csv.rows(lists.effects, ',') { _ = works.add(row[5].words().first() else "") }
+    for row in effect_rows(lists.effects, has_layers: true) {
+      _ = works.add(row.work.words().first() else "")
+    }
   }
 
   // The random episodes have to reach each kind of outcome.
@@ -450,7 +451,7 @@ test "the layers under a title agree with the model" {
     if dissolves.any(event => event.contains("M2")) { with_retimed_dissolves += 1 }
 
     // Only a dissolve or a rejoined cut can leave a row without an event of its own.
-    rows = csv.rows(lists.effects, ',')[1..].count(row => not row[9].is_empty())
+    rows = effect_rows(lists.effects, has_layers: true).count(row => row.layer != "")
     if events.size + dissolves.size < rows { with_rejoins += 1 }
   }
 
@@ -474,16 +475,16 @@ test "fast nests agree with the model" {
 }
 
 // The rows of pulls.csv that --join should make of the rows that it has without.
-fn joined_rows(plain: [List<Text>], max_gap: Int, buried: Set<(Text, Int)>) -> List<List<Text>> {
-  var rows = List<List<Text>>()
+fn joined_rows(plain: [PullRow], max_gap: Int, buried: Set<(Text, Int)>) -> List<PullRow> {
+  var rows = List<PullRow>()
   for row in plain {
-    if edit rows.last() is some(last) and last[0] == row[0] {
-      end = number(last[5]) + number(last[6])
-      between = List.filled_by(number(row[5]) - end, frame => (row[0], 100 + end + frame))
+    if edit rows.last() is some(last) and last.reel == row.reel {
+      end = last.offset + last.frames
+      between = List.filled_by(row.offset - end, frame => (row.reel, 100 + end + frame))
       if between.size <= max_gap and not between.any(frame => buried.has(frame)) {
-        last[4] = row[4]
-        last[6] = "{number(last[6]) + between.size + number(row[6])}"
-        last[8] = row[8]
+        last.source_out = row.source_out
+        last.frames += between.size + row.frames
+        last.spare_tail = row.spare_tail
         continue
       }
     }
@@ -520,13 +521,13 @@ test "--join agrees with the model, and changes nothing else" {
       root.bury(frame, min(frame + 1, root.length - 1), [], edit buried)
     }
 
-    before = csv.rows(plain.pulls, ',')
+    before = pull_rows(plain.pulls)
     after = joined_rows(before, max_gap, buried)
     lists = prepare(file, Choices { ..choices, max_gap })
-    expect csv.rows(lists.pulls, ',') == after
+    expect pull_rows(lists.pulls) == after
     summary = plain.summary.replace(
-      "{(before.size - 1).with_noun("range", "ranges")} to fetch",
-      "{(after.size - 1).with_noun("range", "ranges")} to fetch",
+      "{before.size.with_noun("range", "ranges")} to fetch",
+      "{after.size.with_noun("range", "ranges")} to fetch",
     )
     expect lists == Turnover { ..plain, pulls: lists.pulls, summary }
     if after.size < before.size { with_joins += 1 }
@@ -655,9 +656,9 @@ test "a clip starts on the same timecode in its original as in its proxy, as the
         hints: Hints { media: "original" },
       },
     )
-    [_, row] = csv.rows(lists.effects, ',') else panic("the clip is the only effect")
-    expect row[7] == wanted
-    expect camera.record(row[1]) == 0 and camera.record(row[2]) == 3
+    [row] = effect_rows(lists.effects) else panic("the clip is the only effect")
+    expect row.first_frame == wanted
+    expect camera.record(row.record_in) == 0 and camera.record(row.record_out) == 3
     if proxy.drops("D") != camera.drops("D") { counted_apart += 1 }
     if number(wanted.last_bytes(2)) != frame { skipped += 1 }
   }
@@ -680,12 +681,11 @@ fn needed_images(scan: Scan, start: Int) -> List<Int> {
 // The numbers of the images that someone would fetch, with only pulls.csv to go by.
 fn fetched_images(sheet: Str) -> Set<Int> {
   var numbers = Set<Int>()
-  rows = csv.rows(sheet, ',')
-  for row in rows[1..] {
-    expect row[1].starts_with("/scans/R1.[") and row[1].ends_with("].dpx")
-    fields = row[1].split_in(ascii_set("[-x]")).list()
+  for row in pull_rows(sheet) {
+    expect row.file.starts_with("/scans/R1.[") and row.file.ends_with("].dpx")
+    fields = row.file.split_in(ascii_set("[-x]")).list()
     (first, last, step) = (number(fields[1]), number(fields[2]), fields[3].to_int() else 1)
-    for frame in number(row[5])..number(row[5]) + number(row[6]) {
+    for frame in row.offset..row.offset + row.frames {
       expect first + frame <= last
       _ = numbers.add(first + frame / step * step)
     }
@@ -749,8 +749,8 @@ test "hidden images with no range keep apart each sequence with their name, and 
 
     file = otio_samples.episode([lower, otio_samples.track(shots)])
     var counts = Map<Text, Int>()
-    for row in csv.rows(prepare(file, Choices { handles: 0, max_gap: 100 }).pulls, ',')[1..] {
-      counts.increment(row[1])
+    for row in pull_rows(prepare(file, Choices { handles: 0, max_gap: 100 }).pulls) {
+      counts.increment(row.file)
     }
 
     expect counts == wanted
@@ -789,9 +789,9 @@ test "a file on the web has the names that it would have on a disk, whatever fol
     lists = lists_of_file(folder, is_sequence, ending)
     expect lists == Turnover { ..local, pulls: lists.pulls }
 
-    var rows = csv.rows(local.pulls, ',')
-    rows[1][1] = rows[1][1].replace("/cam", folder) + ending.replace(`\\`, `\`)
-    expect csv.rows(lists.pulls, ',') == rows
+    var rows = pull_rows(local.pulls)
+    rows[0].file = rows[0].file.replace("/cam", folder) + ending.replace(`\\`, `\`)
+    expect pull_rows(lists.pulls) == rows
   }
 }
 
