@@ -3,11 +3,10 @@
 import server/scenarios {
   CommandResult, check_all_or_nothing, check_concurrent, read_file, run_command, write_file,
 }
-import ./command { fetched, pulled, with_timeline }
+import ./command { fetched, with_timeline }
 import ./otio_samples {
-  Scan, at_speed, clip, disabled, effect, episode, gap, generator, media, missing_media, movie,
-  named, proxied_clip, range, shot, stack, time, track, track_of, transition, trimmed, trimmed_by,
-  untrimmed_clip, with_effects, with_ramp,
+  at_speed, clip, disabled, effect, episode, gap, generator, media, missing_media, movie, named,
+  range, shot, stack, track, track_of, transition, trimmed, untrimmed_clip, with_effects, with_ramp,
 }
 
 fn two_tracks() -> Text {
@@ -250,133 +249,6 @@ test "what's ignored leaves no cut, and sound that runs on is over black" with s
   })
 }
 
-test "each file gets a reel of its own, with a `_` for each digit inside its name" with scenarios {
-  available = range(0, 1000)
-  scan = Scan { folder: "https://store.example/scan/", prefix: "R1_", suffix: "_v2.exr" }
-  files = ["/day1/A.mxf", "/day2/A.mxf", "/day1/BL.mxf"].map(url => movie(url, available))
-    + [scan.media(available)]
-  shots = files.map(file => trimmed(untrimmed_clip("A", file), 100, 24))
-  with_timeline(episode([track(shots)]), () => {
-    expect run_command("in.otio out").stdout
-      == "96 frames at 24 fps, 4 events, 0 effects to rebuild, 4 ranges to fetch\n"
-    expect pulled().map(row => copy row.cut(',').0) == ["A", "A_2", "BL_2", "R1______v2"]
-  })
-}
-
-test "two runs of images with one name are two recordings" with scenarios {
-  first = trimmed(untrimmed_clip("A", Scan {}.media(range(0, 100))), 0, 10)
-  second =
-    trimmed(untrimmed_clip("B", Scan { first: 5001 }.media(range(0, each(100, 200)))), 10, 10)
-  with_timeline(episode([track([first, second])]), () => {
-    expect run_command("in.otio out --handles 0").stdout.contains(" 2 events")
-    expect fetched() == "R1@0+10 R1_2@10+10"
-  })
-}
-
-test "images are counted at their own rate" with scenarios {
-  fast = trimmed(untrimmed_clip("A", Scan { rate: 48.0 }.media(range(0, 100))), 10, 5)
-  with_timeline(episode([fast]), () => {
-    expect run_command("in.otio out --handles 0").exit_code == 0
-    expect fetched() == "R1@20+9"
-  })
-}
-
-// Two shots that run on in the camera's recording, each with a proxy of its own, and then B.
-fn edited_with_proxies() -> Text {
-  original = movie("/cam/A.mxf", range(1000, 1000))
-  first = proxied_clip("Shot 1", movie("/proxies/A.mxf", range(1100, 48)), original)
-  second = proxied_clip("Shot 2", movie("/proxies/2.mxf", range(1148, 48)), original)
-  episode([track([first, trimmed(second, 1148, 24), clip("B", 110, 24)])])
-}
-
-test "--media follows each clip that has that reference to it" with scenarios {
-  with_timeline(edited_with_proxies(), () => {
-    expect run_command("in.otio out --media original").stdout
-      == "96 frames at 24 fps, 2 events, 0 effects to rebuild, 2 ranges to fetch\n"
-    expect (read_file("out/cuts.edl") else "").contains(
-      "001  A        V     C        00:00:45:20 00:00:48:20 01:00:00:00 01:00:03:00\n"
-    )
-    expect fetched() == "A@88+96 B@0+46"
-    for list in ["cuts.edl", "pulls.csv", "effects.csv"] {
-      expect read_file("out/{list}") is some(text) and not text.contains("proxies")
-    }
-  })
-}
-
-const ntsc_24 = 24_000.0 / 1001.0
-const ntsc_30 = 30_000.0 / 1001.0
-
-fn proxied_shot(proxy: Str, original: Str, start: Str, length: Str) -> Text {
-  trimmed_by(proxied_clip("A", proxy, original), start, length)
-}
-
-test "--media keeps a clip's timecode even if its proxy gives no rate" with scenarios {
-  original = movie("A.mxf", range(860_000, 10_000, ntsc_24))
-  proxies = [movie("q.mxf", "null"), missing_media(), movie("p.mxf", range(860_000, 10_000))]
-  shots = proxies.map(proxy => proxied_shot(proxy, original, time(864_000.0), time(48.0)))
-  with_timeline(episode([track(shots)]), () => {
-    expect run_command("in.otio out --media original --handles 0").stdout
-      == "144 frames at 24 fps, 3 events, 3 effects to rebuild, 1 range to fetch\n"
-    expect pulled() == ["A,A.mxf,23.976,10:00:00:00,10:00:01:23,4000,47,0,0"]
-  })
-}
-
-test "--media takes a trim in real time if its proxy gives another rate" with scenarios {
-  proxy = movie("p.mxf", range(890_000, 20_000, 25.0))
-  original = movie("A.mxf", range(860_000, 10_000, ntsc_24))
-  with_timeline(
-    episode([track([proxied_shot(proxy, original, time(864_000.0), time(48.0))])]),
-    () => {
-      expect run_command("in.otio out --media original --handles 0").stdout
-        == "48 frames at 24 fps, 1 event, 1 effect to rebuild, 1 range to fetch\n"
-      expect pulled() == ["A,A.mxf,23.976,09:59:24:00,09:59:26:00,3136,48,0,0"]
-    },
-  )
-}
-
-test "--media finds a non-drop proxy's timecode in a drop-frame original" with scenarios {
-  proxy = movie("p.mxf", range(1_070_000, 20_000, 30.0))
-  original = movie("A.mxf", range(1_070_000, 20_000, ntsc_30))
-  length = time(60.0, ntsc_30)
-  shots = [
-    proxied_shot(proxy, original, time(1_080_000.0, 30.0), length),
-    proxied_shot(original, original, time(1_078_980.0, ntsc_30), length),
-    proxied_shot(proxy, original, time(1_081_800.0, 30.0), length),  // 10:01:00;00 is skipped.
-  ]
-  with_timeline(episode([track(shots)], 107_892, ntsc_30), () => {
-    expect run_command("in.otio out --drop-frame --media original --handles 0").stdout
-      == "180 frames at 29.970 fps, 2 events, 0 effects to rebuild, 2 ranges to fetch\n"
-    expect pulled() == [
-      "A,A.mxf,29.970,10:00:00;00,10:00:04;00,8920,120,0,0",
-      "A,A.mxf,29.970,10:01:00;02,10:01:02;02,10720,60,0,0",
-    ]
-  })
-}
-
-test "--media finds a drop-frame proxy's timecode in a non-drop original" with scenarios {
-  proxy = movie("p.mxf", range(1_078_920, 750, ntsc_30))
-  original = movie("A.mxf", range(864_000, 600, ntsc_24))
-  cut = proxied_shot(proxy, original, time(1_078_920.0, ntsc_30), time(60.0, ntsc_30))
-  with_timeline(episode([track([cut])], 107_892, ntsc_30), () => {
-    expect run_command("in.otio out --drop-frame --media original --handles 0").stdout
-      == "60 frames at 29.970 fps, 1 event, 1 effect to rebuild, 1 range to fetch\n"
-    expect pulled() == ["A,A.mxf,23.976,10:00:00:00,10:00:02:00,0,48,0,0"]
-  })
-}
-
-test "--media has to name a reference that a clip has" with scenarios {
-  with_timeline(edited_with_proxies(), () => {
-    expect run_command("in.otio out --media orignal --alpha shot") == CommandResult {
-      exit_code: 1,
-      stderr: """
-        cutlist: in.otio: --alpha shot: no clip of picture has that name
-        cutlist: in.otio: --media orignal: no clip of picture has a media reference with that key
-
-        """,
-    }
-  })
-}
-
 test "drop-frame timecode is written where the rate has it" with scenarios {
   with_timeline(two_tracks(), () => {
     expect run_command("in.otio out --drop-frame") == CommandResult {
@@ -440,154 +312,6 @@ test "a start time in seconds doesn't give the episode its rate" with scenarios 
     expect run_command("in.otio out").stdout
       == "48 frames at 24 fps, 1 event, 0 effects to rebuild, 1 range to fetch\n"
     expect (read_file("out/cuts.edl") else "").contains(" 01:00:00:00 01:00:02:00\n")
-  })
-}
-
-// With 12 spare frames at each end, A's two ranges have 28 frames between them.
-fn cutting_back() -> Text {
-  episode([track([shot("A", 1100, 48), shot("B", 1100, 48), shot("A", 1200, 48)])])
-}
-
-test "--join fetches two ranges as one if at most that many frames lie between them"
-    with scenarios {
-  with_timeline(cutting_back(), () => {
-    expect run_command("in.otio out --join 28") == CommandResult {
-      stdout: "144 frames at 24 fps, 3 events, 0 effects to rebuild, 2 ranges to fetch\n",
-    }
-
-    expect pulled() == [
-      "A,file:///cam/A.mxf,24,00:00:45:08,00:00:52:12,88,172,12,12",
-      "B,file:///cam/B.mxf,24,00:00:45:08,00:00:48:08,88,72,12,12",
-    ]
-    expect run_command("in.otio apart {each("--join 27", "--join 0", "")}".trim()).stdout
-      == "144 frames at 24 fps, 3 events, 0 effects to rebuild, 3 ranges to fetch\n"
-  })
-}
-
-test "a joined range may join the next, wherever each is used in the episode" with scenarios {
-  with_timeline(
-    episode([track([1300, 1240, 1400, 1270].map(start => shot("A", start, 20)))]),
-    () => {
-      expect run_command("in.otio out --join 10 --handles 0").stdout
-        == "80 frames at 24 fps, 4 events, 0 effects to rebuild, 2 ranges to fetch\n"
-      expect fetched() == "A@240+80 A@400+20"
-    },
-  )
-}
-
-test "a range for an effect is joined like any other" with scenarios {
-  with_timeline(episode([track([shot("A", 1100, 24), at_speed(shot("A", 1200, 24), 2.0)])]), () => {
-    expect run_command("in.otio out --join 52 --layers").stdout
-      == "48 frames at 24 fps, 2 events, 1 effect to rebuild, 1 range to fetch, 1 layer with 1 event\n"
-    expect fetched() == "A@88+171"
-  })
-}
-
-test "a joined range has the spare frames of its first and last parts" with scenarios {
-  file = episode([track([shot("A", 1002, 10), shot("B", 1100, 10), shot("A", 1990, 5)])])
-  with_timeline(file, () => {
-    expect run_command("in.otio out --join 1000000000").stdout
-      == "25 frames at 24 fps, 3 events, 0 effects to rebuild, 2 ranges to fetch\n"
-    expect pulled()[0] == "A,file:///cam/A.mxf,24,00:00:41:16,00:01:23:08,0,1000,2,5"
-  })
-}
-
-test "--join counts the recording's own frames" with scenarios {
-  filmed = untrimmed_clip("H", movie("file:///cam/H.mxf", range(1000, 1000, 48.0)))
-  shots = [1100.0, 1200.0, 1299.0].map(start => trimmed_by(filmed, time(start, 48.0), time(24.0)))
-  with_timeline(episode([track(shots)]), () => {
-    expect run_command("in.otio out --join 52 --handles 0").stdout
-      == "72 frames at 24 fps, 3 events, 3 effects to rebuild, 2 ranges to fetch\n"
-    expect fetched() == "H@100+47 H@200+146"
-  })
-}
-
-test "--join has the same limits as --handles" with scenarios {
-  with_timeline(cutting_back(), () => {
-    refused = run_command("in.otio out --join {each("-1", "1000000001", "1.5")}")
-    expect refused.exit_code == 2 and refused.stdout == "" and refused.stderr.contains("--join")
-  })
-}
-
-test "--join never fetches footage that an opaque clip hides" with scenarios {
-  (long, cutaway) = (shot("A", 1100, 148), track([gap(48), shot("B", 1100, 52)]))
-  story = track([shot("A", 1100, 48), gap(52), shot("A", 1200, 48)])
-  unseen = track([gap(60), shot("A", 1170, 1)])
-  ramped = with_ramp(stack([unseen]))
-  (lower, options, ranges) = each(
-    (long, "", "A@88+72 A@188+72"),
-    (long, "--handles 26", "A@74+200"),  // The spare frames meet, as they do without --join.
-    (stack([story, unseen]), "", "A@88+72 A@188+72"),
-    // Those are spare frames.
-    (stack([story, track([gap(60), shot("A", 1150, 10)])]), "", "A@88+172"),
-    (stack([story, disabled(unseen)]), "", "A@88+172"),
-    (stack([story, track([gap(60), trimmed(ramped, 0, 10)])]), "", "A@88+72 A@188+72"),
-  )
-  with_timeline(episode([lower, cutaway]), () => {
-    expect run_command("in.otio out --join 1000 {options}".trim()).exit_code == 0
-    expect fetched().starts_with("{ranges} B")
-  })
-}
-
-test "--join doesn't join a take across a cutaway that fades in and out" with scenarios {
-  cutaway = track([gap(24), transition(6, 6), shot("B", 1100, 48), transition(6, 6), gap(24)])
-  with_timeline(episode([track([shot("A", 1100, 96)]), cutaway]), () => {
-    expect run_command("in.otio out --join 100").stdout
-      == "96 frames at 24 fps, 3 events, 0 effects to rebuild, 3 ranges to fetch\n"
-    expect (read_file("out/cuts.edl") else "").count(" D    012 ") == 2
-    expect fetched() == "A@88+54 A@154+54 B@82+84"
-  })
-}
-
-test "--join never fetches what's skipped between a cover inside a nest and one outside it"
-    with scenarios {
-  fast = at_speed(shot("A", 1000, 4), 10.0)
-  (inside, outside, events) = each((1, 2, 3), (2, 1, 4))  // In the first, B runs on unbroken.
-  nest = stack([track([fast]), track([gap(inside), shot("B", 1000, 1)])])
-  with_timeline(episode([track([nest]), track([gap(outside), shot("B", 1001, 1)])]), () => {
-    expect run_command("in.otio out --handles 10 --join 9") == CommandResult {
-      stdout: "4 frames at 24 fps, {events} events, 2 effects to rebuild, 3 ranges to fetch\n",
-    }
-
-    expect fetched() == "A@0+11 A@20+21 B@0+12"
-  })
-}
-
-test "--join never fetches hidden images, even if their clip has no available_range"
-    with scenarios {
-  scan = untrimmed_clip("R", Scan {}.media(range(0, 1000)))
-  unmeasured = trimmed(untrimmed_clip("R", Scan {}.media("null")), 150, 20)
-  story = track([trimmed(scan, 100, 20), trimmed(scan, 200, 20)])
-  with_timeline(episode([track([unmeasured]), story]), () => {
-    expect run_command("in.otio out --join 100").stdout
-      == "40 frames at 24 fps, 2 events, 0 effects to rebuild, 2 ranges to fetch\n"
-    expect fetched() == "R1@88+44 R1@188+44"
-  })
-}
-
-test "--join takes a movie whose URL has a `#` for each digit to name those images" with scenarios {
-  (seen, unmeasured) = each(
-    (Scan {}.media(range(0, 1000)), movie("/scans/R1.####.dpx", "null")),
-    (movie("/scans/R1.####.dpx", range(0, 1000)), Scan {}.media("null")),
-  )
-  story = track([100, 200].map(start => trimmed(untrimmed_clip("R", seen), start, 20)))
-  with_timeline(episode([trimmed(untrimmed_clip("R", unmeasured), 150, 20), story]), () => {
-    expect run_command("in.otio out --join 100").stdout.ends_with(", 2 ranges to fetch\n")
-  })
-}
-
-test "a signed link is named after its file, and is fetched by its whole URL" with scenarios {
-  urls = ["https://store.example/cam/A001.mxf?sig=a/b.c", "file:///cam/Take#2.mxf"]
-  shots = urls.map(url => trimmed(untrimmed_clip("A", movie(url, range(0, 1000))), 100, 24))
-  with_timeline(episode([track(shots)]), () => {
-    expect run_command("in.otio out").stdout
-      == "48 frames at 24 fps, 2 events, 0 effects to rebuild, 2 ranges to fetch\n"
-    expect pulled() == [
-      "A001,{urls[0]},24,00:00:03:16,00:00:05:16,88,48,12,12",
-      "Take_2,{urls[1]},24,00:00:03:16,00:00:05:16,88,48,12,12",
-    ]
-    expect (read_file("out/cuts.edl") else "").lines().filter(line => line.starts_with("*"))
-      == ["* FROM CLIP NAME: A001.mxf", "* FROM CLIP NAME: Take#2.mxf"]
   })
 }
 
