@@ -1,50 +1,9 @@
-// Reads the three lists back, and compares them with the model's picture of every frame.
+// Compares all the lists, or the reasons for a refusal, with the model's, on random episodes.
 import random
 import ./layer_model { Layout, Row }
-import ./model { Canvas, Edit, FrameRate, Layer, Rates, Seen }
-import ./otio_samples { Scan }
+import ./model { Canvas, Edit, Layer, Seen }
+import ./setups { Setup, choices_for, file_of, random_setup }
 import ./sheet_rows { EffectRow, PullRow, effect_rows, number, pull_rows }
-
-// All that varies from run to run, apart from the edit. `start` is the episode's first timecode.
-data Setup {
-  rates: Rates,
-  start: Int,
-  is_drop_frame: Bool,
-  has_non_drop_cameras: Bool,
-  handles: Length,
-}
-
-fn has_drop_frame(rate: FrameRate) -> Bool { rate.is_ntsc and rate.base % 30 == 0 }
-
-// Each episode starts just before the end of a minute, where drop-frame timecode may skip.
-fn random_setup(edit rng: random.Rng, handles: Length) -> Setup {
-  rates = Rates { episode: model.random_rate(edit rng), other: model.random_rate(edit rng) }
-  start = (1 + rng.below(10)) * 60 * rates.episode.base - rng.below(40)
-  is_drop_frame = has_drop_frame(rates.episode) and rng.below(2) == 0
-  Setup { rates, start, is_drop_frame, has_non_drop_cameras: rng.below(2) == 0, handles }
-}
-
-// Whether the lists write a reel's timecode as drop-frame. The episode itself is the reel "".
-fn Setup.drops(self, reel: Str) -> Bool {
-  is_episode = reel == "" or reel == "AX" or reel.starts_with("FX")
-  @is_drop_frame
-    and has_drop_frame(@rates.of_reel(reel))
-    and (is_episode or not @has_non_drop_cameras)
-}
-
-// The frame of a reel that a timecode names.
-fn Setup.source(self, reel: Str, timecode: Str) -> Int {
-  (rate, drops) = (@rates.of_reel(reel), @drops(reel))
-  expect timecode.contains(";") == drops
-  [hours, minutes, seconds, frames] =
-    timecode.replace(";", ":").split(':').map(number) else panic("that isn't a timecode")
-  all_minutes = hours * 60 + minutes
-  dropped = if drops { (all_minutes - all_minutes / 10) * rate.base / 15 } else { 0 }
-  (all_minutes * 60 + seconds) * rate.base + frames - dropped
-}
-
-// The frame of the episode that a timecode names.
-fn Setup.record(self, timecode: Str) -> Int { @source("", timecode) - @start }
 
 // One frame of the EDL as a finishing system would play it.
 data Played { seen: List<Seen>, effect: Text? }
@@ -370,27 +329,6 @@ fn in_frames(setup: Setup, list: Str) -> List<Text> {
     })
 }
 
-fn file_of(setup: Setup, root: Edit) -> Text {
-  :stack(tracks) = root.kind else panic("an episode is a stack")
-  rate = setup.rates.episode.per_second()
-  otio_samples.episode(tracks.map(track => track.otio()), setup.start, rate)
-}
-
-fn choices_for(setup: Setup, root: Edit) -> Choices {
-  hints = Hints {
-    opaque: ["blurred", "card"],
-    ignored: ["graded", "burn_in"],
-    with_alpha: root.clips().filter(clip => clip.has_alpha).map(clip => clip.name),
-    media: if root.clips().any(clip => clip.proxy is not none) { "original" } else { none },
-  }
-
-  Choices {
-    handles: setup.handles,
-    counting: Counting.of(setup.is_drop_frame, setup.has_non_drop_cameras),
-    hints,
-  }
-}
-
 // Returns the lists with --layers, or none if the episode is rightly refused.
 fn check_episode(setup: Setup, root: Edit) -> Turnover? {
   (file, choices) = (file_of(setup, root), choices_for(setup, root))
@@ -535,270 +473,4 @@ test "--join agrees with the model, and changes nothing else" {
   }
 
   expect with_joins > 500 and kept_apart > 200
-}
-
-test "--alpha is refused for just the names that no clip of picture has" {
-  for seed in 0..300 {
-    var rng = random.new(u64(seed))
-    root = model.random_stack(edit rng, "V", seed % 3)
-    names = root.names().flat_map(name => [copy name, name.lower_ascii(), "{name} "])
-    clips = root.clips().map(clip => clip.name)
-    wrong = Set.of(names.filter(name => not clips.has(name))).keys()
-    reasons = wrong.map(name => "--alpha {name}: no clip of picture has that name")
-    choices = Choices { handles: 0, hints: Hints { with_alpha: names } }
-    expect prepare(otio_samples.episode([root.otio()]), choices) fails Refusal { reasons }
-  }
-}
-
-test "--media is refused just when no clip of picture has that reference" {
-  var refused = 0
-  for seed in 0..300 {
-    var rng = random.new(u64(seed))
-    root = model.random_stack(edit rng, "V", seed % 3)
-    hints = Hints { media: "original" }
-    var is_refused = false
-    _ = otio.read(otio_samples.episode([root.otio()]), hints) catch UnknownNames { .. } {
-      is_refused = true
-      refused += 1
-    }
-
-    expect is_refused == root.clips().all(clip => clip.proxy is none)
-  }
-
-  expect 30 < refused < 270
-}
-
-// The reel D's timecode for this frame of this second, or the next one if drop-frame skips it.
-fn Setup.timecode(self, second: Int, frame: Int) -> Text {
-  is_short = @drops("D") and second % 60 == 0 and second % 600 != 0
-  counted = if is_short { max(frame, @rates.other.base / 15) } else { frame }
-  clock = [second / 3600, second / 60 % 60, second % 60].map(part => part.zero_pad(2)).join(":")
-  "{clock}{if @drops("D") { ";" } else { ":" }}{counted.zero_pad(2)}"
-}
-
-// The frame of the reel D that has this timecode, some days after the one that it's counted from.
-fn Setup.frame_on(self, day: Int, timecode: Str) -> Int {
-  day * @source("D", @timecode(86_400, 0)) + @source("D", timecode)
-}
-
-// How a clip says where it starts in its proxy. The last two have no trim.
-type Opening = trimmed(proxy: Text) | first_frame | last_frame
-
-// A clip that starts on this frame of its proxy, and lasts for three frames of the episode.
-fn Opening.clip(self, rates: Rates, frame: Int, original: Str) -> Text {
-  rate = rates.other.per_second()
-  length = 3.0 * rate / rates.episode.per_second()
-  start = if self is :last_frame { F64(frame + 1) - length } else { F64(frame) }
-  (start_time, duration) = (otio_samples.time(start, rate), otio_samples.time(length, rate))
-  if self is :trimmed(proxy) {
-    shot = otio_samples.proxied_clip("shot", proxy, original)
-    return otio_samples.at_speed(otio_samples.trimmed_by(shot, start_time, duration), 2.0)
-  }
-
-  used = otio_samples.range_of(start_time, duration)
-  shot = otio_samples.proxied_clip("shot", otio_samples.movie("P.mov", used), original)
-  otio_samples.at_speed(shot, if self is :last_frame { -1.0 } else { 2.0 })
-}
-
-fn random_opening(edit rng: random.Rng, rate: FrameRate) -> Opening {
-  proxies: List<Text> = [
-    otio_samples.media("P", rate.per_second()),
-    otio_samples.movie("P.mov", "null"),
-    Scan { first: 1, rate: rate.per_second() }.media("null"),
-    otio_samples.missing_media(),
-    "null",
-  ]
-  match rng.below(4) {
-    0 => :first_frame
-    1 => :last_frame
-    else => :trimmed(proxies[rng.below(proxies.size)])
-  }
-}
-
-// Most start near the turn of a minute, where drop-frame timecode may skip.
-test "a clip starts on the same timecode in its original as in its proxy, as the lists write each" {
-  set_time_limit(120s)
-  var counted_apart = 0, skipped = 0
-  for seed in 0..6000 {
-    var rng = random.new(u64(seed))
-    var camera = random_setup(edit rng, 0)
-    if seed % 4 > 0 {
-      camera.rates.episode = FrameRate { base: 30 + 30 * rng.below(2), is_ntsc: true }
-      camera.is_drop_frame = true
-      camera.has_non_drop_cameras = seed % 4 == 1
-    }
-
-    proxy = Setup { ..camera, rates: Rates { ..camera.rates, other: model.random_rate(edit rng) } }
-    (from, to) = (proxy.rates.other, camera.rates.other)
-    (day, second) =
-      (rng.below(3) - 1, 60 * rng.below(1440) + [0, 0, 59, rng.below(60)][rng.below(4)])
-    cut_at =
-      proxy.timecode(second, [rng.below(5), from.base - 1, rng.below(from.base)][rng.below(3)])
-    opening = random_opening(edit rng, from)
-
-    // Played back from its end, it starts on the last frame that the proxy has any of.
-    part = number(cut_at.last_bytes(2))
-    frame = if opening is :last_frame {
-      ((part + 1) * to.base).ceil_div(from.base) - 1
-    } else {
-      part * to.base / from.base
-    }
-
-    wanted = camera.timecode(second, frame)
-    recorded = otio_samples.range(camera.frame_on(day, wanted) - 10_000, 20_000, to.per_second())
-    shot =
-      opening.clip(proxy.rates, proxy.frame_on(day, cut_at), otio_samples.movie("D.mov", recorded))
-    lists = prepare(
-      otio_samples.episode([shot], camera.start, camera.rates.episode.per_second()),
-      Choices {
-        handles: 0,
-        counting: Counting.of(camera.is_drop_frame, camera.has_non_drop_cameras),
-        hints: Hints { media: "original" },
-      },
-    )
-    [row] = effect_rows(lists.effects) else panic("the clip is the only effect")
-    expect row.first_frame == wanted
-    expect camera.record(row.record_in) == 0 and camera.record(row.record_out) == 3
-    if proxy.drops("D") != camera.drops("D") { counted_apart += 1 }
-    if number(wanted.last_bytes(2)) != frame { skipped += 1 }
-  }
-
-  expect counted_apart > 500 and skipped > 20
-}
-
-// A clip of a scan of 20 frames, from `start`, for 4 of the episode's. All of its times are at 24.
-fn short_clip(scan: Scan, start: Int) -> Text {
-  whole = otio_samples.untrimmed_clip("scan", scan.media(otio_samples.range(100, 20)))
-  otio_samples.trimmed(whole, 100 + start, 4)
-}
-
-// The numbers of the images that such a clip shows or skips.
-fn needed_images(scan: Scan, start: Int) -> List<Int> {
-  (pace, step) = (if scan.rate == 48.0 { 2 } else { 1 }, scan.step else 1)
-  List.filled_by(3 * pace + 1, frame => scan.first + (start * pace + frame) / step * step)
-}
-
-// The numbers of the images that someone would fetch, with only pulls.csv to go by.
-fn fetched_images(sheet: Str) -> Set<Int> {
-  var numbers = Set<Int>()
-  for row in pull_rows(sheet) {
-    expect row.file.starts_with("/scans/R1.[") and row.file.ends_with("].dpx")
-    fields = row.file.split_in(ascii_set("[-x]")).list()
-    (first, last, step) = (number(fields[1]), number(fields[2]), fields[3].to_int() else 1)
-    for frame in row.offset..row.offset + row.frames {
-      expect first + frame <= last
-      _ = numbers.add(first + frame / step * step)
-    }
-  }
-
-  numbers
-}
-
-test "pulls.csv names just the images that are needed, whatever else has their name" {
-  one = Scan { first: 1001, step: each(1, 2), rate: each(24.0, 48.0) }
-  other = each(one, Scan { first: each(1, 1021, 86_400), step: each(1, 3), rate: each(24.0, 48.0) })
-  start = each(0, 4, 16)
-  file = otio_samples.episode([otio_samples.track([short_clip(one, 0), short_clip(other, start)])])
-  lists = prepare(file, Choices { handles: 0 })
-  expect fetched_images(lists.pulls) == Set.of(needed_images(one, 0) + needed_images(other, start))
-}
-
-// The same name, or one that differs in one part.
-fn renamed(edit rng: random.Rng, scan: Scan) -> Scan {
-  match rng.below(8) {
-    0 => Scan { ..scan, folder: "/other" }
-    1 => Scan { ..scan, prefix: "R2." }
-    2 => Scan { ..scan, padding: [3, 5][rng.below(2)] }
-    3 => Scan { ..scan, suffix: ".exr" }
-    else => scan
-  }
-}
-
-// A clip with no trim. Its folder may be written with or without a slash.
-fn whole_clip(edit rng: random.Rng, scan: Scan, first: Int, available: Str) -> Text {
-  folder = "{scan.folder}{["", "/"][rng.below(2)]}"
-  otio_samples.untrimmed_clip("scan", Scan { ..scan, folder, first }.media(available))
-}
-
-// How the lists write 100 images from `first`. From 1001, a padding of 3 looks like one of 4.
-fn location(scan: Scan, first: Int) -> Text {
-  numbers = "{first.zero_pad(scan.padding)}-{(first + 99).zero_pad(scan.padding)}"
-  "{scan.folder}/{scan.prefix}[{numbers}]{scan.suffix}"
-}
-
-test "hidden images with no range keep apart each sequence with their name, and no other" {
-  usual = Scan { step: none, rate: none }
-  for seed in 0..1000 {
-    var rng = random.new(u64(seed))
-    name = renamed(edit rng, usual)
-    unmeasured =
-      otio_samples.trimmed(whole_clip(edit rng, name, [1, 1001][rng.below(2)], "null"), 30, 5)
-    nest = otio_samples.stack([unmeasured])
-    choice = rng.below(4)
-    lower = [unmeasured, nest, otio_samples.with_ramp(nest), otio_samples.disabled(nest)][choice]
-
-    // Each sequence that's seen has two ranges to fetch, or one if they're joined.
-    var shots = List<Text>(), wanted = Map<Text, Int>()
-    for _ in 0..4 {
-      (own, first) = (renamed(edit rng, usual), [1, 1001, 5001][rng.below(3)])
-      whole = whole_clip(edit rng, own, first, otio_samples.range(0, 100))
-      shots.append([otio_samples.trimmed(whole, 10, 5), otio_samples.trimmed(whole, 50, 5)])
-      edit count = wanted.get_or_insert(location(own, first), 1)
-      if own == name and choice < 3 { count = 2 }
-    }
-
-    file = otio_samples.episode([lower, otio_samples.track(shots)])
-    var counts = Map<Text, Int>()
-    for row in pull_rows(prepare(file, Choices { handles: 0, max_gap: 100 }).pulls) {
-      counts.increment(row.file)
-    }
-
-    expect counts == wanted
-  }
-}
-
-// The lists for a movie in this folder, or a sequence of images, with `ending` after its name.
-fn lists_of_file(folder: Str, is_sequence: Bool, ending: Str) -> Turnover {
-  available = otio_samples.range(0, 10)
-  media = if is_sequence {
-    Scan { folder, suffix: "_v2.dpx{ending}", first: 1 }.media(available)
-  } else {
-    otio_samples.movie("{folder}/A%3F1%23b.mxf{ending}", available)
-  }
-
-  shot = otio_samples.untrimmed_clip("shot", media)
-  file = otio_samples.episode([otio_samples.track([shot, otio_samples.at_speed(shot, 0.5)])])
-  prepare(file, Choices { handles: 0, wants_layers: true })
-}
-
-// Up to six pieces of a path or a query, after a `?` or a `#`.
-fn random_ending(edit rng: random.Rng) -> Text {
-  pieces = ["?", "#", "/", `\\`, ".", "=", "&", "%2F", "%", "sig", "b.c"]
-  var ending = copy pieces[rng.below(2)]
-  for _ in 0..rng.below(7) { ending.add(pieces[rng.below(pieces.size)]) }
-  ending
-}
-
-test "a file on the web has the names that it would have on a disk, whatever follows its path" {
-  folder = each("http://store.example", "https://store.example:8443/cam", "HTTPS://STORE.EXAMPLE")
-  is_sequence = each(false, true)
-  local = lists_of_file("/cam", is_sequence, "")
-  for seed in 0..100 {
-    var rng = random.new(u64(seed))
-    ending = if seed == 0 { "" } else { random_ending(edit rng) }
-    lists = lists_of_file(folder, is_sequence, ending)
-    expect lists == Turnover { ..local, pulls: lists.pulls }
-
-    var rows = pull_rows(local.pulls)
-    rows[0].file = rows[0].file.replace("/cam", folder) + ending.replace(`\\`, `\`)
-    expect pull_rows(lists.pulls) == rows
-  }
-}
-
-test "anywhere else, a question mark or a hash is part of a file's name" {
-  folder = each("/cam", "file:///cam", "s3://cam", "httpd://cam", "http", "/copy/https://cam")
-  mark = each("?", "#")
-  cuts = lists_of_file(folder, false, "{mark}2.mov").cuts
-  expect cuts.contains("001  A_1_b_mxf_2 V")
-  expect cuts.contains("* FROM CLIP NAME: A?1#b.mxf{mark}2.mov\n")
 }
