@@ -6,28 +6,28 @@ import os
 import subprocess
 import sys
 
-RATE = 24
+NTSC_30 = 29.97
 BLUR = {"OTIO_SCHEMA": "Effect.1", "effect_name": "Blur"}
 sys.setrecursionlimit(50_000)
 
 
-def time(frames):
-    return {"value": frames, "rate": RATE}
+def time(frames, rate=24):
+    return {"value": frames, "rate": rate}
 
 
-def span(start, length):
-    return {"start_time": time(start), "duration": time(length)}
+def span(start, length, rate=24):
+    return {"start_time": time(start, rate), "duration": time(length, rate)}
 
 
-def clip(reel, start, length, effects=()):
+def clip(reel, start, length, effects=(), rate=24):
     return {
         "OTIO_SCHEMA": "Clip.1",
-        "source_range": span(start, length),
+        "source_range": span(start, length, rate),
         "effects": [{"OTIO_SCHEMA": "Effect.1", "effect_name": name} for name in effects],
         "media_reference": {
             "OTIO_SCHEMA": "ExternalReference.1",
             "target_url": f"/media/{reel}.mov",
-            "available_range": span(0, 100_000),
+            "available_range": span(0, 100_000, rate),
         },
     }
 
@@ -153,9 +153,8 @@ def behind_proxy(shot):
 
 
 # 23 hours and 33 minutes of drop-frame, from non-drop cameras. Every other shot is an effect.
-RATE = 29.97
 shots = 62_000
-takes = [clip(f"A{shot}", shot, 41, ["Key"] * (shot % 2)) for shot in range(shots)]
+takes = [clip(f"A{shot}", shot, 41, ["Key"] * (shot % 2), NTSC_30) for shot in range(shots)]
 options = ["--drop-frame", "--non-drop-cameras", "--media", "original"]
 summary = flatten("proxies", [group("Track.1", [behind_proxy(take) for take in takes])], *options)
 assert summary == (
@@ -172,11 +171,11 @@ def behind_offline_proxy(shot):
     original = {
         "OTIO_SCHEMA": "ExternalReference.1",
         "target_url": f"https://store.example/A{shot}.mxf?sig=a/b.c",
-        "available_range": span(1_078_920, 41),
+        "available_range": span(1_078_920, 41, NTSC_30),
     }
     return {
         "OTIO_SCHEMA": "Clip.2",
-        "source_range": {"start_time": {"value": 1_080_000, "rate": 30}, "duration": time(41)},
+        "source_range": {"start_time": time(1_080_000, 30), "duration": time(41, NTSC_30)},
         "media_references": {"proxy": {"OTIO_SCHEMA": "MissingReference.1"}, "original": original},
         "active_media_reference_key": "proxy",
     }
@@ -197,11 +196,13 @@ def images(first, start, available):
         "start_frame": first,
         "available_range": available,
     }
-    return {"OTIO_SCHEMA": "Clip.1", "source_range": span(start, 41), "media_reference": media}
+    trim = span(start, 41, NTSC_30)
+    return {"OTIO_SCHEMA": "Clip.1", "source_range": trim, "media_reference": media}
 
 
 # 31,000 sequences with one name, over as many hidden clips of it that have no range.
-story = [images(200 * shot, start, span(0, 200)) for shot in range(31_000) for start in (0, 100)]
+extent = span(0, 200, NTSC_30)
+story = [images(200 * shot, start, extent) for shot in range(31_000) for start in (0, 100)]
 under = [images(1, 50, None)] * 31_000
 summary = flatten("scans", [group("Track.1", under), group("Track.1", story)], "--join", "100")
 assert summary.endswith(", 62,000 ranges to fetch\n"), summary
