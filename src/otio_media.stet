@@ -66,8 +66,9 @@ fn add(
   rate: Rate,
   frames: Span,
 ) -> Frozen<Recording> {
-  catalog.add(media, rate, frames) else fail reference.at("available_range")
-    .error("differs from an earlier clip's range for the same file")
+  range = reference.at("available_range")
+  catalog.add(media, rate, frames)
+    else fail range.error("differs from an earlier clip's range for the same file")
 }
 
 // A recording's rate and frames, or none if its reference doesn't say which frames exist.
