@@ -35,7 +35,7 @@
 - A reference that isn't followed only gives a clip its times. It needn't meet the rules for a recording, and takes no reel's name. A clip with no trim needs an `available_range` in its active reference, even with `--media`.
 - A clip with a single `media_reference` has no key, not even DEFAULT_MEDIA, and a key whose value is null counts as missing.
 - If the active reference gives no rate, `--media` reads a clip's start as a timecode at the start's own rate. A start that's written in seconds, or at a rate that has no timecode, is taken in real time.
-- A proxy's timecode and its original's are both counted as the lists would write them. Within a second, frames convert in proportion. If drop-frame skips the timecode, the clip starts at the beginning of the next one that exists, even if it plays backward.
+- A proxy's timecode and its original's are both counted as the lists would write them, so `--drop-frame` may change which frames `--media` fetches. Within a second, frames convert in proportion. If drop-frame skips the timecode, the clip starts at the beginning of the next one that exists, even if it plays backward.
 
 ### Transitions
 - A dissolve is simple if all of it is seen, and each side is black or one unbroken run of footage with no effects. A fade on an upper track is a dissolve with what's under it.
@@ -54,7 +54,7 @@
 ### What's fetched
 - The frames that fast motion skips between two frames of a clip are fetched with them, unless an opaque layer hides the clip anywhere between the two. Then none of those are fetched, and the clip starts a new row in effects.csv.
 - Ranges of one recording that meet or overlap once they have their spare frames are fetched as one. A clip that's never seen gets no spare frames.
-- For `--join`, a frame is hidden if a clip plays it under an opaque layer, even in the frames of a nest that fast motion passes over, or skips it between two such frames. A hidden item with a speed ramp or no `available_range` hides every frame of each file that it names, and images with no range name each sequence with their folder, prefix, suffix and padding. What's only trimmed off or disabled isn't hidden.
+- For `--join`, a frame is hidden if a clip plays it under an opaque layer, even in the frames of a nest that fast motion passes over, or skips it between two such frames. Hidden images with no `available_range` hide every frame of each sequence with their folder, prefix, suffix and padding, whatever its numbers. What's only trimmed off or disabled isn't hidden.
 
 ### Layers
 - A clip that fades out on an upper track stays above what it fades to, since only the two sides of a transition go by their order on a track.

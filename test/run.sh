@@ -26,6 +26,12 @@ expect_text lists/cuts.edl '002  A002C004 V     D    024 11:00:09:12 11:00:12:00
 expect_text lists/pulls.csv 'A001C001.mxf,24,10:00:00:00,10:00:05:00,0,120,4,8'
 expect_text lists/effects.csv 'FX002,01:00:11:00,01:00:13:00,V1,Running,speed 50%'
 
+# README.md shows lines from each of the lists.
+grep -E '^    (00[0-9]  |\* |effect,|FX0|reel,|A00)' "$(dirname "$0")/../README.md" | cut -c5- > shown
+cat lists/* > all
+[ -s shown ]
+if grep -vxFf all shown; then exit 1; fi
+
 # One of these is under the flashback, and the other is disabled.
 if grep -E 'A002C005|B001C001' lists/*; then exit 1; fi
 
