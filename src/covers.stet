@@ -32,6 +32,7 @@ pub fn stretches_of(stack: Stack, first: Int, last: Int) -> List<Stretch> {
 
   var stretches = List<Stretch>()
   for frame in first..last + 1 {
+    // The stretches so far divide the frames before this one.
     invariant divide(stretches, stack, first, frame)
 
     covered = covered_count(stack, frame)

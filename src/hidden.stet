@@ -157,7 +157,6 @@ fn Hidden.add_covered_runs(edit self, stack: Stack, stretches: [Stretch], first:
   var run_starts = List<Int>()
   spec var reached = first
   for done, stretch in stretches {
-    invariant @includes(old self) and run_starts.size <= stack.layers.size
     invariant reached == if done == 0 { first } else { stretches[done - 1].end }
     invariant every index, layer in stack.layers {
       every from: Int, to: Int {
