@@ -246,7 +246,7 @@ system's export and no finishing system has been tried.
 - Simulated kills, power cuts and disk failures check that all the files are saved or none.
 - A script runs episodes of almost 24 hours and 62,000 clips, with and without proxies. It also runs
   23 hours of footage in one fast nest, a day-long effect in layers, 1,000 layers, and 20,700 ranges
-  of one take or 31,000 sequences to join. Measured by hand, each took at most 2 seconds and 170 MB.
+  of one take or 31,000 sequences to join. Measured by hand, each took at most 2 seconds and 180 MB.
 
 The main test reads back all the files, or the reasons for a refusal, and compares them with a slow,
 separate model. It does that for 6,000 random episodes, with and without `--layers`, and what's

@@ -251,6 +251,7 @@ fn Hidden.add_skips_between_covers(edit self, item: Item, covered: Int, beside: 
       playing = track.playing_at(frame)
       for index in playing.start..playing.end {
         slot = track.slots[index]
+        if slot.item.content is not :track(_) | :stack(_) { continue }  // It has no covers inside.
         if track.playing_at(next).has(index) {
           @add_skips_between_covers(slot.item, frame - slot.start, next - slot.start)
         }
